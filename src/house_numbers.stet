@@ -1,0 +1,39 @@
+// House numbers, and the ranges of them that a street has.
+
+// Only `read` makes one, and nothing can change it afterward.
+pub type HouseNumber {
+  pub readonly written: Text,  // as the customer wrote it, such as "12b"
+  pub readonly value: Int,     // what its digits say
+}
+
+const digits = ascii_set("0123456789")
+
+// Reads digits and at most one letter after them.
+pub fn HouseNumber.read(word: Str) -> HouseNumber? {
+  digit_count = word.bytes.skip(0, digits)
+  if not is_suffix(word.bytes[digit_count..]) { return none }
+  HouseNumber { written: word, value: try word.bytes[..digit_count].parse_digits(10) }
+}
+
+// I, L and O are left out because they may be mistyped digits: is "1O" house 1, or house 10?
+fn is_suffix(rest: [u8]) -> Bool {
+  match rest {
+    [] => true
+    [letter] => letter.is_letter() and letter.lower_ascii() is not 'i' | 'l' | 'o'
+    else => false
+  }
+}
+
+pub type Side = odd | even | both
+
+pub data Range { first: Int, last: Int, side: Side }
+
+pub fn Range.has(self, number: Int) -> Bool {
+  is_on_side = match @side {
+    :odd => number % 2 != 0
+    :even => number % 2 == 0
+    :both => true
+  }
+
+  @first <= number <= @last and is_on_side
+}
