@@ -8,7 +8,7 @@ pub type HouseNumber {
 
 const digits = ascii_set("0123456789")
 
-// Reads digits and at most one letter after them.
+// Reads digits and at most one letter after them, as in "12", "12b" or "12 B".
 pub fn HouseNumber.read(word: Str) -> HouseNumber? {
   digit_count = word.bytes.skip(0, digits)
   if not is_suffix(word.bytes[digit_count..]) { return none }
@@ -19,7 +19,7 @@ pub fn HouseNumber.read(word: Str) -> HouseNumber? {
 fn is_suffix(rest: [u8]) -> Bool {
   match rest {
     [] => true
-    [letter] => letter.is_letter() and letter.lower_ascii() is not 'i' | 'l' | 'o'
+    [letter] | [' ', letter] => letter.is_letter() and letter.lower_ascii() is not 'i' | 'l' | 'o'
     else => false
   }
 }

@@ -5,6 +5,7 @@ test value_of {
   "012"                  => 12
   "12b"                  => 12
   "12B"                  => 12
+  "12 B"                 => 12
   ""                     => none
   "b"                    => none
   "1O"                   => none

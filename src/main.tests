@@ -33,6 +33,14 @@ test "each address in a batch gets a result" with scenarios {
   })
 }
 
+test "a result keeps the flat and the house number as they were written" with scenarios {
+  with_server(() => {
+    expect send("a", batch(["Flat 2, 7b CAFE ROW st albans"])).contains(
+      `"address":{"extra":"Flat 2","number":"7b","street":"Café Row","town":"St Albans","postcode":"AL1 3LD"}`
+    )
+  })
+}
+
 test "a bad line closes the connection" with scenarios {
   with_server(() => {
     reply = write_bytes("a", "hello\n" + batch(["742 Evergreen Terrace"]), 1s)

@@ -1,20 +1,31 @@
 // Decides what an address matches in the register.
+import ./addresses { Reading, Unreadable }
 import ./house_numbers { HouseNumber }
 import ./register { Register, Street }
+import ./words
 
-pub data Candidate { number: HouseNumber, street: Frozen<Street> }
+pub data Candidate { extra: Text, number: HouseNumber, street: Frozen<Street> }
 
-pub type Mismatch = no_house_number | no_such_street | no_such_number
+pub type Mismatch = unreadable(Unreadable) | no_such_street | no_such_number
 
 pub type Verdict = clear(Candidate) | contest(List<Candidate>) | no_match(Mismatch)
 
+fn is_named_by(street: Street, reading: Reading) -> Bool {
+  reading.street == words.of(street.name)
+    and (reading.town.is_empty() or reading.town == words.of(street.town))
+    and (reading.postcode.is_empty() or reading.postcode == words.of(street.postcode))
+}
+
 pub fn judge(register: Register, text: Str) -> Verdict {
-  (word, name) = text.cut(' ')
-  number = HouseNumber.read(word) else return :no_match(:no_house_number)
-  named = register.streets.filter(street => street.name == name)
-  match named.filter(street => street.has(number.value)) {
+  parts = addresses.split(text) catch why { return :no_match(:unreadable(why)) }
+  named = register.streets.filter_map(street => {
+    reading = try parts.readings.first_where(reading => is_named_by(street, reading))
+    Candidate { extra: parts.extra, number: reading.number, street }
+  })
+
+  match named.filter(candidate => candidate.street.has(candidate.number.value)) {
     [] => :no_match(if named.is_empty() { :no_such_street } else { :no_such_number })
-    [street] => :clear(Candidate { number, street })
-    fitting => :contest(fitting.map(street => Candidate { number, street }))
+    [only] => :clear(only)
+    fitting => :contest(fitting)
   }
 }

@@ -13,7 +13,14 @@ pub data Batch { addresses: List<Submitted> }
 pub type Request = batch(Batch)
 pub Request is Json { tag = :member("type") }
 
-data Address { number: Text, street: Text, town: Text, region: Text?, postcode: Text? }
+data Address {
+  extra: Text?,
+  number: Text,
+  street: Text,
+  town: Text,
+  region: Text?,
+  postcode: Text?,
+}
 
 type Status = matched | ambiguous | unmatched
 
@@ -38,6 +45,7 @@ fn unless_empty(text: Str) -> Text? {
 
 fn address_of(candidate: Candidate) -> Address {
   Address {
+    extra: unless_empty(candidate.extra),
     number: candidate.number.written,
     street: candidate.street.name,
     town: candidate.street.town,
@@ -50,7 +58,9 @@ pub fn result_line(id: Str, verdict: Verdict) -> Text {
   Message.result(match verdict {
     :clear(candidate) => Result { id, status: :matched, address: address_of(candidate) }
     :contest(all) => Result { id, status: :ambiguous, candidates: all.map(address_of) }
-    :no_match(why) => Result { id, status: :unmatched, reason: why.name }
+    :no_match(:unreadable(why)) => Result { id, status: :unmatched, reason: why.name }
+    :no_match(:no_such_street) => Result { id, status: :unmatched, reason: "no_such_street" }
+    :no_match(:no_such_number) => Result { id, status: :unmatched, reason: "no_such_number" }
   }).line()
 }
 

@@ -1,0 +1,110 @@
+// Splits an address into parts. Without commas, only the register can tell where the street ends
+// and the town begins, so this gives every reading, and leaves the choice to the scores.
+import unicode
+import ./house_numbers { HouseNumber }
+import ./words
+
+const max_address_size = 300
+
+pub data Reading {
+  number: HouseNumber,
+  street: List<Text>,
+  town: List<Text>,  // with the region, if that's given
+  postcode: List<Text>,
+}
+
+pub data Parts {
+  extra: Text,  // a flat or a building's name, which isn't matched but is kept for the result
+  readings: List<Reading>,
+}
+
+pub type Unreadable = too_long | no_house_number | unclear_house_number
+
+// What's between spaces or commas, as it was written. `field` counts the commas before it.
+data Token { text: Str, field: Int }
+
+pub fn split(text: Str) -> Parts fails Unreadable {
+  if text.size > max_address_size { fail :too_long }
+  var tokens = tokens_of(text)
+  units = remove_units(edit tokens)
+  building = remove_building(edit tokens)
+  if tokens.first() is some(first) and words.of(first.text) == ["no"] { tokens.remove(0) }
+
+  if tokens.size < 2 or not tokens[0].text[0].is_digit() { fail :no_house_number }
+  written = tokens[0].text.trim_suffix(".")
+  number = HouseNumber.read(written) else fail :unclear_house_number
+  var readings = readings_of(number, tokens[1..])
+
+  // A letter by itself may belong to the number ("12 B High St") or the street ("12 B Street").
+  if words.of(tokens[1].text) is [letter] and letter is not "n" | "s" | "e" | "w" {
+    if HouseNumber.read("{written} {tokens[1].text}") is some(lettered) {
+      readings.append(readings_of(lettered, tokens[2..]))
+    }
+  }
+
+  Parts { extra: (units + building).join(", "), readings }
+}
+
+fn tokens_of(text: Str) -> List<Token> {
+  var tokens = List<Token>()
+  for field, between_commas in unicode.split_where(text, c => c is ',' | ';' | '\n') {
+    for word in unicode.words(between_commas) { tokens.push(Token { text: word, field }) }
+  }
+
+  tokens
+}
+
+// Removes and returns each "Apt 4" or "#4", so that its number isn't taken for the house's.
+fn remove_units(edit tokens: List<Token>) -> List<Text> {
+  var units = List<Text>(), at = 0
+  while at < tokens.size {
+    size = unit_size(tokens[at..])
+    if size == 0 {
+      at += 1
+      continue
+    }
+
+    units.push(tokens[at..at + size].map(token => token.text).join(" "))
+    tokens.remove_range(at, at + size)
+  }
+
+  units
+}
+
+const unit_words: List<Text> = [
+  "#", "apartment", "apt", "flat", "floor", "room", "ste", "suite", "unit",
+]
+
+// How many of the first tokens name a unit.
+fn unit_size(tokens: [Token]) -> Size {
+  word = tokens[0].text.trim_suffix(".").lower_ascii()
+  if word.size > 1 and word.starts_with("#") { return 1 }
+  label = tokens.get(1)?.text else return 0
+  if unit_words.has(word) and (label.size == 1 or words.has_digit(label)) { 2 } else { 0 }
+}
+
+// Removes and returns the fields before the first one that has a digit, such as "Rose Cottage".
+fn remove_building(edit tokens: List<Token>) -> List<Text> {
+  numbered = tokens.first_where(token => words.has_digit(token.text))?.field else return []
+  size = tokens.count(token => token.field < numbered)
+  names = tokens[..size]
+    .chunks_by(token => token.field)
+    .map(field => { field.map(token => token.text).join(" ") })
+  tokens.remove_range(0, size)
+  names
+}
+
+// The street is one or more words, and has no comma in it. Of the rest, the words with digits are
+// the postcode.
+fn readings_of(number: HouseNumber, tokens: [Token]) -> List<Reading> {
+  street_field = tokens.first()?.field else return []
+  longest =
+    tokens.filter(token => token.field == street_field).sum(token => words.of(token.text).size)
+  all = tokens.flat_map(token => words.of(token.text))
+  List.filled_by(longest, last => Reading {
+    number,
+    street: all[..=last],
+    town: all[last + 1..].filter(word => not words.has_digit(word)),
+    postcode: all[last + 1..].filter(word => words.has_digit(word)),
+  })
+}
