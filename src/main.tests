@@ -27,7 +27,7 @@ fn batch(texts: [Str]) -> Text {
 test "each address in a batch gets a result" with scenarios {
   with_server(() => {
     expect send("a", batch(["742 Evergreen Terrace", "743 Evergreen Terrace"])).lines() == [
-      `{"type":"result","id":"742 Evergreen Terrace","status":"matched","address":{"number":"742","street":"Evergreen Terrace","town":"Springfield","region":"IL","postcode":"62704"}}`,
+      `{"type":"result","id":"742 Evergreen Terrace","status":"matched","address":{"number":"742","street":"Evergreen Terrace","town":"Springfield","region":"IL","postcode":"62704","score":90}}`,
       `{"type":"result","id":"743 Evergreen Terrace","status":"unmatched","reason":"no_such_number"}`,
     ]
   })
@@ -36,7 +36,7 @@ test "each address in a batch gets a result" with scenarios {
 test "a result keeps the flat and the house number as they were written" with scenarios {
   with_server(() => {
     expect send("a", batch(["Flat 2, 7b CAFE ROW st albans"])).contains(
-      `"address":{"extra":"Flat 2","number":"7b","street":"Café Row","town":"St Albans","postcode":"AL1 3LD"}`
+      `"address":{"extra":"Flat 2","number":"7b","street":"Café Row","town":"St Albans","postcode":"AL1 3LD","score":95}`
     )
   })
 }

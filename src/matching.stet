@@ -1,31 +1,74 @@
 // Decides what an address matches in the register.
-import ./addresses { Reading, Unreadable }
+import ./addresses { Parts, Unreadable }
 import ./house_numbers { HouseNumber }
 import ./register { Register, Street }
-import ./words
+import ./scoring { Query }
 
-pub data Candidate { extra: Text, number: HouseNumber, street: Frozen<Street> }
+const min_score = 60  // A street that scores less isn't considered at all.
+const min_clear_score = 80
+const min_clear_lead = 10
+const max_candidates = 10
 
-pub type Mismatch = unreadable(Unreadable) | no_such_street | no_such_number
+// A street that resembles the address, whether or not it has the house number.
+data Scored { number: HouseNumber, street: Frozen<Street>, score: Int }
 
-pub type Verdict = clear(Candidate) | contest(List<Candidate>) | no_match(Mismatch)
+fn Scored.fits(self) -> Bool { @street.has(@number.value) }
 
-fn is_named_by(street: Street, reading: Reading) -> Bool {
-  reading.street == words.of(street.name)
-    and (reading.town.is_empty() or reading.town == words.of(street.town))
-    and (reading.postcode.is_empty() or reading.postcode == words.of(street.postcode))
+// An address that the register has. `extra` and `number` are the customer's own.
+pub type Candidate {
+  pub readonly extra: Text,
+  pub readonly number: HouseNumber,
+  pub readonly street: Frozen<Street>,
+  pub readonly score: Int,
 }
 
-pub fn judge(register: Register, text: Str) -> Verdict {
-  parts = addresses.split(text) catch why { return :no_match(:unreadable(why)) }
-  named = register.streets.filter_map(street => {
-    reading = try parts.readings.first_where(reading => is_named_by(street, reading))
-    Candidate { extra: parts.extra, number: reading.number, street }
-  })
+// The best candidates, best first, and how many more there were.
+pub data Contest { candidates: List<Candidate>, omitted: Int }
 
-  match named.filter(candidate => candidate.street.has(candidate.number.value)) {
-    [] => :no_match(if named.is_empty() { :no_such_street } else { :no_such_number })
-    [only] => :clear(only)
-    fitting => :contest(fitting)
+pub type Verdict =
+  | clear(Candidate)
+  | contest(Contest)
+  | unreadable(Unreadable)
+  | no_such_street
+  | no_such_number
+
+pub fn judge(register: Register, text: Str) -> Verdict {
+  parts = addresses.split(text) catch why { return :unreadable(why) }
+  decide(parts.extra, score_streets(register, parts))
+}
+
+// Scores each street by the reading that suits it best. They're returned in the register's order.
+fn score_streets(register: Register, parts: Parts) -> List<Scored> {
+  var best = Map<Int, Scored>()
+  for reading in parts.readings {
+    query = Query.of(reading)
+    for position in register.find(query.street.base) {
+      entry = register.entries[position]
+      score = scoring.score(query, entry.name, entry.place) else continue
+      if score >= min_score and score > (best.get(position)?.score else 0) {
+        best[position] = Scored { number: reading.number, street: entry.street, score }
+      }
+    }
   }
+
+  best.keys().sorted().map(position => best[position])
+}
+
+fn decide(extra: Str, streets: [Scored]) -> Verdict {
+  if streets.is_empty() { return :no_such_street }
+  ranked = streets.filter(scored => scored.fits()).sorted_by(scored => -scored.score)
+  best = ranked.first() else return :no_such_number
+
+  // If a better street lacks the number, the number may be the mistake, and only the caller knows.
+  is_clear = best.score >= min_clear_score
+    and ranked[1..].all(other => other.score <= best.score - min_clear_lead)
+    and streets.all(other => other.score <= best.score)
+  if is_clear { return :clear(candidate(extra, best)) }
+
+  candidates = ranked.first_items(max_candidates).map(scored => candidate(extra, scored))
+  :contest(Contest { candidates, omitted: ranked.size - candidates.size })
+}
+
+fn candidate(extra: Str, scored: Scored) -> Candidate {
+  Candidate { extra, number: scored.number, street: scored.street, score: scored.score }
 }

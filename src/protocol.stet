@@ -1,6 +1,6 @@
 // What goes over the wire, which is a JSON object on each line. README.md describes each message.
 import json { Json }
-import ./matching { Candidate, Verdict }
+import ./matching { Candidate, Contest, Verdict }
 
 pub const max_line_size = 1 << 20
 
@@ -20,6 +20,7 @@ data Address {
   town: Text,
   region: Text?,
   postcode: Text?,
+  score: Int,
 }
 
 type Status = matched | ambiguous | unmatched
@@ -30,6 +31,7 @@ data Result {
   reason: Text? = none,
   address: Address? = none,
   candidates: List<Address>? = none,
+  omitted: Int? = none,
 }
 
 data Goodbye { reason: Text, detail: Text? }
@@ -51,16 +53,22 @@ fn address_of(candidate: Candidate) -> Address {
     town: candidate.street.town,
     region: unless_empty(candidate.street.region),
     postcode: unless_empty(candidate.street.postcode),
+    score: candidate.score,
   }
 }
 
 pub fn result_line(id: Str, verdict: Verdict) -> Text {
   Message.result(match verdict {
     :clear(candidate) => Result { id, status: :matched, address: address_of(candidate) }
-    :contest(all) => Result { id, status: :ambiguous, candidates: all.map(address_of) }
-    :no_match(:unreadable(why)) => Result { id, status: :unmatched, reason: why.name }
-    :no_match(:no_such_street) => Result { id, status: :unmatched, reason: "no_such_street" }
-    :no_match(:no_such_number) => Result { id, status: :unmatched, reason: "no_such_number" }
+    :contest(Contest { candidates, omitted }) => Result {
+      id,
+      status: :ambiguous,
+      candidates: candidates.map(address_of),
+      omitted,
+    }
+    :unreadable(why) => Result { id, status: :unmatched, reason: why.name }
+    :no_such_street => Result { id, status: :unmatched, reason: "no_such_street" }
+    :no_such_number => Result { id, status: :unmatched, reason: "no_such_number" }
   }).line()
 }
 

@@ -1,13 +1,32 @@
 // The street register, which is read from CSV once and never changes.
 import csv
 import ./house_numbers { Range, Side }
+import ./names { Name, StreetName }
+import ./scoring { Place }
+import ./words
 
 // The part of a street that has one postcode.
 pub data Street { name: Text, town: Text, region: Text, postcode: Text, ranges: List<Range> }
 
 pub fn Street.has(self, number: Int) -> Bool { @ranges.any(range => range.has(number)) }
 
-pub type Register { pub readonly streets: List<Frozen<Street>> }
+// A street, along with the forms of it that are compared with addresses.
+pub data Entry { street: Frozen<Street>, name: StreetName, place: Place }
+
+pub type Register {
+  pub readonly entries: List<Entry> = [],
+  by_base: Map<Text, List<Int>> = Map(),  // positions in `entries`
+}
+
+fn Register.add(edit self, take street: Street) {
+  name = StreetName.of(words.of(street.name))
+  place = Place.of(street.town, street.region, street.postcode)
+  @by_base.get_or_insert(name.base.letters, []).push(@entries.size)
+  @entries.push(Entry { street: Frozen.of(street), name, place })
+}
+
+// The positions of the entries that are worth scoring against a street with this base.
+pub fn Register.find(self, base: Name) -> List<Int> { @by_base.get(base.letters) else [] }
 
 data Row is csv.Csv {
   street: Text,
@@ -36,8 +55,8 @@ pub BadRow is Shown {
 fn Row.range(self) -> Range { Range { first: @first, last: @last, side: @side } }
 
 fn Row.problem(self) -> Problem? {
-  if @street.is_blank() { return :no_street }
-  if @town.is_blank() { return :no_town }
+  if words.of(@street).is_empty() { return :no_street }
+  if words.of(@town).is_empty() { return :no_town }
   if @first < 0 { return :negative }
   if @first > @last { return :backward }
   if not @range().has(@first) or not @range().has(@last) { return :wrong_side }
@@ -64,5 +83,7 @@ pub fn Register.parse(text: Str) -> Register {
     street.ranges.push(row.range())
   }
 
-  Register { streets: streets.map((_, street) => Frozen.of(street)) }
+  var register = Register {}
+  for (_, street) in take streets.into_list() { register.add(street) }
+  register
 }

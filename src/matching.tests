@@ -1,0 +1,78 @@
+const sample: [u8] = embed "../sample/register.csv"
+const header = "street,town,postcode,first,last,side\n"
+
+fn sample_register() -> Register { Register.parse(sample.utf8_lossy()) }
+
+fn Candidate.brief(self) -> Text {
+  "{@number.written} {@street.name} {@street.postcode} ({@score})"
+}
+
+fn Verdict.brief(self) -> Text {
+  match self {
+    :clear(only) => only.brief()
+    :contest(contest) => "ask: " + contest.candidates.map(each => each.brief()).join(", ")
+    :unreadable(why) => why.name
+    :no_such_street => "no_such_street"
+    :no_such_number => "no_such_number"
+  }
+}
+
+fn verdict(text: Str) -> Text { judge(sample_register(), text).brief() }
+
+test "abbreviations and missing parts still match" {
+  expect verdict("12 High Street, Springfield, IL 62704") == "12 High Street 62704 (100)"
+  expect verdict("12 high st springfield") == "12 High Street 62704 (95)"
+  expect verdict("12 High St 62704-1234") == "12 High Street 62704 (95)"
+  expect verdict("742 Ever Green Ter.") == "742 Evergreen Terrace 62704 (90)"
+  expect verdict("742 Evergreen") == "742 Evergreen Terrace 62704 (80)"
+  expect verdict("9 5th Ave") == "9 Fifth Avenue 62701 (90)"
+  expect verdict("1200 Rte 66 62707") == "1200 Route 66 62707 (95)"
+  expect verdict("7 B Saint Johns Rd St Albans al14jn") == "7 B St John's Road AL1 4JN (100)"
+  expect verdict("7 St Johns Rd, AL1") == "7 St John's Road AL1 4JN (90)"
+}
+
+test "the house number picks among the parts of a street, and among towns" {
+  expect verdict("101 High St, Springfield") == "101 High Street 62705 (95)"
+  expect verdict("41 High St") == "41 High Street 62704 (90)"
+  expect verdict("700 Main St, Springfield") == "700 North Main Street 62701 (85)"
+}
+
+test "a number that's out of range or on the wrong side doesn't match" {
+  expect verdict("{each(698, 743, 800)} Evergreen Terrace") == "no_such_number"
+}
+
+test "close contests are asked about" {
+  expect verdict("12 High St") == "ask: 12 High Street 62704 (90), 12 High Street 62565 (90)"
+  expect verdict("12 Maple, Springfield")
+    == "ask: 12 Maple Avenue 62704 (85), 12 Maple Court 62704 (85)"
+  expect verdict("200 Main St 62701")
+    == "ask: 200 North Main Street 62701 (85), 200 South Main Street 62701 (85)"
+}
+
+test "an address that contradicts the register is never a clear match" {
+  expect verdict("742 Evergreen Road, Springfield 62704") == "ask: 742 Evergreen Terrace 62704 (75)"
+  expect verdict("742 Evergreen Ter, Springfield 62705") == "ask: 742 Evergreen Terrace 62704 (75)"
+  expect verdict("742 Evergreen Ter, Ogdenville 62704") == "ask: 742 Evergreen Terrace 62704 (75)"
+  expect verdict("700 S Main St, Springfield 62701") == "ask: 700 North Main Street 62701 (75)"
+  expect verdict("742 Evergreen Ter, Ogdenville") == "no_such_street"
+  expect verdict("742 Evergreen Ter, Springfield MA") == "no_such_street"
+}
+
+test "a street doesn't win just because a better one lacks the number" {
+  register = Register.parse("{header}Oak Lane,Ely,CB7,1,9,odd\nNorth Oak Lane,Ely,CB7,1,9,both\n")
+  expect judge(register, "3 Oak Lane, Ely CB7").brief() == "3 Oak Lane CB7 (100)"
+  expect judge(register, "4 Oak Lane, Ely CB7").brief() == "ask: 4 North Oak Lane CB7 (90)"
+}
+
+test "a contest lists the first ten candidates, and counts the rest" {
+  rows = List.filled_by(13, i => "Oak Lane,Ely,CB{i},1,9,odd\n").join("")
+  :contest(contest) = judge(Register.parse(header + rows), "3 Oak Lane") else panic("no contest")
+  expect contest.candidates.map(each => each.street.postcode) == List.filled_by(10, i => "CB{i}")
+  expect contest.omitted == 3
+}
+
+test "a kind of street isn't taken for a region" {
+  register =
+    Register.parse("street,town,region,postcode,first,last,side\nOak Lane,Avon,CT,06001,1,9,odd\n")
+  expect judge(register, "3 Oak Ct").brief() == "ask: 3 Oak Lane 06001 (65)"
+}

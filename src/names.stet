@@ -1,0 +1,98 @@
+// The names of streets and towns, in a form where abbreviations make no difference.
+import ./words
+
+// In each list of spellings, the first is the one that the others become.
+const kind_spellings: List<Text> = [
+  "alley aly",
+  "avenue ave av",
+  "boulevard blvd",
+  "circle cir",
+  "close cl",
+  "court ct",
+  "crescent cres",
+  "drive dr",
+  "gardens gdns",
+  "grove gr",
+  "highway hwy",
+  "lane ln",
+  "parkway pkwy",
+  "place pl",
+  "road rd",
+  "row",
+  "square sq",
+  "st street str saint",
+  "terrace ter terr",
+  "trail trl",
+  "walk",
+  "way wy",
+]
+
+const direction_spellings: List<Text> = [
+  "north n", "south s", "east e", "west w", "northeast ne", "northwest nw", "southeast se",
+  "southwest sw",
+]
+
+const other_spellings: List<Text> = [
+  "drive doctor", "fort ft", "great gt", "heights hts", "lower lwr", "mount mt", "park pk",
+  "route rte", "upper upr", "1 first", "2 second", "3 third", "4 fourth", "5 fifth", "6 sixth",
+  "7 seventh", "8 eighth", "9 ninth", "10 tenth", "11 eleventh", "12 twelfth", "13 thirteenth",
+  "14 fourteenth", "15 fifteenth", "16 sixteenth", "17 seventeenth", "18 eighteenth",
+  "19 nineteenth", "20 twentieth",
+]
+
+fn by_spelling(lists: [Text]) -> Map<Text, Text> {
+  var standard = Map<Text, Text>()
+  for list in lists {
+    spellings = list.words().list()
+    for spelling in spellings { standard[spelling] = spellings[0] }
+  }
+
+  standard
+}
+
+const kinds = by_spelling(kind_spellings)
+const directions = by_spelling(direction_spellings)
+const standard_words = by_spelling(kind_spellings + direction_spellings + other_spellings)
+
+fn standard(word: Str) -> Text {
+  if standard_words.get(word) is some(known) { return known }
+  for ending in ["st", "nd", "rd", "th"] {
+    if word.strip_suffix(ending) is some(number) and number.parse_digits(10) is not none {
+      return number
+    }
+  }
+
+  word
+}
+
+// A name's words are run together, so that "Ever Green" is "Evergreen".
+pub data Name {
+  letters: Text,
+  numbers: Text,  // the words that have digits, kept apart so that "1 2" isn't "12"
+}
+
+pub fn Name.of(all: [Text]) -> Name {
+  spelled = all.map(word => standard(word))
+  Name {
+    letters: spelled.join(""),
+    numbers: spelled.filter(word => words.has_digit(word)).join(" "),
+  }
+}
+
+// "N Main St" has the direction "north", the base "main" and the kind "st". The direction and the
+// kind are empty if there are none, but there's always a base, as in "North Street".
+pub data StreetName { direction: Text, base: Name, kind: Text }
+
+pub fn StreetName.of(all: [Text]) -> StreetName {
+  var start = 0, end = all.size, kind = ""
+  while end > 1 and directions.has(all[end - 1]) { end -= 1 }
+  trailing = all[end..]
+  if end > 1 and kinds.get(all[end - 1]) is some(known) {
+    kind = known
+    end -= 1
+  }
+
+  while start < end - 1 and directions.has(all[start]) { start += 1 }
+  direction = Name.of(all[..start] + trailing).letters
+  StreetName { direction, base: Name.of(all[start..end]), kind }
+}
