@@ -2,7 +2,7 @@
 import ./addresses { Parts, Unreadable }
 import ./house_numbers { HouseNumber }
 import ./register { Register, Street }
-import ./scoring { Query }
+import ./scoring
 
 const min_score = 60  // A street that scores less isn't considered at all.
 const min_clear_score = 80
@@ -41,12 +41,13 @@ pub fn judge(register: Register, text: Str) -> Verdict {
 fn score_streets(register: Register, parts: Parts) -> List<Scored> {
   var best = Map<Int, Scored>()
   for reading in parts.readings {
-    query = Query.of(reading)
-    for position in register.find(query.street.base) {
-      entry = register.entries[position]
-      score = scoring.score(query, entry.name, entry.place) else continue
-      if score >= min_score and score > (best.get(position)?.score else 0) {
-        best[position] = Scored { number: reading.number, street: entry.street, score }
+    for query in scoring.queries(reading, register.towns) {
+      for position in register.find(query.street.base) {
+        entry = register.entries[position]
+        score = scoring.score(query, entry.name, entry.place) else continue
+        if score >= min_score and score > (best.get(position)?.score else 0) {
+          best[position] = Scored { number: reading.number, street: entry.street, score }
+        }
       }
     }
   }

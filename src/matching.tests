@@ -42,7 +42,9 @@ test "a number that's out of range or on the wrong side doesn't match" {
 }
 
 test "close contests are asked about" {
-  expect verdict("12 High St") == "ask: 12 High Street 62704 (90), 12 High Street 62565 (90)"
+  expect verdict("12 High St")
+    == "ask: 12 High Street 62704 (90), 12 High Street 62565 (90), 12 Hugh Street 62704 (75)"
+  expect verdict("12 Hegh St 62704") == "ask: 12 High Street 62704 (80), 12 Hugh Street 62704 (80)"
   expect verdict("12 Maple, Springfield")
     == "ask: 12 Maple Avenue 62704 (85), 12 Maple Court 62704 (85)"
   expect verdict("200 Main St 62701")
@@ -75,4 +77,107 @@ test "a kind of street isn't taken for a region" {
   register =
     Register.parse("street,town,region,postcode,first,last,side\nOak Lane,Avon,CT,06001,1,9,odd\n")
   expect judge(register, "3 Oak Ct").brief() == "ask: 3 Oak Lane 06001 (65)"
+}
+
+test "a typo in the street, its kind or the town still matches" {
+  expect verdict("742 Evergren Terrace") == "742 Evergreen Terrace 62704 (80)"
+  expect verdict("742 Evergreen Terace, Springfield") == "742 Evergreen Terrace 62704 (85)"
+  expect verdict("30 Mapel Ave Sprngfield IL 62704") == "30 Maple Avenue 62704 (80)"
+}
+
+test "two typos in a name are asked about, and three don't match" {
+  expect verdict("742 Evrgren Ter 62704") == "ask: 742 Evergreen Terrace 62704 (70)"
+  expect verdict("742 Evrgrn Ter 62704") == "no_such_street"
+}
+
+test "a number on the wrong side doesn't quietly move to a street with a similar name" {
+  expect verdict("62 High Street, Springfield 62704") == "ask: 62 Hugh Street 62704 (85)"
+}
+
+test "numbers, short words, regions and real towns aren't taken for typos" {
+  register = Register.parse("""
+    street,town,region,postcode,first,last,side
+    115th Street,Milton,MA,02186,1,9,odd
+    Avenue A,Milton,MA,02186,1,9,odd
+    Wellington Road,Milton,MA,02186,1,9,odd
+    Oak Lane,Hilton,MA,02187,1,9,odd
+    """)
+  text = each(
+    "3 116th St",
+    "3 Avenue B",
+    "3 Avenue A, Milton MO",
+    "3 Avenue A, Hilton",
+    "3 O Wellington Rd",
+  )
+  expect judge(register, text).brief() == "no_such_street"
+}
+
+test "no part of a house number is dropped as a typo" {
+  number = each(
+    "700 702",
+    "700 - 702",
+    "700 & 702",
+    "700 1/2",
+    "700 ½",
+    "700,002",
+    "700 O",
+    "700 AB",
+    "700 bis",
+  )
+  expect verdict("{number} Evergreen Terrace, Springfield 62704") == "no_such_street"
+}
+
+test "each address in the register, written in full, is a clear match for itself" {
+  register = sample_register()
+  for entry in register.entries {
+    Street { name, town, region, postcode, ranges } = entry.street
+    for number in ranges.flat_map(range => [range.first, range.last]) {
+      expect judge(register, "{number} {name}, {town}, {region} {postcode}").brief()
+        == "{number} {name} {postcode} (100)"
+    }
+  }
+}
+
+type SmallNumber = Int where 0 <= it <= 1000
+type Slip = drop(u8) | repeat(u8) | swap(u8) | insert(u8, Char)
+
+fn Slip.apply(self, edit chars: List<Char>) {
+  if chars.size < 2 { return }
+  match self {
+    :drop(at) => _ = chars.remove(at % chars.size)
+    :repeat(at) => chars.insert(at % chars.size, chars[at % chars.size])
+    :swap(at) => chars.swap(at % chars.size, (Int(at) + 1) % chars.size)
+    :insert(at, c) => chars.insert(at % chars.size, c)
+  }
+}
+
+// This reads the rows of the file itself, and not the Register that was made from them.
+fn is_listed(number: Int, street: Street) -> Bool {
+  sample.utf8_lossy().lines().any(line => {
+    [name, town, _, postcode, first, last, side] = line.split(',').list() else panic("a bad row")
+    (name, town, postcode) == (street.name[..], street.town[..], street.postcode[..])
+      and first.to_int() is some(low)
+      and last.to_int() is some(high)
+      and low <= number <= high
+      and side != if number % 2 == 0 { "odd" } else { "even" }
+  })
+}
+
+test "however a street is mangled, what's offered has the customer's number and is in the file" (
+  number: SmallNumber,
+  pick: u8,
+  slips: List<Slip>,
+) {
+  register = sample_register()
+  street = register.entries[pick % register.entries.size].street
+  var chars = "{street.name} {street.town} {street.postcode}".char_list()
+  for slip in slips.first_items(3) { slip.apply(edit chars) }
+  offered = match judge(register, "{number}c " + chars.map(c => "{c}").join("")) {
+    :clear(only) => [only]
+    :contest(contest) => contest.candidates
+    else => []
+  }
+
+  expect offered.all(each => each.number.written == "{number}c" and is_listed(number, each.street))
+  if slips.is_empty() and is_listed(number, street) { expect not offered.is_empty() }
 }

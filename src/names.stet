@@ -1,4 +1,5 @@
 // The names of streets and towns, in a form where abbreviations make no difference.
+import ./typos
 import ./words
 
 // In each list of spellings, the first is the one that the others become.
@@ -68,7 +69,8 @@ fn standard(word: Str) -> Text {
 // A name's words are run together, so that "Ever Green" is "Evergreen".
 pub data Name {
   letters: Text,
-  numbers: Text,  // the words that have digits, kept apart so that "1 2" isn't "12"
+  numbers: Text,      // the words that have digits, kept apart so that "1 2" isn't "12"
+  short_words: Text,  // the words of one or two letters
 }
 
 pub fn Name.of(all: [Text]) -> Name {
@@ -76,7 +78,31 @@ pub fn Name.of(all: [Text]) -> Name {
   Name {
     letters: spelled.join(""),
     numbers: spelled.filter(word => words.has_digit(word)).join(" "),
+    short_words: all.filter(word => word.size <= 2).map(word => standard(word)).join(" "),
   }
+}
+
+// Returns how many typos apart two names are, or none if they're different names. A number or a
+// short word can't be misspelled: 15th isn't 16th, and Avenue A isn't Avenue B.
+pub fn Name.typos_from(self, other: Name, limit: Int) -> Int? {
+  if @numbers != other.numbers { return none }
+  if @letters == other.letters { return 0 }
+  if @short_words != other.short_words { return none }
+  typos.count(@letters, other.letters, limit)
+}
+
+// If a street's last word is a misspelled kind, such as "Stret", returns its words with that
+// mended.
+pub fn with_kind_corrected(all: [Text]) -> List<Text>? {
+  last = try all.last()
+  if all.size < 2 or last.size < 4 or standard_words.has(last) { return none }
+  for spelling, _ in kinds {
+    if spelling.size >= 4 and typos.count(last, spelling, 1) is not none {
+      return all[..all.size - 1] + [spelling]
+    }
+  }
+
+  none
 }
 
 // "N Main St" has the direction "north", the base "main" and the kind "st". The direction and the

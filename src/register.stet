@@ -3,6 +3,7 @@ import csv
 import ./house_numbers { Range, Side }
 import ./names { Name, StreetName }
 import ./scoring { Place }
+import ./typos
 import ./words
 
 // The part of a street that has one postcode.
@@ -15,18 +16,25 @@ pub data Entry { street: Frozen<Street>, name: StreetName, place: Place }
 
 pub type Register {
   pub readonly entries: List<Entry> = [],
+  pub readonly towns: Set<Text> = Set(),  // each with and without its region
+  bases: typos.Index = typos.Index.new(),
   by_base: Map<Text, List<Int>> = Map(),  // positions in `entries`
 }
 
 fn Register.add(edit self, take street: Street) {
   name = StreetName.of(words.of(street.name))
   place = Place.of(street.town, street.region, street.postcode)
+  @towns.add(place.town.letters)
+  @towns.add(place.town_and_region.letters)
+  if not @by_base.has(name.base.letters) { @bases.add(name.base.letters) }
   @by_base.get_or_insert(name.base.letters, []).push(@entries.size)
   @entries.push(Entry { street: Frozen.of(street), name, place })
 }
 
 // The positions of the entries that are worth scoring against a street with this base.
-pub fn Register.find(self, base: Name) -> List<Int> { @by_base.get(base.letters) else [] }
+pub fn Register.find(self, base: Name) -> List<Int> {
+  @bases.near(base.letters, scoring.typo_limit(base)).flat_map(near => @by_base[near])
+}
 
 data Row is csv.Csv {
   street: Text,

@@ -16,27 +16,51 @@ pub fn Place.of(town: Str, region: Str, postcode: Str) -> Place {
 }
 
 // What a reading asks for.
-pub data Query { street: StreetName, town: Name, postcode: List<Text> }
+pub data Query {
+  street: StreetName,
+  is_kind_corrected: Bool = false,
+  town: Name,
+  is_town_known: Bool,  // The register has this town, so it's no misspelling of another.
+  postcode: List<Text>,
+}
 
-pub fn Query.of(reading: Reading) -> Query {
-  Query {
+// A word that looks like a misspelled kind may be part of the name, so there can be two queries.
+pub fn queries(reading: Reading, known_towns: Set<Text>) -> List<Query> {
+  town = Name.of(reading.town)
+  query = Query {
     street: StreetName.of(reading.street),
-    town: Name.of(reading.town),
+    town,
+    is_town_known: known_towns.has(town.letters),
     postcode: reading.postcode,
   }
+
+  corrected = names.with_kind_corrected(reading.street) else return [query]
+  [query, Query { ..query, street: StreetName.of(corrected), is_kind_corrected: true }]
+}
+
+// How many typos the base of a street's name may have, as the address spells it.
+pub fn typo_limit(base: Name) -> Int {
+  if base.letters.size >= 7 { 2 } else { 1 }
 }
 
 // A part is `missing` if the address leaves it out, and `extra` if only the address has it.
-type Agreement = same | missing | extra | different
+type Agreement = same | misspelled | missing | extra | different
 
 fn compare(given: Str, listed: Str) -> Agreement {
   if given == listed { return :same }
   if given.is_empty() { :missing } else if listed.is_empty() { :extra } else { :different }
 }
 
-fn compare_towns(given: Name, place: Place) -> Agreement {
-  if given == place.town or given == place.town_and_region { return :same }
-  if given.letters.is_empty() { :missing } else { :different }
+fn compare_towns(query: Query, place: Place) -> Agreement {
+  if query.town.letters.is_empty() { return :missing }
+  alone = query.town.typos_from(place.town, 1)
+  with_region = query.town.typos_from(place.town_and_region, 1)
+  if alone == 0 or with_region == 0 { return :same }
+  if query.is_town_known or (alone is none and with_region is none) {
+    :different
+  } else {
+    :misspelled
+  }
 }
 
 fn compare_postcodes(given: [Text], listed: [Text]) -> Agreement {
@@ -49,30 +73,41 @@ fn compare_postcodes(given: [Text], listed: [Text]) -> Agreement {
 
 // Anything that contradicts the register costs 25 or more, which is too much for a clear match.
 table street_part_cost(agreement: Agreement) -> Int {
-  :same                => 0
-  :missing             => 10
-  :extra or :different => 25
+  :same                   => 0
+  :misspelled or :missing => 10
+  :extra or :different    => 25
+}
+
+// Two typos often make another real name, as with Eastfield and Westfield. So does one in a very
+// short name.
+table base_cost(typos: Int, is_short: Bool) -> Int {
+  0 | _     => 0
+  1 | false => 10
+  1 | true  => 15
+  _ | _     => 25
 }
 
 // A wrong town or postcode is worth a question only if the other one is right.
 table place_cost(town: Agreement, postcode: Agreement) -> Int {
-  :same    | :same    => 0
-  :same    | :missing => 5
-  :missing | :same    => 5
-  :missing | :missing => 10
-  :same    | _        => 25
-  _        | :same    => 25
-  _        | _        => 50
+  :same       | :same    => 0
+  :same       | :missing => 5
+  :same       | _        => 25
+  :misspelled | :same    => 10
+  :misspelled | :missing => 15
+  :misspelled | _        => 35
+  :missing    | :same    => 5
+  :missing    | :missing => 10
+  _           | :same    => 25
+  _           | _        => 50
 }
 
 // Returns none if the address names some other street.
 pub fn score(query: Query, street: StreetName, place: Place) -> Int? {
-  if query.street.base != street.base { return none }
+  typos = try query.street.base.typos_from(street.base, typo_limit(query.street.base))
   100
+    - base_cost(typos, street.base.letters.size <= 4)
+    - street_part_cost(if query.is_kind_corrected { :misspelled } else { :same })
     - street_part_cost(compare(query.street.kind, street.kind))
     - street_part_cost(compare(query.street.direction, street.direction))
-    - place_cost(
-      compare_towns(query.town, place),
-      compare_postcodes(query.postcode, place.postcode),
-    )
+    - place_cost(compare_towns(query, place), compare_postcodes(query.postcode, place.postcode))
 }

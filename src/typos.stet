@@ -27,6 +27,8 @@ type Shelf { names: List<Text> = [], letter_sets: List<u32> = [] }
 
 pub type Index { by_size: Map<Int, Shelf> = Map() }
 
+pub fn Index.new() -> Index { Index {} }
+
 // A bit for each letter that a name has. Other bytes share those bits.
 fn letter_set(name: [u8]) -> u32 {
   var set: u32 = 0
