@@ -1,5 +1,6 @@
 // These tests run the real main on a simulated network and clock.
 import json
+import tasks
 import server/scenarios { checkpoint, run_command, send_sigterm, write_bytes }
 
 const sample_register: [u8] = embed "../sample/register.csv"
@@ -24,11 +25,35 @@ fn batch(texts: [Str]) -> Text {
   `{"type":"batch","addresses":[` + addresses.join(",") + "]}\n"
 }
 
+fn choose(ticket: Int, candidate: Int) -> Text {
+  "\{\"type\":\"choose\",\"ticket\":{ticket},\"candidate\":{candidate}}\n"
+}
+
+// The main fields of each message, as in "result 0 matched clear 12 High Street".
+fn briefly(messages: Str) -> List<Text> {
+  messages.lines().map(line => {
+    message = json.parse(line)
+    address = message.at("address")
+    parts = [
+      message.at("type").opt_text(),
+      message.at("ticket").opt_int().map(ticket => "{ticket}"),
+      message.at("status").opt_text(),
+      message.at("reason").opt_text(),
+      address.at("number").opt_text(),
+      address.at("street").opt_text(),
+    ]
+    parts.filter_map(part => part).join(" ")
+  })
+}
+
+const easy = "742 Evergreen Terrace"
+const contested = "12 Maple, Springfield"  // Maple Avenue or Maple Court
+
 test "each address in a batch gets a result" with scenarios {
   with_server(() => {
     expect send("a", batch(["742 Evergreen Terrace", "743 Evergreen Terrace"])).lines() == [
-      `{"type":"result","id":"742 Evergreen Terrace","status":"matched","address":{"number":"742","street":"Evergreen Terrace","town":"Springfield","region":"IL","postcode":"62704","score":90}}`,
-      `{"type":"result","id":"743 Evergreen Terrace","status":"unmatched","reason":"no_such_number"}`,
+      `{"type":"result","ticket":0,"id":"742 Evergreen Terrace","status":"matched","reason":"clear","address":{"number":"742","street":"Evergreen Terrace","town":"Springfield","region":"IL","postcode":"62704","score":90}}`,
+      `{"type":"result","ticket":1,"id":"743 Evergreen Terrace","status":"unmatched","reason":"no_such_number"}`,
     ]
   })
 }
@@ -38,6 +63,53 @@ test "a result keeps the flat and the house number as they were written" with sc
     expect send("a", batch(["Flat 2, 7b CAFE ROW st albans"])).contains(
       `"address":{"extra":"Flat 2","number":"7b","street":"Café Row","town":"St Albans","postcode":"AL1 3LD","score":95}`
     )
+  })
+}
+
+test "a question lists the candidates" with scenarios {
+  with_server(() => {
+    expect send("a", batch([contested])).lines() == [
+      `{"type":"question","ticket":0,"id":"12 Maple, Springfield","candidates":[`
+        + `{"number":"12","street":"Maple Avenue","town":"Springfield","region":"IL","postcode":"62704","score":85},`
+        + `{"number":"12","street":"Maple Court","town":"Springfield","region":"IL","postcode":"62704","score":85}],"omitted":0}`,
+    ]
+  })
+}
+
+test "the rest carry on while a question is open, and answers may come in any order"
+    with scenarios {
+  with_server(() => {
+    expect briefly(send("a", batch([contested, easy]) + batch(["7 Maple", "9 Maple", "3 Maple"])))
+      == [
+        "question 0",
+        "result 1 matched clear 742 Evergreen Terrace",
+        "question 2",
+        "question 3",
+        "question 4",
+      ]
+    expect briefly(send("a", choose(2, 0) + choose(0, 2) + choose(0, 1) + choose(0, 0))) == [
+      "result 2 matched chosen 7 Maple Avenue",
+      "refused 0 no_such_candidate",
+      "result 0 matched chosen 12 Maple Court",
+      "refused 0 no_open_question",
+    ]
+    expect briefly(
+      send("a", `{"type":"skip","ticket":4}` + "\n" + `{"type":"reject","ticket":3}` + "\n")
+    ) == ["result 4 ambiguous skipped", "result 3 unmatched rejected"]
+  })
+}
+
+test "tools that work at the same time each answer their own questions" with scenarios {
+  with_server(() => {
+    replies = simulate(only: [], () => tasks.map_index(3, i => {
+      send("tool-{i}", batch(["{i + 1} Maple"])) + send("tool-{i}", choose(0, i % 2))
+    }))
+
+    expect replies.map(reply => briefly(reply)) == [
+      ["question 0", "result 0 matched chosen 1 Maple Avenue"],
+      ["question 0", "result 0 matched chosen 2 Maple Court"],
+      ["question 0", "result 0 matched chosen 3 Maple Avenue"],
+    ]
   })
 }
 

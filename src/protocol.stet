@@ -1,6 +1,7 @@
 // What goes over the wire, which is a JSON object on each line. README.md describes each message.
 import json { Json }
-import ./matching { Candidate, Contest, Verdict }
+import ./desk { Question, Refusal, Result, Ticket }
+import ./matching { Candidate }
 
 pub const max_line_size = 1 << 20
 
@@ -9,8 +10,10 @@ pub type Id = Text where it.size <= 200
 
 pub data Submitted { id: Id, text: Text }
 pub data Batch { addresses: List<Submitted> }
+pub data Choice { ticket: Ticket, candidate: Int }
+pub data About { ticket: Ticket }
 
-pub type Request = batch(Batch)
+pub type Request = batch(Batch) | choose(Choice) | reject(About) | skip(About)
 pub Request is Json { tag = :member("type") }
 
 data Address {
@@ -25,18 +28,26 @@ data Address {
 
 type Status = matched | ambiguous | unmatched
 
-data Result {
+data ResultBody {
+  ticket: Ticket,
   id: Text,
   status: Status,
-  reason: Text? = none,
+  reason: Text,
   address: Address? = none,
   candidates: List<Address>? = none,
   omitted: Int? = none,
 }
 
-data Goodbye { reason: Text, detail: Text? }
+data QuestionBody { ticket: Ticket, id: Text, candidates: List<Address>, omitted: Int }
+data RefusedBody { ticket: Ticket, reason: Refusal }
+data GoodbyeBody { reason: Text, detail: Text? }
 
-type Message = result(Result) | goodbye(Goodbye)
+type Message =
+  | result(ResultBody)
+  | question(QuestionBody)
+  | refused(RefusedBody)
+  | goodbye(GoodbyeBody)
+
 Message is Json { tag = :member("type") }
 
 fn Message.line(self) -> Text { "{json.encode(self)}\n" }
@@ -57,21 +68,50 @@ fn address_of(candidate: Candidate) -> Address {
   }
 }
 
-pub fn result_line(id: Str, verdict: Verdict) -> Text {
-  Message.result(match verdict {
-    :clear(candidate) => Result { id, status: :matched, address: address_of(candidate) }
-    :contest(Contest { candidates, omitted }) => Result {
+fn body_of(finished: Result) -> ResultBody {
+  Result { ticket, id, outcome } = finished
+  match outcome {
+    :clear(it) => ResultBody {
+      ticket,
+      id,
+      status: :matched,
+      reason: "clear",
+      address: address_of(it),
+    }
+    :chosen(it) => ResultBody {
+      ticket,
+      id,
+      status: :matched,
+      reason: "chosen",
+      address: address_of(it),
+    }
+    :ambiguous(contest, why) => ResultBody {
+      ticket,
       id,
       status: :ambiguous,
-      candidates: candidates.map(address_of),
-      omitted,
+      reason: why.name,
+      candidates: contest.candidates.map(address_of),
+      omitted: contest.omitted,
     }
-    :unreadable(why) => Result { id, status: :unmatched, reason: why.name }
-    :no_such_street => Result { id, status: :unmatched, reason: "no_such_street" }
-    :no_such_number => Result { id, status: :unmatched, reason: "no_such_number" }
-  }).line()
+    :unreadable(why) => ResultBody { ticket, id, status: :unmatched, reason: why.name }
+    :no_such_street => ResultBody { ticket, id, status: :unmatched, reason: "no_such_street" }
+    :no_such_number => ResultBody { ticket, id, status: :unmatched, reason: "no_such_number" }
+    :rejected => ResultBody { ticket, id, status: :unmatched, reason: "rejected" }
+  }
+}
+
+pub fn result_line(finished: Result) -> Text { Message.result(body_of(finished)).line() }
+
+pub fn question_line(question: Question) -> Text {
+  Question { ticket, id, contest } = question
+  candidates = contest.candidates.map(address_of)
+  Message.question(QuestionBody { ticket, id, candidates, omitted: contest.omitted }).line()
+}
+
+pub fn refused_line(ticket: Ticket, reason: Refusal) -> Text {
+  Message.refused(RefusedBody { ticket, reason }).line()
 }
 
 pub fn goodbye_line(reason: Str, take detail: Text? = none) -> Text {
-  Message.goodbye(Goodbye { reason, detail }).line()
+  Message.goodbye(GoodbyeBody { reason, detail }).line()
 }
