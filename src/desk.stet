@@ -6,10 +6,10 @@ import ./matching { Candidate, Contest, Verdict }
 // A connection's addresses are numbered from 0, in the order that they were submitted.
 pub type Ticket = Int
 
-pub data Question { ticket: Ticket, id: Text, contest: Contest }
+pub data Question { ticket: Ticket, id: Text, contest: Contest, deadline: MonotonicTime }
 
 // Why a contest was left undecided.
-pub type Undecided = skipped | too_many_questions
+pub type Undecided = skipped | timed_out | input_ended | too_many_questions
 
 pub type Outcome =
   | clear(Candidate)
@@ -30,18 +30,24 @@ pub type Answer = choose(Int) | reject | skip
 
 pub type Refusal = no_open_question | no_such_candidate
 
-pub type Desk { max_open: Size, next_ticket: Size = 0, open: Map<Ticket, Question> = Map() }
+pub type Desk {
+  max_open: Size,
+  next_ticket: Size = 0,
+  open: Map<Ticket, Question> = Map(),
+  oldest: Size = 0,  // No earlier ticket has an open question.
+}
 
 pub fn Desk.new(max_open: Size) -> Desk { Desk { max_open } }
 
-pub fn Desk.submit(edit self, id: Str, take verdict: Verdict) -> Step {
+// Questions expire in the order that they were asked, so `deadline` shouldn't go back.
+pub fn Desk.submit(edit self, id: Str, take verdict: Verdict, deadline: MonotonicTime) -> Step {
   ticket = @next_ticket
   @next_ticket += 1
   outcome: Outcome = match take verdict {
     :clear(candidate) => :clear(candidate)
     :contest(contest) if @open.size >= @max_open => :ambiguous(contest, :too_many_questions)
     :contest(contest) => {
-      question = Question { ticket, id, contest }
+      question = Question { ticket, id, contest, deadline }
       @open[ticket] = question
       return :asked(question)
     }
@@ -65,4 +71,22 @@ pub fn Desk.answer(edit self, ticket: Ticket, answer: Answer) -> Result fails Re
   finished = Result { ticket, id: question.id, outcome }
   @open.swap_remove(ticket)
   finished
+}
+
+// When the oldest open question expires, or none if no question is open.
+pub fn Desk.next_deadline(edit self) -> MonotonicTime? {
+  while @oldest < @next_ticket and not @open.has(@oldest) { @oldest += 1 }
+  @open.get(@oldest)?.deadline
+}
+
+// Marks the oldest open question's address as ambiguous. Returns none if no question is open.
+pub fn Desk.give_up(edit self, why: Undecided) -> Result? {
+  _ = try @next_deadline()
+  Question { ticket, id, contest, .. } = try @open.swap_remove(@oldest)
+  Result { ticket, id, outcome: :ambiguous(contest, why) }
+}
+
+// Gives up on the oldest open question, if its time has run out.
+pub fn Desk.expire(edit self, now: MonotonicTime) -> Result? {
+  if (try @next_deadline()) <= now { @give_up(:timed_out) } else { none }
 }

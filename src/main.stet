@@ -1,4 +1,4 @@
-// address-desk --listen HOST:PORT --register FILE
+// address-desk --listen HOST:PORT --register FILE [--answer-timeout 30s]
 //
 // Matches postal addresses against a street register. README.md describes the protocol.
 
@@ -10,9 +10,12 @@ import server/listener
 import ./register { Register }
 import ./talk
 
+type AnswerTimeout = Duration where it > 0s
+
 data Options is cli.Cli {
-  listen: net.Address,  // where tools connect
-  register: cli.File,   // the street register, as CSV
+  listen: net.Address,                  // where tools connect
+  register: cli.File,                   // the street register, as CSV
+  answer_timeout: AnswerTimeout = 30s,  // how long a question stays open
 }
 
 // The exit code is 2 for a bad option, and 1 for any other failure.
@@ -24,7 +27,7 @@ fn main() {
     options.listen.port,
     talk.options,
     port => Console.line("listening on {options.listen.line_with_port(port)}"),
-    connection => talk.handle_connection(edit connection, register),
+    connection => talk.handle_connection(edit connection, register, options.answer_timeout),
     talk.send_goodbye,
   )
   if not has_listened { tasks.quit(1) }

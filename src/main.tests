@@ -1,14 +1,14 @@
 // These tests run the real main on a simulated network and clock.
 import json
 import tasks
-import server/scenarios { checkpoint, run_command, send_sigterm, write_bytes }
+import server/scenarios { checkpoint, run_command, send_sigterm, wait, write_bytes }
 
 const sample_register: [u8] = embed "../sample/register.csv"
 
-fn with_server(scenario: fn()) {
+fn with_server(flags: [Str] = [], scenario: fn()) {
   scenarios.run(
     main,
-    settings: ["--listen", "127.0.0.1:8090", "--register", "register.csv"],
+    settings: ["--listen", "127.0.0.1:8090", "--register", "register.csv"] + flags,
     files: [("register.csv", sample_register)],
     scenario,
   )
@@ -113,11 +113,67 @@ test "tools that work at the same time each answer their own questions" with sce
   })
 }
 
-test "a bad line closes the connection" with scenarios {
+test "an unanswered question leaves the address ambiguous, and a late answer is refused"
+    with scenarios {
   with_server(() => {
-    reply = write_bytes("a", "hello\n" + batch(["742 Evergreen Terrace"]), 1s)
-    expect reply.bytes().starts_with(`{"type":"goodbye","reason":"bad_message"`)
-    expect reply.bytes().utf8_lossy().lines().size == 1 and reply.is_closed()
+    expect briefly(send("a", batch([contested]))) == ["question 0"]
+    wait(28s)
+    expect briefly(send("a", batch([contested]))) == ["question 1"]
+    wait(2s)
+    expired = send("a", "")
+    expect briefly(expired) == ["result 0 ambiguous timed_out"]
+    expect json.parse(expired).at("candidates").item(1).at("street").text() == "Maple Court"
+    expect briefly(send("a", choose(0, 0) + choose(1, 0)))
+      == ["refused 0 no_open_question", "result 1 matched chosen 12 Maple Avenue"]
+    wait(40s)
+    expect send("a", "") == ""
+  })
+}
+
+test "a question expires while half of a line has arrived, and the line is read later"
+    with scenarios {
+  with_server(() => {
+    line = batch([easy])
+    expect briefly(send("a", batch([contested]) + line[..20])) == ["question 0"]
+    wait(31s)
+    expect briefly(send("a", "")) == ["result 0 ambiguous timed_out"]
+    expect briefly(send("a", line[20..])) == ["result 1 matched clear 742 Evergreen Terrace"]
+  })
+}
+
+// Sends text, and returns the messages that come before the server closes the connection.
+fn last_words(connection: Str, text: Str) -> List<Text> {
+  reply = write_bytes(connection, text, 1s)
+  expect reply.is_closed()
+  briefly(reply.bytes().utf8_lossy())
+}
+
+test "a bad line closes the connection, once the addresses before it have results" with scenarios {
+  bad = each("hello", `{"type":"choose","ticket":0}`, `{"type":"batch","addresses":[{"id":"a"}]}`)
+  with_server(() => {
+    expect last_words("a", batch([contested]) + bad + "\n" + batch([easy]))
+      == ["question 0", "result 0 ambiguous input_ended", "goodbye bad_message"]
+  })
+}
+
+test "so does a line that's too long" with scenarios {
+  ending = each("", "\n")
+  with_server(() => {
+    expect briefly(send("a", batch([contested]))) == ["question 0"]
+    expect last_words("a", "x".repeat((1 << 20) + 1) + ending)
+      == ["result 0 ambiguous input_ended", "goodbye line_too_long"]
+  })
+}
+
+test "a silent tool is disconnected, but not while it has time to answer" with scenarios {
+  with_server(["--answer-timeout", "5m"], () => {
+    _ = send("silent", batch([easy]))
+    _ = send("thinking", batch([contested]))
+    _ = send("stalled", batch([contested]) + `{"type":`)
+    wait(4m)
+    expect last_words("silent", "") == ["goodbye idle"]
+    expect last_words("stalled", "") == ["result 0 ambiguous input_ended", "goodbye idle"]
+    expect briefly(send("thinking", choose(0, 0))) == ["result 0 matched chosen 12 Maple Avenue"]
   })
 }
 

@@ -103,7 +103,7 @@ fn body_of(finished: Result) -> ResultBody {
 pub fn result_line(finished: Result) -> Text { Message.result(body_of(finished)).line() }
 
 pub fn question_line(question: Question) -> Text {
-  Question { ticket, id, contest } = question
+  Question { ticket, id, contest, .. } = question
   candidates = contest.candidates.map(address_of)
   Message.question(QuestionBody { ticket, id, candidates, omitted: contest.omitted }).line()
 }

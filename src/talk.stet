@@ -2,13 +2,16 @@
 import json
 import net
 import tasks
-import server/listener
-import ./desk { Answer, Desk, Ticket }
+import server/listener { EndReason }
+import ./desk { Answer, Desk, Ticket, Undecided }
 import ./matching
 import ./protocol { Request }
 import ./register { Register }
 
 const max_open_questions = 20_000
+const max_unread_size = 4 << 20  // How much a tool may send ahead while it isn't reading.
+const max_unsent_size = 8 << 10  // A long batch's replies go out in pieces of about this size.
+const never_woken = tasks.Notify.new()
 
 pub const options: listener.Options = listener.Options {
   shutdown_timeout: 4s,
@@ -17,42 +20,123 @@ pub const options: listener.Options = listener.Options {
   limits: tasks.Limits { cpu: :per_slice(10s), memory: 64 << 20 },
 }
 
-pub fn handle_connection(edit connection: listener.Connection, register: Register) {
-  var desk = Desk.new(max_open_questions)
+type Session {
+  register: read Register,
+  answer_timeout: Duration,
+  desk: Desk = Desk.new(max_open_questions),
+  unsent: Text = "",
+}
+
+data BadMessage { detail: Text }
+
+pub fn handle_connection(
+  edit connection: listener.Connection,
+  register: Register,
+  answer_timeout: Duration,
+) {
+  var session = Session { register, answer_timeout }
+
+  // However the input ends, no answer can come after that, so the open questions get their results.
+  session.converse(edit connection) catch e {
+    if e is EndReason(:aborted) { fail EndReason.aborted }
+    session.give_up_all(edit connection, :input_ended)
+    match e {
+      EndReason(reason) => fail reason
+      BadMessage(bad) => session.unsent.add(protocol.goodbye_line("bad_message", bad.detail))
+    }
+  }
+
+  session.give_up_all(edit connection, :input_ended)
+}
+
+// Returns when the tool has closed its sending side.
+fn Session.converse(edit self, edit connection: listener.Connection) {
   loop {
-    connection.mark_idle()
-    line = connection.read_line(protocol.max_line_size)
+    is_open = @wait(edit connection)
 
-    // A bad line closes the connection, since the client may be speaking some other protocol.
-    request = json.decode_strict<Request>(line) catch e {
-      return connection.send(protocol.goodbye_line("bad_message", "{e}"))
+    // The time is read first, so an answer that has arrived isn't made late by a batch before it.
+    now = Clock.monotonic()
+    buffered = connection.buffered()
+    size = if is_open { (buffered.find_last('\n') else -1) + 1 } else { buffered.size }
+    is_too_long = buffered.size - size > protocol.max_line_size
+    lines = copy buffered[..size]
+    connection.skip(size)
+    for line in lines.split('\n') { @handle_line(edit connection, line) }
+    if is_too_long { fail EndReason.too_long }
+
+    while @desk.expire(now) is some(expired) {
+      @say(edit connection, protocol.result_line(expired))
     }
 
-    match request {
-      :batch(batch) => for address in batch.addresses {
-        connection.send(submit(edit desk, register, address))
-      }
-      :choose(choice) =>
-        connection.send(answer(edit desk, choice.ticket, :choose(choice.candidate)))
-      :reject(about) => connection.send(answer(edit desk, about.ticket, :reject))
-      :skip(about) => connection.send(answer(edit desk, about.ticket, :skip))
-    }
+    @flush(edit connection)
+    if not is_open { return }
   }
 }
 
-fn submit(edit desk: Desk, register: Register, address: protocol.Submitted) -> Text {
-  match desk.submit(address.id, matching.judge(register, address.text)) {
+// Waits for input, or for a question to expire. Returns false if there will be no more input.
+fn Session.wait(edit self, edit connection: listener.Connection) -> Bool {
+  if connection.buffered().has('\n') { return true }  // Lines arrive during a flush, too.
+  deadline = @desk.next_deadline()
+  if deadline is none { connection.mark_idle() }
+  timeout = deadline.map(it => it - Clock.monotonic()) else connection.idle_timeout
+  event = connection.wait_for_more_input_or(never_woken, timeout, () => false) catch :closed {
+    return false
+  }
+
+  if event is :timed_out and deadline is none { fail EndReason.idle }
+  true
+}
+
+fn Session.handle_line(edit self, edit connection: listener.Connection, line: [u8]) {
+  if line.size > protocol.max_line_size { fail EndReason.too_long }
+  if line.trim().is_empty() { return }
+
+  // A bad line ends the connection, since the client may be speaking some other protocol.
+  request = json.decode_strict<Request>(line) catch e { fail BadMessage { detail: "{e}" } }
+  match request {
+    :batch(batch) => for address in batch.addresses { @say(edit connection, @submit(address)) }
+    :choose(choice) => @say(edit connection, @answer(choice.ticket, :choose(choice.candidate)))
+    :reject(about) => @say(edit connection, @answer(about.ticket, :reject))
+    :skip(about) => @say(edit connection, @answer(about.ticket, :skip))
+  }
+}
+
+fn Session.submit(edit self, address: protocol.Submitted) -> Text {
+  verdict = matching.judge(@register, address.text)
+  match @desk.submit(address.id, verdict, Clock.monotonic() + @answer_timeout) {
     :finished(finished) => protocol.result_line(finished)
     :asked(question) => protocol.question_line(question)
   }
 }
 
-fn answer(edit desk: Desk, ticket: Ticket, given: Answer) -> Text {
-  protocol.result_line(desk.answer(ticket, given)) catch why { protocol.refused_line(ticket, why) }
+fn Session.answer(edit self, ticket: Ticket, given: Answer) -> Text {
+  protocol.result_line(@desk.answer(ticket, given)) catch why { protocol.refused_line(ticket, why) }
+}
+
+fn Session.give_up_all(edit self, edit connection: listener.Connection, why: Undecided) {
+  while @desk.give_up(why) is some(finished) {
+    @say(edit connection, protocol.result_line(finished))
+  }
+
+  @flush(edit connection)
+  connection.mark_idle()  // Otherwise the listener takes the reply for unfinished, and resets.
+}
+
+fn Session.say(edit self, edit connection: listener.Connection, line: Str) {
+  @unsent.add(line)
+  if @unsent.size >= max_unsent_size {
+    @flush(edit connection)
+    _ = tasks.yield_now()  // so that a long batch doesn't hold up the other connections
+  }
+}
+
+fn Session.flush(edit self, edit connection: listener.Connection) {
+  if not @unsent.is_empty() { connection.send_while_reading(@unsent, max_unread_size) }
+  @unsent.clear()
 }
 
 // The listener calls this whenever a connection ends, unless handle_connection returned normally.
-pub fn send_goodbye(socket: net.Conn, reason: listener.EndReason) {
+pub fn send_goodbye(socket: net.Conn, reason: EndReason) {
   word = match reason {
     :full => "full"
     :idle => "idle"
