@@ -9,7 +9,7 @@ pub type Ticket = Int
 pub data Question { ticket: Ticket, id: Text, contest: Contest, deadline: MonotonicTime }
 
 // Why a contest was left undecided.
-pub type Undecided = skipped | timed_out | input_ended | too_many_questions
+pub type Undecided = skipped | timed_out | input_ended | shutdown | too_many_questions
 
 pub type Outcome =
   | clear(Candidate)
@@ -19,6 +19,7 @@ pub type Outcome =
   | no_such_street
   | no_such_number
   | rejected
+  | unchecked  // The server was shutting down.
 
 pub data Result { ticket: Ticket, id: Text, outcome: Outcome }
 
@@ -57,6 +58,12 @@ pub fn Desk.submit(edit self, id: Str, take verdict: Verdict, deadline: Monotoni
   }
 
   :finished(Result { ticket, id, outcome })
+}
+
+// Finishes an address that there's no time to match.
+pub fn Desk.turn_away(edit self, id: Str) -> Result {
+  @next_ticket += 1
+  Result { ticket: @next_ticket - 1, id, outcome: :unchecked }
 }
 
 // An answer that's refused changes nothing, so the caller can try again.

@@ -1,5 +1,6 @@
 // These tests run the real main on a simulated network and clock.
 import json
+import net
 import tasks
 import server/scenarios { checkpoint, run_command, send_sigterm, wait, write_bytes }
 
@@ -185,6 +186,60 @@ test "a shutdown doesn't wait for an idle tool" with scenarios {
     expect since.exit_codes() == [0]
     expect checkpoint().at - since.at < 1000
     expect send("a", "") == `{"type":"goodbye","reason":"shutdown"}` + "\n"
+  })
+}
+
+test "a shutdown leaves open questions ambiguous" with scenarios {
+  with_server(() => {
+    expect briefly(send("a", batch([contested]))) == ["question 0"]
+    since = checkpoint()
+    send_sigterm()
+    expect since.exit_codes() == [0]
+    expect last_words("a", "") == ["result 0 ambiguous shutdown", "goodbye shutdown"]
+  })
+}
+
+fn read_to_end(socket: net.Conn) -> List<Text> {
+  var received = List<u8>()
+  while socket.next() is some(bytes) { received.append(bytes) }
+  briefly(received.utf8_lossy())
+}
+
+test "a tool that closes its sending side gets every result, even without a last newline"
+    with scenarios {
+  with_server(() => {
+    socket = net.connect("127.0.0.1", 8090)
+    socket.add(batch([contested, easy]).trim())
+    _ = Net.shutdown(socket)
+    expect read_to_end(socket) == [
+      "question 0",
+      "result 1 matched clear 742 Evergreen Terrace",
+      "result 0 ambiguous input_ended",
+    ]
+  })
+}
+
+// The server is held up partway through the batch, because the tool isn't reading.
+test "a shutdown in the middle of a batch still gives each address one result" with scenarios {
+  with_server(() => {
+    texts = List.filled_by(1000, i => if i % 2 == 0 { easy } else { contested })
+    socket = net.connect("127.0.0.1", 8090)
+    socket.add(batch(texts))
+    wait(1s)
+    (_, messages) = tasks.all(
+      () => send_sigterm(),
+      () => {
+        _ = tasks.sleep(500ms)
+        read_to_end(socket)
+      },
+    )
+
+    results = messages.filter(message => message.starts_with("result"))
+    expect results.filter_map(it => it.words().get(1)?.to_int()).sorted()
+      == List.filled_by(1000, i => i)
+    expect results.has("result 1 ambiguous shutdown")
+      and results.has("result 999 unchecked shutdown")
+    expect messages.last() == "goodbye shutdown"
   })
 }
 

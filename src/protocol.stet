@@ -26,7 +26,7 @@ data Address {
   score: Int,
 }
 
-type Status = matched | ambiguous | unmatched
+type Status = matched | ambiguous | unmatched | unchecked
 
 data ResultBody {
   ticket: Ticket,
@@ -97,6 +97,7 @@ fn body_of(finished: Result) -> ResultBody {
     :no_such_street => ResultBody { ticket, id, status: :unmatched, reason: "no_such_street" }
     :no_such_number => ResultBody { ticket, id, status: :unmatched, reason: "no_such_number" }
     :rejected => ResultBody { ticket, id, status: :unmatched, reason: "rejected" }
+    :unchecked => ResultBody { ticket, id, status: :unchecked, reason: "shutdown" }
   }
 }
 

@@ -11,6 +11,7 @@ import ./register { Register }
 const max_open_questions = 20_000
 const max_unread_size = 4 << 20  // How much a tool may send ahead while it isn't reading.
 const max_unsent_size = 8 << 10  // A long batch's replies go out in pieces of about this size.
+const shutdown_check_interval = 250ms
 const never_woken = tasks.Notify.new()
 
 pub const options: listener.Options = listener.Options {
@@ -36,17 +37,27 @@ pub fn handle_connection(
 ) {
   var session = Session { register, answer_timeout }
 
-  // However the input ends, no answer can come after that, so the open questions get their results.
   session.converse(edit connection) catch e {
-    if e is EndReason(:aborted) { fail EndReason.aborted }
-    session.give_up_all(edit connection, :input_ended)
     match e {
-      EndReason(reason) => fail reason
-      BadMessage(bad) => session.unsent.add(protocol.goodbye_line("bad_message", bad.detail))
+      EndReason(reason) => {
+        if reason is not :aborted { session.finish(edit connection) }
+        fail reason
+      }
+      BadMessage(bad) => {
+        session.finish(edit connection)
+        return connection.send(protocol.goodbye_line("bad_message", bad.detail))
+      }
     }
   }
 
-  session.give_up_all(edit connection, :input_ended)
+  session.finish(edit connection)
+}
+
+// However the input ends, no answer can come after that, so the open questions get their results.
+fn Session.finish(edit self, edit connection: listener.Connection) {
+  @give_up_all(edit connection, if listener.is_draining() { :shutdown } else { :input_ended })
+  @flush(edit connection)
+  connection.mark_idle()  // Otherwise the listener takes the reply for unfinished, and resets.
 }
 
 // Returns when the tool has closed its sending side.
@@ -68,6 +79,7 @@ fn Session.converse(edit self, edit connection: listener.Connection) {
       @say(edit connection, protocol.result_line(expired))
     }
 
+    if listener.is_draining() { @give_up_all(edit connection, :shutdown) }
     @flush(edit connection)
     if not is_open { return }
   }
@@ -77,8 +89,12 @@ fn Session.converse(edit self, edit connection: listener.Connection) {
 fn Session.wait(edit self, edit connection: listener.Connection) -> Bool {
   if connection.buffered().has('\n') { return true }  // Lines arrive during a flush, too.
   deadline = @desk.next_deadline()
+
+  // A shutdown cuts off an idle session, and doesn't wake a busy one. So one with open questions
+  // stays busy, and looks for a shutdown itself.
   if deadline is none { connection.mark_idle() }
-  timeout = deadline.map(it => it - Clock.monotonic()) else connection.idle_timeout
+  timeout = deadline.map(it => min(it - Clock.monotonic(), shutdown_check_interval))
+    else connection.idle_timeout
   event = connection.wait_for_more_input_or(never_woken, timeout, () => false) catch :closed {
     return false
   }
@@ -102,6 +118,7 @@ fn Session.handle_line(edit self, edit connection: listener.Connection, line: [u
 }
 
 fn Session.submit(edit self, address: protocol.Submitted) -> Text {
+  if listener.is_draining() { return protocol.result_line(@desk.turn_away(address.id)) }
   verdict = matching.judge(@register, address.text)
   match @desk.submit(address.id, verdict, Clock.monotonic() + @answer_timeout) {
     :finished(finished) => protocol.result_line(finished)
@@ -117,9 +134,6 @@ fn Session.give_up_all(edit self, edit connection: listener.Connection, why: Und
   while @desk.give_up(why) is some(finished) {
     @say(edit connection, protocol.result_line(finished))
   }
-
-  @flush(edit connection)
-  connection.mark_idle()  // Otherwise the listener takes the reply for unfinished, and resets.
 }
 
 fn Session.say(edit self, edit connection: listener.Connection, line: Str) {
