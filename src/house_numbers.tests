@@ -14,6 +14,7 @@ test value_of {
   "12-14"                => none
   "-12"                  => none
   "12½"                  => none
+  "0000000000000000001"  => none
   "99999999999999999999" => none
 }
 

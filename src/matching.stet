@@ -16,7 +16,7 @@ fn Scored.fits(self) -> Bool { @street.has(@number.value) }
 
 // An address that the register has. `extra` and `number` are the customer's own.
 pub type Candidate {
-  pub readonly extra: Text,
+  pub readonly extra: Frozen<Text>,  // shared, since a contest's candidates all have the same
   pub readonly number: HouseNumber,
   pub readonly street: Frozen<Street>,
   pub readonly score: Int,
@@ -34,7 +34,7 @@ pub type Verdict =
 
 pub fn judge(register: Register, text: Str) -> Verdict {
   parts = addresses.split(text) catch why { return :unreadable(why) }
-  decide(parts.extra, score_streets(register, parts))
+  decide(Frozen.of(parts.extra), score_streets(register, parts))
 }
 
 // Scores each street by the reading that suits it best. They're returned in the register's order.
@@ -55,7 +55,7 @@ fn score_streets(register: Register, parts: Parts) -> List<Scored> {
   best.keys().sorted().map(position => best[position])
 }
 
-fn decide(extra: Str, streets: [Scored]) -> Verdict {
+fn decide(extra: Frozen<Text>, streets: [Scored]) -> Verdict {
   if streets.is_empty() { return :no_such_street }
   ranked = streets.filter(scored => scored.fits()).sorted_by(scored => -scored.score)
   best = ranked.first() else return :no_such_number
@@ -70,6 +70,6 @@ fn decide(extra: Str, streets: [Scored]) -> Verdict {
   :contest(Contest { candidates, omitted: ranked.size - candidates.size })
 }
 
-fn candidate(extra: Str, scored: Scored) -> Candidate {
+fn candidate(extra: Frozen<Text>, scored: Scored) -> Candidate {
   Candidate { extra, number: scored.number, street: scored.street, score: scored.score }
 }

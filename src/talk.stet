@@ -138,10 +138,8 @@ fn Session.give_up_all(edit self, edit connection: listener.Connection, why: Und
 
 fn Session.say(edit self, edit connection: listener.Connection, line: Str) {
   @unsent.add(line)
-  if @unsent.size >= max_unsent_size {
-    @flush(edit connection)
-    _ = tasks.yield_now()  // so that a long batch doesn't hold up the other connections
-  }
+  if @unsent.size >= max_unsent_size { @flush(edit connection) }
+  _ = tasks.yield_now()  // so that a long batch doesn't hold up the other connections
 }
 
 fn Session.flush(edit self, edit connection: listener.Connection) {

@@ -12,4 +12,10 @@ pub fn of(text: Str) -> List<Text> {
     .map(word => copy word)
 }
 
-pub fn has_digit(word: Str) -> Bool { word.char_list().any(c => unicode.is_digit(c)) }
+pub fn has_digit(word: Str) -> Bool {
+  for c in word.chars {
+    if unicode.is_digit(c) { return true }
+  }
+
+  false
+}
