@@ -5,12 +5,15 @@ pub type HouseNumber {
   pub readonly written: Text,  // as the customer wrote it, such as "12b"
   pub readonly value: Int,     // what its digits say
 }
+  claim @written.bytes[..@written.bytes.skip(0, digits)].parse_digits(10) == @value
 
 const max_digits = 18  // as many as always fit in an Int
 const digits = ascii_set("0123456789")
 
 // Reads digits and at most one letter after them, as in "12", "12b" or "12 B".
 pub fn HouseNumber.read(word: Str) -> HouseNumber? {
+  claim if result is some(number) { number.written == word }
+
   digit_count = word.bytes.skip(0, digits)
   if digit_count > max_digits or not is_suffix(word.bytes[digit_count..]) { return none }
   HouseNumber { written: word, value: try word.bytes[..digit_count].parse_digits(10) }

@@ -21,6 +21,11 @@ pub type Candidate {
   pub readonly street: Frozen<Street>,
   pub readonly score: Int,
 }
+  // The house number is inside one of the street's ranges, and on that range's side.
+  claim any range in @street.ranges {
+    range.first <= @number.value <= range.last
+      and range.side != if @number.value % 2 == 0 { :odd } else { :even }
+  }
 
 // The best candidates, best first, and how many more there were.
 pub data Contest { candidates: List<Candidate>, omitted: Int }
@@ -32,13 +37,36 @@ pub type Verdict =
   | no_such_street
   | no_such_number
 
+spec fn offered(verdict: Verdict) -> [Candidate] {
+  match verdict {
+    :clear(only) => [only]
+    :contest(contest) => contest.candidates
+    :unreadable(_) | :no_such_street | :no_such_number => []
+  }
+}
+
 pub fn judge(register: Register, text: Str) -> Verdict {
   parts = addresses.split(text) catch why { return :unreadable(why) }
+  match_parts(register, parts)
+}
+
+fn match_parts(register: Register, parts: Parts) -> Verdict {
+  // Matching never changes the house number that was read, and never makes up a street.
+  claim every candidate in offered(result) {
+    parts.readings.any(reading => reading.number == candidate.number)
+      and register.entries.any(entry => entry.street == candidate.street)
+  }
+
   decide(Frozen.of(parts.extra), score_streets(register, parts))
 }
 
 // Scores each street by the reading that suits it best. They're returned in the register's order.
 fn score_streets(register: Register, parts: Parts) -> List<Scored> {
+  claim every scored in result {
+    parts.readings.any(reading => reading.number == scored.number)
+      and register.entries.any(entry => entry.street == scored.street)
+  }
+
   var best = Map<Int, Scored>()
   for reading in parts.readings {
     for query in scoring.queries(reading, register.towns) {
@@ -56,6 +84,21 @@ fn score_streets(register: Register, parts: Parts) -> List<Scored> {
 }
 
 fn decide(extra: Frozen<Text>, streets: [Scored]) -> Verdict {
+  claim every it in offered(result) {
+    streets.has(Scored { number: it.number, street: it.street, score: it.score })
+  }
+
+  // A clear match is strong, no other street with the number is within 10 points of it, and no
+  // street at all is ahead of it.
+  claim if result is :clear(it) {
+    it.score >= 80
+      and streets.count(other => other.fits() and other.score > it.score - 10) == 1
+      and streets.all(other => other.score <= it.score)
+  }
+
+  // If any street has the number, there's a match or something to choose from.
+  claim (offered(result).size > 0) == streets.any(scored => scored.fits())
+
   if streets.is_empty() { return :no_such_street }
   ranked = streets.filter(scored => scored.fits()).sorted_by(scored => -scored.score)
   best = ranked.first() else return :no_such_number
@@ -71,5 +114,7 @@ fn decide(extra: Frozen<Text>, streets: [Scored]) -> Verdict {
 }
 
 fn candidate(extra: Frozen<Text>, scored: Scored) -> Candidate {
+  proved require scored.fits()
+
   Candidate { extra, number: scored.number, street: scored.street, score: scored.score }
 }

@@ -3,6 +3,9 @@
 
 // Returns the fewest typos that turn one text into the other, or none if it's more than `limit`.
 pub fn count(a: [u8], b: [u8], limit: Int) -> Int? {
+  claim terminates
+  decreases a.size + b.size
+
   if (a.size - b.size).abs() > limit { return none }
   var same = 0
   while same < a.size and same < b.size and a[same] == b[same] { same += 1 }
@@ -15,6 +18,7 @@ pub fn count(a: [u8], b: [u8], limit: Int) -> Int? {
   var fewest: Int? = none
   for (from_x, from_y) in [(1, 1), (1, 0), (0, 1), (2, 2)] {
     if from_x == 2 and not is_swapped { continue }
+    // allow(deep-input): each level lowers `limit`, which callers keep small.
     rest = count(x[from_x..], y[from_y..], limit - 1) else continue
     if rest < (fewest else limit + 1) { fewest = rest + 1 }
   }
