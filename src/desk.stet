@@ -35,13 +35,47 @@ pub type Desk {
   max_open: Size,
   next_ticket: Size = 0,
   open: Map<Ticket, Question> = Map(),
-  oldest: Size = 0,  // No earlier ticket has an open question.
+  oldest: Size = 0,                                    // No earlier ticket has an open question.
+  returned: ProofOnly<List<Ticket>> = proof_only([]),  // the ticket of each Result so far
 }
+  // Each ticket has had exactly one result, or else has an open question and has had none.
+  claim every ticket: Ticket {
+    @returned.count(it => it == ticket)
+      == if 0 <= ticket < @next_ticket and not @open.has(ticket) { 1 } else { 0 }
+  }
+  claim every ticket, question in @open {
+    @oldest <= ticket < @next_ticket and question.ticket == ticket
+  }
+  claim @oldest <= @next_ticket and @open.size <= @max_open
 
 pub fn Desk.new(max_open: Size) -> Desk { Desk { max_open } }
 
 // Questions expire in the order that they were asked, so `deadline` shouldn't go back.
 pub fn Desk.submit(edit self, id: Str, take verdict: Verdict, deadline: MonotonicTime) -> Step {
+  claim @next_ticket == old @next_ticket + 1
+  claim match result {
+    :finished(it) =>
+      it.ticket == old @next_ticket and it.id == id and @returned == old @returned + [it.ticket]
+    :asked(it) => it.ticket == old @next_ticket
+      and it.id == id
+      and it.deadline == deadline
+      and @returned == old @returned
+      and @open.get(it.ticket) == it
+      and old verdict == :contest(it.contest)
+  }
+
+  claim every earlier in 0..old @next_ticket { @open.get(earlier) == (old @open).get(earlier) }
+
+  // Only a contest waits, and only a clear match is matched without asking.
+  claim (result is :asked(_)) == (old verdict is :contest(_) and old @open.size < @max_open)
+  claim if result is :finished(it) {
+    match it.outcome {
+      :clear(candidate) => old verdict == :clear(candidate)
+      :chosen(_) => false
+      else => old verdict is not :clear(_)
+    }
+  }
+
   ticket = @next_ticket
   @next_ticket += 1
   outcome: Outcome = match take verdict {
@@ -57,17 +91,46 @@ pub fn Desk.submit(edit self, id: Str, take verdict: Verdict, deadline: Monotoni
     :no_such_number => :no_such_number
   }
 
+  @returned = proof_only(@returned + [ticket])
   :finished(Result { ticket, id, outcome })
 }
 
 // Finishes an address that there's no time to match.
 pub fn Desk.turn_away(edit self, id: Str) -> Result {
+  claim result.ticket == old @next_ticket
+    and result.id == id
+    and @next_ticket == old @next_ticket + 1
+  claim @returned == old @returned + [result.ticket] and identical(@open, old @open)
+
+  @returned = proof_only(@returned + [@next_ticket])
   @next_ticket += 1
   Result { ticket: @next_ticket - 1, id, outcome: :unchecked }
 }
 
 // An answer that's refused changes nothing, so the caller can try again.
 pub fn Desk.answer(edit self, ticket: Ticket, answer: Answer) -> Result fails Refusal {
+  claim succeeds
+    == ((old @open).get(ticket) is some(asked)
+      and if answer is :choose(at) { 0 <= at < asked.contest.candidates.size })
+  claim if fails { identical(self, old self) }
+
+  // The answer completes the address that was asked about, as the caller said, and no other.
+  claim if succeeds {
+    asked = (old @open)[ticket]
+    result.ticket == ticket
+      and result.id == asked.id
+      and @returned == old @returned + [ticket]
+      and result.outcome == match answer {
+        :choose(at) => :chosen(asked.contest.candidates[at])
+        :reject => :rejected
+        :skip => :ambiguous(asked.contest, :skipped)
+      }
+  }
+
+  claim every other: Ticket {
+    other == ticket or @open.get(other) == (old @open).get(other)
+  }
+
   question = @open.get(ticket) else fail :no_open_question
   outcome: Outcome = match answer {
     :choose(at) => :chosen(question.contest.candidates.get(at) else fail :no_such_candidate)
@@ -77,6 +140,7 @@ pub fn Desk.answer(edit self, ticket: Ticket, answer: Answer) -> Result fails Re
 
   finished = Result { ticket, id: question.id, outcome }
   @open.swap_remove(ticket)
+  @returned = proof_only(@returned + [ticket])
   finished
 }
 
@@ -86,14 +150,43 @@ pub fn Desk.next_deadline(edit self) -> MonotonicTime? {
   @open.get(@oldest)?.deadline
 }
 
+// `finished` is an open question's address, marked ambiguous, and nothing else has changed.
+spec fn gave_up(before: Desk, after: Desk, why: Undecided, finished: Result?) -> Bool {
+  it = finished else return after.returned == before.returned and after.open == before.open
+  before.open.get(it.ticket) is some(asked)
+    and it.id == asked.id
+    and it.outcome == :ambiguous(asked.contest, why)
+    and after.returned == before.returned + [it.ticket]
+    and every other: Ticket {
+      other == it.ticket or after.open.get(other) == before.open.get(other)
+    }
+}
+
 // Marks the oldest open question's address as ambiguous. Returns none if no question is open.
 pub fn Desk.give_up(edit self, why: Undecided) -> Result? {
+  claim gave_up(old self, self, why, result)
+
+  // Once this returns none, every address has had exactly one result.
+  claim (result is none) == (old @open).is_empty()
+  claim if result is none {
+    every ticket in 0..@next_ticket { @returned.count(it => it == ticket) == 1 }
+  }
+
   _ = try @next_deadline()
   Question { ticket, id, contest, .. } = try @open.swap_remove(@oldest)
+  @returned = proof_only(@returned + [ticket])
   Result { ticket, id, outcome: :ambiguous(contest, why) }
 }
 
 // Gives up on the oldest open question, if its time has run out.
 pub fn Desk.expire(edit self, now: MonotonicTime) -> Result? {
+  claim gave_up(old self, self, :timed_out, result)
+
+  // No question is cut short, and the oldest doesn't outstay its time.
+  claim if result is some(it) { (old @open)[it.ticket].deadline <= now }
+  claim if result is none and not @open.is_empty() {
+    @open.get(@oldest) is some(it) and now < it.deadline
+  }
+
   if (try @next_deadline()) <= now { @give_up(:timed_out) } else { none }
 }

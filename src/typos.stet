@@ -18,6 +18,7 @@ pub fn count(a: [u8], b: [u8], limit: Int) -> Int? {
   var fewest: Int? = none
   for (from_x, from_y) in [(1, 1), (1, 0), (0, 1), (2, 2)] {
     if from_x == 2 and not is_swapped { continue }
+
     // allow(deep-input): each level lowers `limit`, which callers keep small.
     rest = count(x[from_x..], y[from_y..], limit - 1) else continue
     if rest < (fewest else limit + 1) { fewest = rest + 1 }
