@@ -251,3 +251,61 @@ test "the server doesn't start with a bad register" with scenarios {
     expect ended.stderr.contains("line 2 of the register: first is greater than last")
   })
 }
+
+type SmallTicket = Int where 0 <= it <= 3
+type SmallChoice = Int where 0 <= it <= 2
+type Action = send_easy | send_contested | send_junk | pick(SmallTicket, SmallChoice) | pause
+type Actions = List<Action> where it.size <= 12
+
+// An action takes at most a second and a pause takes 45, so with a timeout of a minute, a question
+// expires during the second pause after it.
+test "the server agrees with a plain list of questions" (actions: Actions) with scenarios {
+  with_server(["--answer-timeout", "1m"], () => {
+    var count = 0, pauses_seen = Map<Int, Int>()
+    for action in actions {
+      var expected = List<Text>()
+      line = match action {
+        :send_easy => {
+          expected.push("result {count} matched clear 742 Evergreen Terrace")
+          batch([easy])
+        }
+        :send_junk => {
+          expected.push("result {count} unmatched no_such_street")
+          batch(["1 Nowhere"])
+        }
+        :send_contested => {
+          expected.push("question {count}")
+          pauses_seen[count] = 0
+          batch([contested])
+        }
+        :pick(ticket, choice) => {
+          expected.push(match (pauses_seen.has(ticket), choice) {
+            (false, _) => "refused {ticket} no_open_question"
+            (true, 0) => "result {ticket} matched chosen 12 Maple Avenue"
+            (true, 1) => "result {ticket} matched chosen 12 Maple Court"
+            (true, _) => "refused {ticket} no_such_candidate"
+          })
+
+          if choice < 2 { pauses_seen.swap_remove(ticket) }
+          choose(ticket, choice)
+        }
+        :pause => {
+          wait(45s)
+          for ticket in pauses_seen.keys().sorted() {
+            pauses_seen[ticket] += 1
+            if pauses_seen[ticket] == 2 { expected.push("result {ticket} ambiguous timed_out") }
+          }
+
+          pauses_seen.retain((_, pauses) => pauses < 2)
+          "\n"  // A blank line keeps the connection from going idle.
+        }
+      }
+
+      if action is :send_easy | :send_junk | :send_contested { count += 1 }
+      expect briefly(send("a", line)) == expected
+    }
+
+    left = pauses_seen.keys().sorted().map(ticket => "result {ticket} ambiguous input_ended")
+    expect last_words("a", "bye\n") == left + ["goodbye bad_message"]
+  })
+}

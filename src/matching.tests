@@ -82,6 +82,7 @@ test "a kind of street isn't taken for a region" {
 test "a typo in the street, its kind or the town still matches" {
   expect verdict("742 Evergren Terrace") == "742 Evergreen Terrace 62704 (80)"
   expect verdict("742 Evergreen Terace, Springfield") == "742 Evergreen Terrace 62704 (85)"
+  expect verdict("30 Maple Ave, Sprngfield") == "30 Maple Avenue 62704 (85)"
   expect verdict("30 Mapel Ave Sprngfield IL 62704") == "30 Maple Avenue 62704 (80)"
 }
 
