@@ -1,12 +1,13 @@
 // One connection's addresses. Each gets a ticket, and then either its result or a question. A
-// question stays open until it's turned into the result. Nothing here waits.
+// question stays open until it's turned into the result. Nothing here waits, and a time is a
+// Duration on whatever clock the caller keeps.
 import ./addresses { Unreadable }
 import ./matching { Candidate, Contest, Verdict }
 
 // A connection's addresses are numbered from 0, in the order that they were submitted.
 pub type Ticket = Int
 
-pub data Question { ticket: Ticket, id: Text, contest: Contest, deadline: MonotonicTime }
+pub data Question { ticket: Ticket, id: Text, contest: Contest, deadline: Duration }
 
 // Why a contest was left undecided.
 pub type Undecided = skipped | timed_out | input_ended | shutdown | too_many_questions
@@ -51,7 +52,7 @@ pub type Desk {
 pub fn Desk.new(max_open: Size) -> Desk { Desk { max_open } }
 
 // Questions expire in the order that they were asked, so `deadline` shouldn't go back.
-pub fn Desk.submit(edit self, id: Str, take verdict: Verdict, deadline: MonotonicTime) -> Step {
+pub fn Desk.submit(edit self, id: Str, take verdict: Verdict, deadline: Duration) -> Step {
   claim @next_ticket == old @next_ticket + 1
   claim match result {
     :finished(it) =>
@@ -145,7 +146,7 @@ pub fn Desk.answer(edit self, ticket: Ticket, answer: Answer) -> Result fails Re
 }
 
 // When the oldest open question expires, or none if no question is open.
-pub fn Desk.next_deadline(edit self) -> MonotonicTime? {
+pub fn Desk.next_deadline(edit self) -> Duration? {
   while @oldest < @next_ticket and not @open.has(@oldest) { @oldest += 1 }
   @open.get(@oldest)?.deadline
 }
@@ -179,7 +180,7 @@ pub fn Desk.give_up(edit self, why: Undecided) -> Result? {
 }
 
 // Gives up on the oldest open question, if its time has run out.
-pub fn Desk.expire(edit self, now: MonotonicTime) -> Result? {
+pub fn Desk.expire(edit self, now: Duration) -> Result? {
   claim gave_up(old self, self, :timed_out, result)
 
   // No question is cut short, and the oldest doesn't outstay its time.

@@ -7,7 +7,7 @@ const rows = """
   """
 
 fn Desk.submit_text(edit self, text: Str) -> Step {
-  @submit(text, matching.judge(Register.parse(rows), text), Clock.monotonic() + 30s)
+  @submit(text, matching.judge(Register.parse(rows), text), 30s)
 }
 
 test "a choice completes the address that was asked about" {
@@ -43,15 +43,13 @@ test "when too many questions are open, a contest is ambiguous at once, and the 
 
 test "a question expires at its deadline and not before, and one that was answered never does" {
   var desk = Desk.new(5)
-  start = Clock.monotonic()
   verdict = matching.judge(Register.parse(rows), "1 Oak Lane")
-  for wait in [1s, 2s, 3s] { _ = desk.submit("a", verdict, start + wait) }
+  for deadline in [1s, 2s, 3s] { _ = desk.submit("a", verdict, deadline) }
   _ = desk.answer(0, :choose(0))
 
-  expect desk.expire(start + 1999ms) is none
-  expect desk.expire(start + 2s)
-    is some(Result { ticket: 1, outcome: :ambiguous(_, :timed_out), .. })
-  expect desk.expire(start + 2s) is none
+  expect desk.expire(1999ms) is none
+  expect desk.expire(2s) is some(Result { ticket: 1, outcome: :ambiguous(_, :timed_out), .. })
+  expect desk.expire(2s) is none
   expect desk.answer(1, :choose(0)) fails :no_open_question
   expect desk.give_up(:input_ended)?.ticket == 2
   expect desk.give_up(:input_ended) is none

@@ -219,6 +219,26 @@ test "a tool that closes its sending side gets every result, even without a last
   })
 }
 
+test "the time that a long batch takes doesn't count against its questions" with scenarios {
+  with_server(() => {
+    socket = net.connect("127.0.0.1", 8090)
+    socket.add(batch([contested, contested] + List.filled(1000, easy)))
+    wait(1s)
+    socket.add(choose(0, 0))
+    wait(40s)  // The server can't finish the batch until the tool reads.
+    (_, messages) = tasks.all(
+      () => {
+        _ = tasks.sleep(5s)
+        socket.add(choose(1, 1))
+        _ = Net.shutdown(socket)
+      },
+      () => read_to_end(socket),
+    )
+    expect messages.last_items(2)
+      == ["result 0 matched chosen 12 Maple Avenue", "result 1 matched chosen 12 Maple Court"]
+  })
+}
+
 // The server is held up partway through the batch, because the tool isn't reading.
 test "a shutdown in the middle of a batch still gives each address one result" with scenarios {
   with_server(() => {

@@ -26,6 +26,10 @@ type Session {
   answer_timeout: Duration,
   desk: Desk = Desk.new(max_open_questions),
   unsent: Text = "",
+
+  // The clock for questions, which runs only while waiting for input. An answer may be stuck behind
+  // a long batch, and that mustn't make it late.
+  time_waited: Duration = 0s,
 }
 
 data BadMessage { detail: Text }
@@ -64,9 +68,6 @@ fn Session.finish(edit self, edit connection: listener.Connection) {
 fn Session.converse(edit self, edit connection: listener.Connection) {
   loop {
     is_open = @wait(edit connection)
-
-    // The time is read first, so an answer that has arrived isn't made late by a batch before it.
-    now = Clock.monotonic()
     buffered = connection.buffered()
     size = if is_open { (buffered.find_last('\n') else -1) + 1 } else { buffered.size }
     is_too_long = buffered.size - size > protocol.max_line_size
@@ -75,7 +76,7 @@ fn Session.converse(edit self, edit connection: listener.Connection) {
     for line in lines.split('\n') { @handle_line(edit connection, line) }
     if is_too_long { fail EndReason.too_long }
 
-    while @desk.expire(now) is some(expired) {
+    while @desk.expire(@time_waited) is some(expired) {
       @say(edit connection, protocol.result_line(expired))
     }
 
@@ -93,12 +94,14 @@ fn Session.wait(edit self, edit connection: listener.Connection) -> Bool {
   // A shutdown cuts off an idle session, and doesn't wake a busy one. So one with open questions
   // stays busy, and looks for a shutdown itself.
   if deadline is none { connection.mark_idle() }
-  timeout = deadline.map(it => min(it - Clock.monotonic(), shutdown_check_interval))
-    else connection.idle_timeout
+  timeout =
+    deadline.map(it => min(it - @time_waited, shutdown_check_interval)) else connection.idle_timeout
+  began = Clock.monotonic()
   event = connection.wait_for_more_input_or(never_woken, timeout, () => false) catch :closed {
     return false
   }
 
+  @time_waited += Clock.monotonic() - began
   if event is :timed_out and deadline is none { fail EndReason.idle }
   true
 }
@@ -120,7 +123,7 @@ fn Session.handle_line(edit self, edit connection: listener.Connection, line: [u
 fn Session.submit(edit self, address: protocol.Submitted) -> Text {
   if listener.is_draining() { return protocol.result_line(@desk.turn_away(address.id)) }
   verdict = matching.judge(@register, address.text)
-  match @desk.submit(address.id, verdict, Clock.monotonic() + @answer_timeout) {
+  match @desk.submit(address.id, verdict, @time_waited + @answer_timeout) {
     :finished(finished) => protocol.result_line(finished)
     :asked(question) => protocol.question_line(question)
   }
