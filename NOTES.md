@@ -18,3 +18,28 @@
 5. My choice completes the address that I was asked about, with the candidate that I chose.
 6. If I don't answer, the address is marked ambiguous.
 7. An open question doesn't hold up my other addresses, or anyone else's.
+
+## Other rules that a user would notice
+- A house number is up to 18 digits and perhaps a letter, and comes back as it was written, with any
+  leading zeros. "12-14", "12/3" and "12½" are `unclear_house_number`. So is a number that ends in I,
+  L or O, which may be a mistyped digit.
+- A second number before the street, as in "12 & 14 High St", is read as part of the street's name,
+  so the address is usually `no_such_street`.
+- A lone letter after the number ("12 B High St") is tried as part of the number and as part of the
+  street. N, S, E and W are always part of the street.
+- A unit ("Apt 4", "#4") and anything without digits before the number's comma ("Rose Cottage, 12 …")
+  come back in `extra`, and aren't checked. "#12" is always a unit, and never a house number.
+- A street's name can't have a comma in it. After the street, words with digits are the postcode, and
+  the others are the town and region. So a country's name, or a region that the register spells
+  differently or leaves out, counts as the wrong town.
+- A postcode is never corrected as a typo. One with an extra part (62704-1234) counts as right, and
+  just the first part of one (AL1) counts as missing.
+- Numbers and words of one or two letters are never corrected as typos. Nor is a town that the
+  register has.
+- Candidates with equal scores are in the register's order.
+- Rows are one street only if their street, town, region and postcode are spelled the same.
+- A row's `first` and `last` have to be on its side.
+- Ids needn't be unique. Blank lines are ignored, and an unknown field makes a message bad.
+- A tool that stalls for a minute partway through a line is disconnected, even with questions open.
+- A tool that doesn't read for a minute, or during the 4 seconds of a shutdown, loses its connection
+  and the results that weren't sent.
