@@ -67,6 +67,36 @@ test "a result keeps the flat and the house number as they were written" with sc
   })
 }
 
+// The result for one address, as in "matched|clear|Apt 4|13|High Street|Springfield|IL|62704|95".
+fn result_for(text: Str) -> Text {
+  message = json.parse(send("a", batch([text])))
+  address = message.at("address")
+  fields = ["extra", "number", "street", "town", "region", "postcode"]
+  parts = ["status", "reason"].filter_map(field => message.at(field).opt_text())
+    + fields.filter_map(field => address.at(field).opt_text())
+  parts.join("|") + (address.at("score").opt_int().map(score => "|{score}") else "")
+}
+
+test "a flat's number is kept, and isn't the house number, however it's spaced" with scenarios {
+  with_server(() => {
+    high_street = "13|High Street|Springfield|IL|62704"
+    expect result_for("13 High St Apt # 4, Springfield, IL 62704")
+      == "matched|clear|Apt # 4|{high_street}|100"
+    expect result_for("13 High St, Apt4, Springfield IL 62704")
+      == "matched|clear|Apt4|{high_street}|100"
+    expect result_for("13 High St Apt#4, Springfield IL 62704")
+      == "matched|clear|Apt#4|{high_street}|100"
+    expect result_for("Flat No. 4, 13 High St, Springfield")
+      == "matched|clear|Flat No. 4|{high_street}|95"
+    expect result_for("Suite # 5, 13 High St, Springfield")
+      == "matched|clear|Suite # 5|{high_street}|95"
+    expect result_for("742 Evergreen Ter Apt.4B Springfield")
+      == "matched|clear|Apt.4B|742|Evergreen Terrace|Springfield|IL|62704|95"
+    expect result_for("Apt # 4 High St, Springfield") == "unmatched|no_house_number"
+    expect result_for("Apt # 742, 743 Evergreen Terrace") == "unmatched|no_such_number"
+  })
+}
+
 test "a question lists the candidates" with scenarios {
   with_server(() => {
     expect send("a", batch([contested])).lines() == [
