@@ -182,3 +182,81 @@ test "however a street is mangled, what's offered has the customer's number and 
   expect offered.all(each => each.number.written == "{number}c" and is_listed(number, each.street))
   if slips.is_empty() and is_listed(number, street) { expect not offered.is_empty() }
 }
+
+fn Verdict.extras(self) -> List<Text> {
+  match self {
+    :clear(only) => [only.extra]
+    :contest(contest) => contest.candidates.map(each => copy each.extra[..])
+    else => []
+  }
+}
+
+// Every way to write a unit with this word and label: perhaps a full stop, and perhaps "#", "No" or
+// "No.". Spaces are optional next to "#", after a full stop, and before a digit.
+fn spellings(word: Str, label: Str) -> List<Text> {
+  var beginnings = List<Text>()
+  for start in ["{word}", "{word}."] {
+    beginnings.push(start)
+    for sign in ["#", "No", "no."] { beginnings.append(spacings(start, sign)) }
+  }
+
+  beginnings.flat_map(beginning => spacings(beginning, label))
+}
+
+fn spacings(left: Str, right: Str) -> List<Text> {
+  may_touch = left.ends_with("#") or right[0] == '#' or left.ends_with(".") or right[0].is_digit()
+  if may_touch { ["{left} {right}", "{left}{right}"] } else { ["{left} {right}"] }
+}
+
+// The unit goes at the "@". These have clear matches, contests and each way of not matching.
+const places_for_units: List<Text> = [
+  "@ 13 High St, Springfield",
+  "@, No. 12 High St",
+  "13 @ High St",
+  "13 High St @, Springfield, IL 62704",
+  "13 High St, @ 62704",
+  "742 Evergreen Ter @ Springfield",
+  "12 Maple, Springfield IL 62704 @",
+  "7 B St Johns Rd, @, AL1 4JN",
+  "1200 Route 66 @",
+  "@ High St, Springfield",
+  "@, 743 Evergreen Terrace",
+  "12 Nowhere Road @",
+]
+
+fn expect_only_extra_changes(register: Register, written: Str, extra: Str) {
+  for place in places_for_units {
+    text = place.replace("@", written)
+    found = judge(register, text)
+    without_unit = judge(register, place.replace("@", ""))
+    expect (text, found.brief(), found.extras())
+      == (text, without_unit.brief(), without_unit.extras().map(_ => copy extra))
+  }
+}
+
+type UnitWord = apartment | apt | flat | floor | room | ste | suite | unit
+type Label = number(u16) | letter | number_and_letter(u8) | letter_and_number(u8) | pair(u8, u8)
+type Letter = u8 where 'A' <= it <= 'Z'
+
+test "however and wherever a unit is written, it's kept whole and changes nothing else" (
+  word: UnitWord?,
+  label: Label,
+  letter: Letter,
+  is_upper: Bool,
+  is_spread_out: Bool,
+) {
+  register = sample_register()
+  label_text = match label {
+    :number(n) => "{n}"
+    :letter => "{Char(letter)}"
+    :number_and_letter(n) => "{n}{Char(letter)}"
+    :letter_and_number(n) => "{Char(letter)}{n}"
+    :pair(a, b) => "{a}-{b}"
+  }
+
+  for spelling in spellings(word?.name else "#", label_text) {
+    unit = if is_upper { spelling.upper_ascii() } else { spelling }
+    written = unit.replace(" ", if is_spread_out { " \t\u{a0} " } else { " " })
+    expect_only_extra_changes(register, written, unit)
+  }
+}
