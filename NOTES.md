@@ -8,6 +8,11 @@
   contests. We ask about it, since a wrong match costs more than a question.
 - **What about results that a broken connection loses?** "Exactly one result" is kept for each
   connection. Nothing is saved, so a tool reconnects and sends the addresses that have no result.
+- **Is there a unit in "13 High St#4"?** We take it that spaces are optional only inside a unit, so
+  a unit has to begin a word, and this address has none.
+- **May a unit have a comma in it?** Only straight from its word to its label. So "Flat, 4" is a unit,
+  and "Garden Flat, 13 High St" has no house number. "Garden Flat, No. 13 High St" and
+  "Apt #, 13 High St" are house 13.
 
 ## Rules that must always hold
 1. My house number is never changed to make a match.
@@ -18,6 +23,8 @@
 5. My choice completes the address that I was asked about, with the candidate that I chose.
 6. If I don't answer, the address is marked ambiguous.
 7. An open question doesn't hold up my other addresses, or anyone else's.
+8. A unit's label is never taken for my house number or my postcode.
+9. Every match and candidate keeps my whole unit.
 
 ## Other rules that a user would notice
 - A house number is up to 18 digits and perhaps a letter, and comes back as it was written, with any
@@ -27,8 +34,10 @@
   so the address is usually `no_such_street`.
 - A lone letter after the number ("12 B High St") is tried as part of the number and as part of the
   street. N, S, E and W are always part of the street.
-- A unit ("Apt 4", "#4") and anything without digits before the number's comma ("Rose Cottage, 12 …")
-  come back in `extra`, and aren't checked. "#12" is always a unit, and never a house number.
+- Anything without digits before the number's comma ("Rose Cottage, 12 …") comes back in `extra`,
+  after any units, and isn't checked.
+- "#12" is always a unit, and never a house number. Any other word that begins with "#", such as
+  "#PH", is a unit too, and so is "Apt #" before a comma or at the end. "Apt - 4" isn't one.
 - A street's name can't have a comma in it. After the street, words with digits are the postcode, and
   the others are the town and region. So a country's name, or a region that the register spells
   differently or leaves out, counts as the wrong town.

@@ -55,6 +55,14 @@ connection. A question lists up to ten candidates, best first, and `omitted` cou
 - A line may have 1 MiB, an id 200 bytes and an address 300. A connection may have 20,000 open
   questions.
 
+## Units
+A unit is a unit word, perhaps with a full stop, then perhaps "#", "No" or "No.", and then a label,
+which has a digit or is one letter. The words are Apartment, Apt, Flat, Floor, Room, Ste, Suite, Unit
+and "#", in either case. Spaces are optional next to "#", after a full stop, and before a label that
+begins with a digit, so "Apt # 4", "Apt4", "Apt.B" and "Flat No. 4" are all units.
+
+A unit plays no part in matching. It comes back in `extra` as written, with each run of spaces as one.
+
 ## Scores
 A street starts with 100 points. Case, accents, punctuation and common abbreviations cost nothing.
 
@@ -86,8 +94,8 @@ Proved:
 - A question that's given up leaves its address ambiguous, and none expires before its deadline.
 
 Only tested:
-- Reading the register, splitting an address (which includes finding its house number), finding
-  similar streets and scoring them.
+- Reading the register, splitting an address (which includes finding its house number and units),
+  finding similar streets and scoring them.
 - That each result is written to the connection, with the right fields, however the input ends, and
   that deadlines are set and watched correctly.
 - That an open question or a long batch holds up no other address or connection, and the size limits.

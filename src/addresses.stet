@@ -54,6 +54,8 @@ fn tokens_of(text: Str) -> List<Token> {
   tokens
 }
 
+fn text_of(tokens: [Token]) -> Text { tokens.map(token => token.text).join(" ") }
+
 // Removes and returns each "Apt 4" or "#4", so that its number isn't taken for the house's.
 fn remove_units(edit tokens: List<Token>) -> List<Text> {
   var units = List<Text>(), at = 0
@@ -64,7 +66,7 @@ fn remove_units(edit tokens: List<Token>) -> List<Text> {
       continue
     }
 
-    units.push(tokens[at..at + size].map(token => token.text).join(" "))
+    units.push(text_of(tokens[at..at + size]))
     tokens.remove_range(at, at + size)
   }
 
@@ -75,21 +77,58 @@ const unit_words: List<Text> = [
   "#", "apartment", "apt", "flat", "floor", "room", "ste", "suite", "unit",
 ]
 
+const number_signs: List<Text> = ["#", "no"]
+
 // How many of the first tokens name a unit.
 fn unit_size(tokens: [Token]) -> Size {
-  word = tokens[0].text.trim_suffix(".").lower_ascii()
-  if word.size > 1 and word.starts_with("#") { return 1 }
-  label = tokens.get(1)?.text else return 0
-  if unit_words.has(word) and (label.size == 1 or words.has_digit(label)) { 2 } else { 0 }
+  first = tokens[0].text.trim_suffix(".").lower_ascii()
+  if not unit_words.any(word => first.starts_with(word)) { return 0 }
+  before_comma = tokens.first_items(3).count(token => token.field == tokens[0].field)
+
+  if unit_words.has(first) and tokens.get(1)?.text is some(next) {
+    // In "Garden Flat Apt4", "Apt4" is the unit, and not the flat's label.
+    if is_unit(next) and not next.starts_with("#") { return 0 }
+    if is_label(next) { return 2 }
+
+    // In "Apt #, 13 High St", the label was left blank.
+    if next == "#" and before_comma == 2 { return 2 }
+  }
+
+  // No other unit crosses a comma, or "Garden Flat, No. 12 High St" would lose its house number.
+  for size in 1..=before_comma {
+    if is_unit(text_of(tokens[..size])) { return size }
+  }
+
+  if first.size > 1 and first.starts_with("#") { 1 } else { 0 }
+}
+
+// Whether the whole text is a unit word, perhaps a number sign, and a label.
+fn is_unit(text: Str) -> Bool {
+  lower = text.lower_ascii()
+  rest = after_word(lower, unit_words) else return false
+  is_label(rest) or (after_word(rest, number_signs) is some(label) and is_label(label))
+}
+
+// If the text begins with one of these words, returns what follows it and any full stop or space. A
+// word may touch a "#" or a digit, but "unity" doesn't begin with the word "unit".
+fn after_word(text: Str, choices: [Text]) -> Str? {
+  word = try choices.first_where(choice => text.starts_with(choice))
+  rest = text[word.size..]
+  next = rest.first_chars(1)
+  has_ended = word == "#" or next is " " | "." | "#" or words.has_digit(next)
+  if has_ended { rest.trim_prefix(".").trim_prefix(" ") } else { none }
+}
+
+fn is_label(text: Str) -> Bool {
+  is_one_letter = text.char_list() is [only] and unicode.is_letter(only)
+  is_one_letter or (words.has_digit(text) and not text.has(' '))
 }
 
 // Removes and returns the fields before the first one that has a digit, such as "Rose Cottage".
 fn remove_building(edit tokens: List<Token>) -> List<Text> {
   numbered = tokens.first_where(token => words.has_digit(token.text))?.field else return []
   size = tokens.count(token => token.field < numbered)
-  names = tokens[..size]
-    .chunks_by(token => token.field)
-    .map(field => { field.map(token => token.text).join(" ") })
+  names = tokens[..size].chunks_by(token => token.field).map(field => text_of(field))
   tokens.remove_range(0, size)
   names
 }

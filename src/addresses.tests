@@ -35,6 +35,36 @@ test extra_and_number {
   "12 Flat Rock Road"                => "|12"
 }
 
+test "a \"#\" is a unit by itself, and a \"No.\" isn't" {
+  unit = each("#4", "# 4", "#PH", "# No. A")
+  expect extra_and_number("{unit} 12 High St") == "{unit}|12"
+  expect extra_and_number("No. 12 High St") == "|12"
+}
+
+test "a name that only begins like a unit isn't one" {
+  street =
+    each("Unity Road", "Flats Road", "Step St", "Ste.Anne Road", "Flat Nob Hill", "Flat No Road")
+  expect extra_and_number("12 {street}") == "|12"
+}
+
+test "a label of one character has to be a letter" {
+  expect extra_and_number("Flat É 12 High St") == "Flat É|12"
+  expect split("Apt {each("#", "-", ".", ":")} 4 High St") fails :no_house_number
+}
+
+test "each of several units is kept whole" {
+  expect extra_and_number("Floor2 Apt # 4 12 High St Room No.B") == "Floor2, Apt # 4, Room No.B|12"
+  unit = each("Apt 4", "Apt4", "Apt#4", "Apt.4")
+  expect extra_and_number("Garden Flat {unit}, 12 High St") == "{unit}, Garden Flat|12"
+}
+
+test "a unit crosses a comma only from its word straight to its label" {
+  expect extra_and_number("Flat, 4, 12 High St") == "Flat 4|12"
+  expect extra_and_number("Garden Flat, No. 12 High St") == "Garden Flat|12"
+  blank = each("Apt #", "Apt#", "Flat No.")
+  expect extra_and_number("{blank}, 12 High St") == "{blank}|12"
+}
+
 test "no other number stands in for a missing house number" {
   text = each("", "High St", "Flat 3, High St", "High St, Ely, 62704", "High St, Ely CB7 4AA")
   expect split(text) fails :no_house_number
