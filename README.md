@@ -86,6 +86,7 @@ core. With 500,000, that's about 800, and the register takes about 500 MB.
 Proved:
 - A match or a candidate has the house number that was read from the address, and a street from the
   register. The number is in one of that street's ranges, and on its side.
+- A match or a candidate has the whole `extra` that was read from the address.
 - Among the streets that were scored, a clear match has the score and the lead given above. If any
   of them has the number, there's a match or at least one candidate.
 - A connection's desk (src/desk.stet) never returns two results for an address, and once its

@@ -57,6 +57,9 @@ fn match_parts(register: Register, parts: Parts) -> Verdict {
       and register.entries.any(entry => entry.street == candidate.street)
   }
 
+  // Every match and candidate keeps all the units that were read.
+  claim every candidate in offered(result) { candidate.extra == parts.extra }
+
   decide(Frozen.of(parts.extra), score_streets(register, parts))
 }
 
@@ -86,6 +89,7 @@ fn score_streets(register: Register, parts: Parts) -> List<Scored> {
 fn decide(extra: Frozen<Text>, streets: [Scored]) -> Verdict {
   claim every it in offered(result) {
     streets.has(Scored { number: it.number, street: it.street, score: it.score })
+      and it.extra == extra
   }
 
   // A clear match is strong, no other street with the number is within 10 points of it, and no
