@@ -260,3 +260,34 @@ test "however and wherever a unit is written, it's kept whole and changes nothin
     expect_only_extra_changes(register, written, unit)
   }
 }
+
+fn verdict_and_extras(text: Str) -> Text {
+  found = judge(sample_register(), text)
+  "{found.brief()}|{found.extras().join("|")}"
+}
+
+test "a flat's name doesn't take the house number that follows it" {
+  name = each("Garden Flat", "Top Flat", "Ground Floor", "Flat")
+  expect verdict_and_extras("{name}, 13 High St, Springfield") == "13 High Street 62704 (95)|{name}"
+  expect verdict_and_extras("{name}, 13 High St, Springfield IL 62704")
+    == "13 High Street 62704 (100)|{name}"
+}
+
+test "a flat's name is kept beside a unit, and in every candidate" {
+  expect verdict_and_extras("Room 2, First Floor, 742 Evergreen Ter, Springfield")
+    == "742 Evergreen Terrace 62704 (95)|Room 2, First Floor"
+  expect verdict_and_extras("Basement Flat, 12 Maple, Springfield")
+    == "ask: 12 Maple Avenue 62704 (85), 12 Maple Court 62704 (85)|Basement Flat|Basement Flat"
+}
+
+test "a floor's number doesn't take the house number's place" {
+  expect verdict("2 Floor, 13 High St, Springfield") == "no_such_street"
+}
+
+test "a label may follow a comma if it stands alone, or comes after the street" {
+  expect verdict_and_extras("Flat, 4, 13 High St, Springfield")
+    == "13 High Street 62704 (95)|Flat 4"
+  expect verdict("Garden Flat, 13, High St") == "no_house_number"
+  expect verdict_and_extras("13 High St Apt, 4 Springfield IL 62704")
+    == "13 High Street 62704 (100)|Apt 4"
+}
