@@ -1,3 +1,5 @@
+import sim
+
 const sample: [u8] = embed "../sample/register.csv"
 const header = "street,town,postcode,first,last,side\n"
 
@@ -290,4 +292,68 @@ test "a label may follow a comma if it stands alone, or comes after the street" 
   expect verdict("Garden Flat, 13, High St") == "no_house_number"
   expect verdict_and_extras("13 High St Apt, 4 Springfield IL 62704")
     == "13 High Street 62704 (100)|Apt 4"
+}
+
+// What may come before a unit word while the street is still to come.
+const before_the_street: List<Text> = [
+  "", "Garden", "Lower Ground", "Rose Court, Top", "Room 2, First", "Apt # B Rear",
+  "Top Flat, First", "2", "2,", "No. 2", "2b", "2 B", "2, B,", "2 -", "2nd", "2 Room 5",
+  "Top Flat, 2", "Block 2",
+]
+
+// These have clear matches, contests and each way of not matching.
+const after_the_number: List<Text> = [
+  " High St, Springfield",
+  "c High St Springfield IL 62704",
+  " B St Johns Rd, AL1 4JN",
+  " Maple",
+  " N Main St, Suite 9, 62701",
+  " #3 Hugh St",
+  " Nowhere Road",
+  "-14 High St",
+]
+
+test "ahead of the street, a unit word before the house number's comma is like any other word" (
+  word: UnitWord,
+  is_upper: Bool,
+  has_full_stop: Bool,
+  number: u8,
+) {
+  register = sample_register()
+  name = if is_upper { word.name.upper_ascii() } else { "{word.name}" }
+  written = if has_full_stop { "{name}." } else { name }
+  comma = sim.one_of([", ", ",", " ; ", "\n", ", , "])
+  for before in before_the_street {
+    for after in after_the_number {
+      with_cottage = "{before} Cottage{comma}{number}{after}"
+      text = with_cottage.replace("Cottage", written)
+      found = judge(register, text)
+      expected = judge(register, with_cottage)
+      expect (text, found.brief(), found.extras())
+        == (
+          text,
+          expected.brief(),
+          expected.extras().map(extra => extra.replace("Cottage", written)),
+        )
+    }
+  }
+}
+
+test "a label that stands alone, or follows the street, belongs to its word despite a comma" (
+  word: UnitWord?,
+  label: u16,
+) {
+  name = word?.name else "#"
+  for place in [
+    "@, 13 High St, Springfield",
+    "13 @; High St",
+    "Top Floor, 13 High St @ Springfield",
+    "12 Maple @ 62704",
+    "9, 5th, @ Springfield",
+    "7 B St Johns Rd, Room 2 @ AL1 4JN",
+    "1200 Route 66 @",
+  ] {
+    expect verdict_and_extras(place.replace("@", "{name}, {label}"))
+      == verdict_and_extras(place.replace("@", "{name} {label}"))
+  }
 }
