@@ -10,9 +10,11 @@
   connection. Nothing is saved, so a tool reconnects and sends the addresses that have no result.
 - **Is there a unit in "13 High St#4"?** We take it that spaces are optional only inside a unit, so
   a unit has to begin a word, and this address has none.
-- **May a unit have a comma in it?** Only straight from its word to its label. So "Flat, 4" is a unit,
-  and "Garden Flat, 13 High St" has no house number. "Garden Flat, No. 13 High St" and
-  "Apt #, 13 High St" are house 13.
+- **When is a unit word ahead of the street?** We take it that the street begins at the first word
+  after the first number, leaving out units and a letter that may be the number's. The register
+  plays no part. So "2 B Floor, 13 High St" and "High St Apt, 4 Springfield" have no unit. But
+  "2 Garden Flat, 13 High St" has the form of "13 High Apt, 4 St Albans", so it has "Flat 13". "High
+  St" is then the wrong town, which rules out a clear match.
 
 ## Rules that must always hold
 1. My house number is never changed to make a match.
@@ -25,6 +27,8 @@
 7. An open question doesn't hold up my other addresses, or anyone else's.
 8. A unit's label is never taken for my house number or my postcode.
 9. Every match and candidate keeps my whole unit.
+10. My house number is never taken for a unit's label when a comma comes before it and my street
+    follows it with no comma between.
 
 ## Other rules that a user would notice
 - A house number is up to 18 digits and perhaps a letter, and comes back as it was written, with any
@@ -38,6 +42,8 @@
   after any units, and isn't checked.
 - "#12" is always a unit, and never a house number. Any other word that begins with "#", such as
   "#PH", is a unit too, and so is "Apt #" before a comma or at the end. "Apt - 4" isn't one.
+- A unit crosses a comma only straight from its word to its label. So "Garden Flat, No. 13, High St"
+  and "Apt #, 13, High St" are house 13.
 - A street's name can't have a comma in it. After the street, words with digits are the postcode, and
   the others are the town and region. So a country's name, or a region that the register spells
   differently or leaves out, counts as the wrong town.

@@ -61,6 +61,12 @@ which has a digit or is one letter. The words are Apartment, Apt, Flat, Floor, R
 and "#", in either case. Spaces are optional next to "#", after a full stop, and before a label that
 begins with a digit, so "Apt # 4", "Apt4", "Apt.B" and "Flat No. 4" are all units.
 
+After the street, a comma may come between a unit word and its label. Ahead of the street, it may
+only if the label stands alone, with a comma or the end of the address next, as in
+"Flat, 4, 13 High St". Otherwise the word is an ordinary one, so "Garden Flat, 13 High St" is house
+13, with "Garden Flat" in `extra`. One limit is that "Garden Flat, 13, High St" could mean flat 13 or
+house 13, so it's `no_house_number`.
+
 A unit plays no part in matching. It comes back in `extra` as written, with each run of spaces as one.
 
 ## Scores

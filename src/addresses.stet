@@ -31,18 +31,21 @@ pub fn split(text: Str) -> Parts fails Unreadable {
   if tokens.first() is some(first) and words.of(first.text) == ["no"] { tokens.remove(0) }
 
   if tokens.size < 2 or not tokens[0].text[0].is_digit() { fail :no_house_number }
-  written = tokens[0].text.trim_suffix(".")
-  number = HouseNumber.read(written) else fail :unclear_house_number
+  number = HouseNumber.read(tokens[0].text.trim_suffix(".")) else fail :unclear_house_number
   var readings = readings_of(number, tokens[1..])
-
-  // A letter by itself may belong to the number ("12 B High St") or the street ("12 B Street").
-  if words.of(tokens[1].text) is [letter] and letter is not "n" | "s" | "e" | "w" {
-    if HouseNumber.read("{written} {tokens[1].text}") is some(lettered) {
-      readings.append(readings_of(lettered, tokens[2..]))
-    }
+  if lettered_number(tokens) is some(lettered) {
+    readings.append(readings_of(lettered, tokens[2..]))
   }
 
   Parts { extra: (units + building).join(", "), readings }
+}
+
+// Reads the first two tokens as one house number, if they can be. A letter by itself may belong to
+// the number ("12 B High St") or the street ("12 B Street").
+fn lettered_number(tokens: [Token]) -> HouseNumber? {
+  [number, letter, ..] = tokens else return none
+  if letter.text.lower_ascii() is "n" | "s" | "e" | "w" { return none }
+  HouseNumber.read("{number.text.trim_suffix(".")} {letter.text}")
 }
 
 fn tokens_of(text: Str) -> List<Token> {
@@ -60,7 +63,7 @@ fn text_of(tokens: [Token]) -> Text { tokens.map(token => token.text).join(" ") 
 fn remove_units(edit tokens: List<Token>) -> List<Text> {
   var units = List<Text>(), at = 0
   while at < tokens.size {
-    size = unit_size(tokens[at..])
+    size = unit_size(tokens[at..], earlier: tokens[..at])
     if size == 0 {
       at += 1
       continue
@@ -79,8 +82,8 @@ const unit_words: List<Text> = [
 
 const number_signs: List<Text> = ["#", "no"]
 
-// How many of the first tokens name a unit.
-fn unit_size(tokens: [Token]) -> Size {
+// How many of the first tokens name a unit. `earlier` is what comes before them, without its units.
+fn unit_size(tokens: [Token], earlier: [Token]) -> Size {
   first = tokens[0].text.trim_suffix(".").lower_ascii()
   if not unit_words.any(word => first.starts_with(word)) { return 0 }
   before_comma = tokens.first_items(3).count(token => token.field == tokens[0].field)
@@ -88,7 +91,11 @@ fn unit_size(tokens: [Token]) -> Size {
   if unit_words.has(first) and tokens.get(1)?.text is some(next) {
     // In "Garden Flat Apt4", "Apt4" is the unit, and not the flat's label.
     if is_unit(next) and not next.starts_with("#") { return 0 }
-    if is_label(next) { return 2 }
+    if is_label(next) {
+      // In "Garden Flat, 13 High St", 13 is the house number, and "Flat" is an ordinary word.
+      begins_longer_field = before_comma == 1 and tokens.get(2)?.field == tokens[1].field
+      return if begins_longer_field and not reaches_street(earlier) { 0 } else { 2 }
+    }
 
     // In "Apt #, 13 High St", the label was left blank.
     if next == "#" and before_comma == 2 { return 2 }
@@ -100,6 +107,14 @@ fn unit_size(tokens: [Token]) -> Size {
   }
 
   if first.size > 1 and first.starts_with("#") { 1 } else { 0 }
+}
+
+// Whether these tokens go past the house number, and any letter of its own, to a word of the
+// street.
+fn reaches_street(tokens: [Token]) -> Bool {
+  start = tokens.find_where(token => words.has_digit(token.text)) else return false
+  number_size = if lettered_number(tokens[start..]) is none { 1 } else { 2 }
+  tokens[start + number_size..].any(token => not words.of(token.text).is_empty())
 }
 
 // Whether the whole text is a unit word, perhaps a number sign, and a label.
