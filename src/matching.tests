@@ -357,3 +357,8 @@ test "a label that stands alone, or follows the street, belongs to its word desp
       == verdict_and_extras(place.replace("@", "{name} {label}"))
   }
 }
+
+test "a \"#\" that touches the street begins a unit" {
+  expect verdict_and_extras("13 High {each("St.#4", "St#4")}, Springfield IL 62704")
+    == "13 High Street 62704 (100)|#4"
+}
