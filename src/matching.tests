@@ -240,6 +240,16 @@ type UnitWord = apartment | apt | flat | floor | room | ste | suite | unit
 type Label = number(u16) | letter | number_and_letter(u8) | letter_and_number(u8) | pair(u8, u8)
 type Letter = u8 where 'A' <= it <= 'Z'
 
+fn Label.written(self, letter: Letter) -> Text {
+  match self {
+    :number(n) => "{n}"
+    :letter => "{Char(letter)}"
+    :number_and_letter(n) => "{n}{Char(letter)}"
+    :letter_and_number(n) => "{Char(letter)}{n}"
+    :pair(a, b) => "{a}-{b}"
+  }
+}
+
 test "however and wherever a unit is written, it's kept whole and changes nothing else" (
   word: UnitWord?,
   label: Label,
@@ -248,15 +258,7 @@ test "however and wherever a unit is written, it's kept whole and changes nothin
   is_spread_out: Bool,
 ) {
   register = sample_register()
-  label_text = match label {
-    :number(n) => "{n}"
-    :letter => "{Char(letter)}"
-    :number_and_letter(n) => "{n}{Char(letter)}"
-    :letter_and_number(n) => "{Char(letter)}{n}"
-    :pair(a, b) => "{a}-{b}"
-  }
-
-  for spelling in spellings(word?.name else "#", label_text) {
+  for spelling in spellings(word?.name else "#", label.written(letter)) {
     unit = if is_upper { spelling.upper_ascii() } else { spelling }
     written = unit.replace(" ", if is_spread_out { " \t\u{a0} " } else { " " })
     expect_only_extra_changes(register, written, unit)
@@ -361,4 +363,24 @@ test "a label that stands alone, or follows the street, belongs to its word desp
 test "a \"#\" that touches the street begins a unit" {
   expect verdict_and_extras("13 High {each("St.#4", "St#4")}, Springfield IL 62704")
     == "13 High Street 62704 (100)|#4"
+}
+
+test "whatever word a \"#\" touches, its unit is kept whole and changes nothing else" (
+  label: Label,
+  letter: Letter,
+) {
+  register = sample_register()
+  unit = sim.one_of(spellings("#", label.written(letter)))
+  for place in places_for_units {
+    address = place.replace("@", "")
+    without_unit = judge(register, address)
+    for end in 1..=address.size {
+      ends_word = address[end - 1] is not ' ' | ',' and address.get(end) is none | some(' ' | ',')
+      if not ends_word { continue }
+      text = "{address[..end]}{unit}{address[end..]}"
+      found = judge(register, text)
+      expect (text, found.brief(), found.extras())
+        == (text, without_unit.brief(), without_unit.extras().map(_ => copy unit))
+    }
+  }
 }
