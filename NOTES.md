@@ -8,13 +8,16 @@
   contests. We ask about it, since a wrong match costs more than a question.
 - **What about results that a broken connection loses?** "Exactly one result" is kept for each
   connection. Nothing is saved, so a tool reconnects and sends the addresses that have no result.
-- **Is there a unit in "13 High St#4"?** We take it that spaces are optional only inside a unit, so
-  a unit has to begin a word, and this address has none.
+- **May the word that a "#" touches be a number?** We take it that it may. So "13#4 High St" is house
+  13, and "Floor 2#4" comes back as "Floor 2, #4", just as "Floor 2 #4" does. And
+  "Flat 4# 13 High St" has the unit "# 13", and no house number.
+- **Does a "#" that touches a word take a label from across a comma?** We take it that it doesn't, so
+  "13 High St Apt 4#, 62704" keeps its postcode.
 - **When is a unit word ahead of the street?** We take it that the street begins at the first word
   after the first number, leaving out units and a letter that may be the number's. The register
   plays no part. So "2 B Floor, 13 High St" and "High St Apt, 4 Springfield" have no unit. But
-  "2 Garden Flat, 13 High St" has the form of "13 High Apt, 4 St Albans", so it has "Flat 13". "High
-  St" is then the wrong town, which rules out a clear match.
+  "2 Garden Flat, 13 High St" has the form of "13 High Apt, 4 St Albans", so it has "Flat 13".
+  "High St" is then the wrong town, which rules out a clear match.
 
 ## Rules that must always hold
 1. My house number is never changed to make a match.

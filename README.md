@@ -59,7 +59,8 @@ connection. A question lists up to ten candidates, best first, and `omitted` cou
 A unit is a unit word, perhaps with a full stop, then perhaps "#", "No" or "No.", and then a label,
 which has a digit or is one letter. The words are Apartment, Apt, Flat, Floor, Room, Ste, Suite, Unit
 and "#", in either case. Spaces are optional next to "#", after a full stop, and before a label that
-begins with a digit, so "Apt # 4", "Apt4", "Apt.B" and "Flat No. 4" are all units.
+begins with a digit, so "Apt # 4", "Apt4", "Apt.B" and "Flat No. 4" are all units. A "#" with a
+label after it begins a unit even when it touches the word before it, so "St#4" is read as "St #4" is.
 
 After the street, a comma may come between a unit word and its label. Ahead of the street, it may
 only if the label stands alone, with a comma or the end of the address next, as in

@@ -20,8 +20,12 @@ pub data Parts {
 
 pub type Unreadable = too_long | no_house_number | unclear_house_number
 
-// What's between spaces or commas, as it was written. `field` counts the commas before it.
-data Token { text: Str, field: Int }
+// What's between spaces or commas, as it was written, except that "St#4" is "St" and "#4".
+data Token {
+  text: Str,
+  field: Int,                 // how many commas come before it
+  is_attached: Bool = false,  // It touches the token before it.
+}
 
 pub fn split(text: Str) -> Parts fails Unreadable {
   if text.size > max_address_size { fail :too_long }
@@ -54,10 +58,38 @@ fn tokens_of(text: Str) -> List<Token> {
     for word in unicode.words(between_commas) { tokens.push(Token { text: word, field }) }
   }
 
+  for at in reverse 0..tokens.size { split_off_units(edit tokens, at) }
   tokens
 }
 
-fn text_of(tokens: [Token]) -> Text { tokens.map(token => token.text).join(" ") }
+// Cuts a token before each "#" that touches a word, and has its label before the next comma.
+fn split_off_units(edit tokens: List<Token>, at: Int) {
+  Token { text: word, field, .. } = tokens[at]
+  for sign in reverse 1..word.size {
+    if word[sign] != '#' or word[sign - 1] == '#' { continue }
+    tail = Token { text: tokens[at].text[sign..], field, is_attached: true }
+    rest = [tail]
+      + tokens[at + 1..].first_items(max_unit_tokens - 1).filter(token => token.field == field)
+    if is_unit(spaced_text_of(rest[..unit_size(rest, earlier: [])])) {
+      tokens[at].text = word[..sign]
+      tokens.insert(at + 1, tail)
+    }
+  }
+}
+
+// The tokens as they were written, with one space for each gap.
+fn text_of(tokens: [Token]) -> Text {
+  var text = ""
+  for at, token in tokens {
+    if at > 0 and not token.is_attached { text.push(' ') }
+    text.add(token.text)
+  }
+
+  text
+}
+
+// The tokens as they're read, so that "Flat Rd#4" is no more a unit than "Flat Rd #4" is.
+fn spaced_text_of(tokens: [Token]) -> Text { tokens.map(token => token.text).join(" ") }
 
 // Removes and returns each "Apt 4" or "#4", so that its number isn't taken for the house's.
 fn remove_units(edit tokens: List<Token>) -> List<Text> {
@@ -81,12 +113,13 @@ const unit_words: List<Text> = [
 ]
 
 const number_signs: List<Text> = ["#", "no"]
+const max_unit_tokens = 3  // a word, a number sign and a label
 
 // How many of the first tokens name a unit. `earlier` is what comes before them, without its units.
 fn unit_size(tokens: [Token], earlier: [Token]) -> Size {
   first = tokens[0].text.trim_suffix(".").lower_ascii()
   if not unit_words.any(word => first.starts_with(word)) { return 0 }
-  before_comma = tokens.first_items(3).count(token => token.field == tokens[0].field)
+  before_comma = tokens.first_items(max_unit_tokens).count(token => token.field == tokens[0].field)
 
   if unit_words.has(first) and tokens.get(1)?.text is some(next) {
     // In "Garden Flat Apt4", "Apt4" is the unit, and not the flat's label.
@@ -103,7 +136,7 @@ fn unit_size(tokens: [Token], earlier: [Token]) -> Size {
 
   // No other unit crosses a comma, or "Garden Flat, No. 12 High St" would lose its house number.
   for size in 1..=before_comma {
-    if is_unit(text_of(tokens[..size])) { return size }
+    if is_unit(spaced_text_of(tokens[..size])) { return size }
   }
 
   if first.size > 1 and first.starts_with("#") { 1 } else { 0 }

@@ -65,6 +65,21 @@ test "a unit crosses a comma only from its word straight to its label" {
   expect extra_and_number("{blank}, 12 High St") == "{blank}|12"
 }
 
+test "a \"#\" that touches a word is read as if it didn't" {
+  gap = each("", " ")
+  expect extra_and_number("12 Flat Rd{gap}#4") == "#4|12"
+  expect extra_and_number("Garden Flat, 12{gap}#4 High St") == "#4, Garden Flat|12"
+  expect extra_and_number("Rose Cottage{gap}#B, 12 High St") == "#B, Rose Cottage|12"
+  expect extra_and_number("12 High St Floor 2{gap}#B{gap}#4") == "Floor 2, #B, #4|12"
+  expect extra_and_number("Flat No{gap}#4, 12 High St") == "Flat No{gap}#4|12"
+}
+
+test "a \"#\" with no label before the next comma stays part of the word that it touches" {
+  expect extra_and_number("12 High {each("St#", "St#PH", "St# Ely", "St#, 62704")}") == "|12"
+  expect extra_and_number("12 High St Apt 4#, 62704") == "Apt 4#|12"
+  expect extra_and_number("Flat 4# Room2 12 High St") == "Flat 4#, Room2|12"
+}
+
 test "no other number stands in for a missing house number" {
   text = each("", "High St", "Flat 3, High St", "High St, Ely, 62704", "High St, Ely CB7 4AA")
   expect split(text) fails :no_house_number
