@@ -67,13 +67,18 @@ pub fn Desk.submit(edit self, id: Str, take verdict: Verdict, deadline: Duration
 
   claim every earlier in 0..old @next_ticket { @open.get(earlier) == (old @open).get(earlier) }
 
-  // Only a contest waits, and only a clear match is matched without asking.
+  // Only a contest waits, and it does if there's room.
   claim (result is :asked(_)) == (old verdict is :contest(_) and old @open.size < @max_open)
+
+  // The result says what the verdict said. A contest that can't be asked about is ambiguous.
   claim if result is :finished(it) {
     match it.outcome {
       :clear(candidate) => old verdict == :clear(candidate)
-      :chosen(_) => false
-      else => old verdict is not :clear(_)
+      :ambiguous(contest, why) => old verdict == :contest(contest) and why is :too_many_questions
+      :unreadable(why) => old verdict == :unreadable(why)
+      :no_such_street => old verdict is :no_such_street
+      :no_such_number => old verdict is :no_such_number
+      :chosen(_) | :rejected | :unchecked => false
     }
   }
 
@@ -100,6 +105,7 @@ pub fn Desk.submit(edit self, id: Str, take verdict: Verdict, deadline: Duration
 pub fn Desk.turn_away(edit self, id: Str) -> Result {
   claim result.ticket == old @next_ticket
     and result.id == id
+    and result.outcome is :unchecked
     and @next_ticket == old @next_ticket + 1
   claim @returned == old @returned + [result.ticket] and identical(@open, old @open)
 
@@ -114,6 +120,7 @@ pub fn Desk.answer(edit self, ticket: Ticket, answer: Answer) -> Result fails Re
     == ((old @open).get(ticket) is some(asked)
       and if answer is :choose(at) { 0 <= at < asked.contest.candidates.size })
   claim if fails { identical(self, old self) }
+  claim (fails :no_open_question) == not (old @open).has(ticket)
 
   // The answer completes the address that was asked about, as the caller said, and no other.
   claim if succeeds {
