@@ -49,10 +49,22 @@ pub type Desk {
   }
   claim @oldest <= @next_ticket and @open.size <= @max_open
 
+  // Questions expire in the order that they were asked.
+  claim every earlier, first in @open {
+    every later, second in @open {
+      if earlier < later { first.deadline <= second.deadline }
+    }
+  }
+
 pub fn Desk.new(max_open: Size) -> Desk { Desk { max_open } }
 
-// Questions expire in the order that they were asked, so `deadline` shouldn't go back.
+// No open question has a deadline after this time.
+pub spec fn Desk.is_all_due_by(self, time: Duration) -> Bool {
+  every _, question in @open { question.deadline <= time }
+}
+
 pub fn Desk.submit(edit self, id: Str, take verdict: Verdict, deadline: Duration) -> Step {
+  proved require @is_all_due_by(deadline)
   claim @next_ticket == old @next_ticket + 1
   claim match result {
     :finished(it) =>
@@ -152,8 +164,15 @@ pub fn Desk.answer(edit self, ticket: Ticket, answer: Answer) -> Result fails Re
   finished
 }
 
-// When the oldest open question expires, or none if no question is open.
+// When the next question expires, or none if no question is open.
 pub fn Desk.next_deadline(edit self) -> Duration? {
+  claim identical(self, Desk { ..old self, oldest: @oldest })
+  claim match result {
+    none => @open.is_empty()
+    some(next) => @open.get(@oldest)?.deadline == next
+      and every _, question in @open { next <= question.deadline }
+  }
+
   while @oldest < @next_ticket and not @open.has(@oldest) { @oldest += 1 }
   @open.get(@oldest)?.deadline
 }
@@ -190,10 +209,10 @@ pub fn Desk.give_up(edit self, why: Undecided) -> Result? {
 pub fn Desk.expire(edit self, now: Duration) -> Result? {
   claim gave_up(old self, self, :timed_out, result)
 
-  // No question is cut short, and the oldest doesn't outstay its time.
+  // No question is cut short, and none outstays its time.
   claim if result is some(it) { (old @open)[it.ticket].deadline <= now }
-  claim if result is none and not @open.is_empty() {
-    @open.get(@oldest) is some(it) and now < it.deadline
+  claim if result is none {
+    every _, question in @open { now < question.deadline }
   }
 
   if (try @next_deadline()) <= now { @give_up(:timed_out) } else { none }

@@ -31,6 +31,10 @@ type Session {
   // a long batch, and that mustn't make it late.
   time_waited: Duration = 0s,
 }
+  // No question has more than the answer timeout left.
+  claim @desk.is_all_due_by(@time_waited + @answer_timeout)
+
+type Elapsed = Duration where it >= 0s  // A monotonic clock doesn't go back.
 
 data BadMessage { detail: Text }
 
@@ -101,7 +105,8 @@ fn Session.wait(edit self, edit connection: listener.Connection) -> Bool {
     return false
   }
 
-  @time_waited += Clock.monotonic() - began
+  waited: Elapsed = Clock.monotonic() - began
+  @time_waited += waited
   if event is :timed_out and deadline is none { fail EndReason.idle }
   true
 }
