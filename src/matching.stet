@@ -9,8 +9,9 @@ const min_clear_score = 80
 const min_clear_lead = 10
 const max_candidates = 10
 
-// A street that resembles the address, whether or not it has the house number.
-data Scored { number: HouseNumber, street: Frozen<Street>, score: Int }
+// A street that resembles the address, whether or not it has the house number. `position`
+// is where it is in the register.
+data Scored { position: Int, number: HouseNumber, street: Frozen<Street>, score: Int }
 
 fn Scored.fits(self) -> Bool { @street.has(@number.value) }
 
@@ -63,21 +64,37 @@ fn match_parts(register: Register, parts: Parts) -> Verdict {
   decide(Frozen.of(parts.extra), score_streets(register, parts))
 }
 
+spec fn Scored.is_of(self, register: Register, parts: Parts) -> Bool {
+  parts.readings.any(reading => reading.number == @number)
+    and 0 <= @position < register.entries.size
+    and register.entries[@position].street == @street
+}
+
 // Scores each street by the reading that suits it best. They're returned in the register's order.
 fn score_streets(register: Register, parts: Parts) -> List<Scored> {
-  claim every scored in result {
-    parts.readings.any(reading => reading.number == scored.number)
-      and register.entries.any(entry => entry.street == scored.street)
-  }
+  claim every scored in result { scored.is_of(register, parts) }
+  claim is_in_register_order(result)
 
   var best = Map<Int, Scored>()
   for reading in parts.readings {
+    invariant every position, scored in best {
+      scored.position == position and scored.is_of(register, parts)
+    }
+
     for query in scoring.queries(reading, register.towns) {
+      invariant every position, scored in best {
+        scored.position == position and scored.is_of(register, parts)
+      }
+
       for position in register.find(query.street.base) {
+        invariant every at, scored in best {
+          scored.position == at and scored.is_of(register, parts)
+        }
+
         entry = register.entries[position]
         score = scoring.score(query, entry.name, entry.place) else continue
         if score >= min_score and score > (best.get(position)?.score else 0) {
-          best[position] = Scored { number: reading.number, street: entry.street, score }
+          best[position] = Scored { position, number: reading.number, street: entry.street, score }
         }
       }
     }
@@ -86,35 +103,109 @@ fn score_streets(register: Register, parts: Parts) -> List<Scored> {
   best.keys().sorted().map(position => best[position])
 }
 
+spec fn Candidate.is_from(self, scored: Scored) -> Bool {
+  @number == scored.number and @street == scored.street and @score == scored.score
+}
+
+// This street is strong, no other with the number is within 10 points of it, and no street at all
+// is ahead of it.
+spec fn Scored.wins(self, streets: [Scored]) -> Bool {
+  @fits()
+    and @score >= 80
+    and streets.count(other => other.fits() and other.score > @score - 10) == 1
+    and streets.all(other => other.score <= @score)
+}
+
+// The higher score comes first, and equal scores are in the register's order.
+spec fn Scored.outranks(self, other: Scored) -> Bool {
+  @score > other.score or (@score == other.score and @position < other.position)
+}
+
+spec fn is_in_register_order(streets: [Scored]) -> Bool {
+  every j in 0..streets.size {
+    every i in 0..j { streets[i].position < streets[j].position }
+  }
+}
+
 fn decide(extra: Frozen<Text>, streets: [Scored]) -> Verdict {
+  proved require is_in_register_order(streets)
+
   claim every it in offered(result) {
-    streets.has(Scored { number: it.number, street: it.street, score: it.score })
-      and it.extra == extra
+    it.extra == extra and any scored in streets { it.is_from(scored) }
   }
 
-  // A clear match is strong, no other street with the number is within 10 points of it, and no
-  // street at all is ahead of it.
-  claim if result is :clear(it) {
-    it.score >= 80
-      and streets.count(other => other.fits() and other.score > it.score - 10) == 1
-      and streets.all(other => other.score <= it.score)
+  // The server never guesses, and never asks or gives up when it needn't.
+  claim match result {
+    :clear(it) => any scored in streets { it.is_from(scored) and scored.wins(streets) }
+    :contest(_) => streets.any(scored => scored.fits())
+      and every scored in streets { not scored.wins(streets) }
+    :no_such_number => not streets.is_empty() and not streets.any(scored => scored.fits())
+    :no_such_street => streets.is_empty()
+    :unreadable(_) => false
   }
 
-  // If any street has the number, there's a match or something to choose from.
-  claim (offered(result).size > 0) == streets.any(scored => scored.fits())
+  // A contest lists up to ten of the streets that have the number, and counts the others. Each
+  // comes after exactly those that outrank it, so they're the best, in order, with no repeats.
+  claim if result is :contest(contest) {
+    fitting = streets.count(scored => scored.fits())
+    contest.candidates.size == min(fitting, 10)
+      and contest.omitted == fitting - contest.candidates.size
+      and every at, it in contest.candidates {
+        any scored in streets {
+          it.is_from(scored)
+            and at == streets.count(other => other.fits() and other.outranks(scored))
+        }
+      }
+  }
 
   if streets.is_empty() { return :no_such_street }
-  ranked = streets.filter(scored => scored.fits()).sorted_by(scored => -scored.score)
+  ranked = rank(streets)
   best = ranked.first() else return :no_such_number
 
   // If a better street lacks the number, the number may be the mistake, and only the caller knows.
   is_clear = best.score >= min_clear_score
     and ranked[1..].all(other => other.score <= best.score - min_clear_lead)
     and streets.all(other => other.score <= best.score)
+  prove streets.has(best) and best.fits()
+  prove streets.count(other => other.fits() and other.score > best.score - 10)
+    == ranked.count(other => other.score > best.score - 10)
+  prove is_clear == best.wins(streets)
   if is_clear { return :clear(candidate(extra, best)) }
 
   candidates = ranked.first_items(max_candidates).map(scored => candidate(extra, scored))
   :contest(Contest { candidates, omitted: ranked.size - candidates.size })
+}
+
+// The streets that have the number, best first.
+fn rank(streets: [Scored]) -> List<Scored> {
+  proved require is_in_register_order(streets)
+
+  claim is_permutation(result, streets.filter(scored => scored.fits()))
+  claim every j in 0..result.size {
+    every i in 0..j { result[i].outranks(result[j]) }
+  }
+
+  claim every at, scored in result {
+    at == streets.count(other => other.fits() and other.outranks(scored))
+  }
+
+  spec fitting = streets.filter(scored => scored.fits())
+  prove is_in_register_order(fitting)
+  ranked = streets.filter(scored => scored.fits()).sorted_by(scored => -scored.score)
+  prove every j in 0..ranked.size {
+    every i in 0..j { ranked[i].outranks(ranked[j]) }
+  }
+
+  prove every at, scored in ranked {
+    at == streets.count(other => other.fits() and other.outranks(scored))
+  } by {
+    prove ranked[..at].count(other => other.outranks(scored)) == at
+    prove ranked[at..].count(other => other.outranks(scored)) == 0
+    prove ranked.count(other => other.outranks(scored)) == at
+    prove fitting.count(other => other.outranks(scored)) == at
+  }
+
+  ranked
 }
 
 fn candidate(extra: Frozen<Text>, scored: Scored) -> Candidate {
