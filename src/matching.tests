@@ -88,6 +88,12 @@ test "a typo in the street, its kind or the town still matches" {
   expect verdict("30 Mapel Ave Sprngfield IL 62704") == "30 Maple Avenue 62704 (80)"
 }
 
+test "a misspelled kind that could be either of two is asked about" {
+  register = Register.parse("{header}Oak Place,Ely,CB7,1,9,odd\nOak Lane,Ely,CB7,1,9,odd\n")
+  expect judge(register, "3 Oak {each("Lace", "Plane")}, Ely CB7").brief()
+    == "ask: 3 Oak Place CB7 (90), 3 Oak Lane CB7 (90)"
+}
+
 test "two typos in a name are asked about, and three don't match" {
   expect verdict("742 Evrgren Ter 62704") == "ask: 742 Evergreen Terrace 62704 (70)"
   expect verdict("742 Evrgrn Ter 62704") == "no_such_street"

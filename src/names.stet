@@ -92,17 +92,16 @@ pub fn Name.typos_from(self, other: Name, limit: Int) -> Int? {
 }
 
 // If a street's last word is a misspelled kind, such as "Stret", returns its words with that
-// mended.
-pub fn with_kind_corrected(all: [Text]) -> List<Text>? {
-  last = try all.last()
-  if all.size < 2 or last.size < 4 or standard_words.has(last) { return none }
-  for spelling, _ in kinds {
-    if spelling.size >= 4 and typos.count(last, spelling, 1) is not none {
-      return all[..all.size - 1] + [spelling]
-    }
+// mended, once for each kind that it could be. "Lace" is as near to "Place" as to "Lane".
+pub fn with_kind_corrected(all: [Text]) -> List<List<Text>> {
+  last = all.last() else return []
+  if all.size < 2 or last.size < 4 or standard_words.has(last) { return [] }
+  var meant = List<Text>()
+  for spelling, kind in kinds {
+    if spelling.size >= 4 and typos.count(last, spelling, 1) is not none { meant.push_unique(kind) }
   }
 
-  none
+  meant.map(kind => all[..all.size - 1] + [kind])
 }
 
 // "N Main St" has the direction "north", the base "main" and the kind "st". The direction and the

@@ -24,7 +24,7 @@ pub data Query {
   postcode: List<Text>,
 }
 
-// A word that looks like a misspelled kind may be part of the name, so there can be two queries.
+// A word that looks like a misspelled kind may be part of the name, so it's tried both ways.
 pub fn queries(reading: Reading, known_towns: Set<Text>) -> List<Query> {
   town = Name.of(reading.town)
   query = Query {
@@ -34,8 +34,10 @@ pub fn queries(reading: Reading, known_towns: Set<Text>) -> List<Query> {
     postcode: reading.postcode,
   }
 
-  corrected = names.with_kind_corrected(reading.street) else return [query]
-  [query, Query { ..query, street: StreetName.of(corrected), is_kind_corrected: true }]
+  var all = names.with_kind_corrected(reading.street)
+    .map(corrected => Query { ..query, street: StreetName.of(corrected), is_kind_corrected: true })
+  all.insert(0, query)
+  all
 }
 
 // How many typos the base of a street's name may have, as the address spells it.
