@@ -94,6 +94,11 @@ test "a misspelled kind that could be either of two is asked about" {
     == "ask: 3 Oak Place CB7 (90), 3 Oak Lane CB7 (90)"
 }
 
+test "a kind may be misspelled when a direction follows it" {
+  register = Register.parse("{header}Main Street NW,Ely,CB7,1,9,odd\n")
+  expect judge(register, "3 Main Stret NW, Ely CB7").brief() == "3 Main Street NW CB7 (90)"
+}
+
 test "two typos in a name are asked about, and three don't match" {
   expect verdict("742 Evrgren Ter 62704") == "ask: 742 Evergreen Terrace 62704 (70)"
   expect verdict("742 Evrgrn Ter 62704") == "no_such_street"

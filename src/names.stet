@@ -91,17 +91,26 @@ pub fn Name.typos_from(self, other: Name, limit: Int) -> Int? {
   typos.count(@letters, other.letters, limit)
 }
 
-// If a street's last word is a misspelled kind, such as "Stret", returns its words with that
-// mended, once for each kind that it could be. "Lace" is as near to "Place" as to "Lane".
+// How many of a street's words come before any directions at its end.
+fn size_before_directions(all: [Text]) -> Size {
+  var end = all.size
+  while end > 1 and directions.has(all[end - 1]) { end -= 1 }
+  end
+}
+
+// If a street has a misspelled kind, such as "Stret", returns its words with that mended, once for
+// each kind that it could be. "Lace" is as near to "Place" as to "Lane".
 pub fn with_kind_corrected(all: [Text]) -> List<List<Text>> {
-  last = all.last() else return []
-  if all.size < 2 or last.size < 4 or standard_words.has(last) { return [] }
+  end = size_before_directions(all)
+  if end < 2 { return [] }
+  last = all[end - 1]
+  if last.size < 4 or standard_words.has(last) { return [] }
   var meant = List<Text>()
   for spelling, kind in kinds {
     if spelling.size >= 4 and typos.count(last, spelling, 1) is not none { meant.push_unique(kind) }
   }
 
-  meant.map(kind => all[..all.size - 1] + [kind])
+  meant.map(kind => all[..end - 1] + [kind] + all[end..])
 }
 
 // "N Main St" has the direction "north", the base "main" and the kind "st". The direction and the
@@ -109,8 +118,7 @@ pub fn with_kind_corrected(all: [Text]) -> List<List<Text>> {
 pub data StreetName { direction: Text, base: Name, kind: Text }
 
 pub fn StreetName.of(all: [Text]) -> StreetName {
-  var start = 0, end = all.size, kind = ""
-  while end > 1 and directions.has(all[end - 1]) { end -= 1 }
+  var start = 0, end = size_before_directions(all), kind = ""
   trailing = all[end..]
   if end > 1 and kinds.get(all[end - 1]) is some(known) {
     kind = known
