@@ -99,6 +99,18 @@ test "a kind may be misspelled when a direction follows it" {
   expect judge(register, "3 Main Stret NW, Ely CB7").brief() == "3 Main Street NW CB7 (90)"
 }
 
+test "an abbreviation costs nothing in a name that also has a typo" {
+  expect verdict("7 Saint Jons Rd, AL1 4JN") == "7 St John's Road AL1 4JN (85)"
+  expect verdict("7 St Johns Rd, Saint Albns") == "7 St John's Road AL1 4JN (85)"
+}
+
+test "how a word is abbreviated doesn't settle a contest" {
+  register =
+    Register.parse("{header}St Johns Road,Ely,CB7,1,9,odd\nSaint Joans Road,Ely,CB7,1,9,odd\n")
+  expect judge(register, "3 {each("St", "Saint")} Jons Rd, Ely CB7").brief()
+    == "ask: 3 St Johns Road CB7 (90), 3 Saint Joans Road CB7 (90)"
+}
+
 test "two typos in a name are asked about, and three don't match" {
   expect verdict("742 Evrgren Ter 62704") == "ask: 742 Evergreen Terrace 62704 (70)"
   expect verdict("742 Evrgrn Ter 62704") == "no_such_street"

@@ -66,29 +66,58 @@ fn standard(word: Str) -> Text {
   word
 }
 
+// The standard words that can also be spelled with one or two letters, as "mount" can.
+const shortenable = Set.of(standard_words.filter_map((spelling, word) => if spelling.size <= 2 {
+  copy word
+} else {
+  none
+}))
+
+// A word that has one or two letters, or could have been written so.
+pub data ShortWord { standard: Text, is_written_short: Bool }
+
 // A name's words are run together, so that "Ever Green" is "Evergreen".
 pub data Name {
   letters: Text,
-  numbers: Text,      // the words that have digits, kept apart so that "1 2" isn't "12"
-  short_words: Text,  // the words of one or two letters
+  numbers: Text,  // the words that have digits, kept apart so that "1 2" isn't "12"
+  short_words: List<ShortWord>,
 }
 
 pub fn Name.of(all: [Text]) -> Name {
   spelled = all.map(word => standard(word))
+  var short_words = List<ShortWord>()
+  for at, word in spelled {
+    is_written_short = all[at].size <= 2
+    if (is_written_short or shortenable.has(word)) and not words.has_digit(word) {
+      short_words.push(ShortWord { standard: word, is_written_short })
+    }
+  }
+
   Name {
     letters: spelled.join(""),
     numbers: spelled.filter(word => words.has_digit(word)).join(" "),
-    short_words: all.filter(word => word.size <= 2).map(word => standard(word)).join(" "),
+    short_words,
   }
 }
 
+// The words of this name that it or the other writes with one or two letters.
+fn Name.words_written_short(self, other: Name) -> List<Str> {
+  both = [@short_words[..], other.short_words[..]]
+  @short_words.filter_map(word => {
+    is_short =
+      both.any(list => list.any(it => it.is_written_short and it.standard == word.standard))
+    if is_short { word.standard[..] } else { none }
+  })
+}
+
 // Returns how many typos apart two names are, or none if they're different names. A number or a
-// short word can't be misspelled: 15th isn't 16th, and Avenue A isn't Avenue B.
+// short word can't be misspelled: 15th isn't 16th, and Avenue A isn't Avenue B. But the other name
+// may have that word in full.
 pub fn Name.typos_from(self, other: Name, limit: Int) -> Int? {
   if @numbers != other.numbers { return none }
   if @letters == other.letters { return 0 }
-  if @short_words != other.short_words { return none }
-  typos.count(@letters, other.letters, limit)
+  count = try typos.count(@letters, other.letters, limit)
+  if @words_written_short(other) == other.words_written_short(self) { count } else { none }
 }
 
 // How many of a street's words come before any directions at its end.

@@ -21,3 +21,18 @@ test parts_of {
 test "separate numbers don't run together" {
   expect Name.of(words.of("1/2 5th")) != Name.of(words.of("125th"))
 }
+
+fn typos_between(a: Str, b: Str) -> Int? {
+  Name.of(words.of(a)).typos_from(Name.of(words.of(b)), 2)
+}
+
+test typos_between {
+  "Mt Hop", "Mount Hope"    => 1
+  "Mount Hop", "Mt Hope"    => 1
+  "Mt Prk", "Mount Park"    => 1
+  "Mont Hope", "Mount Hope" => 1
+  "Mt Hope", "Mont Hope"    => none
+  "Mont Hope", "Mt Hope"    => none
+  "Block A B", "Block B A"  => none
+  "Blok 5", "Block Fifth"   => 1
+}
