@@ -1,0 +1,260 @@
+// Compares `judge` with a plain scoring of every row of the register, by the table in README.md.
+// The model is given each street and address in parts, and uses none of the program's code.
+import random
+import ./matching { Candidate, Verdict }
+import ./register { Register }
+import ./textbook { plain_count }
+
+data Street { direction: Text, is_direction_last: Bool, name: Text, kind: Text }
+data Location { street: Street, town: Text, region: Text, postcode: Text }
+data Row { location: Location, first: Int, last: Int, side: Text }
+
+fn Street.written(self) -> Text {
+  parts = if @is_direction_last { [@name, @kind, @direction] } else { [@direction, @name, @kind] }
+  parts.filter(part => not part.is_empty()).join(" ")
+}
+
+const abbreviations = Map<Text, Text>.of_pairs([
+  ("n", "north"),
+  ("s", "south"),
+  ("rd", "road"),
+  ("ln", "lane"),
+  ("pl", "place"),
+  ("dr", "drive"),
+  ("gr", "grove"),
+  ("mt", "mount"),
+  ("saint", "st"),
+  ("fifteenth", "15th"),
+])
+
+fn plain_words(text: Str) -> List<Text> {
+  lower = text.lower_ascii()
+  lower.words().map(word => copy abbreviations.get(word) else copy word)
+}
+
+fn letters(text: Str) -> Text { plain_words(text).join("") }
+
+// Whether `other` has each of the numbers, and the words of one or two letters, that `text` has.
+fn keeps_exact_words(text: Str, other: Str) -> Bool {
+  text.words().all(word => {
+    (word.size > 2 and not letters(word)[0].is_digit()) or plain_words(other).has(letters(word))
+  })
+}
+
+fn typos(given: Str, listed: Str) -> Int? {
+  if letters(given) == letters(listed) { return 0 }
+  if not keeps_exact_words(given, listed) or not keeps_exact_words(listed, given) { return none }
+  plain_count(letters(given), letters(listed))
+}
+
+fn name_cost(given: Str, listed: Str) -> Int? {
+  match try typos(given, listed) {
+    0 => 0
+    1 => if letters(listed).size <= 4 { 15 } else { 10 }
+    2 if letters(given).size >= 7 => 25
+    else => none
+  }
+}
+
+fn part_cost(given: Str, listed: Str) -> Int {
+  if letters(given) == letters(listed) { 0 } else if given.is_empty() { 10 } else { 25 }
+}
+
+fn kind_cost(given: Str, listed: Str) -> Int? {
+  if kinds.has(given) { return part_cost(given, listed) }
+  meant = kinds.filter(kind => kind.size >= 4 and typos(given, kind) == 1)
+  10 + try meant.map(kind => part_cost(kind, listed)).min()
+}
+
+type Found = right | typo | missing | wrong
+
+fn town_found(given: Str, listed: Location, real_towns: Set<Text>) -> Found {
+  if given.is_empty() { return :missing }
+  if listed.towns().any(town => typos(given, town) == 0) { return :right }
+  is_real = real_towns.has(letters(given))
+  if not is_real and listed.towns().any(town => typos(given, town) == 1) { :typo } else { :wrong }
+}
+
+fn Location.towns(self) -> List<Text> { [@town, "{@town} {@region}".trim()] }
+
+fn postcode_found(given: Str, listed: Str) -> Found {
+  if given.is_empty() or listed.is_empty() or listed.starts_with("{given} ") { return :missing }
+  if letters(given) == letters(listed) or given.starts_with("{listed}-") { :right } else { :wrong }
+}
+
+fn place_cost(town: Found, postcode: Found) -> Int? {
+  if town is :wrong and postcode is not :right { return none }
+  if postcode is :wrong and town is not :right | :typo { return none }
+  [town, postcode].sum(found => match found {
+    :right => 0
+    :missing => 5
+    :typo => 10
+    :wrong => 25
+  })
+}
+
+fn score_as_written(given: Location, listed: Location, real_towns: Set<Text>) -> Int? {
+  town = town_found("{given.town} {given.region}".trim(), listed, real_towns)
+  100
+    - (try name_cost(given.street.name, listed.street.name))
+    - (try kind_cost(given.street.kind, listed.street.kind))
+    - part_cost(given.street.direction, listed.street.direction)
+    - (try place_cost(town, postcode_found(given.postcode, listed.postcode)))
+}
+
+// The street's last words may instead begin the town, and the best reading counts.
+fn score(given: Location, listed: Location, real_towns: Set<Text>) -> Int? {
+  var readings: List<Location> = [given], shorter = copy given
+  if shorter.street.is_direction_last {
+    shorter.town = "{replace(edit shorter.street.direction, "")} {shorter.town}"
+    readings.push(shorter)
+  }
+
+  shorter.town = "{replace(edit shorter.street.kind, "")} {shorter.town}"
+  readings.push(shorter)
+  if given.street.name.cut(' ') is (first_word, some(second_word)) {
+    shorter.street.name = first_word
+    shorter.town = "{second_word} {shorter.town}"
+    readings.push(shorter)
+  }
+
+  readings.filter_map(reading => score_as_written(reading, listed, real_towns)).max()
+}
+
+fn Location.written(self) -> Text { "{@street.written()}, {@town} {@region} {@postcode}" }
+
+data Offer { address: Text, score: Int, has_number: Bool }
+
+fn expected(number: Int, given: Location, rows: [Row]) -> Text {
+  real_towns = Set.of(rows.flat_map(row => row.location.towns().map(town => letters(town))))
+  var streets = List<Offer>()
+  for row in rows {
+    points = score(given, row.location, real_towns) else continue
+    if points < 60 { continue }
+    has_number = rows.any(
+      other => other.location.written() == row.location.written()
+        and other.first <= number <= other.last
+        and other.side != if number % 2 == 0 { "odd" } else { "even" }
+    )
+    address = "{number} {row.location.written()}"
+    if points >= 60 {
+      streets.push_unique(Offer { address, score: points, has_number })
+    }
+  }
+
+  var candidates = List<Offer>()
+  for points in reverse 60..=100 {
+    candidates.append(streets.filter(it => it.has_number and it.score == points))
+  }
+
+  if streets.is_empty() { return "no_such_street" }
+  best = candidates.first() else return "no_such_number"
+  listed = candidates.first_items(10).map(it => "{it.address} ({it.score})")
+  is_clear = best.score >= 80
+    and best.score - (candidates.get(1)?.score else 0) >= 10
+    and not streets.any(it => not it.has_number and it.score > best.score)
+  if is_clear {
+    listed[0]
+  } else {
+    "ask: {listed.join("; ")}; {candidates.size - listed.size} more"
+  }
+}
+
+fn Candidate.written(self) -> Text {
+  "{@number.written} {@street.name}, {@street.town} {@street.region} {@street.postcode} ({@score})"
+}
+
+fn Verdict.written(self) -> Text {
+  match self {
+    :clear(only) => only.written()
+    :contest(it) => "ask: {it.candidates.map(each => each.written()).join("; ")}; {it.omitted} more"
+    :unreadable(why) => why.name
+    :no_such_street => "no_such_street"
+    :no_such_number => "no_such_number"
+  }
+}
+
+// A register has the names of one of these families, so that its streets are easy to confuse.
+const families: List<List<Text>> = [
+  ["Oak", "Oaks", "Oaken", "Oka", "Ok"],
+  ["Maple", "Marple", "Mapel", "Mple", "Mapples"],
+  ["Madison", "Maddison", "Madisn", "Mad Ison", "Addisen", "Mdisn"],
+  ["Eastfield", "Westfield", "Estfeld", "Wasfield"],
+  ["St Johns", "Saint Johns", "Saint Joans", "St Jons", "Saint Jons"],
+  ["Mt Hope", "Mount Hope", "Mont Hope", "Mt Hop", "Mount Hoppe"],
+  ["Block A", "Block B", "Blok A", "Block"],
+  ["15th", "Fifteenth", "16th", "115th"],
+]
+
+const directions: List<Text> = ["", "", "North", "N", "South"]
+const kinds: List<Text> = ["", "Road", "Rd", "Lane", "Ln", "Place", "Pl", "Drive", "Grove"]
+const misspelled_kinds: List<Text> = ["Raod", "Lanee", "Lace", "Plane", "Drove"]
+const towns: List<Text> = ["Milton", "Hilton", "Mount Vernon"]
+const other_towns: List<Text> = ["", "", "Wilton", "Miltn", "Mltn", "Mt Vernon", "Mt Vernn"]
+const postcodes: List<Text> = ["", "02186", "02187", "AL1 4JN"]
+const other_postcodes: List<Text> = ["", "02186-1234", "AL1", "al14jn"]
+
+fn pick(edit rng: random.Rng, choices: [Text]) -> Text { choices[rng.below(choices.size)] }
+
+fn random_row(edit rng: random.Rng, names: [Text], earlier: [Row]) -> Row {
+  location = Location {
+    street: Street {
+      direction: pick(edit rng, directions),
+      is_direction_last: rng.chance(0.3),
+      name: pick(edit rng, names),
+      kind: pick(edit rng, kinds),
+    },
+    town: pick(edit rng, towns),
+    region: pick(edit rng, ["", "MA"]),
+    postcode: pick(edit rng, postcodes),
+  }
+
+  // Some streets have several rows.
+  repeated = if rng.chance(0.2) { rng.choice(earlier)?.location } else { none }
+  first = rng.between(1, 4)
+  side = if rng.chance(0.6) { "both" } else if first % 2 == 0 { "even" } else { "odd" }
+  Row { location: repeated else location, first, last: first + 2 * rng.below(4), side }
+}
+
+// Changes a few parts of a listed address.
+fn garbled(edit rng: random.Rng, names: [Text], take location: Location) -> Location {
+  if rng.chance(0.4) { location.street.name = pick(edit rng, names) }
+  if rng.chance(0.4) {
+    location.street.kind = pick(edit rng, kinds + misspelled_kinds)
+  }
+
+  if rng.chance(0.2) { location.street.direction = pick(edit rng, directions) }
+  if rng.chance(0.4) { location.town = pick(edit rng, towns + other_towns) }
+  if rng.chance(0.2) { location.region = pick(edit rng, ["", "MA", "MO"]) }
+  if rng.chance(0.4) {
+    location.postcode = pick(edit rng, postcodes + other_postcodes)
+  }
+
+  location
+}
+
+fn compare_on_one_register(seed: u64, row_count: Int, name_count: Size) {
+  var rng = random.new(seed), rows = List<Row>()
+  var file = "street,town,region,postcode,first,last,side\n"
+  names = families[rng.below(families.size)]
+  for _ in 0..row_count {
+    row = random_row(edit rng, names.first_items(name_count), rows)
+    Location { street, town, region, postcode } = row.location
+    file.add("{street.written()},{town},{region},{postcode},{row.first},{row.last},{row.side}\n")
+    rows.push(row)
+  }
+
+  register = Register.parse(file)
+  for _ in 0..5 {
+    given = garbled(edit rng, names, rows[rng.below(rows.size)].location)
+    number = rng.between(1, 8)
+    text = "{number} {given.written()}"
+    expect (text, matching.judge(register, text).written()) == (text, expected(number, given, rows))
+  }
+}
+
+test "matching agrees with a plain scoring of every street" (seed: u64) {
+  set_time_limit(120s)
+  for row_count in [3, 12, 60] { compare_on_one_register(seed, row_count, name_count: 6) }
+  compare_on_one_register(seed, 100, name_count: 1)  // for contests with more than ten candidates
+}
