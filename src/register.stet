@@ -20,6 +20,11 @@ pub type Register {
   bases: typos.Index = typos.Index.new(),
   by_base: Map<Text, List<Int>> = Map(),  // positions in `entries`
 }
+  // Every entry can be found by its base.
+  claim every base, _ in @by_base { @bases.has(base) }
+  claim every position, entry in @entries {
+    @by_base.get(entry.name.base.letters) is some(positions) and positions.has(position)
+  }
 
 fn Register.add(edit self, take street: Street) {
   name = StreetName.of(words.of(street.name))
@@ -33,6 +38,12 @@ fn Register.add(edit self, take street: Street) {
 
 // The positions of the entries that are worth scoring against a street with this base.
 pub fn Register.find(self, base: Name) -> List<Int> {
+  claim every position, entry in @entries {
+    if typos.is_near(base.letters, entry.name.base.letters, scoring.typo_limit(base)) {
+      result.has(position)
+    }
+  }
+
   @bases.near(base.letters, scoring.typo_limit(base)).flat_map(near => @by_base[near])
 }
 
