@@ -4,6 +4,8 @@ import unicode
 import ./house_numbers { HouseNumber }
 import ./words
 
+part proofs/addresses
+
 const max_address_size = 300
 
 pub data Reading {
@@ -23,6 +25,7 @@ pub type Unreadable = too_long | no_house_number | unclear_house_number
 // What's between spaces or commas, as it was written, except that "St#4" is "St" and "#4".
 data Token {
   text: Str,
+  start: Size,                // where it is in the address
   field: Int,                 // how many commas come before it
   is_attached: Bool = false,  // It touches the token before it.
 }
@@ -53,25 +56,65 @@ fn lettered_number(tokens: [Token]) -> HouseNumber? {
 }
 
 fn tokens_of(text: Str) -> List<Token> {
-  var tokens = List<Token>()
-  for field, between_commas in unicode.split_where(text, c => c is ',' | ';' | '\n') {
-    for word in unicode.words(between_commas) { tokens.push(Token { text: word, field }) }
+  claim are_words_of(result, text, text.size)
+
+  var tokens = between_gaps(text)
+  for at in reverse 0..tokens.size {
+    invariant are_words_of(tokens, text, text.size)
+
+    split_off_units(edit tokens, at, proof_only(text))
   }
 
-  for at in reverse 0..tokens.size { split_off_units(edit tokens, at) }
+  tokens
+}
+
+// This doesn't use `unicode.words`, which tells a proof nothing about where its words come from.
+fn between_gaps(text: Str) -> List<Token> {
+  claim are_words_of(result, text, text.size)
+
+  var tokens = List<Token>(), field = 0, start = 0, at = 0
+  while at < text.size {
+    invariant 0 <= start <= at <= text.size and is_edge(text, start)
+    invariant are_words_of(tokens, text, start)
+
+    (c, size) = text.bytes.decode_char(at) else panic("a Str is valid UTF-8")
+    is_comma = c is ',' | ';' | '\n'
+    if is_comma or c.is_space() {
+      prove is_gap(text, at, size)
+      prove is_edge(text, at) and is_edge(text, at + size)
+      prove every inside in at..at + size { is_in_gap(text, inside) }
+      if start < at { tokens.push(Token { text: text[start..at], start, field }) }
+      prove are_words_of(tokens, text, at)
+      if is_comma { field += 1 }
+      start = at + size
+    }
+
+    at += size
+  }
+
+  if start < at { tokens.push(Token { text: text[start..], start, field }) }
   tokens
 }
 
 // Cuts a token before each "#" that touches a word, and has its label before the next comma.
-fn split_off_units(edit tokens: List<Token>, at: Int) {
-  Token { text: word, field, .. } = tokens[at]
+fn split_off_units(edit tokens: List<Token>, at: Int, text: ProofOnly<Text>) {
+  proved require are_words_of(tokens, text, text.size)
+  claim are_words_of(tokens, text, text.size)
+
+  Token { text: word, start, field, .. } = tokens[at]
   for sign in reverse 1..word.size {
+    invariant are_words_of(tokens, text, text.size)
+    invariant 0 <= at < tokens.size and tokens[at].start == start and sign <= tokens[at].text.size
+    invariant appears_at(text.bytes, word.bytes, start)
+
     if word[sign] != '#' or word[sign - 1] == '#' { continue }
-    tail = Token { text: tokens[at].text[sign..], field, is_attached: true }
+    tail = Token { text: tokens[at].text[sign..], start: start + sign, field, is_attached: true }
     rest = [tail]
       + tokens[at + 1..].first_items(max_unit_tokens - 1).filter(token => token.field == field)
     if is_unit(spaced_text_of(rest[..unit_size(rest, earlier: [])])) {
+      spec before = tokens
       tokens[at].text = word[..sign]
+      proof cutting_keeps_words(text, before, at, tokens[at], tail)
       tokens.insert(at + 1, tail)
     }
   }

@@ -1,0 +1,65 @@
+// How the words of an address relate to its text.
+part of addresses
+
+// Whether a space or a comma of this size is at this position.
+spec fn is_gap(text: Str, at: Int, size: Int) -> Bool {
+  text.size <= Size.max_items()
+    and text.bytes.decode_char(at) is some((c, width))
+    and width == size
+    and (c.is_space() or c is ',' | ';' | '\n')
+}
+
+// A word may begin or end here: at either end of the text, beside a gap, or before a "#".
+spec fn is_edge(text: Str, at: Int) -> Bool {
+  at == 0
+    or at == text.size
+    or text.get(at) == '#'
+    or any size in 1..=4 { is_gap(text, at, size) or is_gap(text, at - size, size) }
+}
+
+spec fn Token.end(self) -> Int { @start + @text.size }
+
+spec fn Token.is_word_of(self, text: Str) -> Bool {
+  @text.size > 0
+    and appears_at(text.bytes, @text.bytes, @start)
+    and is_edge(text, @start)
+    and is_edge(text, @end())
+}
+
+spec fn are_in_order(tokens: [Token]) -> Bool {
+  every j in 0..tokens.size {
+    every i in 0..j { tokens[i].end() <= tokens[j].start }
+  }
+}
+
+spec fn is_in_gap(text: Str, at: Int) -> Bool {
+  any start in at - 3..=at {
+    any size in at - start + 1..=4 { is_gap(text, start, size) }
+  }
+}
+
+// These are whole words of the text, in order, and leave out nothing before `end` but the gaps.
+spec fn are_words_of(tokens: [Token], text: Str, end: Int) -> Bool {
+  are_in_order(tokens)
+    and every token in tokens { token.is_word_of(text) and token.end() <= end }
+    and every at in 0..end {
+      is_in_gap(text, at) or any token in tokens { token.start <= at < token.end() }
+    }
+}
+
+proof fn cutting_keeps_words(text: Str, tokens: [Token], at: Int, head: Token, tail: Token) {
+  require are_words_of(tokens, text, text.size), 0 <= at < tokens.size
+  require head.start == tokens[at].start, tail.start == head.end(), tail.end() == tokens[at].end()
+  require head.text.size > 0, appears_at(text.bytes, head.text.bytes, head.start)
+  require tail.text.get(0) == '#', appears_at(text.bytes, tail.text.bytes, tail.start)
+  claim are_words_of(tokens[..at] + [head, tail] + tokens[at + 1..], text, text.size)
+
+  cut = tokens[..at] + [head, tail] + tokens[at + 1..]
+  prove head.is_word_of(text) and tail.is_word_of(text)
+  prove are_in_order(cut)
+  prove every i, token in tokens {
+    i == at or cut[if i < at { i } else { i + 1 }] == token
+  }
+
+  prove cut[at] == head and cut[at + 1] == tail
+}
