@@ -20,6 +20,11 @@ pub data Parts {
   readings: List<Reading>,
 }
 
+// The readings may differ on whether the number has a letter, but not on its value.
+pub spec fn Parts.is_one_house(self) -> Bool {
+  every reading in @readings { reading.number.value == @readings[0].number.value }
+}
+
 pub type Unreadable = too_long | no_house_number | unclear_house_number
 
 // What's between spaces or commas, as it was written, except that "St#4" is "St" and "#4".
@@ -30,26 +35,89 @@ data Token {
   is_attached: Bool = false,  // It touches the token before it.
 }
 
-pub fn split(text: Str) -> Parts fails Unreadable {
-  if text.size > max_address_size { fail :too_long }
-  var tokens = tokens_of(text)
-  units = remove_units(edit tokens)
-  building = remove_building(edit tokens)
-  if tokens.first() is some(first) and words.of(first.text) == ["no"] { tokens.remove(0) }
+// The number is a whole word of the text, and each word ahead of it is "No" or is in `extra`.
+pub spec fn is_read_from(text: Str, number: HouseNumber, extra: Str) -> Bool {
+  tokens_of(text) returns _ and any first in tokens_of(text) {
+    is_number_at(number, first, tokens_of(text)) and every token in tokens_of(text) {
+      if token.start < first.start { extra.contains(token.text) or token.is_no() }
+    }
+  }
+}
 
-  if tokens.size < 2 or not tokens[0].text[0].is_digit() { fail :no_house_number }
-  number = HouseNumber.read(tokens[0].text.trim_suffix(".")) else fail :unclear_house_number
-  var readings = readings_of(number, tokens[1..])
-  if lettered_number(tokens) is some(lettered) {
-    readings.append(readings_of(lettered, tokens[2..]))
+// Each word of the text is in `extra` or the reading, or is "No".
+pub spec fn drops_nothing(text: Str, reading: Reading, extra: Str) -> Bool {
+  tokens_of(text) returns _ and every token in tokens_of(text) {
+    extra.contains(token.text)
+      or reading.number.written.bytes.contains(token.without_stop())
+      or reading.has_words_of(token)
+      or token.is_no()
+  }
+}
+
+pub fn split(text: Str) -> Parts fails Unreadable {
+  claim if succeeds {
+    every reading in result.readings {
+      is_read_from(text, reading.number, result.extra)
+        and drops_nothing(text, reading, result.extra)
+    }
   }
 
-  Parts { extra: (units + building).join(", "), readings }
+  claim if succeeds { result.is_one_house() }
+
+  if text.size > max_address_size { fail :too_long }
+  var tokens = tokens_of(text)
+  spec all = tokens
+  extra = remove_extra(edit tokens)
+  if tokens.first() is some(first) and words.of(first.text) == ["no"] { tokens.remove(0) }
+  prove are_in_order(tokens) and every token in tokens { all.has(token) }
+  prove every token in all {
+    tokens.has(token) or extra.contains(token.text) or token.is_no()
+  }
+
+  if tokens.size < 2 or not tokens[0].text[0].is_digit() { fail :no_house_number }
+  prove every token in all {
+    if token.start < tokens[0].start { extra.contains(token.text) or token.is_no() }
+  }
+
+  number = HouseNumber.read(tokens[0].text.trim_suffix(".")) else fail :unclear_house_number
+  prove is_number_at(number, tokens[0], all)
+  prove is_read_from(text, number, extra)
+  var readings = readings_of(number, tokens[1..])
+  prove appears_at(number.written.bytes, tokens[0].without_stop(), 0)
+  prove every reading in readings { drops_nothing(text, reading, extra) }
+  if lettered_number(tokens) is some(lettered) {
+    prove all.has(tokens[1]) and tokens[1].start > tokens[0].start
+    prove is_number_at(lettered, tokens[0], all)
+    prove is_read_from(text, lettered, extra)
+    proof house_numbers.letter_keeps_value(number, lettered)
+    prove appears_at(lettered.written.bytes, tokens[0].without_stop(), 0)
+    prove appears_at(lettered.written.bytes, tokens[1].without_stop(), number.written.size + 1)
+    others = readings_of(lettered, tokens[2..])
+    prove every reading in others { drops_nothing(text, reading, extra) }
+    readings.append(others)
+  }
+
+  Parts { extra, readings }
+}
+
+// Removes the units and any building's name, and returns them as they go in the result.
+fn remove_extra(edit tokens: List<Token>) -> Text {
+  proved require are_in_order(tokens)
+  claim are_moved(old tokens, tokens, [result])
+
+  units = remove_units(edit tokens)
+  building = remove_building(edit tokens)
+  proof joining_keeps_words(units + building, ", ")
+  (units + building).join(", ")
 }
 
 // Reads the first two tokens as one house number, if they can be. A letter by itself may belong to
 // the number ("12 B High St") or the street ("12 B Street").
 fn lettered_number(tokens: [Token]) -> HouseNumber? {
+  claim if result is some(it) {
+    tokens.size >= 2 and it.written == tokens[0].text.trim_suffix(".") + " " + tokens[1].text
+  }
+
   [number, letter, ..] = tokens else return none
   if letter.text.lower_ascii() is "n" | "s" | "e" | "w" { return none }
   HouseNumber.read("{number.text.trim_suffix(".")} {letter.text}")
@@ -122,8 +190,12 @@ fn split_off_units(edit tokens: List<Token>, at: Int, text: ProofOnly<Text>) {
 
 // The tokens as they were written, with one space for each gap.
 fn text_of(tokens: [Token]) -> Text {
+  claim every token in tokens { result.contains(token.text) }
+
   var text = ""
   for at, token in tokens {
+    invariant every earlier in tokens[..at] { text.contains(earlier.text) }
+
     if at > 0 and not token.is_attached { text.push(' ') }
     text.add(token.text)
   }
@@ -136,8 +208,13 @@ fn spaced_text_of(tokens: [Token]) -> Text { tokens.map(token => token.text).joi
 
 // Removes and returns each "Apt 4" or "#4", so that its number isn't taken for the house's.
 fn remove_units(edit tokens: List<Token>) -> List<Text> {
+  proved require are_in_order(tokens)
+  claim are_moved(old tokens, tokens, result)
+
   var units = List<Text>(), at = 0
   while at < tokens.size {
+    invariant are_moved(old tokens, tokens, units)
+
     size = unit_size(tokens[at..], earlier: tokens[..at])
     if size == 0 {
       at += 1
@@ -217,6 +294,9 @@ fn is_label(text: Str) -> Bool {
 
 // Removes and returns the fields before the first one that has a digit, such as "Rose Cottage".
 fn remove_building(edit tokens: List<Token>) -> List<Text> {
+  proved require are_in_order(tokens)
+  claim are_moved(old tokens, tokens, result)
+
   numbered = tokens.first_where(token => words.has_digit(token.text))?.field else return []
   size = tokens.count(token => token.field < numbered)
   names = tokens[..size].chunks_by(token => token.field).map(field => text_of(field))
@@ -227,14 +307,29 @@ fn remove_building(edit tokens: List<Token>) -> List<Text> {
 // The street is one or more words, and has no comma in it. Of the rest, the words with digits are
 // the postcode.
 fn readings_of(number: HouseNumber, tokens: [Token]) -> List<Reading> {
+  claim every reading in result {
+    reading.number == number and every token in tokens { reading.has_words_of(token) }
+  }
+
   street_field = tokens.first()?.field else return []
   longest =
     tokens.filter(token => token.field == street_field).sum(token => words.of(token.text).size)
   all = tokens.flat_map(token => words.of(token.text))
-  List.filled_by(longest, last => Reading {
+  prove every token in tokens { words.of(token.text) returns _ }
+  prove every token in tokens {
+    every word in words.of(token.text) { all.has(word) }
+  }
+
+  List.filled_by(longest, last => reading_of(number, all, street_size: last + 1))
+}
+
+fn reading_of(number: HouseNumber, all: [Text], street_size: Size) -> Reading {
+  claim result.number == number and every word in all { result.has(word) }
+
+  Reading {
     number,
-    street: all[..=last],
-    town: all[last + 1..].filter(word => not words.has_digit(word)),
-    postcode: all[last + 1..].filter(word => words.has_digit(word)),
-  })
+    street: all[..street_size],
+    town: all[street_size..].filter(word => not words.has_digit(word)),
+    postcode: all[street_size..].filter(word => words.has_digit(word)),
+  }
 }

@@ -19,6 +19,12 @@ pub fn HouseNumber.read(word: Str) -> HouseNumber? {
   HouseNumber { written: word, value: try word.bytes[..digit_count].parse_digits(10) }
 }
 
+// "12 B" is checked against the same ranges as "12".
+pub proof fn letter_keeps_value(plain: HouseNumber, lettered: HouseNumber) {
+  require lettered.written.starts_with(plain.written + " ")
+  claim lettered.value == plain.value
+}
+
 // I, L and O are left out because they may be mistyped digits: is "1O" house 1, or house 10?
 fn is_suffix(rest: [u8]) -> Bool {
   match rest {

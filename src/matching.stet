@@ -47,6 +47,22 @@ spec fn offered(verdict: Verdict) -> [Candidate] {
 }
 
 pub fn judge(register: Register, text: Str) -> Verdict {
+  // Every match and candidate has the house number that's in the text. Its `extra` has each word
+  // that isn't part of that number or of what was scored.
+  claim every it in offered(result) { addresses.is_read_from(text, it.number, it.extra) }
+  claim if addresses.split(text) returns parts {
+    every it in offered(result) {
+      it.extra == parts.extra and any reading in parts.readings {
+        reading.number == it.number and addresses.drops_nothing(text, reading, it.extra)
+      }
+    }
+  }
+
+  claim match result {
+    :unreadable(why) => addresses.split(text) fails refusal and refusal == why
+    else => addresses.split(text) succeeds
+  }
+
   parts = addresses.split(text) catch why { return :unreadable(why) }
   match_parts(register, parts)
 }
@@ -60,6 +76,8 @@ fn match_parts(register: Register, parts: Parts) -> Verdict {
 
   // Every match and candidate keeps all the units that were read.
   claim every candidate in offered(result) { candidate.extra == parts.extra }
+
+  claim result is not :unreadable(_)
 
   decide(Frozen.of(parts.extra), score_streets(register, parts))
 }

@@ -63,3 +63,34 @@ proof fn cutting_keeps_words(text: Str, tokens: [Token], at: Int, head: Token, t
 
   prove cut[at] == head and cut[at + 1] == tail
 }
+
+spec fn Token.without_stop(self) -> [u8] { @text.bytes.strip_suffix(".") else @text.bytes }
+
+// The number is this word without a full stop, and perhaps then a later word, which is its letter.
+spec fn is_number_at(number: HouseNumber, first: Token, tokens: [Token]) -> Bool {
+  word = first.without_stop()
+  number.written == word or any letter in tokens {
+    letter.start > first.start and number.written == word + " " + letter.text
+  }
+}
+
+spec fn Token.is_no(self) -> Bool { words.of(@text) returns _ and words.of(@text) == ["no"] }
+
+spec fn Reading.has(self, word: Text) -> Bool {
+  @street.has(word) or @town.has(word) or @postcode.has(word)
+}
+
+spec fn Reading.has_words_of(self, token: Token) -> Bool {
+  words.of(token.text) returns _ and every word in words.of(token.text) { @has(word) }
+}
+
+// Each token is still there or is in one of the texts, and the rest are as they were.
+spec fn are_moved(before: [Token], after: [Token], texts: [Text]) -> Bool {
+  are_in_order(after) and every token in after { before.has(token) } and every token in before {
+    after.has(token) or any text in texts { text.contains(token.text) }
+  }
+}
+
+proof fn joining_keeps_words(texts: [Text], separator: Str) {
+  claim every text in texts { texts.join(separator).contains(text) }
+}
