@@ -1,8 +1,10 @@
 // Decides what an address matches in the register.
-import ./addresses { Parts, Unreadable }
+import ./addresses { Parts, Reading, Unreadable }
 import ./house_numbers { HouseNumber }
-import ./register { Register, Street }
-import ./scoring
+import ./register { Entry, Register, Street }
+import ./scoring { Query }
+
+part proofs/matching
 
 const min_score = 60  // A street that scores less isn't considered at all.
 const min_clear_score = 80
@@ -58,6 +60,8 @@ pub fn judge(register: Register, text: Str) -> Verdict {
     }
   }
 
+  // An address that can be read gets all that `match_parts` claims.
+  claim if addresses.split(text) returns parts { result == match_parts(register, parts) }
   claim match result {
     :unreadable(why) => addresses.split(text) fails refusal and refusal == why
     else => addresses.split(text) succeeds
@@ -67,58 +71,149 @@ pub fn judge(register: Register, text: Str) -> Verdict {
   match_parts(register, parts)
 }
 
+spec fn query_earns(query: Query, entry: Entry, points: Int) -> Bool {
+  scoring.score(query, entry.name, entry.place) returns _
+    and scoring.score(query, entry.name, entry.place) is some(score)
+    and score == points
+    and points >= 60
+}
+
+// Scoring this entry against this reading gives these points, which are enough to be considered.
+// The register's search plays no part.
+spec fn earns(register: Register, reading: Reading, entry: Entry, points: Int) -> Bool {
+  scoring.queries(reading, register.towns) returns _
+    and any query in scoring.queries(reading, register.towns) { query_earns(query, entry, points) }
+}
+
+// The verdict does right by a street that has these points, and may have the house number.
+spec fn respects(verdict: Verdict, street: Frozen<Street>, has_number: Bool, points: Int) -> Bool {
+  match verdict {
+    :clear(it) => it.score >= 80
+      and points <= it.score
+      and (it.street == street or not has_number or points <= it.score - 10)
+    :contest(contest) => not has_number
+      or (any it in contest.candidates { it.street == street and points <= it.score })
+      or (contest.candidates.size == 10
+        and contest.omitted > 0
+        and every it in contest.candidates { points <= it.score })
+    :no_such_number => not has_number
+    :no_such_street | :unreadable(_) => false
+  }
+}
+
 fn match_parts(register: Register, parts: Parts) -> Verdict {
-  // Matching never changes the house number that was read, and never makes up a street.
-  claim every candidate in offered(result) {
-    parts.readings.any(reading => reading.number == candidate.number)
-      and register.entries.any(entry => entry.street == candidate.street)
+  proved require parts.is_one_house()
+
+  // Matching never changes the house number that was read, and never makes up a street or a score.
+  claim every it in offered(result) {
+    any reading in parts.readings {
+      reading.number == it.number and any entry in register.entries {
+        entry.street == it.street and earns(register, reading, entry, it.score)
+      }
+    }
+  }
+
+  // No street in the whole register is overlooked, by any reading of the address.
+  claim every reading in parts.readings {
+    every entry in register.entries {
+      every points: Int {
+        if earns(register, reading, entry, points) {
+          respects(result, entry.street, entry.street.has(reading.number.value), points)
+        }
+      }
+    }
   }
 
   // Every match and candidate keeps all the units that were read.
   claim every candidate in offered(result) { candidate.extra == parts.extra }
-
   claim result is not :unreadable(_)
 
-  decide(Frozen.of(parts.extra), score_streets(register, parts))
-}
-
-spec fn Scored.is_of(self, register: Register, parts: Parts) -> Bool {
-  parts.readings.any(reading => reading.number == @number)
-    and 0 <= @position < register.entries.size
-    and register.entries[@position].street == @street
-}
-
-// Scores each street by the reading that suits it best. They're returned in the register's order.
-fn score_streets(register: Register, parts: Parts) -> List<Scored> {
-  claim every scored in result { scored.is_of(register, parts) }
-  claim is_in_register_order(result)
-
-  var best = Map<Int, Scored>()
-  for reading in parts.readings {
-    invariant every position, scored in best {
-      scored.position == position and scored.is_of(register, parts)
-    }
-
-    for query in scoring.queries(reading, register.towns) {
-      invariant every position, scored in best {
-        scored.position == position and scored.is_of(register, parts)
-      }
-
-      for position in register.find(query.street.base) {
-        invariant every at, scored in best {
-          scored.position == at and scored.is_of(register, parts)
-        }
-
-        entry = register.entries[position]
-        score = scoring.score(query, entry.name, entry.place) else continue
-        if score >= min_score and score > (best.get(position)?.score else 0) {
-          best[position] = Scored { position, number: reading.number, street: entry.street, score }
+  streets = score_streets(register, parts)
+  verdict = decide(Frozen.of(parts.extra), streets)
+  prove every reading in parts.readings {
+    every entry in register.entries {
+      every points: Int {
+        if earns(register, reading, entry, points) {
+          any scored in streets {
+            scored.street == entry.street
+              and scored.score >= points
+              and scored.fits() == entry.street.has(reading.number.value)
+          }
         }
       }
     }
   }
 
-  best.keys().sorted().map(position => best[position])
+  verdict
+}
+
+// Scores each street by the reading that suits it best. They're returned in the register's order.
+fn score_streets(register: Register, parts: Parts) -> List<Scored> {
+  claim every scored in result {
+    any reading in parts.readings { scored.is_by(register, reading) }
+  }
+
+  claim every reading in parts.readings {
+    every position, entry in register.entries {
+      every points: Int {
+        if earns(register, reading, entry, points) {
+          any scored in result { scored.position == position and scored.score >= points }
+        }
+      }
+    }
+  }
+
+  claim is_in_register_order(result)
+
+  var best = Map<Int, Scored>()
+  for at, reading in parts.readings {
+    invariant every position, scored in best {
+      scored.position == position
+        and any earlier in parts.readings { scored.is_by(register, earlier) }
+    }
+
+    invariant every earlier in parts.readings[..at] { covers(best, register, earlier) }
+
+    score_reading(edit best, register, reading)
+  }
+
+  streets = best.keys().sorted().map(position => best[position])
+  prove every _, scored in best { streets.has(scored) }
+  streets
+}
+
+// Raises each street's best score, by its position, to what it gets for this reading.
+fn score_reading(edit best: Map<Int, Scored>, register: Register, reading: Reading) {
+  claim is_improved(old best, best, register, reading) and covers(best, register, reading)
+
+  queries = scoring.queries(reading, register.towns)
+  for done, query in queries {
+    invariant is_improved(old best, best, register, reading)
+    invariant every earlier in queries[..done] { covers_query(best, register, earlier) }
+
+    spec before = best
+    found = register.find(query.street.base)
+    for at, position in found {
+      invariant is_improved(before, best, register, reading)
+      invariant every earlier in found[..at] {
+        0 <= earlier < register.entries.size and every points: Int {
+          if query_earns(query, register.entries[earlier], points) {
+            has_at_least(best, earlier, points)
+          }
+        }
+      }
+
+      entry = register.entries[position]
+      score = scoring.score(query, entry.name, entry.place) else continue
+      if score >= min_score and score > (best.get(position)?.score else 0) {
+        prove query_earns(query, entry, score)
+        prove earns(register, reading, entry, score)
+        best[position] = Scored { position, number: reading.number, street: entry.street, score }
+      }
+    }
+
+    prove covers_query(best, register, query)
+  }
 }
 
 spec fn Candidate.is_from(self, scored: Scored) -> Bool {
@@ -161,6 +256,8 @@ fn decide(extra: Frozen<Text>, streets: [Scored]) -> Verdict {
     :no_such_street => streets.is_empty()
     :unreadable(_) => false
   }
+
+  claim every scored in streets { respects(result, scored.street, scored.fits(), scored.score) }
 
   // A contest lists up to ten of the streets that have the number, and counts the others. Each
   // comes after exactly those that outrank it, so they're the best, in order, with no repeats.

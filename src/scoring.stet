@@ -2,6 +2,7 @@
 // costs points. The house number plays no part, since it can only fit or not.
 import ./addresses { Reading }
 import ./names { Name, StreetName }
+import ./typos
 import ./words
 
 // Where a street is, as the register has it.
@@ -105,9 +106,14 @@ table place_cost(town: Agreement, postcode: Agreement) -> Int {
 
 // Returns none if the address names some other street.
 pub fn score(query: Query, street: StreetName, place: Place) -> Int? {
-  typos = try query.street.base.typos_from(street.base, typo_limit(query.street.base))
+  // A street only gets a score if the register's search would find it.
+  claim if result is not none {
+    typos.is_near(query.street.base.letters, street.base.letters, typo_limit(query.street.base))
+  }
+
+  typo_count = try query.street.base.typos_from(street.base, typo_limit(query.street.base))
   100
-    - base_cost(typos, street.base.letters.size <= 4)
+    - base_cost(typo_count, street.base.letters.size <= 4)
     - street_part_cost(if query.is_kind_corrected { :misspelled } else { :same })
     - street_part_cost(compare(query.street.kind, street.kind))
     - street_part_cost(compare(query.street.direction, street.direction))
