@@ -189,15 +189,17 @@ spec fn gave_up(before: Desk, after: Desk, why: Undecided, finished: Result?) ->
     }
 }
 
+// Every address has had exactly one result.
+pub spec fn Desk.is_settled(self) -> Bool {
+  every ticket in 0..@next_ticket { @returned.count(it => it == ticket) == 1 }
+}
+
 // Marks the oldest open question's address as ambiguous. Returns none if no question is open.
 pub fn Desk.give_up(edit self, why: Undecided) -> Result? {
   claim gave_up(old self, self, why, result)
 
-  // Once this returns none, every address has had exactly one result.
   claim (result is none) == (old @open).is_empty()
-  claim if result is none {
-    every ticket in 0..@next_ticket { @returned.count(it => it == ticket) == 1 }
-  }
+  claim if result is none { @is_settled() }
 
   _ = try @next_deadline()
   Question { ticket, id, contest, .. } = try @open.swap_remove(@oldest)

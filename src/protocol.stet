@@ -1,7 +1,7 @@
 // What goes over the wire, which is a JSON object on each line. README.md describes each message.
 import json { Json }
 import ./desk { Question, Refusal, Result, Ticket }
-import ./matching { Candidate }
+import ./matching { Candidate, Contest }
 
 pub const max_line_size = 1 << 20
 
@@ -56,6 +56,24 @@ fn unless_empty(text: Str) -> Text? {
   if text.is_empty() { none } else { text }
 }
 
+// The customer's own number and extra, with the register's street.
+spec fn Address.shows(self, candidate: Candidate) -> Bool {
+  @number == candidate.number.written
+    and (@extra else "") == candidate.extra
+    and @street == candidate.street.name
+    and @town == candidate.street.town
+    and (@region else "") == candidate.street.region
+    and (@postcode else "") == candidate.street.postcode
+    and @score == candidate.score
+}
+
+// An answer names a candidate by its position, so they have to be listed in the desk's order.
+spec fn lists(addresses: [Address], omitted: Int?, contest: Contest) -> Bool {
+  omitted == contest.omitted
+    and addresses.size == contest.candidates.size
+    and every at, address in addresses { address.shows(contest.candidates[at]) }
+}
+
 fn address_of(candidate: Candidate) -> Address {
   Address {
     extra: unless_empty(candidate.extra),
@@ -69,6 +87,19 @@ fn address_of(candidate: Candidate) -> Address {
 }
 
 fn body_of(finished: Result) -> ResultBody {
+  claim result.ticket == finished.ticket and result.id == finished.id
+  claim match finished.outcome {
+    :clear(it) | :chosen(it) =>
+      result.status is :matched and result.address is some(address) and address.shows(it)
+    :ambiguous(contest, _) => result.status is :ambiguous
+      and result.candidates is some(listed)
+      and lists(listed, result.omitted, contest)
+    :unreadable(_) | :no_such_street | :no_such_number | :rejected => result.status is :unmatched
+    :unchecked => result.status is :unchecked
+  }
+
+  claim (result.address is not none) == (result.status is :matched)
+
   Result { ticket, id, outcome } = finished
   match outcome {
     :clear(it) => ResultBody {
@@ -103,10 +134,18 @@ fn body_of(finished: Result) -> ResultBody {
 
 pub fn result_line(finished: Result) -> Text { Message.result(body_of(finished)).line() }
 
-pub fn question_line(question: Question) -> Text {
+fn question_body_of(question: Question) -> QuestionBody {
+  claim result.ticket == question.ticket
+    and result.id == question.id
+    and lists(result.candidates, result.omitted, question.contest)
+
   Question { ticket, id, contest, .. } = question
   candidates = contest.candidates.map(address_of)
-  Message.question(QuestionBody { ticket, id, candidates, omitted: contest.omitted }).line()
+  QuestionBody { ticket, id, candidates, omitted: contest.omitted }
+}
+
+pub fn question_line(question: Question) -> Text {
+  Message.question(question_body_of(question)).line()
 }
 
 pub fn refused_line(ticket: Ticket, reason: Refusal) -> Text {

@@ -43,6 +43,9 @@ pub fn handle_connection(
   register: Register,
   answer_timeout: Duration,
 ) {
+  // Unless the connection is broken, it ends with every address settled.
+  claim Session.finish called or Session.converse failed EndReason.aborted
+
   var session = Session { register, answer_timeout }
 
   session.converse(edit connection) catch e {
@@ -63,6 +66,8 @@ pub fn handle_connection(
 
 // However the input ends, no answer can come after that, so the open questions get their results.
 fn Session.finish(edit self, edit connection: listener.Connection) {
+  claim if succeeds { @desk.is_settled() and @unsent.is_empty() }
+
   @give_up_all(edit connection, if listener.is_draining() { :shutdown } else { :input_ended })
   @flush(edit connection)
   connection.mark_idle()  // Otherwise the listener takes the reply for unfinished, and resets.
@@ -126,6 +131,15 @@ fn Session.handle_line(edit self, edit connection: listener.Connection, line: [u
 }
 
 fn Session.submit(edit self, address: protocol.Submitted) -> Text {
+  // The desk gets each address once, with its own id and verdict, and the full time to answer.
+  claim Desk.submit.calls.size + Desk.turn_away.calls.size == 1
+  claim before Desk.turn_away(_, id) { id == address.id }
+  claim before Desk.submit(_, id, given, deadline) {
+    id == address.id
+      and given == matching.judge(old @register, address.text)
+      and deadline == old @time_waited + old @answer_timeout
+  }
+
   if listener.is_draining() { return protocol.result_line(@desk.turn_away(address.id)) }
   verdict = matching.judge(@register, address.text)
   match @desk.submit(address.id, verdict, @time_waited + @answer_timeout) {
@@ -139,6 +153,8 @@ fn Session.answer(edit self, ticket: Ticket, given: Answer) -> Text {
 }
 
 fn Session.give_up_all(edit self, edit connection: listener.Connection, why: Undecided) {
+  claim if succeeds { @desk.is_settled() }
+
   while @desk.give_up(why) is some(finished) {
     @say(edit connection, protocol.result_line(finished))
   }
