@@ -6,11 +6,11 @@ import server/scenarios { checkpoint, run_command, send_sigterm, wait, write_byt
 
 const sample_register: [u8] = embed "../sample/register.csv"
 
-fn with_server(flags: [Str] = [], scenario: fn()) {
+fn with_server(flags: [Str] = [], register: [u8] = sample_register, scenario: fn()) {
   scenarios.run(
     main,
     settings: ["--listen", "127.0.0.1:8090", "--register", "register.csv"] + flags,
-    files: [("register.csv", sample_register)],
+    files: [("register.csv", register)],
     scenario,
   )
 }
@@ -107,6 +107,48 @@ test "a question lists the candidates" with scenarios {
   })
 }
 
+// A batch of one address, with an id that isn't its text.
+fn named(id: Str, text: Str) -> Text {
+  `{"type":"batch","addresses":[{"id":` + json.quote(id) + `,"text":` + json.quote(text) + "}]}\n"
+}
+
+test "a long contest is listed the same way in its question and in its result" with scenarios {
+  rows = List.filled_by(13, i => "Oak Lane,Ely,CB{i},1,9,odd\n").join("")
+  register = "street,town,postcode,first,last,side\nOak Road,Ely,CB99,1,9,odd\n{rows}"
+  addresses = List.filled_by(10, i => {
+    `{"extra":"Apt 2","number":"3b","street":"Oak Lane","town":"Ely",`
+      + "\"postcode\":\"CB{i}\",\"score\":90}"
+  })
+
+  listed = "\"candidates\":[{addresses.join(",")}],\"omitted\":4}\n"
+  with_server(register: register.bytes, () => {
+    expect send("a", named("ann", "3b Oak Ln Apt 2"))
+      == `{"type":"question","ticket":0,"id":"ann",` + listed
+    expect briefly(send("a", choose(0, 10))) == ["refused 0 no_such_candidate"]
+    expect send("a", `{"type":"skip","ticket":0}` + "\n")
+      == `{"type":"result","ticket":0,"id":"ann","status":"ambiguous","reason":"skipped",` + listed
+    _ = send("a", named("bo", "3b Oak Ln Apt 2"))
+    expect send("a", choose(1, 9))
+      == `{"type":"result","ticket":1,"id":"bo","status":"matched","reason":"chosen","address":`
+        + "{addresses[9]}}\n"
+  })
+}
+
+test "an address that doesn't match is told why, under its own id" with scenarios {
+  with_server(() => {
+    for ticket, (text, reason) in [
+      ("1 Nowhere Road", "no_such_street"),
+      ("743 Evergreen Terrace", "no_such_number"),
+      ("High St", "no_house_number"),
+      ("12-14 High St", "unclear_house_number"),
+      ("13 High St".pad_end(301)[..], "too_long"),
+    ] {
+      expect send("a", named("id", text))
+        == "\{\"type\":\"result\",\"ticket\":{ticket},\"id\":\"id\",\"status\":\"unmatched\",\"reason\":\"{reason}\"}\n"
+    }
+  })
+}
+
 test "the rest carry on while a question is open, and answers may come in any order"
     with scenarios {
   with_server(() => {
@@ -161,6 +203,19 @@ test "an unanswered question leaves the address ambiguous, and a late answer is 
   })
 }
 
+test "a question is open for just as long as the answer timeout" with scenarios {
+  with_server(["--answer-timeout", "2100ms"], () => {
+    socket = net.connect("127.0.0.1", 8090)
+    socket.add(batch([contested]))
+    expect briefly(next_text(socket)) == ["question 0"]
+    asked = Clock.monotonic()
+    expect briefly(next_text(socket)) == ["result 0 ambiguous timed_out"]
+    expect 2090ms <= Clock.monotonic() - asked <= 2110ms
+  })
+}
+
+fn next_text(socket: net.Conn) -> Text { (socket.next() else panic("closed")).utf8_lossy() }
+
 test "a question expires while half of a line has arrived, and the line is read later"
     with scenarios {
   with_server(() => {
@@ -187,7 +242,25 @@ test "a bad line closes the connection, once the addresses before it have result
   })
 }
 
-test "so does a line that's too long" with scenarios {
+test "one bad address, or an unknown field, makes the whole line bad" with scenarios {
+  bad = each(`{"id":"` + "x".repeat(201) + `","text":""}`, `{"id":"a","text":"","zip":"1"}`)
+  with_server(() => {
+    reply = send("a", `{"type":"batch","addresses":[{"id":"a","text":""},` + bad + "]}\n")
+    expect briefly(reply) == ["goodbye bad_message"]
+    expect json.parse(reply).at("detail").text().contains("addresses[1]")
+  })
+}
+
+test "the longest id and line are accepted, and blank lines are ignored" with scenarios {
+  id = "x".repeat(200)
+  with_server(() => {
+    reply = send("a", "\n \t\r\n" + named(id, easy).trim().pad_end(1 << 20) + "\n")
+    expect briefly(reply) == ["result 0 matched clear 742 Evergreen Terrace"]
+    expect json.parse(reply).at("id").text() == id
+  })
+}
+
+test "a line that's too long closes the connection in the same way" with scenarios {
   ending = each("", "\n")
   with_server(() => {
     expect briefly(send("a", batch([contested]))) == ["question 0"]
@@ -246,6 +319,44 @@ test "a tool that closes its sending side gets every result, even without a last
       "result 1 matched clear 742 Evergreen Terrace",
       "result 0 ambiguous input_ended",
     ]
+  })
+}
+
+type Piece { size: u8, pause_ms: u8 }
+
+// Every question expires or is answered, or is still open when the input ends.
+test "however the input is cut up and delayed, each address gets one result" (pieces: List<Piece>)
+    with scenarios {
+  with_server(["--answer-timeout", "200ms"], () => {
+    input = named("0", contested)
+      + named("1", easy)
+      + named("2", contested)
+      + choose(0, 1)
+      + choose(0, 0)
+      + named("3", "")
+      + choose(2, 0)
+      + named("4", contested)
+    socket = net.connect("127.0.0.1", 8090)
+    var unsent = input[..]
+    for piece in pieces.first_items(12) {
+      sent = unsent.first_bytes(piece.size)
+      socket.add(sent)
+      unsent = unsent[sent.size..]
+      _ = tasks.sleep(Duration.from_ms(piece.pause_ms))
+    }
+
+    socket.add(unsent)
+    _ = Net.shutdown(socket)
+    var received = List<u8>(), results = List<(Int, Text)>()
+    while socket.next() is some(bytes) { received.append(bytes) }
+    for line in received.utf8_lossy().lines() {
+      message = json.parse(line)
+      if message.at("type").text() == "result" {
+        results.push((message.at("ticket").int(), message.at("id").text()))
+      }
+    }
+
+    expect results.sorted() == List.filled_by(5, ticket => (ticket, "{ticket}"))
   })
 }
 
