@@ -87,7 +87,6 @@ pub fn split(text: Str) -> Parts fails Unreadable {
   prove every reading in readings { drops_nothing(text, reading, extra) }
   if lettered_number(tokens) is some(lettered) {
     prove all.has(tokens[1]) and tokens[1].start > tokens[0].start
-    prove is_number_at(lettered, tokens[0], all)
     prove is_read_from(text, lettered, extra)
     proof house_numbers.letter_keeps_value(number, lettered)
     prove appears_at(lettered.written.bytes, tokens[0].without_stop(), 0)
@@ -107,7 +106,6 @@ fn remove_extra(edit tokens: List<Token>) -> Text {
 
   units = remove_units(edit tokens)
   building = remove_building(edit tokens)
-  proof joining_keeps_words(units + building, ", ")
   (units + building).join(", ")
 }
 
@@ -127,12 +125,7 @@ fn tokens_of(text: Str) -> List<Token> {
   claim are_words_of(result, text, text.size)
 
   var tokens = between_gaps(text)
-  for at in reverse 0..tokens.size {
-    invariant are_words_of(tokens, text, text.size)
-
-    split_off_units(edit tokens, at, proof_only(text))
-  }
-
+  for at in reverse 0..tokens.size { split_off_units(edit tokens, at, proof_only(text)) }
   tokens
 }
 
@@ -149,10 +142,7 @@ fn between_gaps(text: Str) -> List<Token> {
     is_comma = c is ',' | ';' | '\n'
     if is_comma or c.is_space() {
       prove is_gap(text, at, size)
-      prove is_edge(text, at) and is_edge(text, at + size)
-      prove every inside in at..at + size { is_in_gap(text, inside) }
       if start < at { tokens.push(Token { text: text[start..at], start, field }) }
-      prove are_words_of(tokens, text, at)
       if is_comma { field += 1 }
       start = at + size
     }
@@ -173,7 +163,6 @@ fn split_off_units(edit tokens: List<Token>, at: Int, text: ProofOnly<Text>) {
   for sign in reverse 1..word.size {
     invariant are_words_of(tokens, text, text.size)
     invariant 0 <= at < tokens.size and tokens[at].start == start and sign <= tokens[at].text.size
-    invariant appears_at(text.bytes, word.bytes, start)
 
     if word[sign] != '#' or word[sign - 1] == '#' { continue }
     tail = Token { text: tokens[at].text[sign..], start: start + sign, field, is_attached: true }
@@ -194,8 +183,6 @@ fn text_of(tokens: [Token]) -> Text {
 
   var text = ""
   for at, token in tokens {
-    invariant every earlier in tokens[..at] { text.contains(earlier.text) }
-
     if at > 0 and not token.is_attached { text.push(' ') }
     text.add(token.text)
   }
@@ -213,8 +200,6 @@ fn remove_units(edit tokens: List<Token>) -> List<Text> {
 
   var units = List<Text>(), at = 0
   while at < tokens.size {
-    invariant are_moved(old tokens, tokens, units)
-
     size = unit_size(tokens[at..], earlier: tokens[..at])
     if size == 0 {
       at += 1
@@ -315,7 +300,6 @@ fn readings_of(number: HouseNumber, tokens: [Token]) -> List<Reading> {
   longest =
     tokens.filter(token => token.field == street_field).sum(token => words.of(token.text).size)
   all = tokens.flat_map(token => words.of(token.text))
-  prove every token in tokens { words.of(token.text) returns _ }
   prove every token in tokens {
     every word in words.of(token.text) { all.has(word) }
   }

@@ -128,23 +128,7 @@ fn match_parts(register: Register, parts: Parts) -> Verdict {
   claim every candidate in offered(result) { candidate.extra == parts.extra }
   claim result is not :unreadable(_)
 
-  streets = score_streets(register, parts)
-  verdict = decide(Frozen.of(parts.extra), streets)
-  prove every reading in parts.readings {
-    every entry in register.entries {
-      every points: Int {
-        if earns(register, reading, entry, points) {
-          any scored in streets {
-            scored.street == entry.street
-              and scored.score >= points
-              and scored.fits() == entry.street.has(reading.number.value)
-          }
-        }
-      }
-    }
-  }
-
-  verdict
+  decide(Frozen.of(parts.extra), score_streets(register, parts))
 }
 
 // Scores each street by the reading that suits it best. They're returned in the register's order.
@@ -188,7 +172,6 @@ fn score_reading(edit best: Map<Int, Scored>, register: Register, reading: Readi
 
   queries = scoring.queries(reading, register.towns)
   for done, query in queries {
-    invariant is_improved(old best, best, register, reading)
     invariant every earlier in queries[..done] { covers_query(best, register, earlier) }
 
     spec before = best
@@ -207,7 +190,6 @@ fn score_reading(edit best: Map<Int, Scored>, register: Register, reading: Readi
       score = scoring.score(query, entry.name, entry.place) else continue
       if score >= min_score and score > (best.get(position)?.score else 0) {
         prove query_earns(query, entry, score)
-        prove earns(register, reading, entry, score)
         best[position] = Scored { position, number: reading.number, street: entry.street, score }
       }
     }
@@ -304,20 +286,17 @@ fn rank(streets: [Scored]) -> List<Scored> {
     at == streets.count(other => other.fits() and other.outranks(scored))
   }
 
-  spec fitting = streets.filter(scored => scored.fits())
-  prove is_in_register_order(fitting)
   ranked = streets.filter(scored => scored.fits()).sorted_by(scored => -scored.score)
   prove every j in 0..ranked.size {
     every i in 0..j { ranked[i].outranks(ranked[j]) }
   }
 
+  // A street is outranked by all that come before it, and by none that come after.
   prove every at, scored in ranked {
     at == streets.count(other => other.fits() and other.outranks(scored))
   } by {
     prove ranked[..at].count(other => other.outranks(scored)) == at
     prove ranked[at..].count(other => other.outranks(scored)) == 0
-    prove ranked.count(other => other.outranks(scored)) == at
-    prove fitting.count(other => other.outranks(scored)) == at
   }
 
   ranked

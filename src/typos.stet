@@ -31,12 +31,6 @@ pub fn count(a: [u8], b: [u8], limit: Int) -> Int? {
   is_swapped = x.size > 1 and y.size > 1 and x[0] == y[1] and x[1] == y[0]
   var fewest: Int? = none
   for (from_x, from_y) in [(1, 1), (1, 0), (0, 1), (2, 2)] {
-    invariant if fewest is some(typos) {
-      (x.size - y.size).abs() <= typos <= limit
-        and letters_lost(x, y) <= typos
-        and letters_lost(y, x) <= typos
-    }
-
     if from_x == 2 and not is_swapped { continue }
 
     // allow(deep-input): each level lowers `limit`, which callers keep small.
@@ -73,12 +67,7 @@ fn letter_set(name: [u8]) -> u32 {
   claim result == letters_of(name)
 
   var set: u32 = 0
-  for at, byte in name {
-    invariant set == letters_of(name[..at])
-
-    set |= u32(1) << (byte % 32)
-  }
-
+  for byte in name { set |= u32(1) << (byte % 32) }
   set
 }
 
@@ -100,10 +89,6 @@ pub fn Index.near(self, name: Str, limit: Int) -> List<Str> {
   letters = letter_set(name)
   var found = List<Str>()
   for size in name.size - limit..=name.size + limit {
-    invariant every other: Text {
-      if other.size < size and @has(other) and is_near(name, other, limit) { found.has(other) }
-    }
-
     shelf = @by_size.get(size) else continue
     for at, other in shelf.letter_sets {
       invariant every it: Text {

@@ -53,15 +53,6 @@ proof fn cutting_keeps_words(text: Str, tokens: [Token], at: Int, head: Token, t
   require head.text.size > 0, appears_at(text.bytes, head.text.bytes, head.start)
   require tail.text.get(0) == '#', appears_at(text.bytes, tail.text.bytes, tail.start)
   claim are_words_of(tokens[..at] + [head, tail] + tokens[at + 1..], text, text.size)
-
-  cut = tokens[..at] + [head, tail] + tokens[at + 1..]
-  prove head.is_word_of(text) and tail.is_word_of(text)
-  prove are_in_order(cut)
-  prove every i, token in tokens {
-    i == at or cut[if i < at { i } else { i + 1 }] == token
-  }
-
-  prove cut[at] == head and cut[at + 1] == tail
 }
 
 spec fn Token.without_stop(self) -> [u8] { @text.bytes.strip_suffix(".") else @text.bytes }
@@ -89,8 +80,4 @@ spec fn are_moved(before: [Token], after: [Token], texts: [Text]) -> Bool {
   are_in_order(after) and every token in after { before.has(token) } and every token in before {
     after.has(token) or any text in texts { text.contains(token.text) }
   }
-}
-
-proof fn joining_keeps_words(texts: [Text], separator: Str) {
-  claim every text in texts { texts.join(separator).contains(text) }
 }

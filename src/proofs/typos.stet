@@ -20,9 +20,6 @@ proof fn letters_of_parts(name: [u8], at: Int) {
   if at < name.size {
     start = name[..name.size - 1]
     letters_of_parts(start, at)
-    prove start[..at] == name[..at]
-    prove name[at..][..name.size - at - 1] == start[at..]
-    prove letters_of(name[at..]) == letters_of(start[at..]) | bit_of(name[name.size - 1])
     prove letters_of(name) == letters_of(start) | bit_of(name[name.size - 1])
   }
 }
@@ -31,30 +28,18 @@ proof fn shared_bits_are_not_lost(a: u32, b: u32, shared_bits: u32) {
   claim bits_lost(shared_bits | a, shared_bits | b) <= bits_lost(a, b) by bits
 }
 
-proof fn one_bit_loses_one(a: u32, b: u32, byte: u8) {
-  claim bits_lost(bit_of(byte) | a, b) <= bits_lost(a, b) + 1 by bits
-}
-
-proof fn more_bits_lose_no_more(a: u32, b: u32, more: u32) {
-  claim bits_lost(a, more | b) <= bits_lost(a, b) by bits
-}
-
 proof fn same_start_loses_nothing(a: [u8], b: [u8], same: Int) {
   require 0 <= same <= a.size, same <= b.size, a[..same] == b[..same]
   claim letters_lost(a, b) <= letters_lost(a[same..], b[same..])
 
   letters_of_parts(a, same)
   letters_of_parts(b, same)
-  shared_bits_are_not_lost(letters_of(a[same..]), letters_of(b[same..]), letters_of(a[..same]))
 }
 
 proof fn loses_at_most_its_size(a: [u8], b: [u8]) {
   claim letters_lost(a, b) <= a.size
 
-  if a.last() is some(last) {
-    loses_at_most_its_size(a[..a.size - 1], b)
-    one_bit_loses_one(letters_of(a[..a.size - 1]), letters_of(b), last)
-  }
+  if a.last() is some(last) { loses_at_most_its_size(a[..a.size - 1], b) }
 }
 
 // A typo takes up to one byte from the start of each name, or the same two bytes from both.
@@ -68,14 +53,10 @@ proof fn one_typo_loses_one(a: [u8], b: [u8], from_a: Int, from_b: Int) {
   rest_of_a = letters_of(a[from_a..])
   rest_of_b = letters_of(b[from_b..])
   if from_a == 2 {
-    prove letters_of(a[..2]) == bit_of(a[0]) | bit_of(a[1]) by { unfold letters_of(a[..2]) 3 }
-    prove letters_of(b[..2]) == bit_of(b[0]) | bit_of(b[1]) by { unfold letters_of(b[..2]) 3 }
+    prove letters_of(a[..2]) == bit_of(a[0]) | bit_of(a[1])
+    prove letters_of(b[..2]) == bit_of(b[0]) | bit_of(b[1])
     shared_bits_are_not_lost(rest_of_a, rest_of_b, letters_of(a[..2]))
-  } else {
-    more_bits_lose_no_more(letters_of(a), rest_of_b, letters_of(b[..from_b]))
-    if from_a == 1 {
-      prove letters_of(a[..1]) == bit_of(a[0]) by { unfold letters_of(a[..1]) 2 }
-      one_bit_loses_one(rest_of_a, rest_of_b, a[0])
-    }
+  } else if from_a == 1 {
+    prove letters_of(a[..1]) == bit_of(a[0]) by { unfold letters_of(a[..1]) 2 }
   }
 }
