@@ -6,6 +6,9 @@
 - **Is 12B in a range that has 12?** We take it that it is, and the result keeps the letter.
 - **What if there's one candidate, but it's a weak one?** The spec has only clear matches and close
   contests. We ask about it, since a wrong match costs more than a question.
+- **Whose spelling decides whether a name may have two typos?** The address's, since the search has
+  to know the limit before it finds a street. So "Mdisn" isn't offered Madison, while "Mapples" is
+  offered Maple.
 - **What about results that a broken connection loses?** "Exactly one result" is kept for each
   connection. Nothing is saved, so a tool reconnects and sends the addresses that have no result.
 - **May the word that a "#" touches be a number?** We take it that it may. So "13#4 High St" is house
@@ -53,7 +56,10 @@
 - A postcode is never corrected as a typo. One with an extra part (62704-1234) counts as right, and
   just the first part of one (AL1) counts as missing.
 - Numbers and words of one or two letters are never corrected as typos. Nor is a town that the
-  register has.
+  register has. So "Mt Hope" isn't "Mont Hope", though "Mt Hop" may be "Mount Hope".
+- A kind is corrected only if it's written with four letters or more, so "Raod" is and "Rod" isn't.
+  One that's a typo away from two kinds, as "Lace" is from Lane and Place, is tried as both.
+- A letter that isn't from the Latin alphabet may count as more than one, in sizes and in typos.
 - Candidates with equal scores are in the register's order.
 - Rows are one street only if their street, town, region and postcode are spelled the same.
 - A row's `first` and `last` have to be on its side.

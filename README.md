@@ -78,7 +78,7 @@ A street starts with 100 points. Case, accents, punctuation and common abbreviat
 | No town, or no postcode | 5 each |
 | No kind ("Road") or no direction ("North") | 10 each |
 | A typo in the street's name, its kind or the town | 10 each, or 15 in a street name of up to four letters |
-| Two typos in a street's name of seven letters or more | 25 |
+| Two typos in a street's name, if the address spells it with seven letters or more | 25 |
 | The wrong kind or direction | 25 each |
 | The wrong town or postcode | 25 if the other one is right, apart from a typo in the town. Otherwise there's no match |
 
@@ -90,21 +90,51 @@ With 50,000 different street names, it matches about 10,000 misspelled addresses
 core. With 500,000, that's about 800, and the register takes about 500 MB.
 
 ## What's proved, and what's tested
-Proved:
-- A match or a candidate has the house number that was read from the address, and a street from the
-  register. The number is in one of that street's ranges, and on its side.
-- A match or a candidate has the whole `extra` that was read from the address.
-- Among the streets that were scored, a clear match has the score and the lead given above. If any
-  of them has the number, there's a match or at least one candidate.
-- A connection's desk (src/desk.stet) never returns two results for an address, and once its
-  questions are closed, it has returned one for each.
-- A valid answer to an open question is accepted, and finishes just that address, as the answer says.
-- A question that's given up leaves its address ambiguous, and none expires before its deadline.
+The proofs are about calls that return, so they don't rule out a panic.
 
-Only tested:
-- Reading the register, splitting an address (which includes finding its house number and units),
-  finding similar streets and scoring them.
-- That each result is written to the connection, with the right fields, however the input ends, and
-  that deadlines are set and watched correctly.
+**The house number and `extra`.** It's proved that:
+- A match's or a candidate's house number is a whole word of the address, less any full stop, and
+  perhaps with a later word as its letter. Every word ahead of it is in `extra`, or is "No".
+- The number is in one of its street's ranges, and on that range's side.
+- No word of the address is dropped. Each is in `extra`, the number or the reading that was scored,
+  or is "No". Every match and candidate has the whole `extra` that was read.
+
+Which words make a unit is only tested. So it's only tested that a unit's label and the house number
+aren't taken for each other, and that `extra` has nothing added and keeps its order. So are folding
+case and accents, and that an address which has a house number isn't refused.
+
+**The match.** These are proved of every street in the register, since the search is proved to miss
+none that would get a score:
+- A match or a candidate is a street of the register, with its best score for that address.
+- There's a clear match exactly when a street has the score and the lead given above.
+- Otherwise, if any street scores 60 and has the number, there's a contest. It lists the best ten, or
+  all of them if there are fewer, best first and then in the register's order. `omitted` counts the
+  rest.
+- Otherwise it's `no_such_number` if some street scores 60, and `no_such_street` if none does.
+
+Those proofs take the scores, and the register once it's loaded, as they are. It's only tested that
+the file is read rightly, that typos are counted rightly and that scores follow the table.
+src/model.tests compares all that with a plain scoring of every row of random registers.
+
+**Results and questions.** It's proved that:
+- A connection's desk (src/desk.stet) never returns two results for an address. Unless the connection
+  breaks or its task is stopped, its questions are closed at the end, and then the desk has returned
+  one for each address that it was given.
+- The desk is given an address's own id and verdict, and the result says what the verdict said. A
+  contest is asked about if there's room, and is otherwise ambiguous with `too_many_questions`.
+- A valid answer to an open question is accepted, and finishes just that address, as the answer says.
+  Any other is refused with the right reason, and changes nothing.
+- A question gets the whole answer timeout. None expires before its deadline, and once the desk says
+  that no more have expired, none is overdue. One that's given up leaves its address ambiguous.
+- The record that's built for a result or a question has the desk's ticket, id, address, candidates
+  and `omitted`, and the right `status`.
+
+These are only tested:
+- That each address in a batch reaches the desk, and each answer with the right ticket and choice.
+- A result's `reason`, the JSON, and that each message is written once, however the input is cut up
+  or ends.
+- That the server keeps time for its questions, and wakes when one is due.
 - That an open question or a long batch holds up no other address or connection, and the size limits.
   test/load.py tries those on the built server.
+
+That the clock for questions never goes back is checked at run time.
