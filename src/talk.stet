@@ -45,6 +45,7 @@ pub fn handle_connection(
 ) {
   // Unless the connection is broken, it ends with every address settled.
   claim Session.finish called or Session.converse failed EndReason.aborted
+  claim before Session.converse(_, _) { not Session.finish called }
 
   var session = Session { register, answer_timeout }
 
