@@ -153,6 +153,10 @@ test "no part of a house number is dropped as a typo" {
   expect verdict("{number} Evergreen Terrace, Springfield 62704") == "no_such_street"
 }
 
+test "a letter that follows a unit isn't added to the house number" {
+  expect verdict("{each("13 Apt 4 B", "13, Flat 4 B,")} High St, Springfield") == "no_such_street"
+}
+
 test "each address in the register, written in full, is a clear match for itself" {
   register = sample_register()
   for entry in register.entries {
