@@ -57,11 +57,13 @@ proof fn cutting_keeps_words(text: Str, tokens: [Token], at: Int, head: Token, t
 
 spec fn Token.without_stop(self) -> [u8] { @text.bytes.strip_suffix(".") else @text.bytes }
 
-// The number is this word without a full stop, and perhaps then a later word, which is its letter.
+// The number is this word without a full stop, and perhaps then the next word, which is its letter.
 spec fn is_number_at(number: HouseNumber, first: Token, tokens: [Token]) -> Bool {
   word = first.without_stop()
   number.written == word or any letter in tokens {
-    letter.start > first.start and number.written == word + " " + letter.text
+    letter.start > first.start
+      and number.written == word + " " + letter.text
+      and every other in tokens { other.start <= first.start or other.start >= letter.start }
   }
 }
 
