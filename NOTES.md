@@ -43,7 +43,7 @@
 - A second number before the street, as in "12 & 14 High St", is read as part of the street's name,
   so the address is usually `no_such_street`.
 - A lone letter after the number ("12 B High St") is tried as part of the number and as part of the
-  street. N, S, E and W are always part of the street.
+  street. N, S, E and W are always part of the street, and so is a letter that follows a unit.
 - Anything without digits before the number's comma ("Rose Cottage, 12 …") comes back in `extra`,
   after any units, and isn't checked.
 - "#12" is always a unit, and never a house number. Any other word that begins with "#", such as

@@ -94,7 +94,7 @@ The proofs are about calls that return, so they don't rule out a panic.
 
 **The house number and `extra`.** It's proved that:
 - A match's or a candidate's house number is a whole word of the address, less any full stop, and
-  perhaps with a later word as its letter. Every word ahead of it is in `extra`, or is "No".
+  perhaps with the next word as its letter. Every word ahead of it is in `extra`, or is "No".
 - The number is in one of its street's ranges, and on that range's side.
 - No word of the address is dropped. Each is in `extra`, the number or the reading that was scored,
   or is "No". Every match and candidate has the whole `extra` that was read.

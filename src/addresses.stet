@@ -65,8 +65,8 @@ pub fn split(text: Str) -> Parts fails Unreadable {
   claim if succeeds { result.is_one_house() }
 
   if text.size > max_address_size { fail :too_long }
-  var tokens = tokens_of(text)
-  spec all = tokens
+  all = tokens_of(text)
+  var tokens = copy all
   extra = remove_extra(edit tokens)
   if tokens.first() is some(first) and words.of(first.text) == ["no"] { tokens.remove(0) }
   prove are_in_order(tokens) and every token in tokens { all.has(token) }
@@ -85,7 +85,10 @@ pub fn split(text: Str) -> Parts fails Unreadable {
   var readings = readings_of(number, tokens[1..])
   prove appears_at(number.written.bytes, tokens[0].without_stop(), 0)
   prove every reading in readings { drops_nothing(text, reading, extra) }
-  if lettered_number(tokens) is some(lettered) {
+
+  // In "13 Apt 4 B", the letter is beside the number only because the unit has been removed.
+  if lettered_number(tokens) is some(lettered)
+      and not all.any(token => tokens[0].start < token.start < tokens[1].start) {
     prove all.has(tokens[1]) and tokens[1].start > tokens[0].start
     prove is_read_from(text, lettered, extra)
     proof house_numbers.letter_keeps_value(number, lettered)

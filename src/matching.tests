@@ -406,6 +406,13 @@ test "whatever word a \"#\" touches, its unit is kept whole and changes nothing 
       if not ends_word { continue }
       text = "{address[..end]}{unit}{address[end..]}"
       found = judge(register, text)
+
+      // In "7#4 B", the letter may be the unit's, so it can't be given to the house.
+      if address[end..].starts_with(" B ") {
+        expect (text, found.brief()) == (text, "no_such_street")
+        continue
+      }
+
       expect (text, found.brief(), found.extras())
         == (text, without_unit.brief(), without_unit.extras().map(_ => copy unit))
     }
