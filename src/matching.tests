@@ -157,6 +157,11 @@ test "a letter that follows a unit isn't added to the house number" {
   expect verdict("{each("13 Apt 4 B", "13, Flat 4 B,")} High St, Springfield") == "no_such_street"
 }
 
+test "the house number doesn't quietly lose its letter to the street's name" {
+  register = Register.parse("{header}Ridge Road,Ely,CB7,1,9,odd\nBridge Road,Ely,CB7,1,20,both\n")
+  expect judge(register, "12 B Ridge Road, Ely CB7").brief() == "ask: 12 B Bridge Road CB7 (90)"
+}
+
 test "each address in the register, written in full, is a clear match for itself" {
   register = sample_register()
   for entry in register.entries {
