@@ -423,3 +423,29 @@ test "whatever word a \"#\" touches, its unit is kept whole and changes nothing 
     }
   }
 }
+
+test "a clear match keeps a lone letter, in its number or as a word of its street" (
+  letter: Letter,
+  name: [Letter; 5],
+  listed: [Bool; 3],
+) {
+  lone = "{Char(letter)}"
+  word = name.map(it => "{Char(it)}").join("")
+  var file = "{header}Some Other Road,Ely,CB7,1,20,both\n"
+  for at, street in [word, "{lone} {word}", "{lone}{word}"] {
+    if listed[at] { file.add("{street} Road,Ely,CB7,1,20,both\n") }
+  }
+
+  // These letters are never a house number's.
+  if "NSEWILO".has(letter) { return }
+  register = Register.parse(file)
+  for start in ["12 {lone}", "12 {lone}.", "12, {lone}", "12 Apt 4 {lone}"] {
+    if judge(register, "{start} {word} Road, Ely") is :clear(it) {
+      expect it.number.written == "12 {lone}" or it.street.name == "{lone} {word} Road"
+    }
+  }
+
+  if listed[0] != listed[1] {
+    expect judge(register, "12 {lone} {word} Road, Ely") is :clear(_)
+  }
+}
