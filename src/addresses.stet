@@ -15,6 +15,12 @@ pub data Reading {
   postcode: List<Text>,
 }
 
+// The street's first word, if it's a letter that could be the house number's instead.
+pub fn Reading.loose_letter(self) -> Text? {
+  first = try @street.first()
+  if with_letter(@number.written, first) is none { none } else { first }
+}
+
 pub data Parts {
   extra: Text,  // a flat or a building's name, which isn't matched but is kept for the result
   readings: List<Reading>,
@@ -120,8 +126,14 @@ fn lettered_number(tokens: [Token]) -> HouseNumber? {
   }
 
   [number, letter, ..] = tokens else return none
-  if letter.text.lower_ascii() is "n" | "s" | "e" | "w" { return none }
-  HouseNumber.read("{number.text.trim_suffix(".")} {letter.text}")
+  with_letter(number.text.trim_suffix("."), letter.text)
+}
+
+fn with_letter(digits: Str, letter: Str) -> HouseNumber? {
+  claim if result is some(it) { it.written == digits + " " + letter }
+
+  if letter.lower_ascii() is "n" | "s" | "e" | "w" { return none }
+  HouseNumber.read("{digits} {letter}")
 }
 
 fn tokens_of(text: Str) -> List<Token> {

@@ -162,6 +162,11 @@ test "the house number doesn't quietly lose its letter to the street's name" {
   expect judge(register, "12 B Ridge Road, Ely CB7").brief() == "ask: 12 B Bridge Road CB7 (90)"
 }
 
+test "a name that's split after its first letter is asked about" {
+  register = Register.parse("{header}JFK Road,Ely,CB7,1,9,odd\n")
+  expect judge(register, "3 J. F. K. Road, Ely CB7").brief() == "ask: 3 JFK Road CB7 (75)"
+}
+
 test "each address in the register, written in full, is a clear match for itself" {
   register = sample_register()
   for entry in register.entries {

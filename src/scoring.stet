@@ -20,6 +20,7 @@ pub fn Place.of(town: Str, region: Str, postcode: Str) -> Place {
 pub data Query {
   street: StreetName,
   is_kind_corrected: Bool = false,
+  loose_letter: Text?,
   town: Name,
   is_town_known: Bool,  // The register has this town, so it's no misspelling of another.
   postcode: List<Text>,
@@ -30,6 +31,7 @@ pub fn queries(reading: Reading, known_towns: Set<Text>) -> List<Query> {
   town = Name.of(reading.town)
   query = Query {
     street: StreetName.of(reading.street),
+    loose_letter: reading.loose_letter(),
     town,
     is_town_known: known_towns.has(town.letters),
     postcode: reading.postcode,
@@ -90,6 +92,13 @@ table base_cost(typos: Int, is_short: Bool) -> Int {
   _ | _     => 25
 }
 
+// "12 D Arcy Road" may be D'Arcy Road, but taking "12 B Ridge Road" for 12 Bridge Road would change
+// the house number. Only the caller can tell those apart.
+fn joined_letter_cost(query: Query, base: Name) -> Int {
+  letter = query.loose_letter else return 0
+  if base.short_words.any(word => word.standard == letter) { 0 } else { 25 }
+}
+
 // A wrong town or postcode is worth a question only if the other one is right.
 table place_cost(town: Agreement, postcode: Agreement) -> Int {
   :same       | :same    => 0
@@ -114,6 +123,7 @@ pub fn score(query: Query, street: StreetName, place: Place) -> Int? {
   typo_count = try query.street.base.typos_from(street.base, typo_limit(query.street.base))
   100
     - base_cost(typo_count, street.base.letters.size <= 4)
+    - joined_letter_cost(query, street.base)
     - street_part_cost(if query.is_kind_corrected { :misspelled } else { :same })
     - street_part_cost(compare(query.street.kind, street.kind))
     - street_part_cost(compare(query.street.direction, street.direction))
