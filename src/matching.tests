@@ -167,6 +167,13 @@ test "a name that's split after its first letter is asked about" {
   expect judge(register, "3 J. F. K. Road, Ely CB7").brief() == "ask: 3 JFK Road CB7 (75)"
 }
 
+test "a street's own number isn't dropped as a postcode that the register can't check" {
+  register = Register.parse("{header}County Road,Ely,,1,99,both\nCounty Road 12,Ely,,1,9,odd\n")
+  expect judge(register, "30 County Road 12, Ely").brief() == "ask: 30 County Road  (75)"
+  expect judge(register, "3 County Road 15").brief() == "ask: 3 County Road  (70)"
+  expect judge(register, "3 County Road 12, Ely").brief() == "3 County Road 12  (95)"
+}
+
 test "each address in the register, written in full, is a clear match for itself" {
   register = sample_register()
   for entry in register.entries {
