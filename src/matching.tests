@@ -461,3 +461,25 @@ test "a clear match keeps a lone letter, in its number or as a word of its stree
     expect judge(register, "12 {lone} {word} Road, Ely") is :clear(_)
   }
 }
+
+test "a clear match has the whole street that was written, with or without postcodes" (
+  label: Label,
+  letter: Letter,
+  is_listed_too: Bool,
+) {
+  for plain in ["County Road", "Highway", "North Loop"] {
+    numbered = "{plain} {label.written(letter)}"
+    for postcode in ["", "CB7 4AA"] {
+      streets: List<Text> = if is_listed_too { [plain, numbered] } else { [plain] }
+      rows = streets.map(street => "{street},Ely,{postcode},1,9,odd\n")
+      register = Register.parse(header + rows.join(""))
+      for place in ["", " Ely", ", Ely", " Ely CB7 4AA", ", CB7 4AA"] {
+        if judge(register, "3 {numbered}{place}") is :clear(it) {
+          expect it.street.name == numbered
+        }
+
+        expect judge(register, "3 {plain}{place}") is :clear(it) and it.street.name == plain
+      }
+    }
+  }
+}
