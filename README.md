@@ -81,6 +81,7 @@ A street starts with 100 points. Case, accents, punctuation and common abbreviat
 | Two typos in a street's name, if the address spells it with seven letters or more | 25 |
 | A lone letter after the house number that has to be joined to the name ("12 D Arcy" for D'Arcy) | 25 |
 | The wrong kind or direction | 25 each |
+| A word with a digit straight after a street that has no postcode ("County Road 12" for County Road) | 25, in place of the 5 for no postcode |
 | The wrong town or postcode | 25 if the other one is right, apart from a typo in the town. Otherwise there's no match |
 
 The candidates are the streets that score at least 60 and have the house number. The best is a clear

@@ -13,6 +13,7 @@ pub data Reading {
   street: List<Text>,
   town: List<Text>,  // with the region, if that's given
   postcode: List<Text>,
+  has_number_after_street: Bool,  // The postcode's first word follows the street with no comma.
 }
 
 // The street's first word, if it's a letter that could be the house number's instead.
@@ -319,10 +320,13 @@ fn readings_of(number: HouseNumber, tokens: [Token]) -> List<Reading> {
     every word in words.of(token.text) { all.has(word) }
   }
 
-  List.filled_by(longest, last => reading_of(number, all, street_size: last + 1))
+  List.filled_by(
+    longest,
+    last => reading_of(number, all, street_size: last + 1, before_comma: longest),
+  )
 }
 
-fn reading_of(number: HouseNumber, all: [Text], street_size: Size) -> Reading {
+fn reading_of(number: HouseNumber, all: [Text], street_size: Size, before_comma: Int) -> Reading {
   claim result.number == number and every word in all { result.has(word) }
 
   Reading {
@@ -330,5 +334,6 @@ fn reading_of(number: HouseNumber, all: [Text], street_size: Size) -> Reading {
     street: all[..street_size],
     town: all[street_size..].filter(word => not words.has_digit(word)),
     postcode: all[street_size..].filter(word => words.has_digit(word)),
+    has_number_after_street: street_size < before_comma and words.has_digit(all[street_size]),
   }
 }

@@ -24,6 +24,7 @@ pub data Query {
   town: Name,
   is_town_known: Bool,  // The register has this town, so it's no misspelling of another.
   postcode: List<Text>,
+  has_number_after_street: Bool,
 }
 
 // A word that looks like a misspelled kind may be part of the name, so it's tried both ways.
@@ -35,6 +36,7 @@ pub fn queries(reading: Reading, known_towns: Set<Text>) -> List<Query> {
     town,
     is_town_known: known_towns.has(town.letters),
     postcode: reading.postcode,
+    has_number_after_street: reading.has_number_after_street,
   }
 
   var all = names.with_kind_corrected(reading.street)
@@ -68,7 +70,10 @@ fn compare_towns(query: Query, place: Place) -> Agreement {
   }
 }
 
-fn compare_postcodes(given: [Text], listed: [Text]) -> Agreement {
+fn compare_postcodes(query: Query, listed: [Text]) -> Agreement {
+  // Only a postcode in the register could show that the 12 of "County Road 12" is one.
+  if listed.is_empty() and query.has_number_after_street { return :extra }
+  given = query.postcode
   if given.is_empty() or listed.is_empty() { return :missing }
 
   // The address may say more than the register, as "62704-1234" does, or less, as "AL1" does.
@@ -109,6 +114,7 @@ table place_cost(town: Agreement, postcode: Agreement) -> Int {
   :misspelled | _        => 35
   :missing    | :same    => 5
   :missing    | :missing => 10
+  :missing    | :extra   => 30
   _           | :same    => 25
   _           | _        => 50
 }
@@ -127,5 +133,5 @@ pub fn score(query: Query, street: StreetName, place: Place) -> Int? {
     - street_part_cost(if query.is_kind_corrected { :misspelled } else { :same })
     - street_part_cost(compare(query.street.kind, street.kind))
     - street_part_cost(compare(query.street.direction, street.direction))
-    - place_cost(compare_towns(query, place), compare_postcodes(query.postcode, place.postcode))
+    - place_cost(compare_towns(query, place), compare_postcodes(query, place.postcode))
 }
