@@ -111,6 +111,15 @@ test "how a word is abbreviated doesn't settle a contest" {
     == "ask: 3 St Johns Road CB7 (90), 3 Saint Joans Road CB7 (90)"
 }
 
+test "a typo in a word that has an abbreviation doesn't hide its street" {
+  register = Register.parse("{header}First Street,Ely,CB7,1,9,odd\nFrost Street,Ely,CB7,1,9,odd\n")
+  expect judge(register, "3 Frist St, Ely CB7").brief()
+    == "ask: 3 First Street CB7 (90), 3 Frost Street CB7 (90)"
+  expect verdict("9 Fith Avenue, Springfield") == "9 Fifth Avenue 62701 (85)"
+  expect verdict("200 Nroth Main St, Springfield") == "200 North Main Street 62701 (80)"
+  expect verdict("7 St Johns Rd, Siant Albans") == "7 St John's Road AL1 4JN (85)"
+}
+
 test "two typos in a name are asked about, and three don't match" {
   expect verdict("742 Evrgren Ter 62704") == "ask: 742 Evergreen Terrace 62704 (70)"
   expect verdict("742 Evrgrn Ter 62704") == "no_such_street"
