@@ -492,3 +492,44 @@ test "a clear match has the whole street that was written, with or without postc
     }
   }
 }
+
+// The word with each of its letters dropped, doubled, replaced, or swapped with the next.
+fn misspellings(word: Str) -> List<Text> {
+  var all = List<Text>()
+  for at in 0..word.size {
+    (start, letter, rest) = (word[..at], word[at..at + 1], word[at + 1..])
+    all.append(["{start}{rest}", "{start}{letter}{letter}{rest}", "{start}z{rest}"])
+    if not rest.is_empty() { all.push("{start}{rest[..1]}{letter}{rest[1..]}") }
+  }
+
+  all.filter(it => it != word)
+}
+
+const abbreviated: List<(Text, Text)> = [
+  ("first", "1st"),
+  ("eighth", "8th"),
+  ("twelfth", "12th"),
+  ("saint", "st"),
+  ("street", "st"),
+  ("doctor", "dr"),
+  ("mount", "mt"),
+  ("great", "gt"),
+  ("upper", "upr"),
+  ("avenue", "ave"),
+  ("north", "n"),
+  ("southwest", "sw"),
+]
+
+test "a typo in any word costs 10 points, however the register writes that word" {
+  for (word, short) in abbreviated {
+    for listed in [word, short] {
+      register = Register.parse("{header}{listed} Maple Road,{listed} Albans,CB7,1,9,odd\n")
+      for typo in misspellings(word) {
+        for text in ["{typo} Maple Rd, {word} Albans", "{word} Maple Rd, {typo} Albans"] {
+          expect (text, judge(register, "3 {text} CB7").brief())
+            == (text, "3 {listed} Maple Road CB7 (90)")
+        }
+      }
+    }
+  }
+}

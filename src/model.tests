@@ -41,7 +41,25 @@ fn keeps_exact_words(text: Str, other: Str) -> Bool {
   })
 }
 
+// These are one typo from a word, however the register writes it.
+const misspelled_words: List<(Text, Text)> = [
+  ("Mont", "Mount"),
+  ("Siant", "Saint"),
+  ("Fiftenth", "Fifteenth"),
+]
+
 fn typos(given: Str, listed: Str) -> Int? {
+  var counts: List<Int?> = [typos_as_written(given, listed)]
+  for (typo, word) in misspelled_words {
+    if given.contains(typo) {
+      counts.push(typos_as_written(given.replace(typo, word), listed).map(count => count + 1))
+    }
+  }
+
+  counts.filter_map(count => count).min()
+}
+
+fn typos_as_written(given: Str, listed: Str) -> Int? {
   if letters(given) == letters(listed) { return 0 }
   if not keeps_exact_words(given, listed) or not keeps_exact_words(listed, given) { return none }
   plain_count(letters(given), letters(listed))
@@ -50,7 +68,7 @@ fn typos(given: Str, listed: Str) -> Int? {
 fn name_cost(given: Str, listed: Str) -> Int? {
   match try typos(given, listed) {
     0 => 0
-    1 => if letters(listed).size <= 4 { 15 } else { 10 }
+    1 => if letters(listed).size <= 4 and not letters(listed)[0].is_digit() { 15 } else { 10 }
     2 if letters(given).size >= 7 => 25
     else => none
   }
@@ -180,17 +198,21 @@ const families: List<List<Text>> = [
   ["Maple", "Marple", "Mapel", "Mple", "Mapples"],
   ["Madison", "Maddison", "Madisn", "Mad Ison", "Addisen", "Mdisn"],
   ["Eastfield", "Westfield", "Estfeld", "Wasfield"],
-  ["St Johns", "Saint Johns", "Saint Joans", "St Jons", "Saint Jons"],
+  ["St Johns", "Saint Johns", "Saint Joans", "St Jons", "Saint Jons", "Siant Johns"],
   ["Mt Hope", "Mount Hope", "Mont Hope", "Mt Hop", "Mount Hoppe"],
   ["Block A", "Block B", "Blok A", "Block"],
-  ["15th", "Fifteenth", "16th", "115th"],
+  ["15th", "Fifteenth", "16th", "115th", "Fiftenth"],
 ]
 
 const directions: List<Text> = ["", "", "North", "N", "South"]
 const kinds: List<Text> = ["", "Road", "Rd", "Lane", "Ln", "Place", "Pl", "Drive", "Grove"]
 const misspelled_kinds: List<Text> = ["Raod", "Lanee", "Lace", "Plane", "Drove"]
 const towns: List<Text> = ["Milton", "Hilton", "Mount Vernon"]
-const other_towns: List<Text> = ["", "", "Wilton", "Miltn", "Mltn", "Mt Vernon", "Mt Vernn"]
+
+const other_towns: List<Text> = [
+  "", "", "Wilton", "Miltn", "Mltn", "Mt Vernon", "Mt Vernn", "Mont Vernon",
+]
+
 const postcodes: List<Text> = ["", "02186", "02187", "AL1 4JN"]
 const other_postcodes: List<Text> = ["", "02186-1234", "AL1", "al14jn"]
 
