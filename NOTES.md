@@ -56,7 +56,12 @@
 - A postcode is never corrected as a typo. One with an extra part (62704-1234) counts as right, and
   just the first part of one (AL1) counts as missing.
 - Numbers and words of one or two letters are never corrected as typos. Nor is a town that the
-  register has. So "Mt Hope" isn't "Mont Hope", though "Mt Hop" may be "Mount Hope".
+  register has. So "Mt Hope" isn't taken for Mont Hope, though "Mt Hop" may be Mount Hope.
+- One misspelled word that has an abbreviation is corrected however the register writes it, so "Fith"
+  may be 5th and "Siant" may be St. It needs four letters, in a name of up to twelve words. If no town
+  follows, the last of a street's several words may be the town, and is only corrected to a kind.
+- A name's letters are counted with "Saint" and "Street" as "St", an ordinal as its digits, and other
+  abbreviations in full. A name that's only a number doesn't count as short.
 - A kind is corrected only if it's written with four letters or more, so "Raod" is and "Rod" isn't.
   One that's a typo away from two kinds, as "Lace" is from Lane and Place, is tried as both.
 - A letter that isn't from the Latin alphabet may count as more than one, in sizes and in typos.

@@ -77,7 +77,7 @@ A street starts with 100 points. Case, accents, punctuation and common abbreviat
 |-|-|
 | No town, or no postcode | 5 each |
 | No kind ("Road") or no direction ("North") | 10 each |
-| A typo in the street's name, its kind or the town | 10 each, or 15 in a street name of up to four letters |
+| A typo in the street's name (with its direction), its kind or the town | 10 each, or 15 in a street name of up to four letters |
 | Two typos in a street's name, if the address spells it with seven letters or more | 25 |
 | A lone letter after the house number that has to be joined to the name ("12 D Arcy" for D'Arcy) | 25 |
 | The wrong kind or direction | 25 each |

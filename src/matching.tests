@@ -120,6 +120,18 @@ test "a typo in a word that has an abbreviation doesn't hide its street" {
   expect verdict("7 St Johns Rd, Siant Albans") == "7 St John's Road AL1 4JN (85)"
 }
 
+test "a corrected word counts with the name's other typos" {
+  expect verdict("7 Siant Johms Rd, St Albans") == "ask: 7 St John's Road AL1 4JN (70)"
+  expect verdict("7 Siant Jahms Rd, St Albans") == "no_such_street"
+  expect verdict("9 Fith Avenu, Springfield 62701") == "9 Fifth Avenue 62701 (80)"
+}
+
+test "a town isn't taken for a misspelled direction" {
+  register = Register.parse("{header}Station Road South,Ely,CB7,1,9,odd\n")
+  expect judge(register, "3 Station Road Louth").brief() == "no_such_street"
+  expect judge(register, "3 Station Road Suoth Ely").brief() == "3 Station Road South CB7 (85)"
+}
+
 test "two typos in a name are asked about, and three don't match" {
   expect verdict("742 Evrgren Ter 62704") == "ask: 742 Evergreen Terrace 62704 (70)"
   expect verdict("742 Evrgrn Ter 62704") == "no_such_street"

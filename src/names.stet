@@ -120,6 +120,35 @@ pub fn Name.typos_from(self, other: Name, limit: Int) -> Int? {
   if @words_written_short(other) == other.words_written_short(self) { count } else { none }
 }
 
+// The known spellings that are one typo from this word, unless it's short or is known itself.
+fn spellings_near(word: Str, known: Map<Text, Text>) -> List<Text> {
+  if word.size < 4 or standard_words.has(word) { return [] }
+  var near = List<Text>()
+  for spelling, _ in known {
+    if spelling.size >= 4 and typos.count(word, spelling, 1) is not none { near.push(spelling) }
+  }
+
+  near
+}
+
+// The work grows with the cube of an address's words, and no real name has this many.
+const max_words_to_correct = 12
+
+// Returns a name's words once for each way to mend a typo in a known word. That has to come before
+// the word is made standard, since "Frist" is near to "First" but not to "1".
+pub fn with_word_corrected(all: [Text]) -> List<List<Text>> {
+  if all.size > max_words_to_correct { return [] }
+  var corrected = List<List<Text>>()
+  for at, word in all {
+    if words.has_digit(word) { continue }
+    for meant in spellings_near(word, standard_words) {
+      corrected.push(all[..at] + [meant] + all[at + 1..])
+    }
+  }
+
+  corrected
+}
+
 // How many of a street's words come before any directions at its end.
 fn size_before_directions(all: [Text]) -> Size {
   var end = all.size
@@ -132,14 +161,7 @@ fn size_before_directions(all: [Text]) -> Size {
 pub fn with_kind_corrected(all: [Text]) -> List<List<Text>> {
   end = size_before_directions(all)
   if end < 2 { return [] }
-  last = all[end - 1]
-  if last.size < 4 or standard_words.has(last) { return [] }
-  var meant = List<Text>()
-  for spelling, kind in kinds {
-    if spelling.size >= 4 and typos.count(last, spelling, 1) is not none { meant.push_unique(kind) }
-  }
-
-  meant.map(kind => all[..end - 1] + [kind] + all[end..])
+  spellings_near(all[end - 1], kinds).map(kind => all[..end - 1] + [kind] + all[end..])
 }
 
 // "N Main St" has the direction "north", the base "main" and the kind "st". The direction and the

@@ -19,30 +19,44 @@ pub fn Place.of(town: Str, region: Str, postcode: Str) -> Place {
 // What a reading asks for.
 pub data Query {
   street: StreetName,
+  words_corrected: Size = 0,  // Each counts as a typo in the street's name.
   is_kind_corrected: Bool = false,
   loose_letter: Text?,
   town: Name,
+  corrected_towns: List<Name>,
   is_town_known: Bool,  // The register has this town, so it's no misspelling of another.
   postcode: List<Text>,
   has_number_after_street: Bool,
 }
 
-// A word that looks like a misspelled kind may be part of the name, so it's tried both ways.
+// A word that looks like a misspelled "Street" or "First" may be right, so it's tried both ways.
 pub fn queries(reading: Reading, known_towns: Set<Text>) -> List<Query> {
   town = Name.of(reading.town)
   query = Query {
     street: StreetName.of(reading.street),
     loose_letter: reading.loose_letter(),
     town,
+    corrected_towns: names.with_word_corrected(reading.town).map(all => Name.of(all)),
     is_town_known: known_towns.has(town.letters),
     postcode: reading.postcode,
     has_number_after_street: reading.has_number_after_street,
   }
 
-  var all = names.with_kind_corrected(reading.street)
+  // "Station Road Louth" may end in its town, so it isn't taken for Station Road South.
+  may_end_in_town = reading.town.is_empty() and reading.street.size > 1
+  corrected = names.with_word_corrected(reading.street)
+    .filter(street => not may_end_in_town or street.last() == reading.street.last())
+    .flat_map(street => {
+      with_each_kind(Query { ..query, street: StreetName.of(street), words_corrected: 1 }, street)
+    })
+
+  with_each_kind(query, reading.street) + corrected
+}
+
+// The query for a street with these words, and one more for each way to correct its kind.
+fn with_each_kind(query: Query, street: [Text]) -> List<Query> {
+  [query] + names.with_kind_corrected(street)
     .map(corrected => Query { ..query, street: StreetName.of(corrected), is_kind_corrected: true })
-  all.insert(0, query)
-  all
 }
 
 // How many typos the base of a street's name may have, as the address spells it.
@@ -63,11 +77,11 @@ fn compare_towns(query: Query, place: Place) -> Agreement {
   alone = query.town.typos_from(place.town, 1)
   with_region = query.town.typos_from(place.town_and_region, 1)
   if alone == 0 or with_region == 0 { return :same }
-  if query.is_town_known or (alone is none and with_region is none) {
-    :different
-  } else {
-    :misspelled
-  }
+  if query.is_town_known { return :different }
+  is_corrected = query.corrected_towns.any(
+    town => town.typos_from(place.town, 0) == 0 or town.typos_from(place.town_and_region, 0) == 0
+  )
+  if alone == 1 or with_region == 1 or is_corrected { :misspelled } else { :different }
 }
 
 fn compare_postcodes(query: Query, listed: [Text]) -> Agreement {
@@ -126,9 +140,14 @@ pub fn score(query: Query, street: StreetName, place: Place) -> Int? {
     typos.is_near(query.street.base.letters, street.base.letters, typo_limit(query.street.base))
   }
 
-  typo_count = try query.street.base.typos_from(street.base, typo_limit(query.street.base))
+  limit = typo_limit(query.street.base)
+  typo_count = query.words_corrected + try query.street.base.typos_from(street.base, limit)
+  if typo_count > limit { return none }
+
+  // "Fifth" isn't a short name, though it's kept as "5".
+  is_short = street.base.letters.size <= 4 and street.base.letters != street.base.numbers
   100
-    - base_cost(typo_count, street.base.letters.size <= 4)
+    - base_cost(typo_count, is_short)
     - joined_letter_cost(query, street.base)
     - street_part_cost(if query.is_kind_corrected { :misspelled } else { :same })
     - street_part_cost(compare(query.street.kind, street.kind))
