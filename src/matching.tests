@@ -132,6 +132,11 @@ test "a town isn't taken for a misspelled direction" {
   expect judge(register, "3 Station Road Suoth Ely").brief() == "3 Station Road South CB7 (85)"
 }
 
+test "\"Saint\" isn't taken for the first two letters of another name" {
+  register = Register.parse("{header}Stiles Road,Ely,CB7,1,9,odd\n")
+  expect judge(register, "3 {each("St", "Saint")} Ives Road, Ely CB7").brief() == "no_such_street"
+}
+
 test "two typos in a name are asked about, and three don't match" {
   expect verdict("742 Evrgren Ter 62704") == "ask: 742 Evergreen Terrace 62704 (70)"
   expect verdict("742 Evrgrn Ter 62704") == "no_such_street"
