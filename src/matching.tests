@@ -1,4 +1,5 @@
 import sim
+import ./textbook
 
 const sample: [u8] = embed "../sample/register.csv"
 const header = "street,town,postcode,first,last,side\n"
@@ -546,6 +547,19 @@ test "a typo in any word costs 10 points, however the register writes that word"
           expect (text, judge(register, "3 {text} CB7").brief())
             == (text, "3 {listed} Maple Road CB7 (90)")
         }
+      }
+    }
+  }
+}
+
+test "a word in full matches no name that's far from both it and its abbreviation" {
+  for (word, short) in abbreviated {
+    for start in ["st", "drive", word, short] {
+      for listed in misspellings("{start}maple") {
+        register = Register.parse("{header}{listed} Road,Ely,CB7,1,9,odd\n")
+        if judge(register, "3 {word} Maple Road, Ely CB7") is :no_such_street { continue }
+        expect textbook.plain_count("{word}maple", listed) <= 2
+          or judge(register, "3 {short} Maple Road, Ely CB7") is not :no_such_street
       }
     }
   }
