@@ -55,8 +55,9 @@
   differently or leaves out, counts as the wrong town.
 - A postcode is never corrected as a typo. One with an extra part (62704-1234) counts as right, and
   just the first part of one (AL1) counts as missing.
-- Numbers and words of one or two letters are never corrected as typos. Nor is a town that the
-  register has. So "Mt Hope" isn't taken for Mont Hope, though "Mt Hop" may be Mount Hope.
+- Numbers, words of one or two letters, "Saint", "Street" and "Doctor" are never corrected as typos.
+  Nor is a town that the register has. So "Mt Hope" isn't taken for Mont Hope, or "All Saint" for All
+  Saints, though "Mt Hop" may be Mount Hope.
 - One misspelled word that has an abbreviation is corrected however the register writes it, so "Fith"
   may be 5th and "Siant" may be St. It needs four letters, in a name of up to twelve words. If no town
   follows, the last of a street's several words may be the town, and is only corrected to a kind.

@@ -73,8 +73,9 @@ const shortenable = Set.of(standard_words.filter_map((spelling, word) => if spel
   none
 }))
 
-// A word that has one or two letters, or could have been written so.
-pub data ShortWord { standard: Text, is_written_short: Bool }
+// A word that has one or two letters, or could have been written so. If it's exact, it can't have a
+// typo. "Saint" and "Doctor" are exact too, since they're kept as other words, "st" and "drive".
+pub data ShortWord { standard: Text, is_exact: Bool }
 
 // A name's words are run together, so that "Ever Green" is "Evergreen".
 pub data Name {
@@ -87,9 +88,9 @@ pub fn Name.of(all: [Text]) -> Name {
   spelled = all.map(word => standard(word))
   var short_words = List<ShortWord>()
   for at, word in spelled {
-    is_written_short = all[at].size <= 2
-    if (is_written_short or shortenable.has(word)) and not words.has_digit(word) {
-      short_words.push(ShortWord { standard: word, is_written_short })
+    is_exact = all[at].size <= 2 or word.size < all[at].size
+    if (is_exact or shortenable.has(word)) and not words.has_digit(word) {
+      short_words.push(ShortWord { standard: word, is_exact })
     }
   }
 
@@ -100,13 +101,12 @@ pub fn Name.of(all: [Text]) -> Name {
   }
 }
 
-// The words of this name that it or the other writes with one or two letters.
-fn Name.words_written_short(self, other: Name) -> List<Str> {
+// The words of this name that are exact in it or in the other.
+fn Name.exact_words(self, other: Name) -> List<Str> {
   both = [@short_words[..], other.short_words[..]]
   @short_words.filter_map(word => {
-    is_short =
-      both.any(list => list.any(it => it.is_written_short and it.standard == word.standard))
-    if is_short { word.standard[..] } else { none }
+    is_exact = both.any(list => list.any(it => it.is_exact and it.standard == word.standard))
+    if is_exact { word.standard[..] } else { none }
   })
 }
 
@@ -117,7 +117,7 @@ pub fn Name.typos_from(self, other: Name, limit: Int) -> Int? {
   if @numbers != other.numbers { return none }
   if @letters == other.letters { return 0 }
   count = try typos.count(@letters, other.letters, limit)
-  if @words_written_short(other) == other.words_written_short(self) { count } else { none }
+  if @exact_words(other) == other.exact_words(self) { count } else { none }
 }
 
 // The known spellings that are one typo from this word, unless it's short or is known itself.

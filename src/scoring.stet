@@ -47,7 +47,10 @@ pub fn queries(reading: Reading, known_towns: Set<Text>) -> List<Query> {
   corrected = names.with_word_corrected(reading.street)
     .filter(street => not may_end_in_town or street.last() == reading.street.last())
     .flat_map(street => {
-      with_each_kind(Query { ..query, street: StreetName.of(street), words_corrected: 1 }, street)
+      with_each_kind(
+        Query { ..copy query, street: StreetName.of(street), words_corrected: 1 },
+        street,
+      )
     })
 
   with_each_kind(query, reading.street) + corrected
