@@ -34,6 +34,10 @@ test "abbreviations and missing parts still match" {
   expect verdict("7 St Johns Rd, AL1") == "7 St John's Road AL1 4JN (90)"
 }
 
+test "an accent that's typed for an apostrophe costs nothing" {
+  expect verdict("7 St John´s Rd, St Albans") == "7 St John's Road AL1 4JN (95)"
+}
+
 test "the house number picks among the parts of a street, and among towns" {
   expect verdict("101 High St, Springfield") == "101 High Street 62705 (95)"
   expect verdict("41 High St") == "41 High Street 62704 (90)"
