@@ -413,6 +413,20 @@ test "the server doesn't start with a bad register" with scenarios {
   })
 }
 
+test "the server doesn't start with a file that has no streets" with scenarios {
+  file = each(
+    "",
+    "Export failed\n",
+    "street,town,postcode,first,last,side\n",
+    "Elm Road,Ely,CB7,1,9,odd\n",
+  )
+  scenarios.run(main, autostart: false, files: [("bad.csv", file)], () => {
+    ended = run_command("--listen 127.0.0.1:8090 --register bad.csv")
+    expect ended.exit_code == 1
+    expect ended.stderr.contains("the register has no streets")
+  })
+}
+
 type SmallTicket = Int where 0 <= it <= 3
 type SmallChoice = Int where 0 <= it <= 2
 type Action = send_easy | send_contested | send_junk | pick(SmallTicket, SmallChoice) | pause
