@@ -84,6 +84,8 @@ fn Row.problem(self) -> Problem? {
 
 // Rows that differ only in their ranges become one Street, so a street never competes with itself.
 pub fn Register.parse(text: Str) -> Register {
+  claim if succeeds { not result.entries.is_empty() }
+
   options = csv.RecordOptions { allow_missing: ["region"], trim_cells: true }
   var reader = csv.named_reader(text, ',')
   var streets = Map<(Text, Text, Text, Text), Street>()
