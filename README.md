@@ -9,6 +9,7 @@ There's no sign-in or TLS, so listen only where you trust the callers. Nothing i
 
 ## The register
 It's a CSV file, which is read at the start. A bad row stops the server, with its line number.
+So does a file with no streets.
 
     street,town,region,postcode,first,last,side
     High Street,Springfield,IL,62704,1,99,odd

@@ -71,6 +71,12 @@ pub BadRow is Shown {
   fn text(self) -> LogLine { "line {@line} of the register: {@problem.message}" }
 }
 
+pub data NoStreets {}
+
+pub NoStreets is Shown {
+  fn text(self) -> LogLine { "the register has no streets" }
+}
+
 fn Row.range(self) -> Range { Range { first: @first, last: @last, side: @side } }
 
 fn Row.problem(self) -> Problem? {
@@ -104,6 +110,7 @@ pub fn Register.parse(text: Str) -> Register {
     street.ranges.push(row.range())
   }
 
+  if streets.is_empty() { fail NoStreets {} }
   var register = Register {}
   for (_, street) in take streets.into_list() { register.add(street) }
   register
