@@ -190,12 +190,23 @@ test "a letter that follows a unit isn't added to the house number" {
 
 test "the house number doesn't quietly lose its letter to the street's name" {
   register = Register.parse("{header}Ridge Road,Ely,CB7,1,9,odd\nBridge Road,Ely,CB7,1,20,both\n")
-  expect judge(register, "12 B Ridge Road, Ely CB7").brief() == "ask: 12 B Bridge Road CB7 (90)"
+  expect judge(register, "12 B Ridge Road, Ely CB7").brief() == "ask: 12 Bridge Road CB7 (75)"
 }
 
 test "a name that's split after its first letter is asked about" {
   register = Register.parse("{header}JFK Road,Ely,CB7,1,9,odd\n")
   expect judge(register, "3 J. F. K. Road, Ely CB7").brief() == "ask: 3 JFK Road CB7 (75)"
+}
+
+test "a street's first letter isn't given to the house number as well" {
+  name = each("Darcy", "Maple", "High", "Fifth", "Mount Hope")
+  register = Register.parse("{header}{name} Road,Ely,CB7,1,9,odd\n")
+  found = judge(register, "3 {name[..1]} {name[1..]} {each("Road", "Raod")}, Ely CB7")
+  if name == "Fifth" {
+    expect found is :no_such_street
+  } else {
+    expect found is :contest(it) and it.candidates.map(each => each.number.written) == ["3"]
+  }
 }
 
 test "a street's own number isn't dropped as a postcode that the register can't check" {
