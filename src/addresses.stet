@@ -16,10 +16,13 @@ pub data Reading {
   has_number_after_street: Bool,  // The postcode's first word follows the street with no comma.
 }
 
-// The street's first word, if it's a letter that could be the house number's instead.
-pub fn Reading.loose_letter(self) -> Text? {
+// Where a reading puts a letter that could be the house number's or the street's, in lower case.
+pub type LooseLetter = in_number(Text) | in_street(Text)
+
+pub fn Reading.loose_letter(self) -> LooseLetter? {
+  if @number.written.cut(' ') is (_, some(letter)) { return :in_number(letter.lower_ascii()) }
   first = try @street.first()
-  if with_letter(@number.written, first) is none { none } else { first }
+  if with_letter(@number.written, first) is none { none } else { :in_street(first) }
 }
 
 pub data Parts {

@@ -1,6 +1,6 @@
 // Scores a reading of an address against a street. A perfect score is 100, and each difference
 // costs points. The house number plays no part, since it can only fit or not.
-import ./addresses { Reading }
+import ./addresses { LooseLetter, Reading }
 import ./names { Name, StreetName }
 import ./typos
 import ./words
@@ -21,7 +21,7 @@ pub data Query {
   street: StreetName,
   words_corrected: Size = 0,  // Each counts as a typo in the street's name.
   is_kind_corrected: Bool = false,
-  loose_letter: Text?,
+  loose_letter: LooseLetter?,
   town: Name,
   corrected_towns: List<Name>,
   is_town_known: Bool,  // The register has this town, so it's no misspelling of another.
@@ -42,10 +42,8 @@ pub fn queries(reading: Reading, known_towns: Set<Text>) -> List<Query> {
     has_number_after_street: reading.has_number_after_street,
   }
 
-  // "Station Road Louth" may end in its town, so it isn't taken for Station Road South.
-  may_end_in_town = reading.town.is_empty() and reading.street.size > 1
   corrected = names.with_word_corrected(reading.street)
-    .filter(street => not may_end_in_town or street.last() == reading.street.last())
+    .filter(street => may_correct(reading, street))
     .flat_map(street => {
       with_each_kind(
         Query { ..copy query, street: StreetName.of(street), words_corrected: 1 },
@@ -54,6 +52,16 @@ pub fn queries(reading: Reading, known_towns: Set<Text>) -> List<Query> {
     })
 
   with_each_kind(query, reading.street) + corrected
+}
+
+// Whether a reading's street may be corrected to these words. "Station Road Louth" may end in its
+// town, so it isn't Station Road South. And "3 M Ount Rd" isn't house "3 M" on Mount Road.
+fn may_correct(reading: Reading, street: [Text]) -> Bool {
+  may_be_town =
+    reading.town.is_empty() and street.size > 1 and street.last() != reading.street.last()
+  repeats_letter =
+    reading.loose_letter() is some(:in_number(letter)) and street[0] == letter + reading.street[0]
+  not may_be_town and not repeats_letter
 }
 
 // The query for a street with these words, and one more for each way to correct its kind.
@@ -117,8 +125,13 @@ table base_cost(typos: Int, is_short: Bool) -> Int {
 // "12 D Arcy Road" may be D'Arcy Road, but taking "12 B Ridge Road" for 12 Bridge Road would change
 // the house number. Only the caller can tell those apart.
 fn joined_letter_cost(query: Query, base: Name) -> Int {
-  letter = query.loose_letter else return 0
-  if base.short_words.any(word => word.standard == letter) { 0 } else { 25 }
+  loose = query.loose_letter else return 0
+  is_joined = match loose {
+    :in_street(letter) => not base.short_words.any(word => word.standard == letter)
+    :in_number(letter) => base.letters == letter + query.street.base.letters
+  }
+
+  if is_joined { 25 } else { 0 }
 }
 
 // A wrong town or postcode is worth a question only if the other one is right.
