@@ -128,6 +128,9 @@ fn match_parts(register: Register, parts: Parts) -> Verdict {
   claim every candidate in offered(result) { candidate.extra == parts.extra }
   claim result is not :unreadable(_)
 
+  // The verdict gets all that `decide` claims: when it's clear, the order, and the count omitted.
+  claim result == decide(Frozen.of(parts.extra), score_streets(register, parts))
+
   decide(Frozen.of(parts.extra), score_streets(register, parts))
 }
 
