@@ -20,7 +20,21 @@
   after the first number, leaving out units and a letter that may be the number's. The register
   plays no part. So "2 B Floor, 13 High St" and "High St Apt, 4 Springfield" have no unit. But
   "2 Garden Flat, 13 High St" has the form of "13 High Apt, 4 St Albans", so it has "Flat 13".
-  "High St" is then the wrong town, which rules out a clear match.
+  "High St" is then the wrong town, which rules out a clear match. But "2 Garden Flat, 13 Broadway" is
+  a clear match for 2 Garden Road if the town of Broadway has one.
+- **Should more forms be units?** We keep to README.md's. So "2nd Floor" usually leaves an address
+  unmatched. "Apt PH", and the end of "Apt 4 B" or "Unit 4 & 5", are read as part of the town, and are
+  missing from any candidate. "13 High St Apt 4 W" is a clear match for High Street West, if there is
+  one. Taking that letter for the unit's would break "13 Apt 4 W Main St" instead.
+- **Should the register help to split an address?** It only settles where the street ends. So a town
+  with a digit ("100 Mile House"), a town that ends in a unit word just before its postcode
+  ("Kangaroo Flat, 3555") and a postcode with a word of letters only ("T12 XYAF") don't match, even
+  as the register writes them.
+- **What does a postcode look like?** Any word with a digit, since no country is given. So if a street
+  has no postcode in the register, "3 High St 62704" is asked about, as "3 County Road 15" has to be,
+  and "3 High St, 4B, Ely" is a clear match without its 4B. A known form would settle both.
+- **Should a question time out while its connection is busy?** We take it that it shouldn't, since the
+  answer may be behind a batch. So a tool that never pauses gets no `timed_out` until it does.
 
 ## Rules that must always hold
 1. My house number is never changed to make a match.
@@ -39,7 +53,7 @@
 ## Other rules that a user would notice
 - A house number is up to 18 digits and perhaps a letter, and comes back as it was written, with any
   leading zeros. "12-14", "12/3" and "12½" are `unclear_house_number`. So is a number that ends in I,
-  L or O, which may be a mistyped digit.
+  L or O, which may be a mistyped digit. "No.13", with no space, is `no_house_number`.
 - A second number before the street, as in "12 & 14 High St", is read as part of the street's name,
   so the address is usually `no_such_street`.
 - A lone letter after the number ("12 B High St") is tried as part of the number and as part of the
@@ -61,15 +75,18 @@
 - One misspelled word that has an abbreviation is corrected however the register writes it, so "Fith"
   may be 5th and "Siant" may be St. It needs four letters, in a name of up to twelve words. If no town
   follows, the last of a street's several words may be the town, and is only corrected to a kind.
-- A name's letters are counted with "Saint" and "Street" as "St", an ordinal as its digits, and other
-  abbreviations in full. A name that's only a number doesn't count as short.
+- A name's letters are counted without its kind and direction, with "Saint" as "St", an ordinal as its
+  digits, and other abbreviations in full. A name that's only a number doesn't count as short.
+- Spaces inside a name cost nothing, unless a piece is a direction or an abbreviation. So "Ever Green"
+  is Evergreen, but "South Gate" isn't Southgate, and "John s" isn't John's. Nor is "and" the same as
+  "&", or "21st" the same as "Twenty-First".
 - A kind is corrected only if it's written with four letters or more, so "Raod" is and "Rod" isn't.
   One that's a typo away from two kinds, as "Lace" is from Lane and Place, is tried as both.
 - A letter that isn't from the Latin alphabet may count as more than one, in sizes and in typos.
 - Candidates with equal scores are in the register's order.
 - Rows are one street only if their street, town, region and postcode are spelled the same.
-- A row's `first` and `last` have to be on its side.
+- A row's `first` and `last` have to be on its side. Unknown columns, such as `state`, are ignored.
 - Ids needn't be unique. Blank lines are ignored, and an unknown field makes a message bad.
 - A tool that stalls for a minute partway through a line is disconnected, even with questions open.
-- A tool that doesn't read for a minute, or during the 4 seconds of a shutdown, loses its connection
+- A tool that doesn't read for a minute, or for about 3 seconds of a shutdown, loses its connection
   and the results that weren't sent.

@@ -99,8 +99,11 @@ The proofs are about calls that return, so they don't rule out a panic.
 - A match's or a candidate's house number is a whole word of the address, less any full stop, and
   perhaps with the next word as its letter. Every word ahead of it is in `extra`, or is "No".
 - The number is in one of its street's ranges, and on that range's side.
-- No word of the address is dropped. Each is in `extra`, the number or the reading that was scored,
-  or is "No". Every match and candidate has the whole `extra` that was read.
+- Each word of the address is in `extra`, the number or the reading that was scored, or is "No".
+  Every match and candidate has the whole `extra` that was read.
+
+A word that was scored doesn't come back, since the register's spelling takes its place. So it's only
+tested that a clear match doesn't swallow the house number's letter or the street's own number.
 
 Which words make a unit is only tested. So it's only tested that a unit's label and the house number
 aren't taken for each other, and that `extra` has nothing added and keeps its order. So are folding
@@ -115,8 +118,9 @@ none that would get a score:
   rest.
 - Otherwise it's `no_such_number` if some street scores 60, and `no_such_street` if none does.
 
-Those proofs take the scores, and the register once it's loaded, as they are. It's only tested that
-the file is read rightly, that typos are counted rightly and that scores follow the table.
+Those proofs take the scores, and the register once it's loaded, as they are. A register that loads
+is proved to have a street. It's only tested that the file is read rightly, that typos are counted
+rightly and that scores follow the table.
 src/model.tests compares all that with a plain scoring of every row of random registers.
 
 **Results and questions.** It's proved that:
