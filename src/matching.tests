@@ -579,3 +579,57 @@ test "a word in full matches no name that's far from both it and its abbreviatio
     }
   }
 }
+
+fn wider_register() -> Register {
+  Register.parse(
+    sample.utf8_lossy() + """
+      High Street,Glossop,,SK13 8AZ,1,99,both
+      High Street West,Glossop,,SK13 8AZ,1,99,both
+      High Street,Ely,,,1,99,both
+      Route 9W,Nyack,NY,10960,1,99,both
+      Camp Street,Kangaroo Flat,VIC,3555,1,99,both
+      Birch Avenue,100 Mile House,BC,V0K 2E0,1,99,both
+      Patrick Street,Cork,,T12 XYAF,1,99,both
+      """
+  )
+}
+
+fn Candidate.in_full(self) -> Text {
+  "{@number.written} {@street.name}, {@street.town} ({@score}) [{@extra[..]}]"
+}
+
+fn Verdict.in_full(self) -> Text {
+  match self {
+    :clear(only) => only.in_full()
+    :contest(contest) => "ask: " + contest.candidates.map(each => each.in_full()).join("; ")
+    else => @brief()
+  }
+}
+
+fn answer(text: Str) -> Text { judge(wider_register(), text).in_full() }
+
+test "a unit's letter doesn't pick the street" {
+  expect answer("13 High St Apt 4 W, Glossop") == "13 High Street, Glossop (95) [Apt 4 W]"
+  expect answer("13 High St Apt 4 W Glossop") == "no_such_street"
+  expect answer("13 High St W Apt 4, Glossop") == "13 High Street West, Glossop (95) [Apt 4]"
+  expect answer("113 Apt 4 N Main St, Springfield")
+    == "113 North Main Street, Springfield (95) [Apt 4]"
+}
+
+test "the end of a unit isn't lost" {
+  unit = each("Apt 4 B", "Apt PH", "Unit 4 & 5")
+  expect answer("13 High St {unit}, Springfield IL 62704")
+    == "13 High Street, Springfield (100) [{unit}]"
+  expect answer("{unit}, 13 High St, Springfield IL 62704")
+    == "13 High Street, Springfield (100) [{unit}]"
+  expect answer("12 Maple {unit}, Springfield")
+    == "ask: 12 Maple Avenue, Springfield (85) [{unit}]; 12 Maple Court, Springfield (85) [{unit}]"
+}
+
+test "a floor may follow its ordinal, and then takes no label" {
+  expect answer("2nd Floor, 13 High St, Springfield")
+    == "13 High Street, Springfield (95) [2nd Floor]"
+  expect answer("13 High St, 2nd Floor, 62704")
+    == "ask: 13 High Street, Springfield (95) [2nd Floor]; 13 High Street, Ely (90) [2nd Floor]; "
+      + "13 Hugh Street, Springfield (80) [2nd Floor]"
+}
