@@ -323,7 +323,15 @@ fn expect_only_extra_changes(register: Register, written: Str, extra: Str) {
 }
 
 type UnitWord = apartment | apt | flat | floor | room | ste | suite | unit
-type Label = number(u16) | letter | number_and_letter(u8) | letter_and_number(u8) | pair(u8, u8)
+
+type Label =
+  | number(u16)
+  | letter
+  | number_and_letter(u8)
+  | letter_and_number(u8)
+  | pair(u8, u8)
+  | penthouse
+
 type Letter = u8 where 'A' <= it <= 'Z'
 
 fn Label.written(self, letter: Letter) -> Text {
@@ -333,6 +341,7 @@ fn Label.written(self, letter: Letter) -> Text {
     :number_and_letter(n) => "{n}{Char(letter)}"
     :letter_and_number(n) => "{Char(letter)}{n}"
     :pair(a, b) => "{a}-{b}"
+    :penthouse => "PH"
   }
 }
 
@@ -632,4 +641,85 @@ test "a floor may follow its ordinal, and then takes no label" {
   expect answer("13 High St, 2nd Floor, 62704")
     == "ask: 13 High Street, Springfield (95) [2nd Floor]; 13 High Street, Ely (90) [2nd Floor]; "
       + "13 Hugh Street, Springfield (80) [2nd Floor]"
+}
+
+type Ending = letter | letter_and_stop | second_label(Label)
+
+fn Ending.written(self, letter: Letter) -> Text {
+  match self {
+    :letter => "{Char(letter)}"
+    :letter_and_stop => "{Char(letter)}."
+    :second_label(label) => "& {label.written(letter)}"
+  }
+}
+
+// High Street has a rival for each letter that could be taken for part of its name.
+fn register_with_rivals(letter: Letter) -> Register {
+  rivals = ["North", "South", "East", "West", "{Char(letter)}"]
+  rows = rivals.map(rival => "High Street {rival},Springfield,IL,62704,1,99,both\n")
+  Register.parse(sample.utf8_lossy() + rows.join(""))
+}
+
+// The unit goes at the "@", where a comma or the end of the address is next.
+const places_before_commas: List<Text> = [
+  "@, 13 High St, Springfield",
+  "Rose Court, @; No. 12 High St",
+  "13 @, High St, Springfield",
+  "13 High St @",
+  "13 High St @, Springfield",
+  "13 High St, @, 62704",
+  "13 High St Springfield @\nIL 62704",
+  "12 Maple, Springfield IL 62704 @",
+  "7 B St Johns Rd, @, AL1 4JN",
+  "1200 Route 66 @,",
+  "@, High St, Springfield",
+  "743 Evergreen Terrace @",
+]
+
+fn expect_kept_before_commas(register: Register, unit: Str) {
+  for place in places_before_commas {
+    text = place.replace("@", unit)
+    found = judge(register, text)
+    expected = judge(register, place.replace("@", "Room 1"))
+    expect (text, found.in_full()) == (text, expected.in_full().replace("Room 1", unit))
+  }
+}
+
+test "a unit with a letter or a second label is kept whole, and changes nothing else" (
+  word: UnitWord?,
+  label: Label,
+  ending: Ending,
+  letter: Letter,
+  is_lower: Bool,
+) {
+  start = sim.one_of(spellings(word?.name else "#", label.written(letter)))
+  unit = "{start} {ending.written(letter)}"
+  register = register_with_rivals(letter)
+  expect_kept_before_commas(register, if is_lower { unit.lower_ascii() } else { unit })
+}
+
+test "any floor that follows its ordinal is kept whole, and changes nothing else" (number: u8) {
+  ordinal = "{number}{sim.one_of(["st", "nd", "rd", "th", "TH"])}"
+  floor = sim.one_of(["Floor", "floor", "FLOOR", "Floor."])
+  expect_kept_before_commas(sample_register(), "{ordinal} {floor}")
+}
+
+test "once the street has begun, no letter after a unit joins it" (word: UnitWord?, label: Label) {
+  for letter in "NSEWB".bytes {
+    lone = "{Char(letter)}"
+    unit = sim.one_of(spellings(word?.name else "#", label.written(letter)))
+    register = Register.parse("""
+      street,town,postcode,first,last,side
+      High Street {lone},Ely,CB7,1,99,both
+      High {lone} Street,Ely,CB7,1,99,both
+      High Street,{lone} Soham,CB8,1,99,both
+      """)
+    for start in ["13 High St {unit} {lone}", "13 B High St {unit} {lone}."] {
+      expect judge(register, "{start} Ely").brief() == "no_such_street"
+      expect judge(register, "{start} Soham") is :clear(it)
+        and (it.street.name, it.extra[..]) == ("High Street", unit)
+    }
+
+    expect judge(register, "13 High {unit} {lone} St, Ely").brief() == "no_such_street"
+  }
 }
