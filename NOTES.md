@@ -22,10 +22,6 @@
   "2 Garden Flat, 13 High St" has the form of "13 High Apt, 4 St Albans", so it has "Flat 13".
   "High St" is then the wrong town, which rules out a clear match. But "2 Garden Flat, 13 Broadway" is
   a clear match for 2 Garden Road if the town of Broadway has one.
-- **Should more forms be units?** We keep to README.md's. So "2nd Floor" usually leaves an address
-  unmatched. "Apt PH", and the end of "Apt 4 B" or "Unit 4 & 5", are read as part of the town, and are
-  missing from any candidate. "13 High St Apt 4 W" is a clear match for High Street West, if there is
-  one. Taking that letter for the unit's would break "13 Apt 4 W Main St" instead.
 - **Should the register help to split an address?** It only settles where the street ends. So a town
   with a digit ("100 Mile House"), a town that ends in a unit word just before its postcode
   ("Kangaroo Flat, 3555") and a postcode with a word of letters only ("T12 XYAF") don't match, even
@@ -46,9 +42,10 @@
 6. If I don't answer, the address is marked ambiguous.
 7. An open question doesn't hold up my other addresses, or anyone else's.
 8. A unit's label is never taken for my house number or my postcode.
-9. Every match and candidate keeps my whole unit.
+9. Every match and candidate keeps my whole unit, in any of README.md's forms.
 10. My house number is never taken for a unit's label when a comma comes before it and my street
     follows it with no comma between.
+11. No part of my unit decides which street I get.
 
 ## Other rules that a user would notice
 - A house number is up to 18 digits and perhaps a letter, and comes back as it was written, with any
@@ -57,11 +54,14 @@
 - A second number before the street, as in "12 & 14 High St", is read as part of the street's name,
   so the address is usually `no_such_street`.
 - A lone letter after the number ("12 B High St") is tried as part of the number and as part of the
-  street. N, S, E and W are always part of the street, and so is a letter that follows a unit.
+  street. N, S, E and W are never the number's, and nor is a letter that follows a unit.
 - Anything without digits before the number's comma ("Rose Cottage, 12 …") comes back in `extra`,
   after any units, and isn't checked.
 - "#12" is always a unit, and never a house number. Any other word that begins with "#", such as
-  "#PH", is a unit too, and so is "Apt #" before a comma or at the end. "Apt - 4" isn't one.
+  "#LG", is a unit too, and so is "Apt #" before a comma or at the end. "Apt - 4" isn't one.
+- A lone letter after a unit may have a full stop, as in "Apt 4 W.", and so may "2nd Floor.". A unit
+  has one longer ending at most, so "Unit 4 & 5 & 6" is just "Unit 4".
+- In "Top Flat, 2nd Floor" or "Top Flat 2nd Floor", "2nd" is the floor's and not the flat's label.
 - A unit crosses a comma only straight from its word to its label. So "Garden Flat, No. 13, High St"
   and "Apt #, 13, High St" are house 13.
 - A street's name can't have a comma in it. After the street, words with digits are the postcode, and

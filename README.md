@@ -58,10 +58,20 @@ connection. A question lists up to ten candidates, best first, and `omitted` cou
 
 ## Units
 A unit is a unit word, perhaps with a full stop, then perhaps "#", "No" or "No.", and then a label,
-which has a digit or is one letter. The words are Apartment, Apt, Flat, Floor, Room, Ste, Suite, Unit
-and "#", in either case. Spaces are optional next to "#", after a full stop, and before a label that
-begins with a digit, so "Apt # 4", "Apt4", "Apt.B" and "Flat No. 4" are all units. A "#" with a
-label after it begins a unit even when it touches the word before it, so "St#4" is read as "St #4" is.
+which has a digit, is one letter or is "PH". The words are Apartment, Apt, Flat, Floor, Room, Ste,
+Suite, Unit and "#". Case doesn't matter. Spaces are optional next to "#", after a full stop, and
+before a label that begins with a digit, so "Apt # 4", "Apt4", "Apt.B" and "Flat No. 4" are all
+units. A "#" with a label after it begins a unit even when it touches the word before it, so "St#4"
+is read as "St #4" is.
+
+These are units too, but only when a comma or the end of the address comes next:
+- Such a unit and then a lone letter, with no comma between: "Apt 4 B".
+- Such a unit, "&" and another label, with spaces but no comma between: "Unit 4 & 5".
+- An ordinal in digits and then "Floor": "2nd Floor". It takes no label from across the comma.
+
+Once the street has begun, a lone letter straight after a unit is never part of the street. If it
+isn't the unit's, it begins the town, as in "13 High St Apt 4 W Springfield". Ahead of the street,
+as in "113 Apt 4 N Main St", it begins the street.
 
 After the street, a comma may come between a unit word and its label. Ahead of the street, it may
 only if the label stands alone, with a comma or the end of the address next, as in

@@ -92,24 +92,28 @@ pub fn split(text: Str) -> Parts fails Unreadable {
   number = HouseNumber.read(tokens[0].text.trim_suffix(".")) else fail :unclear_house_number
   prove is_number_at(number, tokens[0], all)
   prove is_read_from(text, number, extra)
-  var readings = readings_of(number, tokens[1..])
+  var readings = readings_of(number, tokens[1..], all)
   prove appears_at(number.written.bytes, tokens[0].without_stop(), 0)
   prove every reading in readings { drops_nothing(text, reading, extra) }
 
   // In "13 Apt 4 B", the letter is beside the number only because the unit has been removed.
-  if lettered_number(tokens) is some(lettered)
-      and not all.any(token => tokens[0].start < token.start < tokens[1].start) {
+  if lettered_number(tokens) is some(lettered) and not are_apart(tokens[0], tokens[1], all) {
     prove all.has(tokens[1]) and tokens[1].start > tokens[0].start
     prove is_read_from(text, lettered, extra)
     proof house_numbers.letter_keeps_value(number, lettered)
     prove appears_at(lettered.written.bytes, tokens[0].without_stop(), 0)
     prove appears_at(lettered.written.bytes, tokens[1].without_stop(), number.written.size + 1)
-    others = readings_of(lettered, tokens[2..])
+    others = readings_of(lettered, tokens[2..], all)
     prove every reading in others { drops_nothing(text, reading, extra) }
     readings.append(others)
   }
 
   Parts { extra, readings }
+}
+
+// Whether something came between these two of the address's tokens.
+fn are_apart(left: Token, right: Token, all: [Token]) -> Bool {
+  all.any(token => left.start < token.start < right.start)
 }
 
 // Removes the units and any building's name, and returns them as they go in the result.
@@ -187,7 +191,7 @@ fn split_off_units(edit tokens: List<Token>, at: Int, text: ProofOnly<Text>) {
     tail = Token { text: tokens[at].text[sign..], start: start + sign, field, is_attached: true }
     rest = [tail]
       + tokens[at + 1..].first_items(max_unit_tokens - 1).filter(token => token.field == field)
-    if is_unit(spaced_text_of(rest[..unit_size(rest, earlier: [])])) {
+    if is_unit(spaced_text_of(rest[..plain_unit_size(rest, earlier: [])])) {
       spec before = tokens
       tokens[at].text = word[..sign]
       proof cutting_keeps_words(text, before, at, tokens[at], tail)
@@ -241,6 +245,38 @@ const max_unit_tokens = 3  // a word, a number sign and a label
 
 // How many of the first tokens name a unit. `earlier` is what comes before them, without its units.
 fn unit_size(tokens: [Token], earlier: [Token]) -> Size {
+  if is_ordinal_floor(rest_of_field(tokens)) { return 2 }
+  size = plain_unit_size(tokens, earlier)
+
+  // In "Top Flat, 2nd Floor", "2nd" is the floor's, and not the flat's label.
+  if size == 0 or is_ordinal_floor(rest_of_field(tokens[size - 1..])) { return 0 }
+  match rest_of_field(tokens[size - 1..]) {
+    [_, letter] if is_lone_letter(letter) => size + 1
+    [_, sign, label] if sign.text == "&" and is_label(label.text) and not label.is_attached =>
+      size + 2
+    else => size
+  }
+}
+
+// The first token, and those that follow it before the next comma.
+fn rest_of_field(tokens: [Token]) -> [Token] {
+  tokens[..tokens.find_where(token => token.field != tokens[0].field) else tokens.size]
+}
+
+fn is_ordinal_floor(tokens: [Token]) -> Bool {
+  [ordinal, floor] = tokens else return false
+  floor.text.trim_suffix(".").lower_ascii() == "floor"
+    and after_digits(ordinal.text.lower_ascii()) is some("st" | "nd" | "rd" | "th")
+}
+
+// If the text begins with digits, returns what follows them.
+fn after_digits(text: Str) -> Str? {
+  count = text.bytes.find_where(byte => not byte.is_digit()) else text.size
+  if count == 0 { none } else { text[count..] }
+}
+
+// The size of a unit that begins with its word, as far as its first label.
+fn plain_unit_size(tokens: [Token], earlier: [Token]) -> Size {
   first = tokens[0].text.trim_suffix(".").lower_ascii()
   if not unit_words.any(word => first.starts_with(word)) { return 0 }
   before_comma = tokens.first_items(max_unit_tokens).count(token => token.field == tokens[0].field)
@@ -292,9 +328,12 @@ fn after_word(text: Str, choices: [Text]) -> Str? {
 }
 
 fn is_label(text: Str) -> Bool {
-  is_one_letter = text.char_list() is [only] and unicode.is_letter(only)
-  is_one_letter or (words.has_digit(text) and not text.has(' '))
+  is_letter(text) or text.lower_ascii() == "ph" or (words.has_digit(text) and not text.has(' '))
 }
+
+fn is_letter(text: Str) -> Bool { text.char_list() is [only] and unicode.is_letter(only) }
+
+fn is_lone_letter(token: Token) -> Bool { is_letter(token.text.trim_suffix(".")) }
 
 // Removes and returns the fields before the first one that has a digit, such as "Rose Cottage".
 fn remove_building(edit tokens: List<Token>) -> List<Text> {
@@ -310,23 +349,33 @@ fn remove_building(edit tokens: List<Token>) -> List<Text> {
 
 // The street is one or more words, and has no comma in it. Of the rest, the words with digits are
 // the postcode.
-fn readings_of(number: HouseNumber, tokens: [Token]) -> List<Reading> {
+fn readings_of(number: HouseNumber, tokens: [Token], with_units: [Token]) -> List<Reading> {
   claim every reading in result {
     reading.number == number and every token in tokens { reading.has_words_of(token) }
   }
 
-  street_field = tokens.first()?.field else return []
-  longest =
-    tokens.filter(token => token.field == street_field).sum(token => words.of(token.text).size)
+  field = rest_of_field(tokens)
+  before_comma = field.sum(token => words.of(token.text).size)
   all = tokens.flat_map(token => words.of(token.text))
   prove every token in tokens {
     every word in words.of(token.text) { all.has(word) }
   }
 
   List.filled_by(
-    longest,
-    last => reading_of(number, all, street_size: last + 1, before_comma: longest),
+    longest_street(field, with_units),
+    last => reading_of(number, all, street_size: last + 1, before_comma),
   )
+}
+
+// How many words the street may have. In "High St Apt 4 W Ely", the letter can't be one of them.
+fn longest_street(field: [Token], with_units: [Token]) -> Size {
+  var size = 0
+  for at, token in field {
+    if size > 0 and is_lone_letter(token) and are_apart(field[at - 1], token, with_units) { break }
+    size += words.of(token.text).size
+  }
+
+  size
 }
 
 fn reading_of(number: HouseNumber, all: [Text], street_size: Size, before_comma: Int) -> Reading {

@@ -52,6 +52,29 @@ test "a label of one character has to be a letter" {
   expect split("Apt {each("#", "-", ".", ":")} 4 High St") fails :no_house_number
 }
 
+test "a unit has a longer ending only if a comma or the end of the address is next" {
+  for unit in ["Apt 4", "Apt, 4"] {
+    expect extra_and_number("12 High St {unit} {each("B", "& 5")} Ely") == "Apt 4|12"
+  }
+
+  expect extra_and_number("12 High St Apt, 4 B, Ely") == "Apt 4 B|12"
+  expect extra_and_number("12 High St 2nd Floor Ely") == "|12"
+}
+
+test "no other ending is part of a unit" {
+  ending =
+    each(", B", " BC", " B C", ", & 5", " &, 5", " &5", " & Co", " and 5", " & 5 & 6", " - B")
+  expect extra_and_number("12 High St Apt 4{ending}, Ely") == "Apt 4|12"
+  expect extra_and_number("12 High St Apt 4 &#5, Ely") == "Apt 4, #5|12"
+  expect extra_and_number("12 High St {each("Second Floor", "2 Floor", "2nd Fl")}, Ely") == "|12"
+}
+
+test "an ordinal belongs to the floor that follows it, unless a comma is between them" {
+  expect extra_and_number("Top Flat{each(",", "")} 2nd Floor, 12 High St")
+    == "2nd Floor, Top Flat|12"
+  expect extra_and_number("12 5th, Floor, 4") == "Floor 4|12"
+}
+
 test "each of several units is kept whole" {
   expect extra_and_number("Floor2 Apt # 4 12 High St Room No.B") == "Floor2, Apt # 4, Room No.B|12"
   unit = each("Apt 4", "Apt4", "Apt#4", "Apt.4")
@@ -75,7 +98,7 @@ test "a \"#\" that touches a word is read as if it didn't" {
 }
 
 test "a \"#\" with no label before the next comma stays part of the word that it touches" {
-  expect extra_and_number("12 High {each("St#", "St#PH", "St# Ely", "St#, 62704")}") == "|12"
+  expect extra_and_number("12 High {each("St#", "St#LG", "St# Ely", "St#, 62704")}") == "|12"
   expect extra_and_number("12 High St Apt 4#, 62704") == "Apt 4#|12"
   expect extra_and_number("Flat 4# Room2 12 High St") == "Flat 4#, Room2|12"
 }

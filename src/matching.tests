@@ -185,7 +185,9 @@ test "no part of a house number is dropped as a typo" {
 }
 
 test "a letter that follows a unit isn't added to the house number" {
-  expect verdict("{each("13 Apt 4 B", "13, Flat 4 B,")} High St, Springfield") == "no_such_street"
+  expect verdict("13 Apt 4 B High St, Springfield") == "no_such_street"
+  expect verdict_and_extras("13, Flat 4 B, High St, Springfield")
+    == "13 High Street 62704 (95)|Flat 4 B"
 }
 
 test "the house number doesn't quietly lose its letter to the street's name" {
@@ -421,6 +423,7 @@ test "ahead of the street, a unit word before the house number's comma is like a
   written = if has_full_stop { "{name}." } else { name }
   comma = sim.one_of([", ", ",", " ; ", "\n", ", , "])
   for before in before_the_street {
+    if before == "2nd" and word is :floor { continue }  // That's a unit.
     for after in after_the_number {
       with_cottage = "{before} Cottage{comma}{number}{after}"
       text = with_cottage.replace("Cottage", written)
