@@ -726,3 +726,21 @@ test "once the street has begun, no letter after a unit joins it" (word: UnitWor
     expect judge(register, "13 High {unit} {lone} St, Ely").brief() == "no_such_street"
   }
 }
+
+test "a flat's number needs no unit word after the street's comma" {
+  expect answer("13 High St, 4B, Ely") == "13 High Street, Ely (95) [4B]"
+  expect answer("13 High St, Springfield IL 62704 4B") == "13 High Street, Springfield (100) [4B]"
+}
+
+test "a match that would drop a flat's number is asked about" {
+  expect answer("13 High St Springfield IL 62704 4B")
+    == "ask: 13 High Street, Springfield (100) []; 13 Hugh Street, Springfield (85) []"
+}
+
+test "a street's number, a house number and the end of a postcode aren't flats" {
+  expect answer("13 Route 9W, Nyack") == "13 Route 9W, Nyack (95) []"
+  expect answer("13 B, Route 9W, Nyack") == "13 B Route 9W, Nyack (95) []"
+  expect answer("Flat 2, 13B, High St, Ely") == "13B High Street, Ely (95) [Flat 2]"
+  expect answer("13 High St, Springfield IL 62704-1234") == "13 High Street, Springfield (100) []"
+  expect answer("13 High St, Ely, {each("1234B", "4BC", "B4")}") == "13 High Street, Ely (95) []"
+}
