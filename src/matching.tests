@@ -744,3 +744,56 @@ test "a street's number, a house number and the end of a postcode aren't flats" 
   expect answer("13 High St, Springfield IL 62704-1234") == "13 High Street, Springfield (100) []"
   expect answer("13 High St, Ely, {each("1234B", "4BC", "B4")}") == "13 High Street, Ely (95) []"
 }
+
+type FlatDigits = Int where 0 <= it <= 999
+
+test "wherever a flat's number is written, a clear match keeps it" (
+  digits: FlatDigits,
+  letter: Letter,
+  is_lower: Bool,
+) {
+  register = wider_register()
+  upper = "{digits}{Char(letter)}"
+  flat = if is_lower { upper.lower_ascii() } else { upper }
+  for address in [
+    "13 High St Ely",
+    "13 High St, Ely, CB7 4AA",
+    "13 High St, Springfield, IL 62704",
+    "13 High St 62704 1234",
+    "13 Route 9W Apt2, Nyack 10960",
+    "13 High St, Glossop SK13 8AZ",
+  ] {
+    for end in 1..=address.size {
+      if address.get(end) is not none | some(' ' | ',') { continue }
+      for written in [" @", ", @", " @,", ", @,", ", @.", " (@)", "-@"] {
+        text = address[..end] + written.replace("@", flat) + address[end..]
+        if judge(register, text) is :clear(it) {
+          expect (text, it.extra.contains(flat)) == (text, true)
+        }
+      }
+    }
+  }
+}
+
+test "past the street's comma, any flat's number is a unit that changes nothing else" (
+  digits: FlatDigits,
+  letter: Letter,
+  has_full_stop: Bool,
+) {
+  register = wider_register()
+  flat = "{digits}{Char(letter)}" + if has_full_stop { "." } else { "" }
+  for place in [
+    "13 High St, @",
+    "13 High St; @; Ely",
+    "13 High St Ely, @",
+    "13, High St, Springfield @, IL 62704",
+    "12 Maple, Springfield IL 62704 @",
+    "7 B, St Johns Rd, @, AL1 4JN",
+    "13 Route 9W, Nyack @",
+    "743 Evergreen Terrace, @",
+  ] {
+    text = place.replace("@", flat)
+    expected = judge(register, place.replace("@", "")).in_full().replace("[]", "[{flat}]")
+    expect (text, judge(register, text).in_full()) == (text, expected)
+  }
+}
