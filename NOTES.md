@@ -27,8 +27,7 @@
   ("Kangaroo Flat, 3555") and a postcode with a word of letters only ("T12 XYAF") don't match, even
   as the register writes them.
 - **What does a postcode look like?** Any word with a digit, since no country is given. So if a street
-  has no postcode in the register, "3 High St 62704" is asked about, as "3 County Road 15" has to be,
-  and "3 High St, 4B, Ely" is a clear match without its 4B. A known form would settle both.
+  has no postcode in the register, "3 High St 62704" is asked about, as "3 County Road 15" has to be.
 - **Should a question time out while its connection is busy?** We take it that it shouldn't, since the
   answer may be behind a batch. So a tool that never pauses gets no `timed_out` until it does.
 
@@ -46,6 +45,7 @@
 10. My house number is never taken for a unit's label when a comma comes before it and my street
     follows it with no comma between.
 11. No part of my unit decides which street I get.
+12. A match that would drop a word like "4B" is never clear.
 
 ## Other rules that a user would notice
 - A house number is up to 18 digits and perhaps a letter, and comes back as it was written, with any
@@ -59,8 +59,10 @@
   after any units, and isn't checked.
 - "#12" is always a unit, and never a house number. Any other word that begins with "#", such as
   "#LG", is a unit too, and so is "Apt #" before a comma or at the end. "Apt - 4" isn't one.
-- A lone letter after a unit may have a full stop, as in "Apt 4 W.", and so may "2nd Floor.". A unit
-  has one longer ending at most, so "Unit 4 & 5 & 6" is just "Unit 4".
+- "Apt 4 W", "2nd Floor" and "4B" may end in a full stop. A unit has one longer ending at most, so
+  "Unit 4 & 5 & 6" is just "Unit 4".
+- A "4B" that isn't a unit costs no points, and isn't in the candidates' `extra`. It's asked about
+  with any punctuation, as in "(4B)" or "62704-4B".
 - In "Top Flat, 2nd Floor" or "Top Flat 2nd Floor", "2nd" is the floor's and not the flat's label.
 - A unit crosses a comma only straight from its word to its label. So "Garden Flat, No. 13, High St"
   and "Apt #, 13, High St" are house 13.

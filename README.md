@@ -68,6 +68,7 @@ These are units too, but only when a comma or the end of the address comes next:
 - Such a unit and then a lone letter, with no comma between: "Apt 4 B".
 - Such a unit, "&" and another label, with spaces but no comma between: "Unit 4 & 5".
 - An ordinal in digits and then "Floor": "2nd Floor". It takes no label from across the comma.
+- One to three digits and then one letter, past the comma that ends the street: "13 High St, 4B, Ely".
 
 Once the street has begun, a lone letter straight after a unit is never part of the street. If it
 isn't the unit's, it begins the town, as in "13 High St Apt 4 W Springfield". Ahead of the street,
@@ -80,6 +81,11 @@ only if the label stands alone, with a comma or the end of the address next, as 
 house 13, so it's `no_house_number`.
 
 A unit plays no part in matching. It comes back in `extra` as written, with each run of spaces as one.
+
+Where a word like "4B" isn't a unit, it may be part of a street's name ("Route 9W"), and a match that
+would drop it is never clear. But postcodes have no set form. So one limit is that any other stray
+word with a digit ("13 High St, 12, Ely") may be taken for a postcode, or part of one, and not come
+back.
 
 ## Scores
 A street starts with 100 points. Case, accents, punctuation and common abbreviations cost nothing.
@@ -96,8 +102,8 @@ A street starts with 100 points. Case, accents, punctuation and common abbreviat
 | The wrong town or postcode | 25 if the other one is right, apart from a typo in the town. Otherwise there's no match |
 
 The candidates are the streets that score at least 60 and have the house number. The best is a clear
-match if it scores 80, leads the others by 10, and isn't beaten by a street that lacks the number.
-Otherwise the server asks.
+match if it scores 80, leads the others by 10, isn't beaten by a street that lacks the number, and
+wouldn't drop a word like "4B". Otherwise the server asks.
 
 With 50,000 different street names, it matches about 10,000 misspelled addresses a second on one
 core. With 500,000, that's about 800, and the register takes about 500 MB.

@@ -245,7 +245,12 @@ const max_unit_tokens = 3  // a word, a number sign and a label
 
 // How many of the first tokens name a unit. `earlier` is what comes before them, without its units.
 fn unit_size(tokens: [Token], earlier: [Token]) -> Size {
-  if is_ordinal_floor(rest_of_field(tokens)) { return 2 }
+  field = rest_of_field(tokens)
+  if is_ordinal_floor(field) { return 2 }
+  if field is [last] and is_flat_number(last.text.trim_suffix(".")) {
+    return if street_field(earlier) is some(street) and street < last.field { 1 } else { 0 }
+  }
+
   size = plain_unit_size(tokens, earlier)
 
   // In "Top Flat, 2nd Floor", "2nd" is the floor's, and not the flat's label.
@@ -269,6 +274,11 @@ fn is_ordinal_floor(tokens: [Token]) -> Bool {
     and after_digits(ordinal.text.lower_ascii()) is some("st" | "nd" | "rd" | "th")
 }
 
+// One to three digits and then a letter, as in "4B".
+pub fn is_flat_number(word: Str) -> Bool {
+  after_digits(word) is some(rest) and word.size - rest.size <= 3 and is_letter(rest)
+}
+
 // If the text begins with digits, returns what follows them.
 fn after_digits(text: Str) -> Str? {
   count = text.bytes.find_where(byte => not byte.is_digit()) else text.size
@@ -287,7 +297,7 @@ fn plain_unit_size(tokens: [Token], earlier: [Token]) -> Size {
     if is_label(next) {
       // In "Garden Flat, 13 High St", 13 is the house number, and "Flat" is an ordinary word.
       begins_longer_field = before_comma == 1 and tokens.get(2)?.field == tokens[1].field
-      return if begins_longer_field and not reaches_street(earlier) { 0 } else { 2 }
+      return if begins_longer_field and street_field(earlier) is none { 0 } else { 2 }
     }
 
     // In "Apt #, 13 High St", the label was left blank.
@@ -302,12 +312,12 @@ fn plain_unit_size(tokens: [Token], earlier: [Token]) -> Size {
   if first.size > 1 and first.starts_with("#") { 1 } else { 0 }
 }
 
-// Whether these tokens go past the house number, and any letter of its own, to a word of the
-// street.
-fn reaches_street(tokens: [Token]) -> Bool {
-  start = tokens.find_where(token => words.has_digit(token.text)) else return false
+// The field where the street begins, if these tokens go past the house number and any letter of its
+// own.
+fn street_field(tokens: [Token]) -> Int? {
+  start = try tokens.find_where(token => words.has_digit(token.text))
   number_size = if lettered_number(tokens[start..]) is none { 1 } else { 2 }
-  tokens[start + number_size..].any(token => not words.of(token.text).is_empty())
+  tokens[start + number_size..].first_where(token => not words.of(token.text).is_empty())?.field
 }
 
 // Whether the whole text is a unit word, perhaps a number sign, and a label.

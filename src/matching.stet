@@ -13,7 +13,13 @@ const max_candidates = 10
 
 // A street that resembles the address, whether or not it has the house number. `position`
 // is where it is in the register.
-data Scored { position: Int, number: HouseNumber, street: Frozen<Street>, score: Int }
+data Scored {
+  position: Int,
+  number: HouseNumber,
+  street: Frozen<Street>,
+  score: Int,
+  is_doubtful: Bool,  // It can be offered, but can't be a clear match.
+}
 
 fn Scored.fits(self) -> Bool { @street.has(@number.value) }
 
@@ -85,6 +91,10 @@ spec fn earns(register: Register, reading: Reading, entry: Entry, points: Int) -
     and any query in scoring.queries(reading, register.towns) { query_earns(query, entry, points) }
 }
 
+spec fn is_in_doubt(reading: Reading, entry: Entry) -> Bool {
+  scoring.is_doubtful(reading, entry.place) returns _ and scoring.is_doubtful(reading, entry.place)
+}
+
 // The verdict does right by a street that has these points, and may have the house number.
 spec fn respects(verdict: Verdict, street: Frozen<Street>, has_number: Bool, points: Int) -> Bool {
   match verdict {
@@ -109,6 +119,17 @@ fn match_parts(register: Register, parts: Parts) -> Verdict {
     any reading in parts.readings {
       reading.number == it.number and any entry in register.entries {
         entry.street == it.street and earns(register, reading, entry, it.score)
+      }
+    }
+  }
+
+  // A clear match never comes from a reading that's in doubt, such as one that drops a "4B".
+  claim if result is :clear(it) {
+    any reading in parts.readings {
+      any entry in register.entries {
+        entry.street == it.street
+          and earns(register, reading, entry, it.score)
+          and not is_in_doubt(reading, entry)
       }
     }
   }
@@ -193,7 +214,13 @@ fn score_reading(edit best: Map<Int, Scored>, register: Register, reading: Readi
       score = scoring.score(query, entry.name, entry.place) else continue
       if score >= min_score and score > (best.get(position)?.score else 0) {
         prove query_earns(query, entry, score)
-        best[position] = Scored { position, number: reading.number, street: entry.street, score }
+        best[position] = Scored {
+          position,
+          number: reading.number,
+          street: entry.street,
+          score,
+          is_doubtful: scoring.is_doubtful(reading, entry.place),
+        }
       }
     }
 
@@ -205,11 +232,12 @@ spec fn Candidate.is_from(self, scored: Scored) -> Bool {
   @number == scored.number and @street == scored.street and @score == scored.score
 }
 
-// This street is strong, no other with the number is within 10 points of it, and no street at all
-// is ahead of it.
+// This street is strong and not in doubt, no other with the number is within 10 points of it, and
+// no street at all is ahead of it.
 spec fn Scored.wins(self, streets: [Scored]) -> Bool {
   @fits()
     and @score >= 80
+    and not @is_doubtful
     and streets.count(other => other.fits() and other.score > @score - 10) == 1
     and streets.all(other => other.score <= @score)
 }
@@ -264,6 +292,7 @@ fn decide(extra: Frozen<Text>, streets: [Scored]) -> Verdict {
 
   // If a better street lacks the number, the number may be the mistake, and only the caller knows.
   is_clear = best.score >= min_clear_score
+    and not best.is_doubtful
     and ranked[1..].all(other => other.score <= best.score - min_clear_lead)
     and streets.all(other => other.score <= best.score)
   prove streets.has(best) and best.fits()

@@ -106,6 +106,13 @@ fn compare_postcodes(query: Query, listed: [Text]) -> Agreement {
   if given == listed[..1] { :missing } else { :different }
 }
 
+// Whether only the caller may accept a street in this place for the reading, whatever its score.
+// The match would drop a "4B" that was read as part of the postcode, and that may be a flat.
+pub fn is_doubtful(reading: Reading, place: Place) -> Bool {
+  reading.postcode.any(word => addresses.is_flat_number(word) and not place.postcode.has(word))
+    and reading.postcode.join("") != place.postcode.join("")
+}
+
 // Anything that contradicts the register costs 25 or more, which is too much for a clear match.
 table street_part_cost(agreement: Agreement) -> Int {
   :same                   => 0

@@ -6,6 +6,7 @@ spec fn Scored.is_by(self, register: Register, reading: Reading) -> Bool {
     and 0 <= @position < register.entries.size
     and register.entries[@position].street == @street
     and earns(register, reading, register.entries[@position], @score)
+    and @is_doubtful == is_in_doubt(reading, register.entries[@position])
 }
 
 spec fn has_at_least(best: Map<Int, Scored>, position: Int, points: Int) -> Bool {
