@@ -797,3 +797,18 @@ test "past the street's comma, any flat's number is a unit that changes nothing 
     expect (text, judge(register, text).in_full()) == (text, expected)
   }
 }
+
+test "a town that ends in a unit word doesn't take its postcode for a label" {
+  expect answer(each("3 Camp Street, Kangaroo Flat, 3555", "3 Camp St, Kangaroo Flat 3555"))
+    == "3 Camp Street, Kangaroo Flat (100) []"
+  expect answer("3 Camp St, Flat 2, Kangaroo Flat, 3555")
+    == "3 Camp Street, Kangaroo Flat (100) [Flat 2]"
+  expect answer("13 High St, Springfield Flat, 4") == "13 High Street, Springfield (95) [Flat 4]"
+}
+
+test "a town may have digits, and a postcode may have a word without any" {
+  expect answer("3 Birch Avenue, 100 Mile House, BC V0K 2E0")
+    == "3 Birch Avenue, 100 Mile House (100) []"
+  expect answer("3 Birch Ave, 100 mile house") == "3 Birch Avenue, 100 Mile House (95) []"
+  expect answer("3 Patrick Street, Cork, T12 XYAF") == "3 Patrick Street, Cork (100) []"
+}
