@@ -1,0 +1,121 @@
+// Addresses that are copied from a register whose names look like units, labels and postcodes.
+import random
+import ./matching { Candidate, Verdict, judge }
+import ./register { Register }
+
+data Row { street: Text, town: Text, region: Text, postcode: Text }
+
+const plain_streets: List<Text> = ["Camp Street", "Route 9W", "Long Flat", "B", "Avenue A"]
+
+const place_words: List<Text> = [
+  "Kangaroo", "Flat", "Apt", "Ste.", "Floor", "No", "100", "4", "6W", "2nd", "Y", "PH", "NY",
+  "T12", "XYAF", "Côte-d'Or", "#4",
+]
+
+fn pick(edit rng: random.Rng, choices: [Text]) -> Text { choices[rng.below(choices.size)] }
+
+fn random_name(edit rng: random.Rng, fewest: Int, most: Int) -> Text {
+  var words = List<Text>()
+  for _ in 0..rng.between(fewest, most) { words.push(pick(edit rng, place_words)) }
+  words.join(" ")
+}
+
+fn random_row(edit rng: random.Rng, street: Str) -> Row {
+  Row {
+    street,
+    town: random_name(edit rng, 1, 3),
+    region: random_name(edit rng, 0, 1),
+    postcode: random_name(edit rng, 0, 2),
+  }
+}
+
+fn register_of(rows: [Row]) -> Register {
+  lines = rows.map(row => "\"{row.street}\",{row.town},{row.region},{row.postcode},1,99,both\n")
+  Register.parse("street,town,region,postcode,first,last,side\n" + lines.join(""))
+}
+
+fn Row.is_that_of(self, it: Candidate) -> Bool {
+  self == Row {
+    street: it.street.name,
+    town: it.street.town,
+    region: it.street.region,
+    postcode: it.street.postcode,
+  }
+}
+
+fn offered(verdict: Verdict) -> List<Candidate> {
+  match verdict {
+    :clear(only) => [only]
+    :contest(contest) => contest.candidates
+    else => []
+  }
+}
+
+fn expect_copies_are_found(rows: [Row]) {
+  register = register_of(rows)
+  for row in rows {
+    parts = [row.street, row.town, row.region, row.postcode].filter(part => not part.is_empty())
+    text = "3 {parts.join(", ")}"
+    expect (text, offered(judge(register, text)).any(it => row.is_that_of(it))) == (text, true)
+  }
+}
+
+test "a row that's copied is matched or offered, whatever its place is called" (seed: u64) {
+  var rng = random.new(seed), rows = List<Row>()
+  for street in plain_streets {
+    for _ in 0..10 { rows.push(random_row(edit rng, street)) }
+  }
+
+  expect_copies_are_found(rows)
+}
+
+// The same place, with other case, accents, punctuation and commas.
+fn restyled(edit rng: random.Rng, place: Str) -> Text {
+  var text = ""
+  for at, word in place.words().list() {
+    if at > 0 {
+      text.add(pick(edit rng, [" ", ", ", ",", "; ", " - ", "\n"]))
+    }
+
+    text.add(pick(edit rng, [
+      word,
+      word.lower_ascii(),
+      word.replace("ô", "o").upper_ascii(),
+      word.replace("-", " ").replace(".", ""),
+      word.replace("NY", "N.Y."),
+    ]))
+  }
+
+  text
+}
+
+test "a row's place is read as just that, in any style and with any unit before it" (seed: u64) {
+  var rng = random.new(seed)
+  for street in plain_streets {
+    row = random_row(edit rng, street)
+    register = register_of([row])
+    for region in ["", row.region[..]] {
+      for postcode in ["", row.postcode[..]] {
+        place = restyled(edit rng, "{row.town} {region} {postcode}")
+        unit = pick(edit rng, ["", "", "Room 7", "Room 7 C", "Unit 7 & 8", "3rd Floor", "Room #7"])
+        text = "3 {street}, {unit}, {place}"
+        found = offered(judge(register, text)).map(it => (it.score, copy it.extra[..]))
+        has_postcode = not row.postcode.is_empty() and [region, postcode].has(row.postcode)
+        expect (text, found) == (text, [(if has_postcode { 100 } else { 95 }, unit)])
+        expect judge(register, text) is :clear(_)
+      }
+    }
+  }
+}
+
+test "a unit after a row's place doesn't change how the place is read" (seed: u64) {
+  var rng = random.new(seed), rows = List<Row>()
+  for _ in 0..10 { rows.push(random_row(edit rng, "Camp Street")) }
+  register = register_of(rows)
+  for row in rows {
+    text = "3 Camp St, {row.town}, {row.region} {row.postcode}"
+    with_unit = offered(judge(register, "{text}, Room 7"))
+    expect (text, with_unit.map(it => (it.street, it.score, it.extra[..])))
+      == (text, offered(judge(register, text)).map(it => (it.street, it.score, "Room 7")))
+  }
+}
