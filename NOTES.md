@@ -1,6 +1,11 @@
 # Notes
 
 ## Open questions about the spec
+- **May a unit follow a place that's spelled as its row is?** The owner only said that one may come
+  before the town. We take it that it may, by rule 11. Otherwise "3 Camp St, Kangaroo Flat, 3555,
+  Apt 4" would be matched in the town of Kangaroo, if there is one.
+- **Is a "#" in such a place just punctuation?** We take it that it isn't, by rules 8 and 9, unless a
+  row of that town has one. So "3 Oak Lane, Dublin #4" keeps its unit, and isn't in Dublin 4.
 - **Which country's addresses?** The spec doesn't say. They're read as English-speaking countries
   write them, with the house number before the street.
 - **Is 12B in a range that has 12?** We take it that it is, and the result keeps the letter.
@@ -22,10 +27,6 @@
   "2 Garden Flat, 13 High St" has the form of "13 High Apt, 4 St Albans", so it has "Flat 13".
   "High St" is then the wrong town, which rules out a clear match. But "2 Garden Flat, 13 Broadway" is
   a clear match for 2 Garden Road if the town of Broadway has one.
-- **Should the register help to split an address?** It only settles where the street ends. So a town
-  with a digit ("100 Mile House"), a town that ends in a unit word just before its postcode
-  ("Kangaroo Flat, 3555") and a postcode with a word of letters only ("T12 XYAF") don't match, even
-  as the register writes them.
 - **What does a postcode look like?** Any word with a digit, since no country is given. So if a street
   has no postcode in the register, "3 High St 62704" is asked about, as "3 County Road 15" has to be.
 - **Should a question time out while its connection is busy?** We take it that it shouldn't, since the
@@ -46,6 +47,8 @@
     follows it with no comma between.
 11. No part of my unit decides which street I get.
 12. A match that would drop a word like "4B" is never clear.
+13. If I copy a row's street, town, region and postcode, with commas between and a number in its
+    range, I'm matched to that row or offered it.
 
 ## Other rules that a user would notice
 - A house number is up to 18 digits and perhaps a letter, and comes back as it was written, with any
@@ -66,9 +69,10 @@
 - In "Top Flat, 2nd Floor" or "Top Flat 2nd Floor", "2nd" is the floor's and not the flat's label.
 - A unit crosses a comma only straight from its word to its label. So "Garden Flat, No. 13, High St"
   and "Apt #, 13, High St" are house 13.
-- A street's name can't have a comma in it. After the street, words with digits are the postcode, and
-  the others are the town and region. So a country's name, or a region that the register spells
+- A street's name can't have a comma in it. A country's name, or a region that the register spells
   differently or leaves out, counts as the wrong town.
+- A town isn't spelled as its row is if one of its words has a space or a comma in it. So "N.Y." is
+  NY, but "N. Y." isn't, and "Dublin 2, 4" isn't Dublin 24.
 - A postcode is never corrected as a typo. One with an extra part (62704-1234) counts as right, and
   just the first part of one (AL1) counts as missing.
 - Numbers, words of one or two letters, "Saint", "Street" and "Doctor" are never corrected as typos.

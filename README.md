@@ -87,6 +87,14 @@ would drop it is never clear. But postcodes have no set form. So one limit is th
 word with a digit ("13 High St, 12, Ely") may be taken for a postcode, or part of one, and not come
 back.
 
+## Towns and postcodes
+After the street, words with digits are the postcode, and the others are the town and region. But
+where what follows the street's comma is a row's town, then perhaps its region, then perhaps its
+postcode, as the register spells them, it's read as just that, whatever the rules for units and
+digits say. So "Kangaroo Flat, 3555", "100 Mile House" and "Cork, T12 XYAF" match their rows. Case,
+accents, punctuation and commas among them don't matter, and a unit may come before or after them.
+One limit is that such a place may stay unmatched if it's misspelled, or no comma ends the street.
+
 ## Scores
 A street starts with 100 points. Case, accents, punctuation and common abbreviations cost nothing.
 

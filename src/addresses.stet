@@ -2,6 +2,7 @@
 // and the town begins, so this gives every reading, and leaves the choice to the scores.
 import unicode
 import ./house_numbers { HouseNumber }
+import ./places { ListedPlace, Piece, Places }
 import ./words
 
 part proofs/addresses
@@ -11,7 +12,8 @@ const max_address_size = 300
 pub data Reading {
   number: HouseNumber,
   street: List<Text>,
-  town: List<Text>,  // with the region, if that's given
+  town: List<Text>,                 // with the region, if that's given
+  listed_town: List<Text>? = none,  // the same letters, as the register parts them into words
   postcode: List<Text>,
   has_number_after_street: Bool,  // The postcode's first word follows the street with no comma.
 }
@@ -64,7 +66,7 @@ pub spec fn drops_nothing(text: Str, reading: Reading, extra: Str) -> Bool {
   }
 }
 
-pub fn split(text: Str) -> Parts fails Unreadable {
+pub fn split(text: Str, known: Places) -> Parts fails Unreadable {
   claim if succeeds {
     every reading in result.readings {
       is_read_from(text, reading.number, result.extra)
@@ -77,7 +79,7 @@ pub fn split(text: Str) -> Parts fails Unreadable {
   if text.size > max_address_size { fail :too_long }
   all = tokens_of(text)
   var tokens = copy all
-  extra = remove_extra(edit tokens)
+  extra = remove_extra(edit tokens, known)
   if tokens.first() is some(first) and words.of(first.text) == ["no"] { tokens.remove(0) }
   prove are_in_order(tokens) and every token in tokens { all.has(token) }
   prove every token in all {
@@ -92,7 +94,7 @@ pub fn split(text: Str) -> Parts fails Unreadable {
   number = HouseNumber.read(tokens[0].text.trim_suffix(".")) else fail :unclear_house_number
   prove is_number_at(number, tokens[0], all)
   prove is_read_from(text, number, extra)
-  var readings = readings_of(number, tokens[1..], all)
+  var readings = readings_of(number, tokens[1..], all, known)
   prove appears_at(number.written.bytes, tokens[0].without_stop(), 0)
   prove every reading in readings { drops_nothing(text, reading, extra) }
 
@@ -103,7 +105,7 @@ pub fn split(text: Str) -> Parts fails Unreadable {
     proof house_numbers.letter_keeps_value(number, lettered)
     prove appears_at(lettered.written.bytes, tokens[0].without_stop(), 0)
     prove appears_at(lettered.written.bytes, tokens[1].without_stop(), number.written.size + 1)
-    others = readings_of(lettered, tokens[2..], all)
+    others = readings_of(lettered, tokens[2..], all, known)
     prove every reading in others { drops_nothing(text, reading, extra) }
     readings.append(others)
   }
@@ -117,11 +119,11 @@ fn are_apart(left: Token, right: Token, all: [Token]) -> Bool {
 }
 
 // Removes the units and any building's name, and returns them as they go in the result.
-fn remove_extra(edit tokens: List<Token>) -> Text {
+fn remove_extra(edit tokens: List<Token>, known: Places) -> Text {
   proved require are_in_order(tokens)
   claim are_moved(old tokens, tokens, [result])
 
-  units = remove_units(edit tokens)
+  units = remove_units(edit tokens, known)
   building = remove_building(edit tokens)
   (units + building).join(", ")
 }
@@ -217,24 +219,65 @@ fn text_of(tokens: [Token]) -> Text {
 fn spaced_text_of(tokens: [Token]) -> Text { tokens.map(token => token.text).join(" ") }
 
 // Removes and returns each "Apt 4" or "#4", so that its number isn't taken for the house's.
-fn remove_units(edit tokens: List<Token>) -> List<Text> {
+fn remove_units(edit tokens: List<Token>, known: Places) -> List<Text> {
   proved require are_in_order(tokens)
   claim are_moved(old tokens, tokens, result)
 
-  var units = List<Text>(), at = 0
-  while at < tokens.size {
-    size = unit_size(tokens[at..], earlier: tokens[..at])
-    if size == 0 {
-      at += 1
-      continue
-    }
-
-    units.push(text_of(tokens[at..at + size]))
-    tokens.remove_range(at, at + size)
+  var units = List<Text>()
+  for span in reverse find_units(tokens, known) {
+    units.insert(0, text_of(tokens[span.start..span.end]))
+    tokens.remove_range(span.start, span.end)
   }
 
   units
 }
+
+// Some tokens in a row, by their positions.
+data Span { start: Int, end: Int }
+
+fn find_units(tokens: [Token], known: Places) -> List<Span> {
+  var units = List<Span>(), others = List<Token>(), at = 0
+  while at < tokens.size {
+    size = unit_size(tokens[at..], earlier: others)
+    if size == 0 { others.push(tokens[at]) } else { units.push(Span { start: at, end: at + size }) }
+    at += max(size, 1)
+  }
+
+  // In "3 Camp St, Kangaroo Flat, 3555", "Flat, 3555" only looks like a unit.
+  if not units.is_empty() and find_place(tokens, units, others, known) is some(place) {
+    units.retain(unit => unit.end <= place.start or unit.start >= place.end)
+  }
+
+  units
+}
+
+// Finds a row's place that's all of what follows the street's comma, but for whole units at either
+// end. `others` are the tokens that aren't in `units`.
+fn find_place(tokens: [Token], units: [Span], others: [Token], known: Places) -> Span? {
+  number = try others.find_where(token => words.has_digit(token.text))
+  pieces = pieces_of(tokens)
+
+  // A letter after the house number may be the whole street, as in "3 B, Kangaroo Flat, 3555".
+  for street in [others.get(number + 1)?.field, street_field(others)].filter_map(field => field) {
+    first = tokens.find_where(token => token.field > street) else continue
+    for start in [first] + units.map(unit => unit.end) {
+      for end in reverse units.map(unit => unit.start) + [tokens.size] {
+        if not (first <= start < end) { continue }
+        has_the_rest = others.all(
+          token => token.field <= street
+            or tokens[start].start <= token.start <= tokens[end - 1].start
+        )
+        if has_the_rest and not known.read(pieces[start..end]).is_empty() {
+          return Span { start, end }
+        }
+      }
+    }
+  }
+
+  none
+}
+
+fn pieces_of(tokens: [Token]) -> List<Piece> { tokens.map(token => Piece.of(token.text)) }
 
 const unit_words: List<Text> = [
   "#", "apartment", "apt", "flat", "floor", "room", "ste", "suite", "unit",
@@ -357,9 +400,14 @@ fn remove_building(edit tokens: List<Token>) -> List<Text> {
   names
 }
 
-// The street is one or more words, and has no comma in it. Of the rest, the words with digits are
-// the postcode.
-fn readings_of(number: HouseNumber, tokens: [Token], with_units: [Token]) -> List<Reading> {
+// The street is one or more words, and has no comma in it. What follows its comma may be a row's
+// place. Of any other words, those with digits are the postcode.
+fn readings_of(
+  number: HouseNumber,
+  tokens: [Token],
+  with_units: [Token],
+  known: Places,
+) -> List<Reading> {
   claim every reading in result {
     reading.number == number and every token in tokens { reading.has_words_of(token) }
   }
@@ -371,10 +419,12 @@ fn readings_of(number: HouseNumber, tokens: [Token], with_units: [Token]) -> Lis
     every word in words.of(token.text) { all.has(word) }
   }
 
-  List.filled_by(
-    longest_street(field, with_units),
-    last => reading_of(number, all, street_size: last + 1, before_comma),
-  )
+  longest = longest_street(field, with_units)
+  listed = known.read(pieces_of(tokens[field.size..]))
+  ways: List<ListedPlace?> = if listed.is_empty() { [none] } else { listed.map(it => some(it)) }
+  ways.flat_map(place => {
+    List.filled_by(longest, last => reading_of(number, all, last + 1, before_comma, place))
+  })
 }
 
 // How many words the street may have. In "High St Apt 4 W Ely", the letter can't be one of them.
@@ -388,14 +438,24 @@ fn longest_street(field: [Token], with_units: [Token]) -> Size {
   size
 }
 
-fn reading_of(number: HouseNumber, all: [Text], street_size: Size, before_comma: Int) -> Reading {
+fn reading_of(
+  number: HouseNumber,
+  all: [Text],
+  street_size: Size,
+  before_comma: Int,
+  place: ListedPlace?,
+) -> Reading {
   claim result.number == number and every word in all { result.has(word) }
 
+  place_start = if place is none { all.size } else { before_comma }
+  postcode_start = place_start + (place?.town_size else 0)
+  loose = all[street_size..place_start]
   Reading {
     number,
     street: all[..street_size],
-    town: all[street_size..].filter(word => not words.has_digit(word)),
-    postcode: all[street_size..].filter(word => words.has_digit(word)),
+    town: loose.filter(word => not words.has_digit(word)) + all[place_start..postcode_start],
+    listed_town: if loose.is_empty() { place?.town } else { none },
+    postcode: loose.filter(word => words.has_digit(word)) + all[postcode_start..],
     has_number_after_street: street_size < before_comma and words.has_digit(all[street_size]),
   }
 }

@@ -1,5 +1,7 @@
+fn parts_of(text: Str) -> Parts { split(text, Places.new()) }
+
 fn readings(text: Str) -> List<Text> {
-  split(text).readings.map(reading => {
+  parts_of(text).readings.map(reading => {
     parts = [reading.street, reading.town, reading.postcode].map(part => part.join(" "))
     "{reading.number.written}|{parts.join("|")}"
   })
@@ -22,7 +24,7 @@ test "a letter after the number is read both ways, unless it's a compass point" 
 }
 
 fn extra_and_number(text: Str) -> Text {
-  parts = split(text)
+  parts = parts_of(text)
   "{parts.extra}|{parts.readings[0].number.written}"
 }
 
@@ -49,7 +51,7 @@ test "a name that only begins like a unit isn't one" {
 
 test "a label of one character has to be a letter" {
   expect extra_and_number("Flat É 12 High St") == "Flat É|12"
-  expect split("Apt {each("#", "-", ".", ":")} 4 High St") fails :no_house_number
+  expect parts_of("Apt {each("#", "-", ".", ":")} 4 High St") fails :no_house_number
 }
 
 test "a unit has a longer ending only if a comma or the end of the address is next" {
@@ -105,22 +107,22 @@ test "a \"#\" with no label before the next comma stays part of the word that it
 
 test "no other number stands in for a missing house number" {
   text = each("", "High St", "Flat 3, High St", "High St, Ely, 62704", "High St, Ely CB7 4AA")
-  expect split(text) fails :no_house_number
+  expect parts_of(text) fails :no_house_number
 }
 
 test "a house number that could be read in two ways is refused" {
-  expect split(
+  expect parts_of(
     "{each("12-14", "12/3", "12.5", "12½", "1O", "5th")} High St"
   ) fails :unclear_house_number
 }
 
 test "an address may have 300 bytes" {
-  expect split("1 " + "a".repeat(298)) succeeds
-  expect split("1 " + "a".repeat(299)) fails :too_long
+  expect parts_of("1 " + "a".repeat(298)) succeeds
+  expect parts_of("1 " + "a".repeat(299)) fails :too_long
 }
 
 test "any text is split or refused" (text: Text, has_number: Bool) {
-  parts = split(if has_number { "12 {text}" } else { text }) catch _ { return }
+  parts = parts_of(if has_number { "12 {text}" } else { text }) catch _ { return }
   expect parts.readings.all(reading => not reading.street.is_empty())
 }
 

@@ -100,7 +100,10 @@ test "a row's place is read as just that, in any style and with any unit before 
         unit = pick(edit rng, ["", "", "Room 7", "Room 7 C", "Unit 7 & 8", "3rd Floor", "Room #7"])
         text = "3 {street}, {unit}, {place}"
         found = offered(judge(register, text)).map(it => (it.score, copy it.extra[..]))
-        has_postcode = not row.postcode.is_empty() and [region, postcode].has(row.postcode)
+
+        // A region may be spelled as the postcode is, apart from its punctuation.
+        has_postcode = not row.postcode.is_empty()
+          and [region, postcode].any(part => part.trim_prefix("#") == row.postcode.trim_prefix("#"))
         expect (text, found) == (text, [(if has_postcode { 100 } else { 95 }, unit)])
         expect judge(register, text) is :clear(_)
       }

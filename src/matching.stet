@@ -58,7 +58,7 @@ pub fn judge(register: Register, text: Str) -> Verdict {
   // Every match and candidate has the house number that's in the text. Its `extra` has each word
   // that isn't part of that number or of what was scored.
   claim every it in offered(result) { addresses.is_read_from(text, it.number, it.extra) }
-  claim if addresses.split(text) returns parts {
+  claim if addresses.split(text, register.places) returns parts {
     every it in offered(result) {
       it.extra == parts.extra and any reading in parts.readings {
         reading.number == it.number and addresses.drops_nothing(text, reading, it.extra)
@@ -67,13 +67,16 @@ pub fn judge(register: Register, text: Str) -> Verdict {
   }
 
   // An address that can be read gets all that `match_parts` claims.
-  claim if addresses.split(text) returns parts { result == match_parts(register, parts) }
-  claim match result {
-    :unreadable(why) => addresses.split(text) fails refusal and refusal == why
-    else => addresses.split(text) succeeds
+  claim if addresses.split(text, register.places) returns parts {
+    result == match_parts(register, parts)
   }
 
-  parts = addresses.split(text) catch why { return :unreadable(why) }
+  claim match result {
+    :unreadable(why) => addresses.split(text, register.places) fails refusal and refusal == why
+    else => addresses.split(text, register.places) succeeds
+  }
+
+  parts = addresses.split(text, register.places) catch why { return :unreadable(why) }
   match_parts(register, parts)
 }
 

@@ -812,3 +812,28 @@ test "a town may have digits, and a postcode may have a word without any" {
   expect answer("3 Birch Ave, 100 mile house") == "3 Birch Avenue, 100 Mile House (95) []"
   expect answer("3 Patrick Street, Cork, T12 XYAF") == "3 Patrick Street, Cork (100) []"
 }
+
+test "punctuation in a region costs nothing" {
+  expect answer("13 Route 9W, Nyack, N.Y. 10960") == "13 Route 9W, Nyack (100) []"
+}
+
+test "a unit may cross the street's comma, or be inside a row's place" {
+  text = each("3 Birch Ave Apt, 4, 100 Mile House, BC", "3 Birch Ave, 100 Mile House, Apt 4, BC")
+  expect answer(text) == "3 Birch Avenue, 100 Mile House (95) [Apt 4]"
+}
+
+test "a row's place doesn't take a unit, or join numbers, that the row doesn't have" {
+  towns = ["Dublin", "Dublin 4", "Dublin 24", "W Dublin"]
+  register = Register.parse(header + towns.map(town => "Oak Lane,{town},,1,9,odd\n").join(""))
+  expect judge(register, "3 Oak Lane, Dublin, 4").in_full() == "3 Oak Lane, Dublin 4 (95) []"
+  expect judge(register, "3 Oak Lane, Dublin #4").in_full() == "3 Oak Lane, Dublin (95) [#4]"
+  expect judge(register, "3 Oak Lane, Dublin 2, 4").in_full() == "3 Oak Lane, Dublin (95) []"
+  expect judge(register, "3 Oak Lane, Apt 4 W, Dublin").in_full()
+    == "3 Oak Lane, Dublin (95) [Apt 4 W]"
+}
+
+test "a place that no row has is read by the usual rules" {
+  expect answer("3 Camp St, Kangaroo Flat, 3556") == "no_such_street"
+  expect answer("13 High St, Springfield Flat 3555")
+    == "13 High Street, Springfield (95) [Flat 3555]"
+}

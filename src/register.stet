@@ -2,6 +2,7 @@
 import csv
 import ./house_numbers { Range, Side }
 import ./names { Name, StreetName }
+import ./places { Places }
 import ./scoring { Place }
 import ./typos
 import ./words
@@ -17,6 +18,7 @@ pub data Entry { street: Frozen<Street>, name: StreetName, place: Place }
 pub type Register {
   pub readonly entries: List<Entry> = [],
   pub readonly towns: Set<Text> = Set(),  // each with and without its region
+  pub readonly places: Places = Places.new(),
   bases: typos.Index = typos.Index.new(),
   by_base: Map<Text, List<Int>> = Map(),  // positions in `entries`
 }
@@ -31,6 +33,7 @@ fn Register.add(edit self, take street: Street) {
   place = Place.of(street.town, street.region, street.postcode)
   @towns.add(place.town.letters)
   @towns.add(place.town_and_region.letters)
+  @places.add(street.town, street.region, street.postcode)
   if not @by_base.has(name.base.letters) { @bases.add(name.base.letters) }
   @by_base.get_or_insert(name.base.letters, []).push(@entries.size)
   @entries.push(Entry { street: Frozen.of(street), name, place })

@@ -31,7 +31,7 @@ pub data Query {
 
 // A word that looks like a misspelled "Street" or "First" may be right, so it's tried both ways.
 pub fn queries(reading: Reading, known_towns: Set<Text>) -> List<Query> {
-  town = Name.of(reading.town)
+  town = Name.of(reading.listed_town else reading.town)
   query = Query {
     street: StreetName.of(reading.street),
     loose_letter: reading.loose_letter(),
