@@ -837,3 +837,19 @@ test "a place that no row has is read by the usual rules" {
   expect answer("13 High St, Springfield Flat 3555")
     == "13 High Street, Springfield (95) [Flat 3555]"
 }
+
+test "a street whose name looks as if it had a unit is offered, with that unit kept" {
+  rows = "Highway #7,Ely,CB7,1,9,odd\nHighway,Ely,CB7,1,5,odd\nHighway 8,Ely,CB7,1,9,odd\n"
+  register = Register.parse(header + rows)
+  expect judge(register, "7 Highway #7, Ely, CB7").in_full() == "ask: 7 Highway #7, Ely (100) [#7]"
+  expect judge(register, "3 highway #7, Ely").in_full()
+    == "ask: 3 Highway #7, Ely (95) [#7]; 3 Highway, Ely (95) [#7]"
+  expect judge(register, "3 Highway #8, Ely").in_full() == "3 Highway, Ely (95) [#8]"
+  expect judge(register, "7 Highway 7, Ely").in_full() == "7 Highway #7, Ely (95) []"
+}
+
+test "a street that only has a unit word is still a clear match" {
+  name = each("Flat Rock Road", "Long Flat", "Stevens Road")
+  register = Register.parse("{header}{name},Ely,CB7,1,9,odd\n")
+  expect judge(register, "3 {name}, Ely, CB7").in_full() == "3 {name}, Ely (100) []"
+}
