@@ -69,6 +69,18 @@ test "a row that's copied is matched or offered, whatever its place is called" (
   expect_copies_are_found(rows)
 }
 
+test "a row that's copied is matched or offered, whatever its street is called" (seed: u64) {
+  var rng = random.new(seed), rows = List<Row>()
+  for _ in 0..50 {
+    street = random_name(edit rng, 1, 2)
+      + pick(edit rng, ["", " ", ", ", " & ", " # ", "#"])
+      + random_name(edit rng, 0, 2)
+    rows.push(random_row(edit rng, street.trim()))
+  }
+
+  expect_copies_are_found(rows)
+}
+
 // The same place, with other case, accents, punctuation and commas.
 fn restyled(edit rng: random.Rng, place: Str) -> Text {
   var text = ""
