@@ -4,6 +4,8 @@
 - **May a unit follow a place that's spelled as its row is?** The owner only said that one may come
   before the town. We take it that it may, by rule 11. Otherwise "3 Camp St, Kangaroo Flat, 3555,
   Apt 4" would be matched in the town of Kangaroo, if there is one.
+- **Is the "#7" of a copied "Highway #7" a unit?** Rule 13 needs it to be the street's, and rules 9
+  and 11 need it to be a unit. We keep all three: the row is offered, with "#7" in `extra`.
 - **Is a "#" in such a place just punctuation?** We take it that it isn't, by rules 8 and 9, unless a
   row of that town has one. So "3 Oak Lane, Dublin #4" keeps its unit, and isn't in Dublin 4.
 - **Which country's addresses?** The spec doesn't say. They're read as English-speaking countries
@@ -69,8 +71,8 @@
 - In "Top Flat, 2nd Floor" or "Top Flat 2nd Floor", "2nd" is the floor's and not the flat's label.
 - A unit crosses a comma only straight from its word to its label. So "Garden Flat, No. 13, High St"
   and "Apt #, 13, High St" are house 13.
-- A street's name can't have a comma in it. A country's name, or a region that the register spells
-  differently or leaves out, counts as the wrong town.
+- A street ends at its first comma, unless it's copied from the register. A country's name, or a
+  region that the register spells differently or leaves out, counts as the wrong town.
 - A town isn't spelled as its row is if one of its words has a space or a comma in it. So "N.Y." is
   NY, but "N. Y." isn't, and "Dublin 2, 4" isn't Dublin 24.
 - A postcode is never corrected as a typo. One with an extra part (62704-1234) counts as right, and

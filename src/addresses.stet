@@ -16,6 +16,7 @@ pub data Reading {
   listed_town: List<Text>? = none,  // the same letters, as the register parts them into words
   postcode: List<Text>,
   has_number_after_street: Bool,  // The postcode's first word follows the street with no comma.
+  is_verbatim: Bool = false,      // The street is as it was written, with any units left in.
 }
 
 // Where a reading puts a letter that could be the house number's or the street's, in lower case.
@@ -86,7 +87,10 @@ pub fn split(text: Str, known: Places) -> Parts fails Unreadable {
     tokens.has(token) or extra.contains(token.text) or token.is_no()
   }
 
-  if tokens.size < 2 or not tokens[0].text[0].is_digit() { fail :no_house_number }
+  if tokens.is_empty() or not tokens[0].text[0].is_digit() { fail :no_house_number }
+  after_number = all.filter(token => token.start > tokens[0].start)
+  verbatim = verbatim_streets(after_number, known)
+  if tokens.size < 2 and verbatim.is_empty() { fail :no_house_number }
   prove every token in all {
     if token.start < tokens[0].start { extra.contains(token.text) or token.is_no() }
   }
@@ -110,7 +114,45 @@ pub fn split(text: Str, known: Places) -> Parts fails Unreadable {
     readings.append(others)
   }
 
+  // These go last, so that they only count where they score more than the others.
+  readings.append(verbatim_readings(number, after_number, verbatim))
   Parts { extra, readings }
+}
+
+// If a street's name might lose a word to a unit, or has a comma, returns the key that finds it.
+pub fn verbatim_key(name: Str) -> Text? {
+  tokens = tokens_of(name)
+  if tokens.any(token => token.field > 0 or may_begin_unit(token)) { key_of(tokens) } else { none }
+}
+
+fn key_of(tokens: [Token]) -> Text { tokens.map(token => token.text).join("").lower_ascii() }
+
+// Each way to read the tokens as such a street, with this many words, a comma and a row's place.
+fn verbatim_streets(tokens: [Token], known: Places) -> List<(Size, ListedPlace)> {
+  var found = List<(Size, ListedPlace)>()
+  for end in 1..tokens.size {
+    if tokens[end].field > tokens[end - 1].field and known.has_street(key_of(tokens[..end])) {
+      for place in known.read(pieces_of(tokens[end..])) {
+        found.push((words_of(tokens[..end]).size, place))
+      }
+    }
+  }
+
+  found
+}
+
+fn verbatim_readings(
+  number: HouseNumber,
+  tokens: [Token],
+  streets: [(Size, ListedPlace)],
+) -> List<Reading> {
+  claim every reading in result {
+    reading.number == number and every token in tokens { reading.has_words_of(token) }
+  }
+
+  streets.map(((size, place)) => {
+    Reading { ..reading_of(number, words_of(tokens), size, size, place), is_verbatim: true }
+  })
 }
 
 // Whether something came between these two of the address's tokens.
@@ -330,8 +372,8 @@ fn after_digits(text: Str) -> Str? {
 
 // The size of a unit that begins with its word, as far as its first label.
 fn plain_unit_size(tokens: [Token], earlier: [Token]) -> Size {
+  if not may_begin_unit(tokens[0]) { return 0 }
   first = tokens[0].text.trim_suffix(".").lower_ascii()
-  if not unit_words.any(word => first.starts_with(word)) { return 0 }
   before_comma = tokens.first_items(max_unit_tokens).count(token => token.field == tokens[0].field)
 
   if unit_words.has(first) and tokens.get(1)?.text is some(next) {
@@ -353,6 +395,11 @@ fn plain_unit_size(tokens: [Token], earlier: [Token]) -> Size {
   }
 
   if first.size > 1 and first.starts_with("#") { 1 } else { 0 }
+}
+
+fn may_begin_unit(token: Token) -> Bool {
+  lower = token.text.lower_ascii()
+  unit_words.any(word => lower.starts_with(word))
 }
 
 // The field where the street begins, if these tokens go past the house number and any letter of its
@@ -414,17 +461,21 @@ fn readings_of(
 
   field = rest_of_field(tokens)
   before_comma = field.sum(token => words.of(token.text).size)
-  all = tokens.flat_map(token => words.of(token.text))
-  prove every token in tokens {
-    every word in words.of(token.text) { all.has(word) }
-  }
-
+  all = words_of(tokens)
   longest = longest_street(field, with_units)
   listed = known.read(pieces_of(tokens[field.size..]))
   ways: List<ListedPlace?> = if listed.is_empty() { [none] } else { listed.map(it => some(it)) }
   ways.flat_map(place => {
     List.filled_by(longest, last => reading_of(number, all, last + 1, before_comma, place))
   })
+}
+
+fn words_of(tokens: [Token]) -> List<Text> {
+  claim every token in tokens {
+    words.of(token.text) returns _ and every word in words.of(token.text) { result.has(word) }
+  }
+
+  tokens.flat_map(token => words.of(token.text))
 }
 
 // How many words the street may have. In "High St Apt 4 W Ely", the letter can't be one of them.

@@ -21,7 +21,8 @@ data Town {
 // Towns and postcodes are kept by their words run together, so that "N.Y." finds "NY".
 pub type Places {
   towns: Map<Text, Town> = Map(),
-  most_letters: Int = 0,  // in any row's place
+  streets: Set<Text> = Set(),  // just those that have an `addresses.verbatim_key`
+  most_letters: Int = 0,       // in any row's place
 }
 
 pub fn Places.new() -> Places { Places {} }
@@ -37,6 +38,10 @@ pub fn Places.add(edit self, name: Str, region: Str, postcode: Str) {
     if [name, region, postcode].any(part => part.has('#')) { town.has_sign = true }
   }
 }
+
+pub fn Places.add_street(edit self, key: Str) { @streets.add(key) }
+
+pub fn Places.has_street(self, key: Str) -> Bool { @streets.has(key) }
 
 // Each way to read all of these pieces as a row's town, then perhaps its region, and then perhaps
 // its postcode.

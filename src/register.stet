@@ -1,5 +1,6 @@
 // The street register, which is read from CSV once and never changes.
 import csv
+import ./addresses
 import ./house_numbers { Range, Side }
 import ./names { Name, StreetName }
 import ./places { Places }
@@ -34,6 +35,7 @@ fn Register.add(edit self, take street: Street) {
   @towns.add(place.town.letters)
   @towns.add(place.town_and_region.letters)
   @places.add(street.town, street.region, street.postcode)
+  if addresses.verbatim_key(street.name) is some(key) { @places.add_street(key) }
   if not @by_base.has(name.base.letters) { @bases.add(name.base.letters) }
   @by_base.get_or_insert(name.base.letters, []).push(@entries.size)
   @entries.push(Entry { street: Frozen.of(street), name, place })

@@ -107,8 +107,11 @@ fn compare_postcodes(query: Query, listed: [Text]) -> Agreement {
 }
 
 // Whether only the caller may accept a street in this place for the reading, whatever its score.
-// The match would drop a "4B" that was read as part of the postcode, and that may be a flat.
 pub fn is_doubtful(reading: Reading, place: Place) -> Bool {
+  // The "#7" of "Highway #7" may be a unit after all.
+  if reading.is_verbatim { return true }
+
+  // A "4B" that was read as part of the postcode would be dropped, and it may be a flat.
   reading.postcode.any(word => addresses.is_flat_number(word) and not place.postcode.has(word))
     and reading.postcode.join("") != place.postcode.join("")
 }
