@@ -143,7 +143,7 @@ fn Location.written(self) -> Text { "{@street.written()}, {@town} {@region} {@po
 
 data Offer { address: Text, score: Int, has_number: Bool }
 
-fn expected(number: Int, given: Location, rows: [Row]) -> Text {
+fn expected(number: Int, given: Location, drops_flat: Bool, rows: [Row]) -> Text {
   real_towns = Set.of(rows.flat_map(row => row.location.towns().map(town => letters(town))))
   var streets = List<Offer>()
   for row in rows {
@@ -169,6 +169,7 @@ fn expected(number: Int, given: Location, rows: [Row]) -> Text {
   best = candidates.first() else return "no_such_number"
   listed = candidates.first_items(10).map(it => "{it.address} ({it.score})")
   is_clear = best.score >= 80
+    and not drops_flat
     and best.score - (candidates.get(1)?.score else 0) >= 10
     and not streets.any(it => not it.has_number and it.score > best.score)
   if is_clear {
@@ -215,6 +216,10 @@ const other_towns: List<Text> = [
 
 const postcodes: List<Text> = ["", "02186", "02187", "AL1 4JN"]
 const other_postcodes: List<Text> = ["", "02186-1234", "AL1", "al14jn"]
+
+const units: List<Text> = [
+  "", "", "", " Apt 4 N", " Apt PH", " Unit 4 & 5", " 2nd Floor", ", 2nd Floor", ", 4B",
+]
 
 fn pick(edit rng: random.Rng, choices: [Text]) -> Text { choices[rng.below(choices.size)] }
 
@@ -268,10 +273,18 @@ fn compare_on_one_register(seed: u64, row_count: Int, name_count: Size) {
 
   register = Register.parse(file)
   for _ in 0..5 {
-    given = garbled(edit rng, names, rows[rng.below(rows.size)].location)
+    var given = garbled(edit rng, names, rows[rng.below(rows.size)].location)
     number = rng.between(1, 8)
-    text = "{number} {given.written()}"
-    expect (text, matching.judge(register, text).written()) == (text, expected(number, given, rows))
+    unit = pick(edit rng, units)
+    text = "{number} {given.street.written()}{unit}, {given.town} {given.region} {given.postcode}"
+    expect (text, matching.judge(register, text).written())
+      == (text, expected(number, given, drops_flat: false, rows))
+
+    // This "4B" isn't a unit, since no comma is next. It's taken for part of the postcode.
+    given.postcode = "02186-4B"
+    stray = "{number} {given.street.written()}, 02186 4B - {given.town} {given.region}"
+    expect (stray, matching.judge(register, stray).written())
+      == (stray, expected(number, given, drops_flat: true, rows))
   }
 }
 

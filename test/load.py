@@ -105,9 +105,9 @@ def many_tools_at_once():
         list(tools.map(tool, range(1, 21)))
 
 
-def the_slowest_addresses_hold_nobody_up():
+def the_slowest_addresses_hold_nobody_up(title, text):
     with concurrent.futures.ThreadPoolExecutor(1) as other:
-        slow = other.submit(run, "most words", ["1 b" + " a" * 148] * 3_000)
+        slow = other.submit(run, title, [text] * 3_000)
         while not slow.done():
             with socket.create_connection(("127.0.0.1", PORT), timeout=5) as connection:
                 connection.sendall(b'{"type":"batch","addresses":[{"id":"a","text":"1 High St 10000"}]}\n')
@@ -125,7 +125,8 @@ try:
     the_largest_questions()
     the_most_addresses_in_a_line()
     many_tools_at_once()
-    the_slowest_addresses_hold_nobody_up()
+    the_slowest_addresses_hold_nobody_up("most words", "1 b" + " a" * 148)
+    the_slowest_addresses_hold_nobody_up("most units", "1 a," + "#1" * 148)
     server.terminate()
     assert server.wait(10) == 0
 finally:
