@@ -18,6 +18,7 @@ pub const options: listener.Options = listener.Options {
   shutdown_timeout: 4s,
   files_per_connection: 0,
   memory_per_connection: 16 << 20,
+  queues_new_callers: false,  // Otherwise a new tool may wait 5 s behind a long batch.
   limits: tasks.Limits { cpu: :per_slice(10s), memory: 64 << 20 },
 }
 
