@@ -2,37 +2,15 @@
 
 ## Open questions about the spec
 - **May a unit follow a place that's spelled as its row is?** The owner only said that one may come
-  before the town. We take it that it may, by rule 11. Otherwise "3 Camp St, Kangaroo Flat, 3555,
-  Apt 4" would be matched in the town of Kangaroo, if there is one.
-- **Is the "#7" of a copied "Highway #7" a unit?** Rule 13 needs it to be the street's, and rules 9
-  and 11 need it to be a unit. We keep all three: the row is offered, with "#7" in `extra`.
+  before the town. We take it that it may, by rule 11. Otherwise
+  "3 Camp St, Kangaroo Flat, 3555, Apt 4" would be matched in the town of Kangaroo, if there is one.
 - **Is a "#" in such a place just punctuation?** We take it that it isn't, by rules 8 and 9, unless a
   row of that town has one. So "3 Oak Lane, Dublin #4" keeps its unit, and isn't in Dublin 4.
-- **Which country's addresses?** The spec doesn't say. They're read as English-speaking countries
-  write them, with the house number before the street.
-- **Is 12B in a range that has 12?** We take it that it is, and the result keeps the letter.
-- **What if there's one candidate, but it's a weak one?** The spec has only clear matches and close
-  contests. We ask about it, since a wrong match costs more than a question.
-- **Whose spelling decides whether a name may have two typos?** The address's, since the search has
-  to know the limit before it finds a street. So "Mdisn" isn't offered Madison, while "Mapples" is
-  offered Maple.
-- **What about results that a broken connection loses?** "Exactly one result" is kept for each
-  connection. Nothing is saved, so a tool reconnects and sends the addresses that have no result.
-- **May the word that a "#" touches be a number?** We take it that it may. So "13#4 High St" is house
-  13, and "Floor 2#4" comes back as "Floor 2, #4", just as "Floor 2 #4" does. And
-  "Flat 4# 13 High St" has the unit "# 13", and no house number.
-- **Does a "#" that touches a word take a label from across a comma?** We take it that it doesn't, so
-  "13 High St Apt 4#, 62704" keeps its postcode.
-- **When is a unit word ahead of the street?** We take it that the street begins at the first word
-  after the first number, leaving out units and a letter that may be the number's. The register
-  plays no part. So "2 B Floor, 13 High St" and "High St Apt, 4 Springfield" have no unit. But
-  "2 Garden Flat, 13 High St" has the form of "13 High Apt, 4 St Albans", so it has "Flat 13".
-  "High St" is then the wrong town, which rules out a clear match. But "2 Garden Flat, 13 Broadway" is
-  a clear match for 2 Garden Road if the town of Broadway has one.
-- **What does a postcode look like?** Any word with a digit, since no country is given. So if a street
-  has no postcode in the register, "3 High St 62704" is asked about, as "3 County Road 15" has to be.
-- **Should a question time out while its connection is busy?** We take it that it shouldn't, since the
-  answer may be behind a batch. So a tool that never pauses gets no `timed_out` until it does.
+- **Is the "#7" of a copied "Highway #7" a unit?** Rule 13 needs it to be the street's, and rules 9
+  and 11 need it to be a unit. We keep all three: the row is offered, with "#7" in `extra`.
+- **Should a copied row go ahead of others with its score?** We keep to ten candidates, with ties in
+  the register's order. So rule 13 has a gap: a row with no postcode is only counted in `omitted` if
+  ten earlier streets of that name and town also have the number.
 
 ## Rules that must always hold
 1. My house number is never changed to make a match.
@@ -46,11 +24,12 @@
 8. A unit's label is never taken for my house number or my postcode.
 9. Every match and candidate keeps my whole unit, in any of README.md's forms.
 10. My house number is never taken for a unit's label when a comma comes before it and my street
-    follows it with no comma between.
+    follows it with no comma between. The limit is an earlier number that has a word after it: the
+    text can't settle "2 Garden Flat, 13 Broadway", so it's read as house 2, with "Flat 13".
 11. No part of my unit decides which street I get.
 12. A match that would drop a word like "4B" is never clear.
 13. If I copy a row's street, town, region and postcode, with commas between and a number in its
-    range, I'm matched to that row or offered it.
+    range, I'm matched to that row or offered it. The last open question has the one known gap.
 
 ## Other rules that a user would notice
 - A house number is up to 18 digits and perhaps a letter, and comes back as it was written, with any
@@ -62,8 +41,9 @@
   street. N, S, E and W are never the number's, and nor is a letter that follows a unit.
 - Anything without digits before the number's comma ("Rose Cottage, 12 …") comes back in `extra`,
   after any units, and isn't checked.
-- "#12" is always a unit, and never a house number. Any other word that begins with "#", such as
-  "#LG", is a unit too, and so is "Apt #" before a comma or at the end. "Apt - 4" isn't one.
+- "#12" is never a house number. It's a unit, unless it's part of a row's place. Any other word that
+  begins with "#", such as "#LG", is a unit too, and so is "Apt #" before a comma or at the end.
+  "Apt - 4" isn't one.
 - "Apt 4 W", "2nd Floor" and "4B" may end in a full stop. A unit has one longer ending at most, so
   "Unit 4 & 5 & 6" is just "Unit 4".
 - A "4B" that isn't a unit costs no points, and isn't in the candidates' `extra`. It's asked about
@@ -98,3 +78,27 @@
 - A tool that stalls for a minute partway through a line is disconnected, even with questions open.
 - A tool that doesn't read for a minute, or for about 3 seconds of a shutdown, loses its connection
   and the results that weren't sent.
+
+### Readings that the owner has settled
+- Addresses are read as English-speaking countries write them, with the house number before the
+  street.
+- 12B is in a range that has 12, and the result keeps the letter.
+- A lone weak candidate is asked about, since a wrong match costs more than a question.
+- The address's spelling decides whether a name may have two typos. So "Mdisn" isn't offered Madison,
+  while "Mapples" is offered Maple.
+- "Exactly one result" is kept for each connection. Nothing is saved, so after a broken one, a tool
+  reconnects and sends the addresses that have no result.
+- The word that a "#" touches may be a number. So "13#4 High St" is house 13, and "Floor 2#4" comes
+  back as "Floor 2, #4", just as "Floor 2 #4" does. And "Flat 4# 13 High St" has the unit "# 13", and
+  no house number.
+- A "#" that touches a word takes no label from across a comma, so "13 High St Apt 4#, 62704" keeps
+  its postcode.
+- To tell whether a unit word is ahead of the street, the street begins at the first word after the
+  first number, leaving out units and a letter that may be the number's. The register plays no part.
+  So "2 B Floor, 13 High St" and "High St Apt, 4 Springfield" have no unit, while
+  "2 Garden Flat, 13 High St" has "Flat 13", and "High St" for its town.
+- Only README.md's forms are units.
+- Postcodes have no country's form. So if a street has no postcode in the register,
+  "3 High St 62704" is asked about, as "3 County Road 15" has to be.
+- A question doesn't time out while its connection is busy, since the answer may be behind a batch.
+  So a tool that never pauses gets no `timed_out` until it does.

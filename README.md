@@ -78,7 +78,9 @@ After the street, a comma may come between a unit word and its label. Ahead of t
 only if the label stands alone, with a comma or the end of the address next, as in
 "Flat, 4, 13 High St". Otherwise the word is an ordinary one, so "Garden Flat, 13 High St" is house
 13, with "Garden Flat" in `extra`. One limit is that "Garden Flat, 13, High St" could mean flat 13 or
-house 13, so it's `no_house_number`.
+house 13, so it's `no_house_number`. Another is that "2 Garden Flat, 13 Broadway" has the form of
+"13 High Apt, 4 St Albans". So it's read as house 2 with "Flat 13", and is a clear match if the town
+of Broadway has a 2 Garden Road.
 
 A unit plays no part in matching. It comes back in `extra` as written, with each run of spaces as one.
 
@@ -97,7 +99,8 @@ One limit is that such a place may stay unmatched if it's misspelled, or no comm
 
 A street whose own name has a comma or the form of a unit ("Highway #7") is offered if it's copied
 from the register, with a comma and such a place after it. It isn't a clear match then, and what
-looked like a unit is still in `extra`.
+looked like a unit is still in `extra`. A copied row with no postcode may tie with others, and be
+left out of the ten candidates.
 
 ## Scores
 A street starts with 100 points. Case, accents, punctuation and common abbreviations cost nothing.
@@ -115,10 +118,12 @@ A street starts with 100 points. Case, accents, punctuation and common abbreviat
 
 The candidates are the streets that score at least 60 and have the house number. The best is a clear
 match if it scores 80, leads the others by 10, isn't beaten by a street that lacks the number, and
-wouldn't drop a word like "4B". Otherwise the server asks.
+isn't in doubt. It's in doubt if it would drop a word like "4B", or is a street like "Highway #7"
+that was found by its unit. Otherwise the server asks.
 
 With 50,000 different street names, it matches about 10,000 misspelled addresses a second on one
-core. With 500,000, that's about 800, and the register takes about 500 MB.
+core. With 500,000, that's about 800, and the register takes about 500 MB, or 560 MB if each street
+has its own postcode.
 
 ## What's proved, and what's tested
 The proofs are about calls that return, so they don't rule out a panic.
@@ -134,13 +139,18 @@ A word that was scored doesn't come back, since the register's spelling takes it
 tested that a clear match doesn't swallow the house number's letter or the street's own number.
 
 Which words make a unit is only tested. So it's only tested that a unit's label and the house number
-aren't taken for each other, and that `extra` has nothing added and keeps its order. So are folding
-case and accents, and that an address which has a house number isn't refused.
+aren't taken for each other, that a unit is kept whole and doesn't decide the street, and that `extra`
+has nothing added and keeps its order. So are folding case and accents, and that an address which has
+a house number isn't refused.
+
+It's only tested that a row's place is read as the register spells it, and that a copied row is
+matched or offered. src/copies.tests tries those on random registers whose names look like units.
 
 **The match.** These are proved of every street in the register, since the search is proved to miss
 none that would get a score:
 - A match or a candidate is a street of the register, with its best score for that address.
-- There's a clear match exactly when a street has the score and the lead given above.
+- There's a clear match exactly when a street has the score and the lead given above, and isn't in
+  doubt. Which matches are in doubt is only tested.
 - Otherwise, if any street scores 60 and has the number, there's a contest. It lists the best ten, or
   all of them if there are fewer, best first and then in the register's order. `omitted` counts the
   rest.
