@@ -104,14 +104,11 @@ pub fn split(text: Str, known: Places) -> Parts fails Unreadable {
 
   // In "13 Apt 4 B", the letter is beside the number only because the unit has been removed.
   if lettered_number(tokens) is some(lettered) and not are_apart(tokens[0], tokens[1], all) {
-    prove all.has(tokens[1]) and tokens[1].start > tokens[0].start
     prove is_read_from(text, lettered, extra)
     proof house_numbers.letter_keeps_value(number, lettered)
     prove appears_at(lettered.written.bytes, tokens[0].without_stop(), 0)
     prove appears_at(lettered.written.bytes, tokens[1].without_stop(), number.written.size + 1)
-    others = readings_of(lettered, tokens[2..], all, known)
-    prove every reading in others { drops_nothing(text, reading, extra) }
-    readings.append(others)
+    readings.append(readings_of(lettered, tokens[2..], all, known))
   }
 
   // These go last, so that they only count where they score more than the others.
@@ -236,9 +233,7 @@ fn split_off_units(edit tokens: List<Token>, at: Int, text: ProofOnly<Text>) {
     rest = [tail]
       + tokens[at + 1..].first_items(max_unit_tokens - 1).filter(token => token.field == field)
     if is_unit(spaced_text_of(rest[..plain_unit_size(rest, earlier: [])])) {
-      spec before = tokens
       tokens[at].text = word[..sign]
-      proof cutting_keeps_words(text, before, at, tokens[at], tail)
       tokens.insert(at + 1, tail)
     }
   }

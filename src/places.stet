@@ -1,5 +1,5 @@
-// The register's towns, regions and postcodes, as it spells them. No rule could tell that "100 Mile
-// House" is a town, or that "Kangaroo Flat, 3555" has no unit.
+// The register's towns, regions and postcodes, and a few of its streets, as it spells them. No rule
+// could tell that "100 Mile House" is a town, or that "Kangaroo Flat, 3555" has no unit.
 import ./words
 
 // What's between an address's spaces and commas.

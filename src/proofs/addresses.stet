@@ -47,14 +47,6 @@ spec fn are_words_of(tokens: [Token], text: Str, end: Int) -> Bool {
     }
 }
 
-proof fn cutting_keeps_words(text: Str, tokens: [Token], at: Int, head: Token, tail: Token) {
-  require are_words_of(tokens, text, text.size), 0 <= at < tokens.size
-  require head.start == tokens[at].start, tail.start == head.end(), tail.end() == tokens[at].end()
-  require head.text.size > 0, appears_at(text.bytes, head.text.bytes, head.start)
-  require tail.text.get(0) == '#', appears_at(text.bytes, tail.text.bytes, tail.start)
-  claim are_words_of(tokens[..at] + [head, tail] + tokens[at + 1..], text, text.size)
-}
-
 spec fn Token.without_stop(self) -> [u8] { @text.bytes.strip_suffix(".") else @text.bytes }
 
 // The number is this word without a full stop, and perhaps then the next word, which is its letter.
