@@ -1,16 +1,13 @@
 # Notes
 
 ## Open questions about the spec
-- **May a unit follow a place that's spelled as its row is?** The owner only said that one may come
-  before the town. We take it that it may, by rule 11. Otherwise
-  "3 Camp St, Kangaroo Flat, 3555, Apt 4" would be matched in the town of Kangaroo, if there is one.
-- **Is a "#" in such a place just punctuation?** We take it that it isn't, by rules 8 and 9, unless a
-  row of that town has one. So "3 Oak Lane, Dublin #4" keeps its unit, and isn't in Dublin 4.
-- **Is the "#7" of a copied "Highway #7" a unit?** Rule 13 needs it to be the street's, and rules 9
-  and 11 need it to be a unit. We keep all three: the row is offered, with "#7" in `extra`.
-- **Should a copied row go ahead of others with its score?** We keep to ten candidates, with ties in
-  the register's order. So rule 13 has a gap: a row with no postcode is only counted in `omitted` if
-  ten earlier streets of that name and town also have the number.
+- **Is a country dropped if it ends a row's postcode, as "NL" ends "1012 NL"?** The owner only spared
+  streets, towns and regions, so it is, and the postcode then counts as missing. But by rule 13 it's
+  kept where dropping it would lose the row that the address spells out.
+- **Is a country dropped if it's part of a unit, but not its label, as "D" is in "Apt 4 D"?** We take
+  it that it isn't, by rule 9. Nor is a country with a word like "4B", by rule 12.
+- **Does "Apt 4 S, Australia" end in the region South Australia?** We take it that it doesn't, by
+  rule 11. A name only keeps its country if all of it comes after the last unit.
 
 ## Rules that must always hold
 1. My house number is never changed to make a match.
@@ -29,7 +26,11 @@
 11. No part of my unit decides which street I get.
 12. A match that would drop a word like "4B" is never clear.
 13. If I copy a row's street, town, region and postcode, with commas between and a number in its
-    range, I'm matched to that row or offered it. The last open question has the one known gap.
+    range, I'm matched to that row or offered it. The last settled reading has the one known gap.
+14. However many aliases a street has, I'm offered it once at most, in the register's spelling, and
+    it never competes with itself.
+15. A street, town or region alias only ever stands for the rows that it covers, and never gets me a
+    street that lacks my number.
 
 ## Other rules that a user would notice
 - A house number is up to 18 digits and perhaps a letter, and comes back as it was written, with any
@@ -52,14 +53,15 @@
 - A unit crosses a comma only straight from its word to its label. So "Garden Flat, No. 13, High St"
   and "Apt #, 13, High St" are house 13.
 - A street ends at its first comma, unless it's copied from the register. A country's name, or a
-  region that the register spells differently or leaves out, counts as the wrong town.
+  region that the register spells differently or leaves out, counts as the wrong town, unless the
+  aliases have it.
 - A town isn't spelled as its row is if one of its words has a space or a comma in it. So "N.Y." is
   NY, but "N. Y." isn't, and "Dublin 2, 4" isn't Dublin 24.
 - A postcode is never corrected as a typo. One with an extra part (62704-1234) counts as right, and
   just the first part of one (AL1) counts as missing.
 - Numbers, words of one or two letters, "Saint", "Street" and "Doctor" are never corrected as typos.
-  Nor is a town that the register has. So "Mt Hope" isn't taken for Mont Hope, or "All Saint" for All
-  Saints, though "Mt Hop" may be Mount Hope.
+  Nor is a town that the register or the aliases have. So "Mt Hope" isn't taken for Mont Hope, or
+  "All Saint" for All Saints, though "Mt Hop" may be Mount Hope.
 - One misspelled word that has an abbreviation is corrected however the register writes it, so "Fith"
   may be 5th and "Siant" may be St. It needs four letters, in a name of up to twelve words. If no town
   follows, the last of a street's several words may be the town, and is only corrected to a kind.
@@ -74,6 +76,12 @@
 - Candidates with equal scores are in the register's order.
 - Rows are one street only if their street, town, region and postcode are spelled the same.
 - A row's `first` and `last` have to be on its side. Unknown columns, such as `state`, are ignored.
+- The aliases may leave out their `region` column too, but need the other four, even with no rows.
+  Their first bad line is the one that's reported.
+- A country's words are run together, so "U. S. A." is USA. Punctuation parts it from the word before,
+  as in "62704-USA", and a dash or a bracket that stands before it is dropped with it.
+- A street, town or region keeps its country if it's abbreviated ("Mt Lebanon"), but not if it's
+  misspelled. It may be any row's, and may be just the country's name, as Georgia is.
 - Ids needn't be unique. Blank lines are ignored, and an unknown field makes a message bad.
 - A tool that stalls for a minute partway through a line is disconnected, even with questions open.
 - A tool that doesn't read for a minute, or for about 3 seconds of a shutdown, loses its connection
@@ -102,3 +110,12 @@
   "3 High St 62704" is asked about, as "3 County Road 15" has to be.
 - A question doesn't time out while its connection is busy, since the answer may be behind a batch.
   So a tool that never pauses gets no `timed_out` until it does.
+- A unit may follow a place that's spelled as its row is, by rule 11. Otherwise
+  "3 Camp St, Kangaroo Flat, 3555, Apt 4" would be matched in the town of Kangaroo, if there is one.
+- A "#" in such a place isn't just punctuation, by rules 8 and 9, unless a row of that town has one.
+  So "3 Oak Lane, Dublin #4" keeps its unit, and isn't in Dublin 4.
+- The "#7" of a copied "Highway #7" is the street's, for rule 13, and a unit, for rules 9 and 11. So
+  the row is offered, with "#7" in `extra`.
+- A copied row doesn't go ahead of others with its score. There are ten candidates at most, with ties
+  in the register's order. So rule 13 has a gap: a row with no postcode is only counted in `omitted`
+  if ten earlier streets of that name and town also have the number.
