@@ -6,11 +6,16 @@ import server/scenarios { checkpoint, run_command, send_sigterm, wait, write_byt
 
 const sample_register: [u8] = embed "../sample/register.csv"
 
-fn with_server(flags: [Str] = [], register: [u8] = sample_register, scenario: fn()) {
+fn with_server(
+  flags: [Str] = [],
+  register: [u8] = sample_register,
+  aliases: [u8] = [],
+  scenario: fn(),
+) {
   scenarios.run(
     main,
     settings: ["--listen", "127.0.0.1:8090", "--register", "register.csv"] + flags,
-    files: [("register.csv", register)],
+    files: [("register.csv", register), ("aliases.csv", aliases)],
     scenario,
   )
 }
@@ -424,6 +429,33 @@ test "the server doesn't start with a file that has no streets" with scenarios {
     ended = run_command("--listen 127.0.0.1:8090 --register bad.csv")
     expect ended.exit_code == 1
     expect ended.stderr.contains("the register has no streets")
+  })
+}
+
+const alias_header = "type,alias,street,town,region\n"
+
+test "the server doesn't start with a bad alias" with scenarios {
+  row = each(
+    "county,Herts,,St Albans,",
+    "street,---,High Street,,",
+    "town,Spfld,,,IL",
+    "country,USA,,,IL",
+    "street,Old Road,HIGH STREET,,",
+    "country,USA",
+    "country,\"USA,,,",
+  )
+  bad = "{alias_header}{row}\n"
+  files = [("register.csv", sample_register), ("bad.csv", bad.bytes)]
+  scenarios.run(main, autostart: false, files: files, () => {
+    ended = run_command("--listen 127.0.0.1:8090 --register register.csv --aliases bad.csv")
+    expect ended.exit_code == 1
+    expect ended.stderr.contains("line 2 of the aliases: ")
+  })
+}
+
+test "the server starts with just the header of its aliases" with scenarios {
+  with_server(["--aliases", "aliases.csv"], aliases: alias_header, () => {
+    expect result_for("13 High St, Springfield, Illinois") == "unmatched|no_such_street"
   })
 }
 

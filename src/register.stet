@@ -1,6 +1,7 @@
 // The street register, which is read from CSV once and never changes.
 import csv
 import ./addresses
+import ./aliases
 import ./house_numbers { Range, Side }
 import ./names { Name, StreetName }
 import ./places { Places }
@@ -29,7 +30,7 @@ pub type Register {
     @by_base.get(entry.name.base.letters) is some(positions) and positions.has(position)
   }
 
-fn Register.add(edit self, take street: Street) {
+fn Register.add(edit self, street: Frozen<Street>) {
   name = StreetName.of(words.of(street.name))
   place = Place.of(street.town, street.region, street.postcode)
   @towns.add(place.town.letters)
@@ -38,7 +39,7 @@ fn Register.add(edit self, take street: Street) {
   if addresses.verbatim_key(street.name) is some(key) { @places.add_street(key) }
   if not @by_base.has(name.base.letters) { @bases.add(name.base.letters) }
   @by_base.get_or_insert(name.base.letters, []).push(@entries.size)
-  @entries.push(Entry { street: Frozen.of(street), name, place })
+  @entries.push(Entry { street, name, place })
 }
 
 // The positions of the entries that are worth scoring against a street with this base.
@@ -94,8 +95,8 @@ fn Row.problem(self) -> Problem? {
 }
 
 // Rows that differ only in their ranges become one Street, so a street never competes with itself.
-pub fn Register.parse(text: Str) -> Register {
-  claim if succeeds { not result.entries.is_empty() }
+fn read_streets(text: Str) -> List<Frozen<Street>> {
+  claim if succeeds { not result.is_empty() }
 
   options = csv.RecordOptions { allow_missing: ["region"], trim_cells: true }
   var reader = csv.named_reader(text, ',')
@@ -116,7 +117,17 @@ pub fn Register.parse(text: Str) -> Register {
   }
 
   if streets.is_empty() { fail NoStreets {} }
+  var all = List<Frozen<Street>>()
+  for (_, street) in take streets.into_list() { all.push(Frozen.of(street)) }
+  all
+}
+
+pub fn Register.parse(text: Str, alias_file: Str? = none) -> Register {
+  claim if succeeds { not result.entries.is_empty() }
+
+  streets = read_streets(text)
+  if alias_file is some(file) { _ = aliases.parse(file, streets) }
   var register = Register {}
-  for (_, street) in take streets.into_list() { register.add(street) }
+  for street in streets { register.add(street) }
   register
 }
