@@ -459,6 +459,16 @@ test "the server starts with just the header of its aliases" with scenarios {
   })
 }
 
+const sample_aliases: [u8] = embed "../sample/aliases.csv"
+
+test "a match has the register's street, and the alias that found it" with scenarios {
+  with_server(["--aliases", "aliases.csv"], aliases: sample_aliases, () => {
+    expect send("a", batch(["13 MARKET ST, Springfield"])).contains(
+      `"address":{"number":"13","street":"High Street","town":"Springfield","region":"IL","postcode":"62704","alias":"Market Street","score":90}`
+    )
+  })
+}
+
 type SmallTicket = Int where 0 <= it <= 3
 type SmallChoice = Int where 0 <= it <= 2
 type Action = send_easy | send_contested | send_junk | pick(SmallTicket, SmallChoice) | pause

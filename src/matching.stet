@@ -1,7 +1,7 @@
 // Decides what an address matches in the register.
 import ./addresses { Parts, Reading, Unreadable }
 import ./house_numbers { HouseNumber }
-import ./register { Entry, Register, Street }
+import ./register { Entry, Listing, Register, Street, StreetAlias }
 import ./scoring { Query }
 
 part proofs/matching
@@ -17,17 +17,24 @@ data Scored {
   position: Int,
   number: HouseNumber,
   street: Frozen<Street>,
+  alias: Frozen<StreetAlias>?,  // the name that got the score, unless that's the street's own
   score: Int,
   is_doubtful: Bool,  // It can be offered, but can't be a clear match.
 }
 
 fn Scored.fits(self) -> Bool { @street.has(@number.value) }
 
+// Among names with equal scores, the street's own comes first, and then the file's earliest.
+fn Scored.is_beaten_by(self, score: Int, alias: Frozen<StreetAlias>?) -> Bool {
+  score > @score or (score == @score and (alias?.line else 0) < (@alias?.line else 0))
+}
+
 // An address that the register has. `extra` and `number` are the customer's own.
 pub type Candidate {
   pub readonly extra: Frozen<Text>,  // shared, since a contest's candidates all have the same
   pub readonly number: HouseNumber,
   pub readonly street: Frozen<Street>,
+  pub readonly alias: Frozen<StreetAlias>?,
   pub readonly score: Int,
 }
   // The house number is inside one of the street's ranges, and on that range's side.
@@ -80,22 +87,36 @@ pub fn judge(register: Register, text: Str) -> Verdict {
   match_parts(register, parts)
 }
 
-spec fn query_earns(query: Query, entry: Entry, points: Int) -> Bool {
-  scoring.score(query, entry.name, entry.place) returns _
-    and scoring.score(query, entry.name, entry.place) is some(score)
+fn score_of(register: Register, query: Query, listing: Listing) -> Int? {
+  place = register.entries[listing.position].place
+  scoring.score(query, register.name_of(listing), is_alias: listing.alias is not none, place)
+}
+
+spec fn query_earns(register: Register, query: Query, listing: Listing, points: Int) -> Bool {
+  register.lists(listing)
+    and score_of(register, query, listing) returns _
+    and score_of(register, query, listing) is some(score)
     and score == points
     and points >= 60
 }
 
-// Scoring this entry against this reading gives these points, which are enough to be considered.
-// The register's search plays no part.
-spec fn earns(register: Register, reading: Reading, entry: Entry, points: Int) -> Bool {
+// The register has this listing, and scoring it against this reading gives these points, which are
+// enough to be considered. The register's search plays no part.
+spec fn earns(register: Register, reading: Reading, listing: Listing, points: Int) -> Bool {
   scoring.queries(reading, register.towns) returns _
-    and any query in scoring.queries(reading, register.towns) { query_earns(query, entry, points) }
+    and any query in scoring.queries(reading, register.towns) {
+      query_earns(register, query, listing, points)
+    }
 }
 
 spec fn is_in_doubt(reading: Reading, entry: Entry) -> Bool {
   scoring.is_doubtful(reading, entry.place) returns _ and scoring.is_doubtful(reading, entry.place)
+}
+
+// This reading gives the candidate its score, as this entry, under the name that it shows.
+spec fn Candidate.is_earned(self, register: Register, reading: Reading, position: Int) -> Bool {
+  earns(register, reading, Listing { position, alias: @alias }, @score)
+    and register.entries[position].street == @street
 }
 
 // The verdict does right by a street that has these points, and may have the house number.
@@ -120,29 +141,27 @@ fn match_parts(register: Register, parts: Parts) -> Verdict {
   // Matching never changes the house number that was read, and never makes up a street or a score.
   claim every it in offered(result) {
     any reading in parts.readings {
-      reading.number == it.number and any entry in register.entries {
-        entry.street == it.street and earns(register, reading, entry, it.score)
-      }
+      reading.number == it.number
+        and any position in 0..register.entries.size { it.is_earned(register, reading, position) }
     }
   }
 
   // A clear match never comes from a reading that's in doubt, such as one that drops a "4B".
   claim if result is :clear(it) {
     any reading in parts.readings {
-      any entry in register.entries {
-        entry.street == it.street
-          and earns(register, reading, entry, it.score)
-          and not is_in_doubt(reading, entry)
+      any position, entry in register.entries {
+        it.is_earned(register, reading, position) and not is_in_doubt(reading, entry)
       }
     }
   }
 
-  // No street in the whole register is overlooked, by any reading of the address.
+  // No street in the whole register is overlooked, under any of its names, by any reading.
   claim every reading in parts.readings {
-    every entry in register.entries {
+    every listing: Listing {
       every points: Int {
-        if earns(register, reading, entry, points) {
-          respects(result, entry.street, entry.street.has(reading.number.value), points)
+        if earns(register, reading, listing, points) {
+          street = register.entries[listing.position].street
+          respects(result, street, street.has(reading.number.value), points)
         }
       }
     }
@@ -158,17 +177,26 @@ fn match_parts(register: Register, parts: Parts) -> Verdict {
   decide(Frozen.of(parts.extra), score_streets(register, parts))
 }
 
-// Scores each street by the reading that suits it best. They're returned in the register's order.
+// The score is higher, or else it's equal, and is by the street's own name or an alias that's no
+// later in the file.
+spec fn Scored.is_as_good_as(self, listing: Listing, points: Int) -> Bool {
+  @score > points or (@score == points and (@alias?.line else 0) <= (listing.alias?.line else 0))
+}
+
+// Scores each street once, by the reading and the name that suit it best. They're returned in the
+// register's order.
 fn score_streets(register: Register, parts: Parts) -> List<Scored> {
   claim every scored in result {
     any reading in parts.readings { scored.is_by(register, reading) }
   }
 
   claim every reading in parts.readings {
-    every position, entry in register.entries {
+    every listing: Listing {
       every points: Int {
-        if earns(register, reading, entry, points) {
-          any scored in result { scored.position == position and scored.score >= points }
+        if earns(register, reading, listing, points) {
+          any scored in result {
+            scored.position == listing.position and scored.is_as_good_as(listing, points)
+          }
         }
       }
     }
@@ -203,24 +231,24 @@ fn score_reading(edit best: Map<Int, Scored>, register: Register, reading: Readi
 
     spec before = best
     found = register.find(query.street.base)
-    for at, position in found {
+    for at, listing in found {
       invariant is_improved(before, best, register, reading)
       invariant every earlier in found[..at] {
-        0 <= earlier < register.entries.size and every points: Int {
-          if query_earns(query, register.entries[earlier], points) {
-            has_at_least(best, earlier, points)
-          }
+        every points: Int {
+          if query_earns(register, query, earlier, points) { has_at_least(best, earlier, points) }
         }
       }
 
-      entry = register.entries[position]
-      score = scoring.score(query, entry.name, entry.place) else continue
-      if score >= min_score and score > (best.get(position)?.score else 0) {
-        prove query_earns(query, entry, score)
+      Listing { position, alias } = listing
+      score = score_of(register, query, listing) else continue
+      if score >= min_score and (best.get(position)?.is_beaten_by(score, alias) else true) {
+        prove query_earns(register, query, listing, score)
+        entry = register.entries[position]
         best[position] = Scored {
           position,
           number: reading.number,
           street: entry.street,
+          alias,
           score,
           is_doubtful: scoring.is_doubtful(reading, entry.place),
         }
@@ -232,7 +260,10 @@ fn score_reading(edit best: Map<Int, Scored>, register: Register, reading: Readi
 }
 
 spec fn Candidate.is_from(self, scored: Scored) -> Bool {
-  @number == scored.number and @street == scored.street and @score == scored.score
+  @number == scored.number
+    and @street == scored.street
+    and @alias == scored.alias
+    and @score == scored.score
 }
 
 // This street is strong and not in doubt, no other with the number is within 10 points of it, and
@@ -340,5 +371,6 @@ fn rank(streets: [Scored]) -> List<Scored> {
 fn candidate(extra: Frozen<Text>, scored: Scored) -> Candidate {
   proved require scored.fits()
 
-  Candidate { extra, number: scored.number, street: scored.street, score: scored.score }
+  Scored { number, street, alias, score, .. } = scored
+  Candidate { extra, number, street, alias, score }
 }

@@ -23,6 +23,7 @@ data Address {
   town: Text,
   region: Text?,
   postcode: Text?,
+  alias: Text?,
   score: Int,
 }
 
@@ -64,6 +65,7 @@ spec fn Address.shows(self, candidate: Candidate) -> Bool {
     and @town == candidate.street.town
     and (@region else "") == candidate.street.region
     and (@postcode else "") == candidate.street.postcode
+    and @alias == candidate.alias?.spelling
     and @score == candidate.score
 }
 
@@ -82,6 +84,7 @@ fn address_of(candidate: Candidate) -> Address {
     town: candidate.street.town,
     region: unless_empty(candidate.street.region),
     postcode: unless_empty(candidate.street.postcode),
+    alias: candidate.alias?.spelling,
     score: candidate.score,
   }
 }

@@ -1,7 +1,7 @@
 // The street register, which is read from CSV once and never changes.
 import csv
 import ./addresses
-import ./aliases
+import ./aliases { Group, Scope }
 import ./house_numbers { Range, Side }
 import ./names { Name, StreetName }
 import ./places { Places }
@@ -17,18 +17,46 @@ pub fn Street.has(self, number: Int) -> Bool { @ranges.any(range => range.has(nu
 // A street, along with the forms of it that are compared with addresses.
 pub data Entry { street: Frozen<Street>, name: StreetName, place: Place }
 
+// Another name for the streets at these positions. `line` is where the file first has it.
+pub data StreetAlias {
+  spelling: Text,
+  line: Int,
+  name: StreetName,
+  scope: Scope,
+  positions: Frozen<List<Int>>,
+}
+
+// The entry at this position, under an alias or else its own name.
+pub data Listing { position: Int, alias: Frozen<StreetAlias>? }
+
+// Finds positions in a list by the bases of their names.
+type BaseIndex { bases: typos.Index = typos.Index.new(), by_base: Map<Text, List<Int>> = Map() }
+  claim every base, _ in @by_base { @bases.has(base) }
+
+spec fn BaseIndex.has(self, base: Name, position: Int) -> Bool {
+  @by_base.get(base.letters) is some(positions) and positions.has(position)
+}
+
+fn BaseIndex.add(edit self, base: Name, position: Int) {
+  if not @by_base.has(base.letters) { @bases.add(base.letters) }
+  @by_base.get_or_insert(base.letters, []).push(position)
+}
+
+fn BaseIndex.near(self, base: Name) -> List<Int> {
+  @bases.near(base.letters, scoring.typo_limit(base)).flat_map(near => @by_base[near])
+}
+
 pub type Register {
   pub readonly entries: List<Entry> = [],
+  pub readonly street_aliases: List<Frozen<StreetAlias>> = [],
   pub readonly towns: Set<Text> = Set(),  // each with and without its region
   pub readonly places: Places = Places.new(),
-  bases: typos.Index = typos.Index.new(),
-  by_base: Map<Text, List<Int>> = Map(),  // positions in `entries`
+  entry_index: BaseIndex = BaseIndex {},
+  alias_index: BaseIndex = BaseIndex {},
 }
-  // Every entry can be found by its base.
-  claim every base, _ in @by_base { @bases.has(base) }
-  claim every position, entry in @entries {
-    @by_base.get(entry.name.base.letters) is some(positions) and positions.has(position)
-  }
+  // Every entry and every alias can be found by its base.
+  claim every position, entry in @entries { @entry_index.has(entry.name.base, position) }
+  claim every at, alias in @street_aliases { @alias_index.has(alias.name.base, at) }
 
 fn Register.add(edit self, street: Frozen<Street>) {
   name = StreetName.of(words.of(street.name))
@@ -37,20 +65,45 @@ fn Register.add(edit self, street: Frozen<Street>) {
   @towns.add(place.town_and_region.letters)
   @places.add(street.town, street.region, street.postcode)
   if addresses.verbatim_key(street.name) is some(key) { @places.add_street(key) }
-  if not @by_base.has(name.base.letters) { @bases.add(name.base.letters) }
-  @by_base.get_or_insert(name.base.letters, []).push(@entries.size)
+  @entry_index.add(name.base, @entries.size)
   @entries.push(Entry { street, name, place })
 }
 
-// The positions of the entries that are worth scoring against a street with this base.
-pub fn Register.find(self, base: Name) -> List<Int> {
-  claim every position, entry in @entries {
-    if typos.is_near(base.letters, entry.name.base.letters, scoring.typo_limit(base)) {
-      result.has(position)
+fn Register.add_street_aliases(edit self, group: Group) {
+  for spelling, line in group.lines {
+    name = StreetName.of(words.of(spelling))
+    if addresses.verbatim_key(spelling) is some(key) { @places.add_street(key) }
+    @alias_index.add(name.base, @street_aliases.size)
+    alias = StreetAlias { spelling, line, name, scope: group.scope, positions: group.positions }
+    @street_aliases.push(Frozen.of(alias))
+  }
+}
+
+pub spec fn Register.lists(self, listing: Listing) -> Bool {
+  0 <= listing.position < @entries.size and match listing.alias {
+    none => true
+    some(alias) => @street_aliases.has(alias) and alias.positions.has(listing.position)
+  }
+}
+
+pub fn Register.name_of(self, listing: Listing) -> read StreetName {
+  if listing.alias is some(alias) { alias.name } else { @entries[listing.position].name }
+}
+
+// The listings that are worth scoring against a street with this base.
+pub fn Register.find(self, base: Name) -> List<Listing> {
+  claim every listing: Listing {
+    if @lists(listing)
+        and typos.is_near(base.letters, @name_of(listing).base.letters, scoring.typo_limit(base)) {
+      result.has(listing)
     }
   }
 
-  @bases.near(base.letters, scoring.typo_limit(base)).flat_map(near => @by_base[near])
+  own = @entry_index.near(base).map(position => Listing { position, alias: none })
+  own + @alias_index.near(base).flat_map(at => {
+    alias = @street_aliases[at]
+    alias.positions.map(position => Listing { position, alias })
+  })
 }
 
 data Row is csv.Csv {
@@ -126,8 +179,12 @@ pub fn Register.parse(text: Str, alias_file: Str? = none) -> Register {
   claim if succeeds { not result.entries.is_empty() }
 
   streets = read_streets(text)
-  if alias_file is some(file) { _ = aliases.parse(file, streets) }
+  groups = if alias_file is some(file) { aliases.parse(file, streets) } else { [] }
   var register = Register {}
   for street in streets { register.add(street) }
+  for group in groups {
+    if group.kind is :street { register.add_street_aliases(group) }
+  }
+
   register
 }

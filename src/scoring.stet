@@ -159,8 +159,10 @@ table place_cost(town: Agreement, postcode: Agreement) -> Int {
   _           | _        => 50
 }
 
+const street_alias_cost = 5
+
 // Returns none if the address names some other street.
-pub fn score(query: Query, street: StreetName, place: Place) -> Int? {
+pub fn score(query: Query, street: StreetName, is_alias: Bool, place: Place) -> Int? {
   // A street only gets a score if the register's search would find it.
   claim if result is not none {
     typos.is_near(query.street.base.letters, street.base.letters, typo_limit(query.street.base))
@@ -173,6 +175,7 @@ pub fn score(query: Query, street: StreetName, place: Place) -> Int? {
   // "Fifth" isn't a short name, though it's kept as "5".
   is_short = street.base.letters.size <= 4 and street.base.letters != street.base.numbers
   100
+    - (if is_alias { street_alias_cost } else { 0 })
     - base_cost(typo_count, is_short)
     - joined_letter_cost(query, street.base)
     - street_part_cost(if query.is_kind_corrected { :misspelled } else { :same })
