@@ -1,5 +1,6 @@
 // The register's towns, regions and postcodes, and a few of its streets, as it spells them. No rule
 // could tell that "100 Mile House" is a town, or that "Kangaroo Flat, 3555" has no unit.
+import ./names { Name }
 import ./words
 
 // What's between an address's spaces and commas.
@@ -11,32 +12,104 @@ pub fn Piece.of(text: Str) -> Piece { Piece { words: words.of(text), has_sign: t
 // which the register spells as `town`. The rest are its postcode.
 pub data ListedPlace { town_size: Size, town: List<Text> }
 
-// A town, with or without its region.
-data Town {
-  spellings: List<List<Text>> = [],
-  postcodes: Set<Text> = Set(),
-  has_sign: Bool = false,  // One of its rows has a "#".
+// One name of a town or a region.
+pub data Spelling { words: List<Text>, name: Name, has_sign: Bool }
+
+fn Spelling.of(text: Str) -> Spelling {
+  all = words.of(text)
+  Spelling { words: all, name: Name.of(all), has_sign: text.has('#') }
 }
 
-// Towns and postcodes are kept by their words run together, so that "N.Y." finds "NY".
+// Names that all stand for the town, or for the region, of the same rows.
+pub data Synonyms { id: Int, spellings: List<Spelling>, most_letters: Int, has_sign: Bool }
+
+// All that a row's town and its region are called.
+pub data RowNames { towns: List<Frozen<Synonyms>>, regions: List<Frozen<Synonyms>> }
+
+// The rows that have some town and some region. `has_sign` is for a "#" that's in neither.
+data Rows { postcodes: Set<Text> = Set(), has_sign: Bool = false }
+
+// A town and a region, which may be empty, that some rows have together.
+data Pair { town: read Spelling, region: read Spelling, rows: read Rows }
+
+// Names and postcodes are kept by their words run together, so that "N.Y." finds "NY". A town and
+// its region are kept apart, since each may have many names, and are paired as they're looked up.
 pub type Places {
-  towns: Map<Text, Town> = Map(),
+  spellings: Map<Text, Map<Int, List<Spelling>>> = Map(),  // by key, and then by their synonyms' id
+  rows: List<Map<Int, Rows>> = [],                         // by the town's id, and the region's
+  listed: Map<Text, Frozen<Synonyms>> = Map(),             // the register's own names
+  longest_key: Int = 0,
   streets: Set<Text> = Set(),  // just those that have an `addresses.verbatim_key`
   most_letters: Int = 0,       // in any row's place
 }
 
 pub fn Places.new() -> Places { Places {} }
 
-pub fn Places.add(edit self, name: Str, region: Str, postcode: Str) {
-  code = words.of(postcode).join("")
-  for spelling in [words.of(name), words.of("{name} {region}")] {
-    letters = spelling.join("")
-    @most_letters = max(@most_letters, letters.size + code.size)
-    edit town = @towns.get_or_insert(letters, Town {})
-    town.spellings.push_unique(spelling)
-    town.postcodes.add(code)
-    if [name, region, postcode].any(part => part.has('#')) { town.has_sign = true }
+pub fn Places.add_synonyms(edit self, texts: [Text]) -> Frozen<Synonyms> {
+  id = @rows.size
+  @rows.push(Map())
+  spellings = texts.map(text => Spelling.of(text))
+  for spelling in spellings {
+    for key in [spelling.words.join(""), spelling.name.letters] {
+      @spellings.get_or_insert(key, Map()).get_or_insert(id, []).push_unique(spelling)
+      @longest_key = max(@longest_key, key.size)
+    }
   }
+
+  Frozen.of(Synonyms {
+    id,
+    spellings,
+    most_letters: spellings.map(it => it.words.sum(word => word.size)).max() else 0,
+    has_sign: spellings.any(it => it.has_sign),
+  })
+}
+
+// A town or a region as the register spells it. Each is only added once.
+pub fn Places.add_listed(edit self, text: Str) -> Frozen<Synonyms> {
+  if not @listed.has(text) { @listed[text] = @add_synonyms([text]) }
+  @listed[text]
+}
+
+pub fn Places.add_row(edit self, row: RowNames, postcode: Str) {
+  code = words.of(postcode).join("")
+  no_region = @add_listed("")
+  for region in row.regions + [no_region] {
+    for town in row.towns {
+      @most_letters = max(@most_letters, town.most_letters + region.most_letters + code.size)
+      edit rows = @rows[town.id].get_or_insert(region.id, Rows {})
+      rows.postcodes.add(code)
+      if postcode.has('#') or (region.id == no_region.id and row.regions.any(it => it.has_sign)) {
+        rows.has_sign = true
+      }
+    }
+  }
+}
+
+// Each town and region of a row whose keys make up these letters.
+fn Places.pairs(self, letters: Str) -> List<Pair> {
+  var found = List<Pair>()
+  for end in 1..=min(letters.size, @longest_key) {
+    towns = @spellings.get(letters.slice(0, end) else continue) else continue
+    regions = @spellings.get(letters[end..]) else continue
+    for town_id, town_spellings in towns {
+      by_region = @rows[town_id]
+
+      // An id has to be in both, so it's enough to go through the one that has fewer.
+      for id in if by_region.size < regions.size { by_region.keys() } else { regions.keys() } {
+        rows = by_region.get(id) else continue
+        for region in regions.get(id) else continue {
+          for town in town_spellings { found.push(Pair { town, region, rows }) }
+        }
+      }
+    }
+  }
+
+  found
+}
+
+// Whether a row has this town, with or without its region.
+pub fn Places.has_town(self, name: Name) -> Bool {
+  @pairs(name.letters).any(it => it.town.name.letters + it.region.name.letters == name.letters)
 }
 
 pub fn Places.add_street(edit self, key: Str) { @streets.add(key) }
@@ -50,15 +123,17 @@ pub fn Places.read(self, pieces: [Piece]) -> List<ListedPlace> {
   all = pieces.flat_map(piece => copy piece.words)
   var found = List<ListedPlace>()
   for town_size in 1..=all.size {
-    town = @towns.get(all[..town_size].join("")) else continue
-    if town_size < all.size and not town.postcodes.has(all[town_size..].join("")) { continue }
+    letters = all[..town_size].join("")
+    code = all[town_size..].join("")
+    pairs = @pairs(letters).filter(it => (it.town.words + it.region.words).join("") == letters)
+    if not code.is_empty() and not pairs.any(it => it.rows.postcodes.has(code)) { continue }
 
     // A "#" is more than punctuation, or "Dublin #4" would lose its unit to the town of Dublin 4.
-    if pieces.any(piece => piece.has_sign) and not town.has_sign { continue }
-    for spelling in town.spellings {
-      if not splits_a_word(pieces, spelling) {
-        found.push(ListedPlace { town_size, town: spelling })
-      }
+    has_sign = pairs.any(it => it.town.has_sign or it.region.has_sign or it.rows.has_sign)
+    if pieces.any(piece => piece.has_sign) and not has_sign { continue }
+    for pair in pairs {
+      town = pair.town.words + pair.region.words
+      if not splits_a_word(pieces, town) { found.push_unique(ListedPlace { town_size, town }) }
     }
   }
 

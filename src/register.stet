@@ -4,7 +4,7 @@ import ./addresses
 import ./aliases { Group, Scope }
 import ./house_numbers { Range, Side }
 import ./names { Name, StreetName }
-import ./places { Places }
+import ./places { Places, RowNames }
 import ./scoring { Place }
 import ./typos
 import ./words
@@ -49,7 +49,6 @@ fn BaseIndex.near(self, base: Name) -> List<Int> {
 pub type Register {
   pub readonly entries: List<Entry> = [],
   pub readonly street_aliases: List<Frozen<StreetAlias>> = [],
-  pub readonly towns: Set<Text> = Set(),  // each with and without its region
   pub readonly places: Places = Places.new(),
   entry_index: BaseIndex = BaseIndex {},
   alias_index: BaseIndex = BaseIndex {},
@@ -61,9 +60,12 @@ pub type Register {
 fn Register.add(edit self, street: Frozen<Street>) {
   name = StreetName.of(words.of(street.name))
   place = Place.of(street.town, street.region, street.postcode)
-  @towns.add(place.town.letters)
-  @towns.add(place.town_and_region.letters)
-  @places.add(street.town, street.region, street.postcode)
+  called = RowNames {
+    towns: [@places.add_listed(street.town)],
+    regions: [@places.add_listed(street.region)],
+  }
+
+  @places.add_row(called, street.postcode)
   if addresses.verbatim_key(street.name) is some(key) { @places.add_street(key) }
   @entry_index.add(name.base, @entries.size)
   @entries.push(Entry { street, name, place })

@@ -2,6 +2,7 @@
 // costs points. The house number plays no part, since it can only fit or not.
 import ./addresses { LooseLetter, Reading }
 import ./names { Name, StreetName }
+import ./places { Places }
 import ./typos
 import ./words
 
@@ -30,14 +31,14 @@ pub data Query {
 }
 
 // A word that looks like a misspelled "Street" or "First" may be right, so it's tried both ways.
-pub fn queries(reading: Reading, known_towns: Set<Text>) -> List<Query> {
+pub fn queries(reading: Reading, known: Places) -> List<Query> {
   town = Name.of(reading.listed_town else reading.town)
   query = Query {
     street: StreetName.of(reading.street),
     loose_letter: reading.loose_letter(),
     town,
     corrected_towns: names.with_word_corrected(reading.town).map(all => Name.of(all)),
-    is_town_known: known_towns.has(town.letters),
+    is_town_known: known.has_town(town),
     postcode: reading.postcode,
     has_number_after_street: reading.has_number_after_street,
   }
