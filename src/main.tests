@@ -469,6 +469,22 @@ test "a match has the register's street, and the alias that found it" with scena
   })
 }
 
+test "a chosen or ambiguous result keeps the alias that its question showed" with scenarios {
+  text = "Apt 2, 12 Grnd Ave, Lincoln Park, Illinois"
+  address = `{"extra":"Apt 2","number":"12","street":"Maple Avenue","town":"Springfield",`
+    + `"region":"IL","postcode":"62704","alias":"Grand Avenue","score":75}`
+  listed = "\"candidates\":[{address}],\"omitted\":0}\n"
+  with_server(["--aliases", "aliases.csv"], aliases: sample_aliases, () => {
+    expect send("a", named("ann", text)) == `{"type":"question","ticket":0,"id":"ann",` + listed
+    expect send("a", choose(0, 0))
+      == `{"type":"result","ticket":0,"id":"ann","status":"matched","reason":"chosen","address":`
+        + "{address}}\n"
+    _ = send("a", named("bo", text))
+    expect send("a", `{"type":"skip","ticket":1}` + "\n")
+      == `{"type":"result","ticket":1,"id":"bo","status":"ambiguous","reason":"skipped",` + listed
+  })
+}
+
 type SmallTicket = Int where 0 <= it <= 3
 type SmallChoice = Int where 0 <= it <= 2
 type Action = send_easy | send_contested | send_junk | pick(SmallTicket, SmallChoice) | pause

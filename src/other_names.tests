@@ -110,3 +110,53 @@ test "an alias that looks as if it had a unit is offered, with that unit kept" {
   expect register.answer("3 Highway #7, Ely, CB7")
     == "ask: 3 Oak Lane, Ely, CB7 (95) [#7] as Highway #7"
 }
+
+test "a region alias costs nothing, and may stand for an empty region" {
+  expect answer("13 High St, Springfield, Illinois 62704") == "{high_street} (100)"
+  expect answer("13 High St, Springfield, Illinois") == "{high_street} (95)"
+  expect answer("13 High St Springfield Ilinois 62704") == "{high_street} (90)"
+  expect answer("3 St Johns Rd, St Albans, Herts, AL1 4JN")
+    == "3 St John's Road, St Albans, AL1 4JN (100)"
+  expect answer("13 High St, Springfield, Herts") == "no_such_street"
+}
+
+test "a town alias costs 5, and goes with the other aliases" {
+  expect answer("13 High St, Lincoln Park 62704") == "{high_street} (95)"
+  expect answer("13 High St, Lincoln Pk, IL 62704") == "{high_street} (95)"
+  expect answer("Apt 2, 12 Grnd Ave, Lincoln Park, Illinois")
+    == "ask: 12 Maple Avenue, Springfield, IL, 62704 (75) [Apt 2] as Grand Avenue"
+}
+
+const two_streets: List<Str> = ["Oak Lane,Ely,CB,CB7,1,9,odd", "Mill Road,Ely,CB,CB7,1,9,odd"]
+
+test "a town or region alias may cover just one street" {
+  register = register_of(two_streets, ["town,Stuntney,Oak Lane,Ely,", "region,Cambs,Mill Road,,CB"])
+  expect register.answer("3 Oak Lane, Stuntney") == "3 Oak Lane, Ely, CB, CB7 (90)"
+  expect register.answer("3 Mill Road, Ely, Cambs") == "3 Mill Road, Ely, CB, CB7 (95)"
+  text = each("3 Mill Road, Stuntney", "3 Oak Lane, Ely, Cambs", "3 Oak Lane, Stuntney, Cambs")
+  expect register.answer(text) == "no_such_street"
+}
+
+test "a town that the aliases have isn't taken for a misspelling of another" {
+  register = register_of(two_streets, ["town,Elly,Oak Lane,Ely,"])
+  expect register.answer("3 Mill Road, Elly{each("", ", CB")}") == "no_such_street"
+  expect register.answer("3 Mill Road, Elyy") == "3 Mill Road, Ely, CB, CB7 (85)"
+}
+
+test "a place is read as its aliases spell it, whatever it looks like" {
+  register = register_of(
+    ["Oak Lane,Ely,,3555,1,9,odd"],
+    ["town,Long Flat,,Ely,", "town,100 Mile House,,Ely,", "region,Zone 4B,,Ely,"],
+  )
+  place = each("Long Flat, 3555", "100 Mile House 3555", "Long Flat, Zone 4B, 3555")
+  expect register.answer("3 Oak Lane, {place}") == "3 Oak Lane, Ely, 3555 (95)"
+}
+
+test "a street's own name wins a tie, even if it needs a town alias" {
+  // The street may end after "Oak" or after "Hill", and either way it takes one alias.
+  register = register_of(
+    ["Oak Hill,Hill Top,,CB7,1,9,odd"],
+    ["street,Oak,Oak Hill,,", "town,Top,,Hill Top,"],
+  )
+  expect register.answer("3 Oak Hill Top CB7") == "3 Oak Hill, Hill Top, CB7 (95)"
+}

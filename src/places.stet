@@ -23,7 +23,7 @@ fn Spelling.of(text: Str) -> Spelling {
 // Names that all stand for the town, or for the region, of the same rows.
 pub data Synonyms { id: Int, spellings: List<Spelling>, most_letters: Int, has_sign: Bool }
 
-// All that a row's town and its region are called.
+// All that a row's town and its region are called. In each list, the register's name is first.
 pub data RowNames { towns: List<Frozen<Synonyms>>, regions: List<Frozen<Synonyms>> }
 
 // The rows that have some town and some region. `has_sign` is for a "#" that's in neither.

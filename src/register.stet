@@ -57,18 +57,36 @@ pub type Register {
   claim every position, entry in @entries { @entry_index.has(entry.name.base, position) }
   claim every at, alias in @street_aliases { @alias_index.has(alias.name.base, at) }
 
-fn Register.add(edit self, street: Frozen<Street>) {
+fn Register.add(edit self, street: Frozen<Street>, take called: RowNames) {
   name = StreetName.of(words.of(street.name))
-  place = Place.of(street.town, street.region, street.postcode)
-  called = RowNames {
-    towns: [@places.add_listed(street.town)],
-    regions: [@places.add_listed(street.region)],
-  }
-
   @places.add_row(called, street.postcode)
+  place = Place.of(street.town, street.region, street.postcode, called)
   if addresses.verbatim_key(street.name) is some(key) { @places.add_street(key) }
   @entry_index.add(name.base, @entries.size)
   @entries.push(Entry { street, name, place })
+}
+
+// Adds the names of towns and regions, and returns the ones that each street has.
+fn Register.add_place_names(
+  edit self,
+  streets: [Frozen<Street>],
+  groups: [Group],
+) -> List<RowNames> {
+  var called = streets.map(street => RowNames {
+    towns: [@places.add_listed(street.town)],
+    regions: [@places.add_listed(street.region)],
+  })
+
+  for group in groups {
+    if group.kind is not :town | :region { continue }
+    synonyms = @places.add_synonyms(group.lines.keys())
+    for position in group.positions {
+      edit row = called[position]
+      if group.kind is :town { row.towns.push(synonyms) } else { row.regions.push(synonyms) }
+    }
+  }
+
+  called
 }
 
 fn Register.add_street_aliases(edit self, group: Group) {
@@ -183,7 +201,8 @@ pub fn Register.parse(text: Str, alias_file: Str? = none) -> Register {
   streets = read_streets(text)
   groups = if alias_file is some(file) { aliases.parse(file, streets) } else { [] }
   var register = Register {}
-  for street in streets { register.add(street) }
+  called = register.add_place_names(streets, groups)
+  for position, street in streets { register.add(street, called[position]) }
   for group in groups {
     if group.kind is :street { register.add_street_aliases(group) }
   }

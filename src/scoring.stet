@@ -2,18 +2,25 @@
 // costs points. The house number plays no part, since it can only fit or not.
 import ./addresses { LooseLetter, Reading }
 import ./names { Name, StreetName }
-import ./places { Places }
+import ./places { Places, RowNames, Spelling }
 import ./typos
 import ./words
 
 // Where a street is, as the register has it.
-pub data Place { town: Name, town_and_region: Name, postcode: List<Text> }
+pub data Place {
+  town: Name,
+  town_and_region: Name,
+  postcode: List<Text>,
+  called: Frozen<RowNames>?,  // if the town or the region has an alias
+}
 
-pub fn Place.of(town: Str, region: Str, postcode: Str) -> Place {
+pub fn Place.of(town: Str, region: Str, postcode: Str, take called: RowNames) -> Place {
+  has_alias = called.towns.size > 1 or called.regions.size > 1
   Place {
     town: Name.of(words.of(town)),
     town_and_region: Name.of(words.of("{town} {region}")),
     postcode: words.of(postcode),
+    called: if has_alias { Frozen.of(called) } else { none },
   }
 }
 
@@ -84,14 +91,14 @@ fn compare(given: Str, listed: Str) -> Agreement {
   if given.is_empty() { :missing } else if listed.is_empty() { :extra } else { :different }
 }
 
-fn compare_towns(query: Query, place: Place) -> Agreement {
+fn compare_towns(query: Query, town: Name, town_and_region: Name) -> Agreement {
   if query.town.letters.is_empty() { return :missing }
-  alone = query.town.typos_from(place.town, 1)
-  with_region = query.town.typos_from(place.town_and_region, 1)
+  alone = query.town.typos_from(town, 1)
+  with_region = query.town.typos_from(town_and_region, 1)
   if alone == 0 or with_region == 0 { return :same }
   if query.is_town_known { return :different }
   is_corrected = query.corrected_towns.any(
-    town => town.typos_from(place.town, 0) == 0 or town.typos_from(place.town_and_region, 0) == 0
+    it => it.typos_from(town, 0) == 0 or it.typos_from(town_and_region, 0) == 0
   )
   if alone == 1 or with_region == 1 or is_corrected { :misspelled } else { :different }
 }
@@ -161,6 +168,60 @@ table place_cost(town: Agreement, postcode: Agreement) -> Int {
 }
 
 const street_alias_cost = 5
+const town_alias_cost = 5  // A region's costs nothing.
+
+// The lowest cost of the place, under any name of its town with any name of its region.
+fn lowest_place_cost(query: Query, place: Place) -> Int {
+  postcode = compare_postcodes(query, place.postcode)
+  as_listed = compare_towns(query, place.town, place.town_and_region)
+  var lowest = place_cost(as_listed, postcode)
+  called = place.called else return lowest
+  if as_listed is :same | :missing { return lowest }
+
+  // There may be thousands of each, so only those that could be part of a match are paired.
+  var towns = List<(read Spelling, Int)>(), regions = List<read Spelling>()
+  for at, synonyms in called.towns {
+    for town in synonyms.spellings {
+      if query.may_have(town.name, :start) {
+        towns.push((town, if at == 0 { 0 } else { town_alias_cost }))
+      }
+    }
+  }
+
+  if towns.is_empty() { return lowest }
+  for synonyms in called.regions {
+    for region in synonyms.spellings {
+      if query.may_have(region.name, :end) { regions.push(region) }
+    }
+  }
+
+  for (town, alias_cost) in towns {
+    for with_region in [town.name]
+        + regions.map(region => Name.of(copy town.words + region.words)) {
+      cost = alias_cost + place_cost(compare_towns(query, town.name, with_region), postcode)
+      lowest = min(lowest, cost)
+    }
+  }
+
+  lowest
+}
+
+type Edge = start | end
+
+// Whether the query's town may begin or end with this name, given that it may have a typo.
+fn Query.may_have(self, name: Name, edge: Edge) -> Bool {
+  is_near_edge(@town, name, edge) or @corrected_towns.any(town => is_near_edge(town, name, edge))
+}
+
+fn is_near_edge(whole: Name, part: Name, edge: Edge) -> Bool {
+  letters = whole.letters.bytes
+  for size in max(part.letters.size - 1, 0)..=min(part.letters.size + 1, letters.size) {
+    piece = if edge is :start { letters.first_items(size) } else { letters.last_items(size) }
+    if typos.count(piece, part.letters, 1) is not none { return true }
+  }
+
+  false
+}
 
 // Returns none if the address names some other street.
 pub fn score(query: Query, street: StreetName, is_alias: Bool, place: Place) -> Int? {
@@ -182,5 +243,5 @@ pub fn score(query: Query, street: StreetName, is_alias: Bool, place: Place) -> 
     - street_part_cost(if query.is_kind_corrected { :misspelled } else { :same })
     - street_part_cost(compare(query.street.kind, street.kind))
     - street_part_cost(compare(query.street.direction, street.direction))
-    - place_cost(compare_towns(query, place), compare_postcodes(query, place.postcode))
+    - lowest_place_cost(query, place)
 }
