@@ -1,3 +1,4 @@
+import random
 import sim
 import ./textbook
 
@@ -852,4 +853,105 @@ test "a street that only has a unit word is still a clear match" {
   name = each("Flat Rock Road", "Long Flat", "Stevens Road")
   register = Register.parse("{header}{name},Ely,CB7,1,9,odd\n")
   expect judge(register, "3 {name}, Ely, CB7").in_full() == "3 {name}, Ely (100) []"
+}
+
+// These look like units, postcodes, abbreviations, and typos of each other.
+const odd_words: List<Text> = [
+  "Camp", "Damp", "Flat", "Apt", "4", "6W", "#4", "N", "N.Y.", "NY", "Y", "Mt", "Mount", "Mont",
+  "St", "Ca", "Mp", "Campn", "Road",
+]
+
+fn odd_name(edit rng: random.Rng, fewest: Int = 1) -> Text {
+  var all = List<Text>()
+  for _ in 0..rng.between(fewest, 2) { all.push(odd_words[rng.below(odd_words.size)]) }
+  all.join(" ")
+}
+
+// A street, a town, a region and a postcode.
+type Cells = [Text; 4]
+
+// One combination of a row's names, and what its aliases cost.
+data Renamed { row: Cells, cells: Cells, cost: Int }
+
+fn Street.cells(self) -> Cells { [@name, @town, @region, @postcode] }
+
+fn file_of(rows: [Cells]) -> Text {
+  "street,town,region,postcode,first,last,side\n"
+    + rows.map(cells => "{cells.join(",")},1,9,odd\n").join("")
+}
+
+// Returns a file of aliases for the rows, and each row under each combination of its names.
+fn random_aliases(edit rng: random.Rng, rows: [Cells]) -> (Text, List<Renamed>) {
+  var file = "type,alias,street,town,region\n"
+  var all = rows.map(row => Renamed { row, cells: row, cost: 0 })
+  for column, kind in ["street", "town", "region"] {
+    before = copy all
+    for _ in 0..3 {
+      name = odd_name(edit rng)
+      var scope = rows[rng.below(rows.size)]
+      for at in 0..3 {
+        if at != min(column, 1) and rng.chance(0.6) { scope[at] = "" }
+      }
+
+      file.add("{kind},{name},{scope[..3].join(",")}\n")
+      for it in before {
+        if not [0, 1, 2].all(at => scope[at] == "" or scope[at] == it.row[at]) { continue }
+        var cells = copy it.cells
+        cells[column] = name
+        all.push(Renamed {
+          row: it.row,
+          cells,
+          cost: it.cost + if kind == "region" { 0 } else { 5 },
+        })
+      }
+    }
+  }
+
+  (file, all)
+}
+
+// The units that were found, and each street's score.
+fn scores(register: Register, text: Str) -> (Text, Map<Cells, Int>) {
+  parts = addresses.split(text, register.places) catch why { return ("{why}", Map()) }
+  (parts.extra, Map.of(score_streets(register, parts), it => (it.street.cells(), it.score)))
+}
+
+test "a street is scored as if the register had a row for each combination of its names" (
+  seed: u64,
+) {
+  var rng = random.new(seed), rows = List<Cells>()
+  for _ in 0..5 {
+    var row = [odd_name(edit rng), odd_name(edit rng), odd_name(edit rng, 0), odd_name(edit rng, 0)]
+    for at in 0..3 {
+      if rng.chance(0.5) and rng.choice(rows) is some(earlier) { row[at] = earlier[at] }
+    }
+
+    rows.push(row)
+  }
+
+  (alias_file, all) = random_aliases(edit rng, rows)
+  with_aliases = Register.parse(file_of(rows), alias_file)
+  written_out = Register.parse(file_of(all.map(it => it.cells)))
+  for _ in 0..50 {
+    var text = "3", copied = all[rng.below(all.size)].cells
+    for at, cell in copied {
+      gap = if at == 0 or rng.chance(0.3) { " " } else { ", " }
+      part = match rng.below(8) {
+        0 => odd_name(edit rng, 0)
+        1 => all[rng.below(all.size)].cells[at]
+        else => cell
+      }
+
+      text.add(gap + part)
+    }
+
+    (extra, plain) = scores(written_out, text)
+    var best = Map<Cells, Int>()
+    for it in all {
+      points = (plain.get(it.cells) else continue) - it.cost
+      if points >= max(60, best.get(it.row) else 0) { best[it.row] = points }
+    }
+
+    expect (text, scores(with_aliases, text)) == (text, (extra, best))
+  }
 }

@@ -9,6 +9,9 @@ data Street { direction: Text, is_direction_last: Bool, name: Text, kind: Text }
 data Location { street: Street, town: Text, region: Text, postcode: Text }
 data Row { location: Location, first: Int, last: Int, side: Text }
 
+type OtherName = street(Street) | town(Text) | region(Text)
+data Alias { name: OtherName, street: Text, town: Text, region: Text }
+
 fn Street.written(self) -> Text {
   parts = if @is_direction_last { [@name, @kind, @direction] } else { [@direction, @name, @kind] }
   parts.filter(part => not part.is_empty()).join(" ")
@@ -141,20 +144,67 @@ fn score(given: Location, listed: Location, real_towns: Set<Text>) -> Int? {
 
 fn Location.written(self) -> Text { "{@street.written()}, {@town} {@region} {@postcode}" }
 
+// A location under some of its names.
+data Renamed { location: Location, cost: Int, alias: Text? }
+
+// Every combination of a row's names. Its own street is first, and then the others in the file's
+// order.
+fn combinations(listed: Location, aliases: [Alias]) -> List<Renamed> {
+  var streets: List<Street> = [listed.street], all_towns: List<Text> = [listed.town]
+  var regions: List<Text> = [listed.region]
+  for alias in aliases {
+    cells = [
+      (alias.street, listed.street.written()),
+      (alias.town, listed.town),
+      (alias.region, listed.region),
+    ]
+    if not cells.all(((cell, own)) => cell == "" or cell == own) { continue }
+    match alias.name {
+      :street(name) => streets.push(name)
+      :town(name) => all_towns.push(name)
+      :region(name) => regions.push(name)
+    }
+  }
+
+  var all = List<Renamed>()
+  for street_at, street in streets {
+    for town_at, town in all_towns {
+      for region in regions {
+        all.push(Renamed {
+          location: Location { street, town, region, postcode: listed.postcode },
+          cost: 5 * [street_at, town_at].count(at => at > 0),
+          alias: if street_at > 0 { street.written() } else { none },
+        })
+      }
+    }
+  }
+
+  all
+}
+
 data Offer { address: Text, score: Int, has_number: Bool }
 
-fn expected(number: Int, given: Location, drops_flat: Bool, rows: [Row]) -> Text {
-  real_towns = Set.of(rows.flat_map(row => row.location.towns().map(town => letters(town))))
+fn expected(number: Int, given: Location, drops_flat: Bool, rows: [Row], aliases: [Alias]) -> Text {
+  every_name = rows.flat_map(row => combinations(row.location, aliases))
+  real_towns = Set.of(every_name.flat_map(it => it.location.towns().map(town => letters(town))))
   var streets = List<Offer>()
   for row in rows {
-    points = score(given, row.location, real_towns) else continue
+    var points = 0, alias: Text? = none
+    for renamed in combinations(row.location, aliases) {
+      earned = (score(given, renamed.location, real_towns) else continue) - renamed.cost
+      if earned > points {
+        points = earned
+        alias = renamed.alias
+      }
+    }
+
     if points < 60 { continue }
     has_number = rows.any(
       other => other.location.written() == row.location.written()
         and other.first <= number <= other.last
         and other.side != if number % 2 == 0 { "odd" } else { "even" }
     )
-    address = "{number} {row.location.written()}"
+    address = "{number} {row.location.written()} [{alias else ""}]"
     if points >= 60 {
       streets.push_unique(Offer { address, score: points, has_number })
     }
@@ -180,7 +230,8 @@ fn expected(number: Int, given: Location, drops_flat: Bool, rows: [Row]) -> Text
 }
 
 fn Candidate.written(self) -> Text {
-  "{@number.written} {@street.name}, {@street.town} {@street.region} {@street.postcode} ({@score})"
+  "{@number.written} {@street.name}, {@street.town} {@street.region} {@street.postcode}"
+    + " [{@alias?.spelling else ""}] ({@score})"
 }
 
 fn Verdict.written(self) -> Text {
@@ -223,14 +274,18 @@ const units: List<Text> = [
 
 fn pick(edit rng: random.Rng, choices: [Text]) -> Text { choices[rng.below(choices.size)] }
 
+fn random_street(edit rng: random.Rng, names: [Text]) -> Street {
+  Street {
+    direction: pick(edit rng, directions),
+    is_direction_last: rng.chance(0.3),
+    name: pick(edit rng, names),
+    kind: pick(edit rng, kinds),
+  }
+}
+
 fn random_row(edit rng: random.Rng, names: [Text], earlier: [Row]) -> Row {
   location = Location {
-    street: Street {
-      direction: pick(edit rng, directions),
-      is_direction_last: rng.chance(0.3),
-      name: pick(edit rng, names),
-      kind: pick(edit rng, kinds),
-    },
+    street: random_street(edit rng, names),
     town: pick(edit rng, towns),
     region: pick(edit rng, ["", "MA"]),
     postcode: pick(edit rng, postcodes),
@@ -241,6 +296,34 @@ fn random_row(edit rng: random.Rng, names: [Text], earlier: [Row]) -> Row {
   first = rng.between(1, 4)
   side = if rng.chance(0.6) { "both" } else if first % 2 == 0 { "even" } else { "odd" }
   Row { location: repeated else location, first, last: first + 2 * rng.below(4), side }
+}
+
+// An alias that covers this row, and perhaps others.
+fn random_alias(edit rng: random.Rng, names: [Text], row: Location) -> Alias {
+  name: OtherName = match rng.below(3) {
+    0 => :street(random_street(edit rng, names))
+    1 => :town(pick(edit rng, towns + ["Wilton", "Mt Vernon", "Hiltonma"]))
+    else => :region(pick(edit rng, ["MO", "Mass", "Mess", "Mount Ida"]))
+  }
+
+  region = if rng.chance(0.4) { row.region } else { "" }
+  needs_town = name is :town(_) or (name is :region(_) and region == "")
+  Alias {
+    street: if name is :street(_) or rng.chance(0.3) { row.street.written() } else { "" },
+    town: if needs_town or rng.chance(0.4) { row.town } else { "" },
+    region,
+    name,
+  }
+}
+
+fn Alias.line(self) -> Text {
+  start = match @name {
+    :street(name) => "street,{name.written()}"
+    :town(name) => "town,{name}"
+    :region(name) => "region,{name}"
+  }
+
+  "{start},{@street},{@town},{@region}\n"
 }
 
 // Changes a few parts of a listed address.
@@ -260,7 +343,7 @@ fn garbled(edit rng: random.Rng, names: [Text], take location: Location) -> Loca
   location
 }
 
-fn compare_on_one_register(seed: u64, row_count: Int, name_count: Size) {
+fn compare_on_one_register(seed: u64, row_count: Int, name_count: Size, alias_count: Int = 0) {
   var rng = random.new(seed), rows = List<Row>()
   var file = "street,town,region,postcode,first,last,side\n"
   names = families[rng.below(families.size)]
@@ -271,20 +354,31 @@ fn compare_on_one_register(seed: u64, row_count: Int, name_count: Size) {
     rows.push(row)
   }
 
-  register = Register.parse(file)
+  var aliases = List<Alias>()
+  for _ in 0..alias_count {
+    aliases.push(random_alias(edit rng, names, rows[rng.below(rows.size)].location))
+  }
+
+  alias_file = "type,alias,street,town,region\n" + aliases.map(alias => alias.line()).join("")
+  register = Register.parse(file, if aliases.is_empty() { none } else { alias_file[..] })
   for _ in 0..5 {
-    var given = garbled(edit rng, names, rows[rng.below(rows.size)].location)
+    known_as = combinations(rows[rng.below(rows.size)].location, aliases)
+    var given = garbled(edit rng, names, known_as[rng.below(known_as.size)].location)
+    if not aliases.is_empty() and rng.chance(0.3) {
+      given.region = pick(edit rng, ["Mass", "Mas", "Amss", "Mt Ida", "Mont Ida"])
+    }
+
     number = rng.between(1, 8)
     unit = pick(edit rng, units)
     text = "{number} {given.street.written()}{unit}, {given.town} {given.region} {given.postcode}"
     expect (text, matching.judge(register, text).written())
-      == (text, expected(number, given, drops_flat: false, rows))
+      == (text, expected(number, given, drops_flat: false, rows, aliases))
 
     // This "4B" isn't a unit, since no comma is next. It's taken for part of the postcode.
     given.postcode = "02186-4B"
     stray = "{number} {given.street.written()}, 02186 4B - {given.town} {given.region}"
     expect (stray, matching.judge(register, stray).written())
-      == (stray, expected(number, given, drops_flat: true, rows))
+      == (stray, expected(number, given, drops_flat: true, rows, aliases))
   }
 }
 
@@ -292,4 +386,11 @@ test "matching agrees with a plain scoring of every street" (seed: u64) {
   set_time_limit(120s)
   for row_count in [3, 12, 60] { compare_on_one_register(seed, row_count, name_count: 6) }
   compare_on_one_register(seed, 100, name_count: 1)  // for contests with more than ten candidates
+}
+
+test "matching agrees with a plain scoring of every combination of names" (seed: u64) {
+  set_time_limit(120s)
+  for (row_count, alias_count) in [(1, 6), (3, 6), (12, 12)] {
+    compare_on_one_register(seed, row_count, name_count: 6, alias_count)
+  }
 }
