@@ -160,3 +160,17 @@ test "a street's own name wins a tie, even if it needs a town alias" {
   )
   expect register.answer("3 Oak Hill Top CB7") == "3 Oak Hill, Hill Top, CB7 (95)"
 }
+
+test "a misspelled word is corrected in an alias, however the file writes that word" {
+  register = register_of(two_streets, ["town,1st Ward,,Ely,", "region,St Ives,,Ely,"])
+  expect register.answer("3 Oak Lane, Frist Ward CB7") == "3 Oak Lane, Ely, CB, CB7 (85)"
+  expect register.answer("3 Oak Lane, Ely, Siant Ives CB7") == "3 Oak Lane, Ely, CB, CB7 (90)"
+}
+
+test "a \"#\" is part of an alias that has one, and is a unit elsewhere" {
+  aliases = ["town,Ward #4,,Ely,", "region,Zone #2,,Ely,"]
+  register = register_of(two_streets, aliases)
+  expect register.answer("3 Oak Lane, Ward #4, CB") == "3 Oak Lane, Ely, CB, CB7 (90)"
+  expect register.answer("3 Oak Lane, Ely, Zone #2") == "3 Oak Lane, Ely, CB, CB7 (95)"
+  expect register.answer("3 Oak Lane, Ely #4") == "3 Oak Lane, Ely, CB, CB7 (95) [#4]"
+}
