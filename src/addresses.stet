@@ -7,7 +7,7 @@ import ./words
 
 part proofs/addresses
 
-const max_address_size = 300
+pub const max_address_size = 300
 
 pub data Reading {
   number: HouseNumber,
@@ -267,6 +267,13 @@ fn remove_units(edit tokens: List<Token>, known: Places) -> List<Text> {
   }
 
   units
+}
+
+// Where the address's last unit ends, or 0 if it has none.
+pub fn end_of_units(text: Str, known: Places) -> Int {
+  tokens = tokens_of(text)
+  last = tokens[(find_units(tokens, known).last() else return 0).end - 1]
+  last.start + last.text.size
 }
 
 // Some tokens in a row, by their positions.

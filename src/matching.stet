@@ -62,6 +62,13 @@ spec fn offered(verdict: Verdict) -> [Candidate] {
 }
 
 pub fn judge(register: Register, text: Str) -> Verdict {
+  // The address gets all that `judge_whole` claims, less any country.
+  claim result == judge_whole(register, register.countries.drop_from(text, register.places))
+
+  judge_whole(register, register.countries.drop_from(text, register.places))
+}
+
+fn judge_whole(register: Register, text: Str) -> Verdict {
   // Every match and candidate has the house number that's in the text. Its `extra` has each word
   // that isn't part of that number or of what was scored.
   claim every it in offered(result) { addresses.is_read_from(text, it.number, it.extra) }

@@ -2,6 +2,7 @@
 import csv
 import ./addresses
 import ./aliases { Group, Scope }
+import ./countries { Countries }
 import ./house_numbers { Range, Side }
 import ./names { Name, StreetName }
 import ./places { Places, RowNames }
@@ -50,6 +51,7 @@ pub type Register {
   pub readonly entries: List<Entry> = [],
   pub readonly street_aliases: List<Frozen<StreetAlias>> = [],
   pub readonly places: Places = Places.new(),
+  pub readonly countries: Countries = Countries.new(),
   entry_index: BaseIndex = BaseIndex {},
   alias_index: BaseIndex = BaseIndex {},
 }
@@ -97,6 +99,22 @@ fn Register.add_street_aliases(edit self, group: Group) {
     alias = StreetAlias { spelling, line, name, scope: group.scope, positions: group.positions }
     @street_aliases.push(Frozen.of(alias))
   }
+}
+
+fn Register.add_countries(edit self, streets: [Frozen<Street>], groups: [Group]) {
+  if not groups.any(group => group.kind is :country) { return }
+  var other_names = Set<Text>()
+  for street in streets {
+    other_names.extend([street.name, street.town, street.region])
+  }
+
+  for group in groups {
+    for name, _ in group.lines {
+      if group.kind is :country { @countries.add(name) } else { other_names.add(name) }
+    }
+  }
+
+  for name in other_names { @countries.spare(name) }
 }
 
 pub spec fn Register.lists(self, listing: Listing) -> Bool {
@@ -207,5 +225,6 @@ pub fn Register.parse(text: Str, alias_file: Str? = none) -> Register {
     if group.kind is :street { register.add_street_aliases(group) }
   }
 
+  register.add_countries(streets, groups)
   register
 }
