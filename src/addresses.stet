@@ -276,6 +276,18 @@ pub fn end_of_units(text: Str, known: Places) -> Int {
   last.start + last.text.size
 }
 
+// Whether all that follows one of the address's commas is a row's place.
+pub fn ends_in_place(text: Str, known: Places) -> Bool {
+  tokens = tokens_of(text)
+  pieces = pieces_of(tokens)
+  for at in 1..tokens.size {
+    follows_comma = tokens[at].field > tokens[at - 1].field
+    if follows_comma and not known.read(pieces[at..]).is_empty() { return true }
+  }
+
+  false
+}
+
 // Some tokens in a row, by their positions.
 data Span { start: Int, end: Int }
 

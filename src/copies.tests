@@ -29,9 +29,9 @@ fn random_row(edit rng: random.Rng, street: Str) -> Row {
   }
 }
 
-fn register_of(rows: [Row]) -> Register {
+fn register_of(rows: [Row], aliases: Str? = none) -> Register {
   lines = rows.map(row => "\"{row.street}\",{row.town},{row.region},{row.postcode},1,99,both\n")
-  Register.parse("street,town,region,postcode,first,last,side\n" + lines.join(""))
+  Register.parse("street,town,region,postcode,first,last,side\n" + lines.join(""), aliases)
 }
 
 fn Row.is_that_of(self, it: Candidate) -> Bool {
@@ -51,8 +51,8 @@ fn offered(verdict: Verdict) -> List<Candidate> {
   }
 }
 
-fn expect_copies_are_found(rows: [Row]) {
-  register = register_of(rows)
+fn expect_copies_are_found(rows: [Row], aliases: Str? = none) {
+  register = register_of(rows, aliases)
   for row in rows {
     parts = [row.street, row.town, row.region, row.postcode].filter(part => not part.is_empty())
     text = "3 {parts.join(", ")}"
@@ -79,6 +79,21 @@ test "a row that's copied is matched or offered, whatever its street is called" 
   }
 
   expect_copies_are_found(rows)
+}
+
+test "a row that's copied is matched or offered, whatever the aliases are" (seed: u64) {
+  var rng = random.new(seed), rows = List<Row>(), aliases = "type,alias,street,town,region\n"
+  for street in plain_streets + ["Highway #7", "Oak, Upper"] {
+    for _ in 0..5 {
+      row = random_row(edit rng, street)
+      kind = pick(edit rng, ["street", "town", "region"])
+      aliases.add("{kind},{random_name(edit rng, 1, 2)},\"{street}\",{row.town},\n")
+      rows.push(row)
+    }
+  }
+
+  for _ in 0..8 { aliases.add("country,{random_name(edit rng, 1, 2)},,,\n") }
+  expect_copies_are_found(rows, aliases)
 }
 
 // The same place, with other case, accents, punctuation and commas.

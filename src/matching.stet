@@ -62,10 +62,32 @@ spec fn offered(verdict: Verdict) -> [Candidate] {
 }
 
 pub fn judge(register: Register, text: Str) -> Verdict {
-  // The address gets all that `judge_whole` claims, less any country.
-  claim result == judge_whole(register, register.countries.drop_from(text, register.places))
+  // The address gets all that `judge_whole` claims, as it is or less its country.
+  claim result == judge_whole(register, text)
+    or result == judge_whole(register, register.countries.drop_from(text, register.places))
 
-  judge_whole(register, register.countries.drop_from(text, register.places))
+  shorter = register.countries.drop_from(text, register.places)
+  verdict = judge_whole(register, shorter)
+  if shorter.size == text.size or not addresses.ends_in_place(text, register.places) {
+    return verdict
+  }
+
+  // The "NL" of "Amsterdam, 1012 NL" may be the postcode's, and a copied row mustn't be lost.
+  as_written = judge_whole(register, text)
+  best = as_written.candidates()
+  loses_row = best.any(it => {
+    it.score == best[0].score and not verdict.candidates().any(kept => kept.street == it.street)
+  })
+
+  if loses_row { as_written } else { verdict }
+}
+
+fn Verdict.candidates(self) -> List<Candidate> {
+  match self {
+    :clear(only) => [only]
+    :contest(contest) => contest.candidates
+    :unreadable(_) | :no_such_street | :no_such_number => []
+  }
 }
 
 fn judge_whole(register: Register, text: Str) -> Verdict {

@@ -268,3 +268,13 @@ test "adding a country to any address changes nothing" (picks: List<(u8, Bool)>,
     expect (with_country, register.answer(with_country)) == (with_country, register.answer(text))
   }
 }
+
+test "a country is dropped from a postcode, unless that would lose the row" {
+  rows = List.filled_by(10, i => "Damrak,Amsterdam,,1012 A{i},1,3,odd")
+    + ["Damrak,Amsterdam,,1012 NL,1,9,odd", "Camp Street,Kangaroo Flat,,3555 NL,1,9,odd"]
+  register = register_of(rows.map(row => row[..]), ["country,NL,,,"])
+  expect register.answer("9 Damrak, Amsterdam, 1012 NL") == "9 Damrak, Amsterdam, 1012 NL (95)"
+  expect register.answer("3 Damrak, Amsterdam, 1012 NL") == "3 Damrak, Amsterdam, 1012 NL (100)"
+  expect register.answer("3 Camp Street, Kangaroo Flat, 3555 NL")
+    == "3 Camp Street, Kangaroo Flat, 3555 NL (100)"
+}
