@@ -1,6 +1,7 @@
 // The register's towns, regions and postcodes, and a few of its streets, as it spells them. No rule
 // could tell that "100 Mile House" is a town, or that "Kangaroo Flat, 3555" has no unit.
 import ./names { Name }
+import ./typos
 import ./words
 
 // What's between an address's spaces and commas.
@@ -13,11 +14,19 @@ pub fn Piece.of(text: Str) -> Piece { Piece { words: words.of(text), has_sign: t
 pub data ListedPlace { town_size: Size, town: List<Text> }
 
 // One name of a town or a region.
-pub data Spelling { words: List<Text>, name: Name, has_sign: Bool }
+pub data Spelling {
+  words: List<Text>,
+  letters: Text,  // the words run together
+  name: Name,
+  letter_set: u32,  // of `name`
+  has_sign: Bool,
+}
 
 fn Spelling.of(text: Str) -> Spelling {
   all = words.of(text)
-  Spelling { words: all, name: Name.of(all), has_sign: text.has('#') }
+  name = Name.of(all)
+  letter_set = typos.letter_set(name.letters)
+  Spelling { words: all, letters: all.join(""), name, letter_set, has_sign: text.has('#') }
 }
 
 // Names that all stand for the town, or for the region, of the same rows.
@@ -50,7 +59,7 @@ pub fn Places.add_synonyms(edit self, texts: [Text]) -> Frozen<Synonyms> {
   @rows.push(Map())
   spellings = texts.map(text => Spelling.of(text))
   for spelling in spellings {
-    for key in [spelling.words.join(""), spelling.name.letters] {
+    for key in [spelling.letters, spelling.name.letters] {
       @spellings.get_or_insert(key, Map()).get_or_insert(id, []).push_unique(spelling)
       @longest_key = max(@longest_key, key.size)
     }
@@ -59,7 +68,7 @@ pub fn Places.add_synonyms(edit self, texts: [Text]) -> Frozen<Synonyms> {
   Frozen.of(Synonyms {
     id,
     spellings,
-    most_letters: spellings.map(it => it.words.sum(word => word.size)).max() else 0,
+    most_letters: spellings.map(it => it.letters.size).max() else 0,
     has_sign: spellings.any(it => it.has_sign),
   })
 }
@@ -109,7 +118,8 @@ fn Places.pairs(self, letters: Str) -> List<Pair> {
 
 // Whether a row has this town, with or without its region.
 pub fn Places.has_town(self, name: Name) -> Bool {
-  @pairs(name.letters).any(it => it.town.name.letters + it.region.name.letters == name.letters)
+  @pairs(name.letters)
+    .any(it => name.letters.strip_prefix(it.town.name.letters) == it.region.name.letters)
 }
 
 pub fn Places.add_street(edit self, key: Str) { @streets.add(key) }
@@ -125,7 +135,8 @@ pub fn Places.read(self, pieces: [Piece]) -> List<ListedPlace> {
   for town_size in 1..=all.size {
     letters = all[..town_size].join("")
     code = all[town_size..].join("")
-    pairs = @pairs(letters).filter(it => (it.town.words + it.region.words).join("") == letters)
+    var pairs = @pairs(letters)
+    pairs.retain(it => letters.strip_prefix(it.town.letters) == it.region.letters)
     if not code.is_empty() and not pairs.any(it => it.rows.postcodes.has(code)) { continue }
 
     // A "#" is more than punctuation, or "Dublin #4" would lose its unit to the town of Dublin 4.

@@ -32,7 +32,8 @@ pub data Query {
   loose_letter: LooseLetter?,
   town: Name,
   corrected_towns: List<Name>,
-  is_town_known: Bool,  // The register has this town, so it's no misspelling of another.
+  town_letter_set: u32,  // of all those
+  is_town_known: Bool,   // The register has this town, so it's no misspelling of another.
   postcode: List<Text>,
   has_number_after_street: Bool,
 }
@@ -40,11 +41,15 @@ pub data Query {
 // A word that looks like a misspelled "Street" or "First" may be right, so it's tried both ways.
 pub fn queries(reading: Reading, known: Places) -> List<Query> {
   town = Name.of(reading.listed_town else reading.town)
+  corrected_towns = names.with_word_corrected(reading.town).map(all => Name.of(all))
+  var town_letter_set = typos.letter_set(town.letters)
+  for it in corrected_towns { town_letter_set |= typos.letter_set(it.letters) }
   query = Query {
     street: StreetName.of(reading.street),
     loose_letter: reading.loose_letter(),
     town,
-    corrected_towns: names.with_word_corrected(reading.town).map(all => Name.of(all)),
+    corrected_towns,
+    town_letter_set,
     is_town_known: known.has_town(town),
     postcode: reading.postcode,
     has_number_after_street: reading.has_number_after_street,
@@ -182,7 +187,7 @@ fn lowest_place_cost(query: Query, place: Place) -> Int {
   var towns = List<(read Spelling, Int)>(), regions = List<read Spelling>()
   for at, synonyms in called.towns {
     for town in synonyms.spellings {
-      if query.may_have(town.name, :start) {
+      if query.may_have(town, :start) {
         towns.push((town, if at == 0 { 0 } else { town_alias_cost }))
       }
     }
@@ -191,7 +196,7 @@ fn lowest_place_cost(query: Query, place: Place) -> Int {
   if towns.is_empty() { return lowest }
   for synonyms in called.regions {
     for region in synonyms.spellings {
-      if query.may_have(region.name, :end) { regions.push(region) }
+      if query.may_have(region, :end) { regions.push(region) }
     }
   }
 
@@ -209,8 +214,11 @@ fn lowest_place_cost(query: Query, place: Place) -> Int {
 type Edge = start | end
 
 // Whether the query's town may begin or end with this name, given that it may have a typo.
-fn Query.may_have(self, name: Name, edge: Edge) -> Bool {
-  is_near_edge(@town, name, edge) or @corrected_towns.any(town => is_near_edge(town, name, edge))
+fn Query.may_have(self, part: Spelling, edge: Edge) -> Bool {
+  // A typo loses one letter at most, and this rules out most names without reading them.
+  if (part.letter_set & ~@town_letter_set).count_ones() > 1 { return false }
+  is_near_edge(@town, part.name, edge)
+    or @corrected_towns.any(town => is_near_edge(town, part.name, edge))
 }
 
 fn is_near_edge(whole: Name, part: Name, edge: Edge) -> Bool {

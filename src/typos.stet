@@ -63,7 +63,7 @@ pub spec fn Index.has(self, name: Text) -> Bool {
 }
 
 // A bit for each letter that a name has. Other bytes share those bits.
-fn letter_set(name: [u8]) -> u32 {
+pub fn letter_set(name: [u8]) -> u32 {
   claim result == letters_of(name)
 
   var set: u32 = 0
