@@ -47,7 +47,7 @@ pub type Places {
   spellings: Map<Text, Map<Int, List<Spelling>>> = Map(),  // by key, and then by their synonyms' id
   rows: List<Map<Int, Rows>> = [],                         // by the town's id, and the region's
   listed: Map<Text, Frozen<Synonyms>> = Map(),             // the register's own names
-  longest_key: Int = 0,
+  key_sizes: List<Int> = [],
   streets: Set<Text> = Set(),  // just those that have an `addresses.verbatim_key`
   most_letters: Int = 0,       // in any row's place
 }
@@ -61,7 +61,7 @@ pub fn Places.add_synonyms(edit self, texts: [Text]) -> Frozen<Synonyms> {
   for spelling in spellings {
     for key in [spelling.letters, spelling.name.letters] {
       @spellings.get_or_insert(key, Map()).get_or_insert(id, []).push_unique(spelling)
-      @longest_key = max(@longest_key, key.size)
+      @key_sizes.push_unique(key.size)
     }
   }
 
@@ -97,7 +97,8 @@ pub fn Places.add_row(edit self, row: RowNames, postcode: Str) {
 // Each town and region of a row whose keys make up these letters.
 fn Places.pairs(self, letters: Str) -> List<Pair> {
   var found = List<Pair>()
-  for end in 1..=min(letters.size, @longest_key) {
+  for end in @key_sizes {
+    if not (0 < end <= letters.size) or not @key_sizes.has(letters.size - end) { continue }
     towns = @spellings.get(letters.slice(0, end) else continue) else continue
     regions = @spellings.get(letters[end..]) else continue
     for town_id, town_spellings in towns {
@@ -134,8 +135,9 @@ pub fn Places.read(self, pieces: [Piece]) -> List<ListedPlace> {
   var found = List<ListedPlace>()
   for town_size in 1..=all.size {
     letters = all[..town_size].join("")
-    code = all[town_size..].join("")
     var pairs = @pairs(letters)
+    if pairs.is_empty() { continue }
+    code = all[town_size..].join("")
     pairs.retain(it => letters.strip_prefix(it.town.letters) == it.region.letters)
     if not code.is_empty() and not pairs.any(it => it.rows.postcodes.has(code)) { continue }
 
