@@ -1,6 +1,6 @@
 #!/usr/bin/env python3
-"""Runs the built server on real sockets, with a large register and the largest lines."""
-import collections, concurrent.futures, json, os, random, socket, subprocess, time
+"""Runs the built server on real sockets, with a large register, many aliases and the largest lines."""
+import collections, concurrent.futures, contextlib, json, os, random, socket, subprocess, time
 
 MAX_LINE = 1 << 20
 MAX_OPEN_QUESTIONS = 20_000
@@ -24,6 +24,15 @@ with open("register.csv", "w") as register:
         register.write(f"High Street,{town},{postcode},1,99,both\n")
     for town, postcode in towns[:10]:
         register.write(f"Mill Lane,{town},{postcode},1,99,both\n")
+
+# Written out, the last three kinds would give the first town's streets billions of combinations.
+renamed = [(name() + " Way", name() + "ville", street, town) for street, (town, _) in rng.choices(streets, k=10_000)]
+with open("aliases.csv", "w") as aliases:
+    aliases.write("type,alias,street,town,region\ncountry,USA,,,\n")
+    for street_alias, town_alias, street, town in renamed:
+        aliases.write(f"street,{street_alias},{street} Road,{town},\ntown,{town_alias},,{town},\n")
+    for i in range(10_000):
+        aliases.write(f"street,Route {i},High Street,,\ntown,Ward {i},,{towns[0][0]},\nregion,Zone {i},,{towns[0][0]},\n")
 
 
 def batches(texts, id_size):
@@ -81,6 +90,18 @@ def misspelled_addresses():
     assert reasons(results)["clear"] > 0.99 * len(texts)
 
 
+def addresses_with_aliases():
+    picked = renamed[:2_000]
+    results = run("aliases", [f"7 {street}, {town}, USA" for street, town, _, _ in picked])
+    for result, (alias, _, street, town) in zip(results, picked):
+        offered = result.get("candidates") or [result["address"]]
+        found = [(it.get("alias"), it["street"], it["town"], it["score"]) for it in offered]
+        assert (alias, street + " Road", town, 85) in found, result
+    results = run("every kind of alias", [f"7 Rte {i}, Ward {i}, Zone {i} 10000" for i in range(100)])
+    found = [(it["address"]["alias"], it["address"]["town"], it["address"]["score"]) for it in results]
+    assert found == [(f"Route {i}", towns[0][0], 90) for i in range(100)], found
+
+
 def the_most_questions():
     texts = ["1 Mill Ln, flat " + "9" * 30] * (MAX_OPEN_QUESTIONS + 100)
     results = run("unanswered, all sent before reading", texts, read_while_sending=False)
@@ -116,10 +137,23 @@ def the_slowest_addresses_hold_nobody_up(title, text):
         assert reasons(slow.result()) == {"no_such_street": 3_000}
 
 
-command = [os.environ["PROGRAM"], "--listen", f"127.0.0.1:{PORT}", "--register", "register.csv", "--answer-timeout", "5m"]
-server = subprocess.Popen(command, stdout=subprocess.PIPE)
-try:
-    assert server.stdout.readline().startswith(b"listening on")
+@contextlib.contextmanager
+def serving(*flags):
+    command = [os.environ["PROGRAM"], "--listen", f"127.0.0.1:{PORT}", "--register", "register.csv", "--answer-timeout", "5m"]
+    began = time.time()
+    server = subprocess.Popen(command + list(flags), stdout=subprocess.PIPE)
+    try:
+        assert server.stdout.readline().startswith(b"listening on")
+        print(f"started in {time.time() - began:.2f} s")
+        assert time.time() - began < 30
+        yield
+        server.terminate()
+        assert server.wait(10) == 0
+    finally:
+        server.kill()
+
+
+with serving():
     misspelled_addresses()
     the_most_questions()
     the_largest_questions()
@@ -127,7 +161,6 @@ try:
     many_tools_at_once()
     the_slowest_addresses_hold_nobody_up("most words", "1 b" + " a" * 148)
     the_slowest_addresses_hold_nobody_up("most units", "1 a," + "#1" * 148)
-    server.terminate()
-    assert server.wait(10) == 0
-finally:
-    server.kill()
+
+with serving("--aliases", "aliases.csv"):
+    addresses_with_aliases()
