@@ -64,7 +64,18 @@ fn Row.problem(self) -> Problem? {
   }
 }
 
+// Each of the group's positions is that of a street that has the group's cells.
+pub spec fn Group.is_within(self, streets: [Frozen<Street>]) -> Bool {
+  every position in @positions {
+    0 <= position < streets.size and @scope.covers(streets[position])
+  }
+}
+
 pub fn parse(text: Str, streets: [Frozen<Street>]) -> List<Group> {
+  claim if succeeds {
+    every group in result { group.is_within(streets) }
+  }
+
   read_groups(text, streets) catch e {
     match e {
       BadAlias(bad) => fail bad
@@ -75,6 +86,10 @@ pub fn parse(text: Str, streets: [Frozen<Street>]) -> List<Group> {
 }
 
 fn read_groups(text: Str, streets: [Frozen<Street>]) -> List<Group> {
+  claim if succeeds {
+    every group in result { group.is_within(streets) }
+  }
+
   var reader = csv.named_reader(text, ',')
   if not ["type", "alias", "street", "town"].all(
     it => reader.names.any(name => name.trim() == it)
@@ -86,6 +101,8 @@ fn read_groups(text: Str, streets: [Frozen<Street>]) -> List<Group> {
   by_cell = positions_by_cell(streets)
   var groups = Map<(Kind, Scope), Group>()
   while reader.next() {
+    invariant every _, group in groups { group.is_within(streets) }
+
     row = reader.decode<Row>(options)
     if row.problem() is some(problem) { fail BadAlias { line: reader.line, problem } }
     scope = row.scope()
@@ -118,6 +135,10 @@ fn positions_by_cell(streets: [Frozen<Street>]) -> Map<Text, List<Int>> {
 
 // Only the streets that have the rarest of the filled cells need to be tried.
 fn covered(scope: Scope, streets: [Frozen<Street>], by_cell: Map<Text, List<Int>>) -> List<Int> {
+  claim every position in result {
+    0 <= position < streets.size and scope.covers(streets[position])
+  }
+
   filled = [scope.street, scope.town, scope.region].filter(cell => not cell.is_empty())
   rarest = filled.min_by(cell => by_cell.get(cell)?.size else 0) else return []
   positions = by_cell.get(rarest) else return []

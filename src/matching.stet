@@ -1,5 +1,6 @@
 // Decides what an address matches in the register.
 import ./addresses { Parts, Reading, Unreadable }
+import ./aliases { Scope }
 import ./house_numbers { HouseNumber }
 import ./register { Entry, Listing, Register, Street, StreetAlias }
 import ./scoring { Query }
@@ -53,6 +54,14 @@ pub type Verdict =
   | no_such_street
   | no_such_number
 
+spec fn Candidate.is_covered(self) -> Bool {
+  alias = @alias else return true
+  Scope { street, town, region } = alias.scope
+  (street == "" or street == @street.name)
+    and (town == "" or town == @street.town)
+    and (region == "" or region == @street.region)
+}
+
 spec fn offered(verdict: Verdict) -> [Candidate] {
   match verdict {
     :clear(only) => [only]
@@ -62,9 +71,13 @@ spec fn offered(verdict: Verdict) -> [Candidate] {
 }
 
 pub fn judge(register: Register, text: Str) -> Verdict {
-  // The address gets all that `judge_whole` claims, as it is or less its country.
-  claim result == judge_whole(register, text)
-    or result == judge_whole(register, register.countries.drop_from(text, register.places))
+  // The address gets all that `judge_whole` claims, less its country. But if it ends in a row's
+  // place, it may be read with its country.
+  claim result == judge_whole(register, register.countries.drop_from(text, register.places))
+    or (addresses.ends_in_place(text, register.places) and result == judge_whole(register, text))
+
+  // A match or a candidate only has an alias that covers its street.
+  claim every it in offered(result) { it.is_covered() }
 
   shorter = register.countries.drop_from(text, register.places)
   verdict = judge_whole(register, shorter)
@@ -101,6 +114,8 @@ fn judge_whole(register: Register, text: Str) -> Verdict {
       }
     }
   }
+
+  claim every it in offered(result) { it.is_covered() }
 
   // An address that can be read gets all that `match_parts` claims.
   claim if addresses.split(text, register.places) returns parts {
@@ -198,6 +213,7 @@ fn match_parts(register: Register, parts: Parts) -> Verdict {
 
   // Every match and candidate keeps all the units that were read.
   claim every candidate in offered(result) { candidate.extra == parts.extra }
+  claim every candidate in offered(result) { candidate.is_covered() }
   claim result is not :unreadable(_)
 
   // The verdict gets all that `decide` claims: when it's clear, the order, and the count omitted.

@@ -39,11 +39,26 @@ spec fn BaseIndex.has(self, base: Name, position: Int) -> Bool {
 }
 
 fn BaseIndex.add(edit self, base: Name, position: Int) {
+  claim @has(base, position)
+  claim every other: Name {
+    every at: Int {
+      if (old self).has(other, at) { @has(other, at) }
+    }
+  }
+
   if not @by_base.has(base.letters) { @bases.add(base.letters) }
   @by_base.get_or_insert(base.letters, []).push(position)
 }
 
 fn BaseIndex.near(self, base: Name) -> List<Int> {
+  claim every other: Name {
+    every at: Int {
+      if @has(other, at) and typos.is_near(base.letters, other.letters, scoring.typo_limit(base)) {
+        result.has(at)
+      }
+    }
+  }
+
   @bases.near(base.letters, scoring.typo_limit(base)).flat_map(near => @by_base[near])
 }
 
@@ -58,6 +73,16 @@ pub type Register {
   // Every entry and every alias can be found by its base.
   claim every position, entry in @entries { @entry_index.has(entry.name.base, position) }
   claim every at, alias in @street_aliases { @alias_index.has(alias.name.base, at) }
+  claim every _, positions in @entry_index.by_base {
+    every position in positions { 0 <= position < @entries.size }
+  }
+
+  // An alias only stands for streets that have its cells.
+  claim every alias in @street_aliases {
+    every position in alias.positions {
+      0 <= position < @entries.size and alias.scope.covers(@entries[position].street)
+    }
+  }
 
 fn Register.add(edit self, street: Frozen<Street>, take called: RowNames) {
   name = StreetName.of(words.of(street.name))
@@ -92,6 +117,9 @@ fn Register.add_place_names(
 }
 
 fn Register.add_street_aliases(edit self, group: Group) {
+  proved require group.is_within(@entries.map(entry => entry.street))
+  claim @entries == old @entries
+
   for spelling, line in group.lines {
     name = StreetName.of(words.of(spelling))
     if addresses.verbatim_key(spelling) is some(key) { @places.add_street(key) }
@@ -128,20 +156,53 @@ pub fn Register.name_of(self, listing: Listing) -> read StreetName {
   if listing.alias is some(alias) { alias.name } else { @entries[listing.position].name }
 }
 
+spec fn is_near(base: Name, name: StreetName) -> Bool {
+  typos.is_near(base.letters, name.base.letters, scoring.typo_limit(base))
+}
+
 // The listings that are worth scoring against a street with this base.
 pub fn Register.find(self, base: Name) -> List<Listing> {
   claim every listing: Listing {
-    if @lists(listing)
-        and typos.is_near(base.letters, @name_of(listing).base.letters, scoring.typo_limit(base)) {
-      result.has(listing)
+    if @lists(listing) and is_near(base, @name_of(listing)) { result.has(listing) }
+  }
+
+  claim every listing in result { @lists(listing) }
+
+  @find_by_name(base) + @find_by_alias(base)
+}
+
+fn Register.find_by_name(self, base: Name) -> List<Listing> {
+  claim every listing in result { @lists(listing) }
+  claim every position, entry in @entries {
+    if is_near(base, entry.name) { result.has(Listing { position, alias: none }) }
+  }
+
+  @entry_index.near(base).map(position => Listing { position, alias: none })
+}
+
+fn Register.find_by_alias(self, base: Name) -> List<Listing> {
+  claim every listing in result { @lists(listing) }
+  claim every alias in @street_aliases {
+    every position in alias.positions {
+      if is_near(base, alias.name) { result.has(Listing { position, alias }) }
     }
   }
 
-  own = @entry_index.near(base).map(position => Listing { position, alias: none })
-  own + @alias_index.near(base).flat_map(at => {
+  var found = List<Listing>()
+  near = @alias_index.near(base)
+  for done, at in near {
+    invariant every listing in found { @lists(listing) }
+    invariant every earlier in near[..done] {
+      0 <= earlier < @street_aliases.size and every position in @street_aliases[earlier].positions {
+        found.has(Listing { position, alias: @street_aliases[earlier] })
+      }
+    }
+
     alias = @street_aliases[at]
-    alias.positions.map(position => Listing { position, alias })
-  })
+    found.append(alias.positions.map(position => Listing { position, alias }))
+  }
+
+  found
 }
 
 data Row is csv.Csv {
@@ -220,8 +281,15 @@ pub fn Register.parse(text: Str, alias_file: Str? = none) -> Register {
   groups = if alias_file is some(file) { aliases.parse(file, streets) } else { [] }
   var register = Register {}
   called = register.add_place_names(streets, groups)
-  for position, street in streets { register.add(street, called[position]) }
+  for position, street in streets {
+    invariant register.entries.map(entry => entry.street) == streets[..position]
+
+    register.add(street, called[position])
+  }
+
   for group in groups {
+    invariant register.entries.map(entry => entry.street) == streets
+
     if group.kind is :street { register.add_street_aliases(group) }
   }
 
