@@ -17,6 +17,52 @@ So does a file with no streets.
 `side` is `odd`, `even` or `both`, and a street may have many rows. `region` and `postcode` may be
 empty, and the `region` column may be left out.
 
+## Aliases
+Customers may not write the register's names. List the others in a second CSV file, such as
+sample/aliases.csv:
+
+    tmp/main --listen 127.0.0.1:9000 --register sample/register.csv --aliases sample/aliases.csv
+
+    type,alias,street,town,region
+    region,Illinois,,,IL
+    town,Lincoln Park,,Springfield,IL
+    street,Market Street,High Street,Springfield,
+    country,USA,,,
+
+An alias covers the register's rows that have all of its filled `street`, `town` and `region` cells,
+spelled exactly. Those cells never name another alias.
+
+| `type` | The alias stands for | Cells |
+|-|-|-|
+| `street` | each covered row's street | `street` is filled |
+| `town` | its town | `town` is filled |
+| `region` | its region, even an empty one | `town` or `region` is filled |
+| `country` | nothing | all three are empty |
+
+A row is bad if its type is unknown, its alias has no letter or digit, its cells break that table, or
+it covers no row. That stops the server, with its line number. Repeated rows are fine, and so is a
+file with only its header.
+
+A street is scored as if the register also had it under each combination of its own names and its
+aliases, so all the rules below apply to those too. It keeps its best score, and counts once. Matches
+and candidates always have the register's own street, town and region. If the best score used a street
+alias, they also have `alias`, as the file spells it. On equal scores the street's own name wins, and
+then the file's earliest alias. So "13 Market St, Lincoln Park, Illinois, USA" gets:
+
+    {"number":"13","street":"High Street","town":"Springfield","region":"IL","postcode":"62704","alias":"Market Street","score":85}
+
+If an address ends in a country from the file, it's read as if it ended before that, though the 300
+bytes still count it. The country has to be whole words. Case, accents, punctuation and commas don't
+matter, but typos aren't corrected. Only the longest that fits is dropped, and it isn't in `extra`.
+It's kept if:
+- It's part of a unit, as in "Apt PH", or has a word like "4B".
+- The address ends in a street, town or region that includes it, the register's or an alias. So
+  "New Mexico" keeps its "Mexico".
+- It ends a row's postcode, as in "Amsterdam, 1012 NL", and dropping it would lose that row.
+
+One limit is that a country isn't checked against the row, so "13 High St, Springfield, UK" is a clear
+match in Illinois. Another is that it isn't dropped if a postcode or a unit follows it.
+
 ## The protocol
 Each message is a JSON object on one line. Below, `>` marks what the tool sends, and `<` the server.
 
@@ -108,6 +154,7 @@ A street starts with 100 points. Case, accents, punctuation and common abbreviat
 | Difference | Cost |
 |-|-|
 | No town, or no postcode | 5 each |
+| A street alias, or a town alias. A region alias costs nothing | 5 each |
 | No kind ("Road") or no direction ("North") | 10 each |
 | A typo in the street's name (with its direction), its kind or the town | 10 each, or 15 in a street name of up to four letters |
 | Two typos in a street's name, if the address spells it with seven letters or more | 25 |
@@ -123,10 +170,17 @@ that was found by its unit. Otherwise the server asks.
 
 With 50,000 different street names, it matches about 10,000 misspelled addresses a second on one
 core. With 500,000, that's about 800, and the register takes about 500 MB, or 560 MB if each street
-has its own postcode.
+has its own postcode. 50,000 aliases add under a second to the start with 50,000 streets, and
+street aliases slow matching as that many more streets would. An address takes 2 ms if its street is
+in 500 towns that have 100 aliases each, and 30 ms if its town and region are aliases that are each
+listed for 20,000 single streets.
 
 ## What's proved, and what's tested
 The proofs are about calls that return, so they don't rule out a panic.
+
+**Countries.** It's proved that nothing is dropped from an address but one of the countries that were
+loaded, from its end, and nothing from one that's too long. The proofs below are about the address
+that's left. When a country is dropped, and when it's kept, is only tested.
 
 **The house number and `extra`.** It's proved that:
 - A match's or a candidate's house number is a whole word of the address, less any full stop, and
@@ -147,8 +201,11 @@ It's only tested that a row's place is read as the register spells it, and that 
 matched or offered. src/copies.tests tries those on random registers whose names look like units.
 
 **The match.** These are proved of every street in the register, since the search is proved to miss
-none that would get a score:
-- A match or a candidate is a street of the register, with its best score for that address.
+none that would get a score, under its own name or a street alias:
+- A match or a candidate is a street of the register, with its best score for that address. A street
+  counts once, however many aliases it has.
+- Its `alias`, if it has one, is the name that got that score, and covers that street. On equal scores
+  the street's own name wins, and then the earliest alias.
 - There's a clear match exactly when a street has the score and the lead given above, and isn't in
   doubt. Which matches are in doubt is only tested.
 - Otherwise, if any street scores 60 and has the number, there's a contest. It lists the best ten, or
@@ -157,9 +214,10 @@ none that would get a score:
 - Otherwise it's `no_such_number` if some street scores 60, and `no_such_street` if none does.
 
 Those proofs take the scores, and the register once it's loaded, as they are. A register that loads
-is proved to have a street. It's only tested that the file is read rightly, that typos are counted
-rightly and that scores follow the table.
-src/model.tests compares all that with a plain scoring of every row of random registers.
+is proved to have a street. It's only tested that the files are read rightly, that an alias is given
+to every row that it covers, that a town or region alias stands for no other row, that typos are
+counted rightly and that scores follow the table. src/model.tests compares all that with a plain
+scoring of every row of random registers, under every combination of its names.
 
 **Results and questions.** It's proved that:
 - A connection's desk (src/desk.stet) never returns two results for an address. Unless the connection
