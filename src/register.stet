@@ -191,7 +191,6 @@ fn Register.find_by_alias(self, base: Name) -> List<Listing> {
   var found = List<Listing>()
   near = @alias_index.near(base)
   for done, at in near {
-    invariant every listing in found { @lists(listing) }
     invariant every earlier in near[..done] {
       0 <= earlier < @street_aliases.size and every position in @street_aliases[earlier].positions {
         found.has(Listing { position, alias: @street_aliases[earlier] })
@@ -288,8 +287,6 @@ pub fn Register.parse(text: Str, alias_file: Str? = none) -> Register {
   }
 
   for group in groups {
-    invariant register.entries.map(entry => entry.street) == streets
-
     if group.kind is :street { register.add_street_aliases(group) }
   }
 

@@ -24,6 +24,7 @@ proof fn letters_of_parts(name: [u8], at: Int) {
   }
 }
 
+// This is why a swap costs nothing: both names have the two bytes.
 proof fn shared_bits_are_not_lost(a: u32, b: u32, shared_bits: u32) {
   claim bits_lost(shared_bits | a, shared_bits | b) <= bits_lost(a, b) by bits
 }
