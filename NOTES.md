@@ -1,18 +1,19 @@
 # Notes
 
 ## Open questions about the spec
-- **Is a country dropped if it ends a row's postcode, as "NL" ends "1012 NL"?** The owner only spared
-  streets, towns and regions, so it is, and the postcode then counts as missing. But by rule 13 it's
-  kept where dropping it would lose the row that the address spells out.
-- **Is a country dropped if it's part of a unit, but not its label, as "D" is in "Apt 4 D"?** We take
-  it that it isn't, by rule 9. Nor is a country with a word like "4B", by rule 12.
-- **Does "Apt 4 S, Australia" end in the region South Australia?** We take it that it doesn't, by
-  rule 11. A name only keeps its country if all of it comes after the last unit.
+- **Does a street need both numbers of a double number?** The ticket only says that the scores are
+  those of the first. We take it that it does, by rule 2: each has to be in one of the street's ranges
+  and on that range's side, though not in the same range. The numbers between them aren't checked. So
+  in the sample, "13-14 High St" matches, and "99-101 High St", which spans two postcodes, is
+  `no_such_number`, though "99" alone would match.
+- **Does "12-14 D Arcy Rd" still pay 25 for joining its letter to D'Arcy?** The letter can't be the
+  number's, but we take it that it does, since the scores are those of "12 D Arcy Rd". Otherwise
+  "12-14 B Ridge Rd" would be a clear match for Bridge Road.
 
 ## Rules that must always hold
 1. My house number is never changed to make a match.
 2. I'm never matched to, or offered, a street that doesn't have my number in its range and on its
-   side.
+   side. If my number is a double one, that goes for both of its numbers.
 3. Every address that I submit gets exactly one result.
 4. The server never guesses: if two streets are close, it asks me.
 5. My choice completes the address that I was asked about, with the candidate that I chose.
@@ -31,15 +32,20 @@
     it never competes with itself.
 15. A street, town or region alias only ever stands for the rows that it covers, and never gets me a
     street that lacks my number.
+16. My double number comes back whole, as I wrote it, in every match and candidate.
+17. Double numbers make no difference to an address whose house number isn't one.
 
 ## Other rules that a user would notice
-- A house number is up to 18 digits and perhaps a letter, and comes back as it was written, with any
-  leading zeros. "12-14", "12/3" and "12½" are `unclear_house_number`. So is a number that ends in I,
-  L or O, which may be a mistyped digit. "No.13", with no space, is `no_house_number`.
-- A second number before the street, as in "12 & 14 High St", is read as part of the street's name,
-  so the address is usually `no_such_street`.
+- A house number is up to 18 digits and perhaps a letter, or is a double number. It comes back as it
+  was written, with any leading zeros. "12/3" and "12½" are `unclear_house_number`. So is a number
+  that ends in I, L or O, which may be a mistyped digit. "No.13", with no space, is `no_house_number`.
+- A double number's hyphen is the keyboard's "-". Any other dash but the en dash, even one that looks
+  the same, is `unclear_house_number`.
+- A second number before the street, as in "12 & 14 High St" or "12 - 14 High St", is read as part of
+  the street's name, so the address is usually `no_such_street`.
 - A lone letter after the number ("12 B High St") is tried as part of the number and as part of the
-  street. N, S, E and W are never the number's, and nor is a letter that follows a unit.
+  street. N, S, E and W are never the number's, and nor is a letter that follows a unit or a double
+  number. So the street begins at the "B" of "12-14 B, High St".
 - Anything without digits before the number's comma ("Rose Cottage, 12 …") comes back in `extra`,
   after any units, and isn't checked.
 - "#12" is never a house number. It's a unit, unless it's part of a row's place. Any other word that
@@ -116,6 +122,13 @@
   So "3 Oak Lane, Dublin #4" keeps its unit, and isn't in Dublin 4.
 - The "#7" of a copied "Highway #7" is the street's, for rule 13, and a unit, for rules 9 and 11. So
   the row is offered, with "#7" in `extra`.
+- A country that ends a row's postcode, as "NL" ends "1012 NL", is dropped, and the postcode then
+  counts as missing. But by rule 13 it's kept where dropping it would lose the row that the address
+  spells out.
+- A country isn't dropped if it's any part of a unit, as "D" is in "Apt 4 D", by rule 9. Nor is one
+  with a word like "4B", by rule 12.
+- A name only keeps its country if all of it comes after the last unit, by rule 11. So
+  "Apt 4 S, Australia" doesn't end in the region South Australia.
 - A copied row doesn't go ahead of others with its score. There are ten candidates at most, with ties
   in the register's order. So rule 13 has a gap: a row with no postcode is only counted in `omitted`
   if ten earlier streets of that name and town also have the number.
