@@ -33,9 +33,9 @@ pub data Parts {
   readings: List<Reading>,
 }
 
-// The readings may differ on whether the number has a letter, but not on its value.
+// The readings may differ on whether the number has a letter, but not on its digits.
 pub spec fn Parts.is_one_house(self) -> Bool {
-  every reading in @readings { reading.number.value == @readings[0].number.value }
+  every reading in @readings { reading.number.is_same_house(@readings[0].number) }
 }
 
 pub type Unreadable = too_long | no_house_number | unclear_house_number
@@ -105,7 +105,7 @@ pub fn split(text: Str, known: Places) -> Parts fails Unreadable {
   // In "13 Apt 4 B", the letter is beside the number only because the unit has been removed.
   if lettered_number(tokens) is some(lettered) and not are_apart(tokens[0], tokens[1], all) {
     prove is_read_from(text, lettered, extra)
-    proof house_numbers.letter_keeps_value(number, lettered)
+    proof house_numbers.letter_keeps_house(number, lettered)
     prove appears_at(lettered.written.bytes, tokens[0].without_stop(), 0)
     prove appears_at(lettered.written.bytes, tokens[1].without_stop(), number.written.size + 1)
     readings.append(readings_of(lettered, tokens[2..], all, known))

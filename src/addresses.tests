@@ -112,7 +112,7 @@ test "no other number stands in for a missing house number" {
 
 test "a house number that could be read in two ways is refused" {
   expect parts_of(
-    "{each("12-14", "12/3", "12.5", "12½", "1O", "5th")} High St"
+    "{each("14-12", "12/3", "12.5", "12½", "1O", "5th")} High St"
   ) fails :unclear_house_number
 }
 

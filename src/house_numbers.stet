@@ -2,27 +2,42 @@
 
 // Only `read` makes one, and nothing can change it afterward.
 pub type HouseNumber {
-  pub readonly written: Text,  // as the customer wrote it, such as "12b"
-  pub readonly value: Int,     // what its digits say
+  pub readonly written: Text,  // as the customer wrote it, such as "12b" or "13-15"
+  pub readonly first: Int,     // what its first digits say
+  pub readonly second: Int?,   // what follows the dash, if it's a double number
 }
-  claim @written.bytes[..@written.bytes.skip(0, digits)].parse_digits(10) == @value
+  claim @written.bytes[..@written.bytes.skip(0, digits)].parse_digits(10) == @first
 
 const max_digits = 18  // as many as always fit in an Int
 const digits = ascii_set("0123456789")
 
-// Reads digits and at most one letter after them, as in "12", "12b" or "12 B".
+// Reads digits and at most one letter after them, as in "12", "12b" or "12 B", or else a double
+// number, as in "13-15".
 pub fn HouseNumber.read(word: Str) -> HouseNumber? {
   claim if result is some(number) { number.written == word }
 
   digit_count = word.bytes.skip(0, digits)
-  if digit_count > max_digits or not is_suffix(word.bytes[digit_count..]) { return none }
-  HouseNumber { written: word, value: try word.bytes[..digit_count].parse_digits(10) }
+  first = try read_digits(word.bytes[..digit_count])
+  rest = word.bytes[digit_count..]
+  if is_suffix(rest) { return HouseNumber { written: word, first, second: none } }
+  after_dash = try (rest.strip_prefix("-") else rest.strip_prefix("–"))
+  second = try read_digits(after_dash)
+  if second > first { HouseNumber { written: word, first, second } } else { none }
+}
+
+fn read_digits(text: [u8]) -> Int? {
+  if text.size > max_digits { none } else { text.parse_digits(10) }
+}
+
+// Whether these are checked against the same ranges.
+pub spec fn HouseNumber.is_same_house(self, other: HouseNumber) -> Bool {
+  @first == other.first and @second == other.second
 }
 
 // "12 B" is checked against the same ranges as "12".
-pub proof fn letter_keeps_value(plain: HouseNumber, lettered: HouseNumber) {
+pub proof fn letter_keeps_house(plain: HouseNumber, lettered: HouseNumber) {
   require lettered.written.starts_with(plain.written + " ")
-  claim lettered.value == plain.value
+  claim lettered.is_same_house(plain)
 }
 
 // I, L and O are left out because they may be mistyped digits: is "1O" house 1, or house 10?

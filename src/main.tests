@@ -145,7 +145,7 @@ test "an address that doesn't match is told why, under its own id" with scenario
       ("1 Nowhere Road", "no_such_street"),
       ("743 Evergreen Terrace", "no_such_number"),
       ("High St", "no_house_number"),
-      ("12-14 High St", "unclear_house_number"),
+      ("14-12 High St", "unclear_house_number"),
       ("13 High St".pad_end(301)[..], "too_long"),
     ] {
       expect send("a", named("id", text))
@@ -480,6 +480,33 @@ test "a chosen or ambiguous result keeps the alias that its question showed" wit
       == `{"type":"result","ticket":0,"id":"ann","status":"matched","reason":"chosen","address":`
         + "{address}}\n"
     _ = send("a", named("bo", text))
+    expect send("a", `{"type":"skip","ticket":1}` + "\n")
+      == `{"type":"result","ticket":1,"id":"bo","status":"ambiguous","reason":"skipped",` + listed
+  })
+}
+
+test "a double number comes back whole in a match, with its own dash" with scenarios {
+  number = each("13-15", "13–15")
+  with_server(() => {
+    expect result_for("{number} High St, Springfield 62704")
+      == "matched|clear|{number}|High Street|Springfield|IL|62704|100"
+  })
+}
+
+test "a double number comes back whole in a question, and in its result" with scenarios {
+  [avenue, court] = ["Avenue", "Court"].map(kind => {
+    "\{\"number\":\"12-14\",\"street\":\"Maple {kind}\","
+      + `"town":"Springfield","region":"IL","postcode":"62704","score":85}`
+  }) else panic("there are two")
+
+  listed = "\"candidates\":[{avenue},{court}],\"omitted\":0}\n"
+  with_server(["--aliases", "aliases.csv"], aliases: sample_aliases, () => {
+    expect send("a", named("ann", "12-14 Maple, Springfield"))
+      == `{"type":"question","ticket":0,"id":"ann",` + listed
+    expect send("a", choose(0, 1))
+      == `{"type":"result","ticket":0,"id":"ann","status":"matched","reason":"chosen","address":`
+        + "{court}}\n"
+    _ = send("a", named("bo", "12-14 Maple, Springfield"))
     expect send("a", `{"type":"skip","ticket":1}` + "\n")
       == `{"type":"result","ticket":1,"id":"bo","status":"ambiguous","reason":"skipped",` + listed
   })

@@ -23,7 +23,7 @@ data Scored {
   is_doubtful: Bool,  // It can be offered, but can't be a clear match.
 }
 
-fn Scored.fits(self) -> Bool { @street.has(@number.value) }
+fn Scored.fits(self) -> Bool { @street.has(@number) }
 
 // Among names with equal scores, the street's own comes first, and then the file's earliest.
 fn Scored.is_beaten_by(self, score: Int, alias: Frozen<StreetAlias>?) -> Bool {
@@ -38,11 +38,16 @@ pub type Candidate {
   pub readonly alias: Frozen<StreetAlias>?,
   pub readonly score: Int,
 }
-  // The house number is inside one of the street's ranges, and on that range's side.
-  claim any range in @street.ranges {
-    range.first <= @number.value <= range.last
-      and range.side != if @number.value % 2 == 0 { :odd } else { :even }
+  // The street has the house number, and both numbers of a double one.
+  claim is_on_street(@number.first, @street)
+  claim if @number.second is some(second) { is_on_street(second, @street) }
+
+// The house is inside one of the street's ranges, and on that range's side.
+spec fn is_on_street(house: Int, street: Street) -> Bool {
+  any range in street.ranges {
+    range.first <= house <= range.last and range.side != if house % 2 == 0 { :odd } else { :even }
   }
+}
 
 // The best candidates, best first, and how many more there were.
 pub data Contest { candidates: List<Candidate>, omitted: Int }
@@ -205,7 +210,7 @@ fn match_parts(register: Register, parts: Parts) -> Verdict {
       every points: Int {
         if earns(register, reading, listing, points) {
           street = register.entries[listing.position].street
-          respects(result, street, street.has(reading.number.value), points)
+          respects(result, street, street.has(reading.number), points)
         }
       }
     }

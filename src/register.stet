@@ -3,7 +3,7 @@ import csv
 import ./addresses
 import ./aliases { Group, Scope }
 import ./countries { Countries }
-import ./house_numbers { Range, Side }
+import ./house_numbers { HouseNumber, Range, Side }
 import ./names { Name, StreetName }
 import ./places { Places, RowNames }
 import ./scoring { Place }
@@ -13,7 +13,12 @@ import ./words
 // The part of a street that has one postcode.
 pub data Street { name: Text, town: Text, region: Text, postcode: Text, ranges: List<Range> }
 
-pub fn Street.has(self, number: Int) -> Bool { @ranges.any(range => range.has(number)) }
+// A street needs both numbers of a double number, though they may be in different ranges.
+pub fn Street.has(self, number: HouseNumber) -> Bool {
+  @has_house(number.first) and (number.second is not some(second) or @has_house(second))
+}
+
+fn Street.has_house(self, house: Int) -> Bool { @ranges.any(range => range.has(house)) }
 
 // A street, along with the forms of it that are compared with addresses.
 pub data Entry { street: Frozen<Street>, name: StreetName, place: Place }

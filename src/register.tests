@@ -3,7 +3,7 @@ const header = "street,town,postcode,first,last,side\n"
 test "rows for the same street and postcode are joined, and a gap between them stays a gap" {
   register = Register.parse("{header}Oak Lane,Ely,CB7,1,5,odd\n Oak Lane , Ely,CB7,11,12,both\n")
   expect register.entries.size == 1
-  expect List.filled_by(20, i => i).filter(n => register.entries[0].street.has(n))
+  expect List.filled_by(20, i => i).filter(n => register.entries[0].street.has_house(n))
     == [1, 3, 5, 11, 12]
 }
 
