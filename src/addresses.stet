@@ -25,7 +25,9 @@ pub type LooseLetter = in_number(Text) | in_street(Text)
 pub fn Reading.loose_letter(self) -> LooseLetter? {
   if @number.written.cut(' ') is (_, some(letter)) { return :in_number(letter.lower_ascii()) }
   first = try @street.first()
-  if with_letter(@number.written, first) is none { none } else { :in_street(first) }
+
+  // A double number takes no letter, but streets are scored as they are for its first number.
+  if with_letter(@number.without_second(), first) is none { none } else { :in_street(first) }
 }
 
 pub data Parts {

@@ -91,3 +91,28 @@ test "a postcode, a unit and two numbers with spaces aren't double numbers" {
 test "a flat and a house that are joined by a dash are read as a double number" {
   expect answer("4-13 High St, Springfield") == "4-13 High Street 62704 (95)"
 }
+
+test "a lone letter after a double number is only ever the street's" {
+  expect answer("13-15 B High St, Springfield") == "no_such_street"
+  rows = ["Mall Road,Ely,,CB7,1,20,both", "B Mall Road,Ely,,CB7,1,20,both"]
+  expect answer("12 B Mall Rd, Ely", rows)
+    == "ask: 12 B Mall Road CB7 (95); 12 B Mall Road CB7 (95)"
+  expect answer("12-14 B Mall Rd, Ely", rows) == "12-14 B Mall Road CB7 (95)"
+  expect answer("12-14 B Mall Rd, Ely", rows[..1]) == "no_such_street"
+}
+
+test "the street has begun at that letter, so a flat's number may follow its comma" {
+  expect answer("12-14 B, 4C, Ely", ["B,Ely,,CB7,1,20,both"]) == "12-14 B CB7 (95) [4C]"
+}
+
+test "joining that letter to a name costs what it does after the first number alone" {
+  rows = [
+    "Bridge Road,Ely,,CB7,1,20,both",
+    "D'Arcy Road,Ely,,CB7,1,20,both",
+    "O'Neil Road,Ely,,CB7,1,20,both",
+  ]
+  number = each("12", "12-14", "012–14")
+  expect answer("{number} B Ridge Rd, Ely CB7", rows) == "ask: {number} Bridge Road CB7 (75)"
+  expect answer("{number} D Arcy Rd, Ely CB7", rows) == "ask: {number} D'Arcy Road CB7 (75)"
+  expect answer("{number} O Neil Rd, Ely CB7", rows) == "{number} O'Neil Road CB7 (100)"
+}

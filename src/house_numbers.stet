@@ -29,6 +29,11 @@ fn read_digits(text: [u8]) -> Int? {
   if text.size > max_digits { none } else { text.parse_digits(10) }
 }
 
+// As it was written, less any dash and second number.
+pub fn HouseNumber.without_second(self) -> Str {
+  if @second is none { @written } else { @written[..@written.bytes.skip(0, digits)] }
+}
+
 // Whether these are checked against the same ranges.
 pub spec fn HouseNumber.is_same_house(self, other: HouseNumber) -> Bool {
   @first == other.first and @second == other.second
