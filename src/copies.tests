@@ -55,8 +55,10 @@ fn expect_copies_are_found(rows: [Row], aliases: Str? = none) {
   register = register_of(rows, aliases)
   for row in rows {
     parts = [row.street, row.town, row.region, row.postcode].filter(part => not part.is_empty())
-    text = "3 {parts.join(", ")}"
-    expect (text, offered(judge(register, text)).any(it => row.is_that_of(it))) == (text, true)
+    for number in ["3", "3-5"] {
+      text = "{number} {parts.join(", ")}"
+      expect (text, offered(judge(register, text)).any(it => row.is_that_of(it))) == (text, true)
+    }
   }
 }
 

@@ -955,3 +955,72 @@ test "a street is scored as if the register had a row for each combination of it
     expect (text, scores(with_aliases, text)) == (text, (extra, best))
   }
 }
+
+// Like `scores`, but a lone letter is never the number's. The number has to come back as written.
+fn scores_for(register: Register, place: Str, number: Str) -> (Text, Map<Cells, Int>) {
+  var parts = addresses.split(place.replace("@", number), register.places) catch why {
+    return ("{why}", Map())
+  }
+
+  parts.readings.retain(reading => reading.number.written == number)
+  (parts.extra, Map.of(score_streets(register, parts), it => (it.street.cells(), it.score)))
+}
+
+// The number goes at the "@".
+const places_for_numbers: List<Text> = [
+  "@", "@.", "@,", "No. @", "Rose Court, @", "Garden Flat, @", "Apt 2-4 @", "Flat, 4, @", "@#4",
+  "@ Apt 4", "Apt @", "Flat, @,",
+]
+
+test "streets get the same scores for a double number as for its first number" (seed: u64) {
+  var rng = random.new(seed)
+
+  // These are kept apart, since a letter that can't be the number's may change what's a unit.
+  with_units: List<Text> = ["Camp", "Flat", "Apt", "4", "6W", "#4", "N", "5-7", "St", "Road"]
+  with_letters: List<Text> = ["B", "B.", "D", "O", "N", "Ridge", "Bridge", "Arcy", "Darcy", "Road"]
+  for pool in [with_units, with_letters] {
+    var names = List<Text>(), rows = List<Cells>()
+    for _ in 0..8 {
+      var all = List<Text>()
+      for _ in 0..rng.between(1, 3) { all.push(pool[rng.below(pool.size)]) }
+      names.push(all.join(" "))
+    }
+
+    for name in names { rows.push([name, names[rng.below(names.size)], "", "CB7"]) }
+    register = Register.parse(file_of(rows))
+    for start in places_for_numbers {
+      row = rows[rng.below(rows.size)]
+      stray = if rng.chance(0.4) { pool[rng.below(pool.size)] } else { "" }
+      place = "{start} {stray} {row[0]}{if rng.chance(0.7) { "," } else { "" }} {row[1]}"
+      (extra, expected) = scores_for(register, place, "13")
+      for double in ["13-15", "13–015"] {
+        expect (place, scores_for(register, place, double))
+          == (place, (extra.replace("13", double), expected))
+      }
+    }
+  }
+}
+
+test "what's offered for a double number has it whole, and has both numbers in the file" (
+  first: SmallNumber,
+  step: u8,
+  has_en_dash: Bool,
+  has_zeros: Bool,
+) {
+  register = sample_register()
+  second = first + 1 + step
+  number = [first, second]
+    .map(it => it.zero_pad(if has_zeros { 18 } else { 1 }))
+    .join(if has_en_dash { "–" } else { "-" })
+  for entry in register.entries {
+    street = entry.street
+    offered = judge(register, "{number} {street.name}, {street.town}").candidates()
+    expect offered.all(
+      it => it.number.written == number
+        and is_listed(first, it.street)
+        and is_listed(second, it.street)
+    )
+    expect offered.any(it => it.street == street)
+      == (is_listed(first, street) and is_listed(second, street))
+  }
+}

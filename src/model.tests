@@ -184,7 +184,18 @@ fn combinations(listed: Location, aliases: [Alias]) -> List<Renamed> {
 
 data Offer { address: Text, score: Int, has_number: Bool }
 
-fn expected(number: Int, given: Location, drops_flat: Bool, rows: [Row], aliases: [Alias]) -> Text {
+// A house number, or the two numbers of a double one.
+data Number { houses: List<Int>, dash: Text }
+
+fn Number.written(self) -> Text { @houses.map(house => "{house}").join(@dash) }
+
+fn expected(
+  number: Number,
+  given: Location,
+  drops_flat: Bool,
+  rows: [Row],
+  aliases: [Alias],
+) -> Text {
   every_name = rows.flat_map(row => combinations(row.location, aliases))
   real_towns = Set.of(every_name.flat_map(it => it.location.towns().map(town => letters(town))))
   var streets = List<Offer>()
@@ -199,12 +210,14 @@ fn expected(number: Int, given: Location, drops_flat: Bool, rows: [Row], aliases
     }
 
     if points < 60 { continue }
-    has_number = rows.any(
-      other => other.location.written() == row.location.written()
-        and other.first <= number <= other.last
-        and other.side != if number % 2 == 0 { "odd" } else { "even" }
+    has_number = number.houses.all(
+      house => rows.any(
+        other => other.location.written() == row.location.written()
+          and other.first <= house <= other.last
+          and other.side != if house % 2 == 0 { "odd" } else { "even" }
+      )
     )
-    address = "{number} {row.location.written()} [{alias else ""}]"
+    address = "{number.written()} {row.location.written()} [{alias else ""}]"
     if points >= 60 {
       streets.push_unique(Offer { address, score: points, has_number })
     }
@@ -298,6 +311,12 @@ fn random_row(edit rng: random.Rng, names: [Text], earlier: [Row]) -> Row {
   Row { location: repeated else location, first, last: first + 2 * rng.below(4), side }
 }
 
+fn random_number(edit rng: random.Rng) -> Number {
+  var houses: List<Int> = [rng.between(1, 8)]
+  if rng.chance(0.3) { houses.push(houses[0] + rng.between(1, 4)) }
+  Number { houses, dash: pick(edit rng, ["-", "–"]) }
+}
+
 // An alias that covers this row, and perhaps others.
 fn random_alias(edit rng: random.Rng, names: [Text], row: Location) -> Alias {
   name: OtherName = match rng.below(3) {
@@ -368,15 +387,16 @@ fn compare_on_one_register(seed: u64, row_count: Int, name_count: Size, alias_co
       given.region = pick(edit rng, ["Mass", "Mas", "Amss", "Mt Ida", "Mont Ida"])
     }
 
-    number = rng.between(1, 8)
+    number = random_number(edit rng)
     unit = pick(edit rng, units)
-    text = "{number} {given.street.written()}{unit}, {given.town} {given.region} {given.postcode}"
+    start = "{number.written()} {given.street.written()}"
+    text = "{start}{unit}, {given.town} {given.region} {given.postcode}"
     expect (text, matching.judge(register, text).written())
       == (text, expected(number, given, drops_flat: false, rows, aliases))
 
     // This "4B" isn't a unit, since no comma is next. It's taken for part of the postcode.
     given.postcode = "02186-4B"
-    stray = "{number} {given.street.written()}, 02186 4B - {given.town} {given.region}"
+    stray = "{start}, 02186 4B - {given.town} {given.region}"
     expect (stray, matching.judge(register, stray).written())
       == (stray, expected(number, given, drops_flat: true, rows, aliases))
   }
