@@ -8,20 +8,45 @@ pub type HouseNumber {
 }
   claim @written.bytes[..@written.bytes.skip(0, digits)].parse_digits(10) == @first
 
+  // Whatever follows a dash is the second number, so it can't go unchecked.
+  claim match after_dash(@written.bytes) {
+    some(rest) => @second is some(second) and rest.parse_digits(10) == second and @first < second
+    none => @second is none
+  }
+
 const max_digits = 18  // as many as always fit in an Int
 const digits = ascii_set("0123456789")
+
+// What follows a hyphen or an en dash, if one comes straight after the word's first digits.
+spec fn after_dash(word: [u8]) -> [u8]? {
+  opaque
+
+  rest = word[word.skip(0, digits)..]
+  if rest.starts_with("-") { rest[1..] } else if rest.starts_with("–") { rest[3..] } else { none }
+}
+
+// Two numbers of 1 to 18 digits are joined by one dash, and the second is the greater.
+spec fn is_double(word: [u8]) -> Bool {
+  left = word[..word.skip(0, digits)]
+  after_dash(word) is some(right)
+    and 1 <= left.size <= 18
+    and 1 <= right.size <= 18
+    and left.parse_digits(10) is some(first)
+    and right.parse_digits(10) is some(second)
+    and first < second
+}
 
 // Reads digits and at most one letter after them, as in "12", "12b" or "12 B", or else a double
 // number, as in "13-15".
 pub fn HouseNumber.read(word: Str) -> HouseNumber? {
   claim if result is some(number) { number.written == word }
+  claim (result?.second is not none) == is_double(word.bytes)
 
   digit_count = word.bytes.skip(0, digits)
   first = try read_digits(word.bytes[..digit_count])
   rest = word.bytes[digit_count..]
   if is_suffix(rest) { return HouseNumber { written: word, first, second: none } }
-  after_dash = try (rest.strip_prefix("-") else rest.strip_prefix("–"))
-  second = try read_digits(after_dash)
+  second = try read_digits(try (rest.strip_prefix("-") else rest.strip_prefix("–")))
   if second > first { HouseNumber { written: word, first, second } } else { none }
 }
 
