@@ -113,6 +113,14 @@ def the_largest_questions():
     assert reasons(run("largest questions", texts, id_size=200)) == {"input_ended": MAX_OPEN_QUESTIONS}
 
 
+def the_largest_questions_with_double_numbers():
+    number = "0" * 17 + "1–" + "0" * 17 + "3"
+    texts = ["x" * 251 + f", {number} Mill Ln"] * MAX_OPEN_QUESTIONS
+    results = run("largest questions with double numbers", texts, id_size=200)
+    assert reasons(results) == {"input_ended": MAX_OPEN_QUESTIONS}
+    assert all([it["number"] for it in result["candidates"]] == [number] * 10 for result in results)
+
+
 def the_most_addresses_in_a_line():
     assert reasons(run("empty", [""] * 45_000)) == {"no_house_number": 45_000}
 
@@ -157,6 +165,7 @@ with serving():
     misspelled_addresses()
     the_most_questions()
     the_largest_questions()
+    the_largest_questions_with_double_numbers()
     the_most_addresses_in_a_line()
     many_tools_at_once()
     the_slowest_addresses_hold_nobody_up("most words", "1 b" + " a" * 148)
