@@ -102,6 +102,24 @@ connection. A question lists up to ten candidates, best first, and `omitted` cou
 - A line may have 1 MiB, an id 200 bytes and an address 300. A connection may have 20,000 open
   questions.
 
+## Double numbers
+A double number, as in "13-15 High St", is two numbers joined by one hyphen or en dash ("–"), with no
+spaces. Each has 1 to 18 digits, and the second has the greater value. It may stand wherever a house
+number may, and `number` has all of it, with its own dash and any leading zeros.
+
+It costs no points: streets get the scores that they'd get for its first number, except that a lone
+letter after it is never part of it. A street has the number only if it has both, each in one of its
+ranges and on that range's side. The numbers between them aren't checked. So in the sample,
+"13-14 High St, Springfield" matches, while "742-745 Evergreen Ter" is `no_such_number`. So is
+"99-101 High St", since those two houses have different postcodes.
+
+"15-13", "13-13", "123-5", "13A-15", "13-15B", "13-", "13-15-17" and "13/15" are
+`unclear_house_number`. "13 - 15" and "13 & 15" aren't double numbers, and nor is a unit's label
+("Apt 2-4") or a postcode after the street ("62704-1234").
+
+One limit is that some customers write "4-13 High St" for flat 4 at house 13. The text can't settle
+that, so it's read as a double number, and may be a clear match with `number` "4-13".
+
 ## Units
 A unit is a unit word, perhaps with a full stop, then perhaps "#", "No" or "No.", and then a label,
 which has a digit, is one letter or is "PH". The words are Apartment, Apt, Flat, Floor, Room, Ste,
@@ -185,7 +203,9 @@ that's left. When a country is dropped, and when it's kept, is only tested.
 **The house number and `extra`.** It's proved that:
 - A match's or a candidate's house number is a whole word of the address, less any full stop, and
   perhaps with the next word as its letter. Every word ahead of it is in `extra`, or is "No".
-- The number is in one of its street's ranges, and on that range's side.
+- The number is in one of its street's ranges, and on that range's side. So are both numbers of a
+  double one.
+- A word that's read as the house number is a double number exactly when it has the form given above.
 - Each word of the address is in `extra`, the number or the reading that was scored, or is "No".
   Every match and candidate has the whole `extra` that was read.
 
@@ -195,7 +215,7 @@ tested that a clear match doesn't swallow the house number's letter or the stree
 Which words make a unit is only tested. So it's only tested that a unit's label and the house number
 aren't taken for each other, that a unit is kept whole and doesn't decide the street, and that `extra`
 has nothing added and keeps its order. So are folding case and accents, and that an address which has
-a house number isn't refused.
+a house number isn't refused. It's only tested that a double number gets its first number's scores.
 
 It's only tested that a row's place is read as the register spells it, and that a copied row is
 matched or offered. src/copies.tests tries those on random registers whose names look like units.
