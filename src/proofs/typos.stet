@@ -55,7 +55,11 @@ proof fn one_typo_loses_one(a: [u8], b: [u8], from_a: Int, from_b: Int) {
   rest_of_b = letters_of(b[from_b..])
   if from_a == 2 {
     prove letters_of(a[..2]) == bit_of(a[0]) | bit_of(a[1])
+
+    // After a swap, the other name begins with the same two letters, so neither is lost.
     prove letters_of(b[..2]) == bit_of(b[0]) | bit_of(b[1])
+
+    // So only the rest of the names can differ.
     shared_bits_are_not_lost(rest_of_a, rest_of_b, letters_of(a[..2]))
   } else if from_a == 1 {
     prove letters_of(a[..1]) == bit_of(a[0]) by { unfold letters_of(a[..1]) 2 }
