@@ -205,51 +205,60 @@ that's left. When a country is dropped, and when it's kept, is only tested.
   perhaps with the next word as its letter. Every word ahead of it is in `extra`, or is "No".
 - The number is in one of its street's ranges, and on that range's side. So are both numbers of a
   double one.
-- A word that's read as the house number is a double number exactly when it has the form given above.
-- Each word of the address is in `extra`, the number or the reading that was scored, or is "No".
-  Every match and candidate has the whole `extra` that was read.
+- A house number is taken as a double number exactly when it has the form given above.
+- Every word but "No" goes into the number or `extra`, or is read as part of the street, town, region
+  or postcode. Every match and candidate has all of that `extra`.
 
-A word that was scored doesn't come back, since the register's spelling takes its place. So it's only
-tested that a clear match doesn't swallow the house number's letter or the street's own number.
+That doesn't mean that every word comes back. The register's spelling replaces the street, town,
+region and postcode, so a word that's wrongly read as part of them is lost, as the "1204" of
+"13 High St, Springfield 62704, 1204" is.
 
-Which words make a unit is only tested. So it's only tested that a unit's label and the house number
-aren't taken for each other, that a unit is kept whole and doesn't decide the street, and that `extra`
-has nothing added and keeps its order. So are folding case and accents, and that an address which has
-a house number isn't refused. It's only tested that a double number gets its first number's scores.
+These are only tested:
+- That a clear match doesn't swallow the house number's letter or the street's own number.
+- That an address with a house number isn't refused, and that one like "13A-15" or "13/15" is.
+- Which words make a unit. So it's only tested that a unit's label and the house number aren't taken
+  for each other, and that a unit is kept whole and doesn't decide the street.
+- That `extra` has nothing added, and keeps its order.
 
-It's only tested that a row's place is read as the register spells it, and that a copied row is
-matched or offered. src/copies.tests tries those on random registers whose names look like units.
-
-**The match.** These are proved of every street in the register, since the search is proved to miss
-none that would get a score, under its own name or a street alias:
+**The match.** It's proved that the search misses no street that would get a score, under its own name
+or a street alias, and that:
 - A match or a candidate is a street of the register, with its best score for that address. A street
   counts once, however many aliases it has.
 - Its `alias`, if it has one, is the name that got that score, and covers that street. On equal scores
   the street's own name wins, and then the earliest alias.
-- There's a clear match exactly when a street has the score and the lead given above, and isn't in
-  doubt. Which matches are in doubt is only tested.
-- Otherwise, if any street scores 60 and has the number, there's a contest. It lists the best ten, or
-  all of them if there are fewer, best first and then in the register's order. `omitted` counts the
-  rest.
-- Otherwise it's `no_such_number` if some street scores 60, and `no_such_street` if none does.
+- There's a clear match exactly when a street meets the conditions under "Scores".
+- Otherwise, if any street scores at least 60 and has the number, the address needs a question. That
+  lists the best ten, or all of them if there are fewer, best first and then in the register's order.
+  `omitted` counts the rest.
+- Otherwise it's `no_such_number` if some street scores at least 60, and `no_such_street` if none does.
+- A register that loads has a street.
 
-Those proofs take the scores, and the register once it's loaded, as they are. A register that loads
-is proved to have a street. It's only tested that the files are read rightly, that an alias is given
-to every row that it covers, that a town or region alias stands for no other row, that typos are
-counted rightly and that scores follow the table. src/model.tests compares all that with a plain
-scoring of every row of random registers, under every combination of its names.
+So the choice among the scores is proved, but not that the right street gets the best score. What the
+choice rests on is only tested:
+- Which words are the street's name, its kind, the town and the postcode. That includes reading a
+  row's place as the register spells it, and matching or offering a copied row.
+- That case and accents are ignored, that typos are counted rightly, that scores follow the table, and
+  that a double number gets its first number's scores.
+- That a street which has the number is never taken to lack it. Only the reverse is proved.
+- Which matches are in doubt.
+- That the files are read rightly, that an alias is given to every row that it covers, and that a town
+  or region alias stands for no other row.
 
-**Results and questions.** It's proved that:
-- A connection's desk (src/desk.stet) never returns two results for an address. Unless the connection
-  breaks or its task is stopped, its questions are closed at the end, and then the desk has returned
-  one for each address that it was given.
-- The desk is given an address's own id and verdict, and the result says what the verdict said. A
-  contest is asked about if there's room, and is otherwise ambiguous with `too_many_questions`.
+src/model.tests compares the answers with a plain scoring of every row of random registers, under
+every combination of its names. src/copies.tests copies rows whose names look like units. REVIEWS.md
+has addresses that those tests miss, and that get the wrong street or none.
+
+**Results and questions.** Each connection has a desk (src/desk.stet), which keeps track of its
+addresses and open questions. It's proved that:
+- The desk never returns two results for an address. By the end it has returned one for each address
+  that it was given, unless the connection broke or the server cut it off.
+- An address's result has its own id, and says what matching found. One that needs a question gets it
+  if there's room, and is otherwise ambiguous with `too_many_questions`.
 - A valid answer to an open question is accepted, and finishes just that address, as the answer says.
   Any other is refused with the right reason, and changes nothing.
-- A question gets the whole answer timeout. None expires before its deadline, and once the desk says
-  that no more have expired, none is overdue. One that's given up leaves its address ambiguous.
-- The record that's built for a result or a question has the desk's ticket, id, address, candidates
+- A question gets the whole answer timeout, and the desk's check for overdue questions misses none.
+  One that's never answered leaves its address ambiguous.
+- The message that's built for a result or a question has the desk's ticket, id, address, candidates
   and `omitted`, and the right `status`.
 
 These are only tested:
