@@ -84,3 +84,104 @@ Neither file names these, and an owner could have wanted them:
 - **A common street name is slower than README.md's figures, even with its town and postcode.** With
   500,000 rows, "12 Main St, TOWN, IL POSTCODE" takes 3 ms if 10,000 towns have a Main Street. It takes
   50 ms if 20,000 towns, with aliases, each have four streets called Main.
+
+## 2027-01-07, a second review, of commit 9906741
+The code is the same as above, so those bugs stand, and the numbers go on from them. Tried on the
+built server:
+- Real towns, regions and numbered roads whose words run together or differ by a letter, dotted
+  regions, full stops after units, ʻokinas, invisible characters and text that Unicode expands.
+- Tools that read slowly and answer late, an 80-second batch with half a line behind it, 20,000 open
+  questions and then a name that 100,000 streets have, and the shortest and longest answer timeouts.
+- Registers with ragged rows, repeated columns or headers, and ones read through a link or a pipe.
+
+There was no panic and no repeated result. Registers have the same header as above, and aliases
+have `type,alias,street,town,region`.
+
+### Bugs, worst first
+**5. A tool that reads slowly and answers a question loses results that it's owed.**
+
+- Input: with the sample and the default timeout, send one batch of 1,000 addresses. Each is
+  "13 High St, Springfield", but ticket 500 is "12 Maple, Springfield". Keep the connection open, read
+  five lines a second, and send a `choose` on reading the question.
+- Right: 1,000 results, with `timed_out` for ticket 500. SPEC.md gives every address one, and README.md
+  says that the server sends those that it owes when it ends a connection. NOTES.md excuses a tool
+  that doesn't read for a minute, but this one never stops. If it doesn't answer, it gets them all.
+- Got: **667 results**, no `goodbye`, and "Connection reset by peer", in four runs out of four.
+- To see it in 7 seconds, follow the batch with a bad line, and read 100 lines a second. The count
+  depends on the sockets' buffers: 300 addresses lost none, and some larger batches lost none either.
+
+**6. A town and its region are run together into another town, for a clear match in another state.**
+
+    Main Street,Victor,IA,52347,1,200,both
+    Oak Street,Victoria,TX,77901,1,200,both
+
+- Input: "12 Oak St, Victor, IA".
+- Right: `no_such_street`, as "12 Oak St, Victor" gets. README.md says that a row's town and region
+  after the street's comma are "read as just that", and Victor has no Oak Street.
+- Got: `matched`, `clear`, for Oak Street, **Victoria, TX**, at 95. The other way round,
+  "12 Main St, Victoria" is clear for Victor, IA, at 95.
+
+**7. A region that the register has is corrected to another, for a clear match in another state.**
+
+    Main Street,Newton,Miss,39345,1,200,both
+    Oak Street,Boston,Mass,02110,1,200,both
+
+- Input: "12 Main St, Newton, Mass".
+- Right: `no_such_street`, as "12 Main St, Newton, Ohio" gets. "Mass" is the register's own name for
+  another region, and NOTES.md says that a region that's spelled differently counts as the wrong town.
+  Unlike in bug 2, the town is spelled as the row's is.
+- Got: `matched`, `clear`, for Main Street, Newton, **Miss**, at 85. It's the same if the register has
+  MS and MA, and the aliases are `region,Miss,,,MS` and `region,Mass,,,MA`.
+
+**8. One row in Azusa stops "USA" being dropped from addresses that end in "AZ, USA".**
+
+    Main Street,Phoenix,AZ,85003,1,200,both
+    Foothill Boulevard,Azusa,CA,91702,1,200,both
+
+- Input: "12 Main St, Phoenix, AZ, USA", with the alias `country,USA,,,`.
+- Right: a clear match in Phoenix at 95, which is the answer without the second row. README.md keeps
+  a country if the address ends in a town that includes it, and this one doesn't end in Azusa.
+- Got: **`no_such_street`**. And "12 Foothill Blvd, AZ, USA" is clear for Azusa, **CA**, at 95.
+
+**9. "N.Y." is the wrong region with a ZIP+4, or with no comma after the street.**
+
+    Main Street,Albany,NY,12207,1,200,both
+
+- Input: "12 Main St, Albany, N.Y. 12207-1234", and "12 Main St Albany, N.Y.".
+- Right: clear matches at 100 and 95, as both get with "NY". Punctuation costs nothing, and NOTES.md
+  says that "N.Y." is NY and that a postcode with an extra part counts as right.
+- Got: **a question** at 75, and **`no_such_street`**. With a row in Washington, DC, "Washingtn, D.C."
+  is `no_such_street` too, while "Washingtn, DC" is clear at 85.
+
+**10. A space or a hyphen beside a digit in a street's name hides the street.**
+
+    FM 1960,Humble,TX,77338,1,200,both
+    Highway 7A,Humble,TX,77338,1,200,both
+    Highway 7,Humble,TX,77338,1,200,both
+
+- Input: "12 FM1960, Humble, TX 77338", and "12 Highway 7-A, Humble, TX 77338".
+- Right: FM 1960 and Highway 7A are matched or at least offered. Punctuation costs nothing, and nor do
+  spaces inside a name, by NOTES.md. Its exception for abbreviations might cover "FM", but not "7-A",
+  or the sample's "1000 Route66, Springfield", which isn't found either.
+- Got: **`no_such_street`**, and a question with **only Highway 7**, at 75, and `omitted` 0.
+
+### For the owner to decide
+README.md or NOTES.md names these limits, or its rules allow them. They use the sample unless they
+name other streets.
+- **A full stop spoils a unit whose label is a letter.** "13 High St, Springfield, Apt B." is
+  `no_such_street`, though "Apt B", "Apt 4." and "Apt 4 B." are clear. With the postcode it's asked
+  about, and no candidate has the flat in `extra`.
+- **A unit that was left blank takes the postcode for its label.** "13 High St, Springfield, Apt, 62565"
+  is clear for 62704, with "Apt 62565" in `extra`, though that's Shelbyville's postcode.
+- **A letter may join or leave the house number.** "12 K Street, Leeds" is clear for house "12 K" in
+  Street Lane. "12 E High St, Leeds LS8" offers High Street as house "12", though "12 D" would be kept.
+- **An address with no street after its number is clear for a street named after its town.** With a
+  London Road in Bath, "13, London" and "High Street, 13, London" are both clear for it at 80.
+- **A typo isn't corrected if a short word is also split off or joined on.** "Mc Donald St" and
+  "McDonnald St" find McDonald Street, but "Mc Donnald St" doesn't. Nor does "Lacross" find La Crosse.
+
+Neither file names these, and an owner could have wanted them:
+- **Roman numerals, and some numbers in words, are corrected as typos.** "Henry VII Rd" is clear for
+  Henry VIII Road at 85, and "Sixty St" for Sixth Street. "40th St" doesn't find Fortieth Street.
+- **A ZIP+4 with no hyphen is the wrong postcode.** With Main Street in Ely, 89301,
+  "12 Main St, 893011234" is `no_such_street`, while "89301-1234" is clear.
