@@ -409,6 +409,56 @@ test "a shutdown in the middle of a batch still gives each address one result" w
   })
 }
 
+// A thousand addresses, of which ticket 500 needs a question.
+fn long_batch() -> Text {
+  batch(List.filled_by(1000, i => if i == 500 { contested } else { "13 High St, Springfield" }))
+}
+
+// Pauses after each message, and answers each question as it's read. Returns all the messages, and
+// fails if the connection is reset.
+fn read_slowly(socket: net.Conn, pause: Duration) -> List<Text> {
+  var messages = List<Text>(), unread = List<u8>()
+  loop {
+    while unread.find('\n') is some(end) {
+      messages.append(briefly(unread[..end].utf8_lossy()))
+      if messages.last()?.strip_prefix("question ")?.to_int() is some(ticket) {
+        socket.add(choose(ticket, 0))
+      }
+
+      unread.remove_range(0, end + 1)
+      _ = tasks.sleep(pause)
+    }
+
+    read = Net.read(socket, edit unread, 1024)
+    if read is :closed { return messages }
+    expect read is :ok(_)
+  }
+}
+
+fn tickets_of_results(messages: [Text]) -> List<Int> {
+  messages.filter_map(it => it.strip_prefix("result ")?.words().first()?.to_int()).sorted()
+}
+
+test "a tool that reads five lines a second and answers late gets every result" with scenarios {
+  with_server(() => {
+    socket = net.connect("127.0.0.1", 8090)
+    socket.add(long_batch())
+    messages = read_slowly(socket, 200ms)
+    expect tickets_of_results(messages) == List.filled_by(1000, i => i)
+    expect messages.last() == "goodbye idle"
+  })
+}
+
+test "an answer that follows a bad line costs no result, nor the goodbye" with scenarios {
+  with_server(() => {
+    socket = net.connect("127.0.0.1", 8090)
+    socket.add(long_batch() + "oops\n")
+    messages = read_slowly(socket, each(1s / 150, 200ms))
+    expect tickets_of_results(messages) == List.filled_by(1000, i => i)
+    expect messages.last_items(2) == ["result 500 ambiguous input_ended", "goodbye bad_message"]
+  })
+}
+
 test "the server doesn't start with a bad register" with scenarios {
   bad = "street,town,postcode,first,last,side\nElm Road,Ely,CB7,9,1,odd\n"
   scenarios.run(main, autostart: false, files: [("bad.csv", bad)], () => {
