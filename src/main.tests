@@ -459,6 +459,52 @@ test "an answer that follows a bad line costs no result, nor the goodbye" with s
   })
 }
 
+type BatchSize = Int where 1 <= it <= 700
+type Ending = stays_open | bad_line | long_line | half_a_line
+
+fn Ending.input(self) -> Text {
+  match self {
+    :stays_open => ""
+    :bad_line => "oops\n"
+    :long_line => "x".repeat((1 << 20) + 1)
+    :half_a_line => " "
+  }
+}
+
+// The simulated network holds about 300 results, which the slowest tool takes 9 minutes to read.
+test "however slowly a tool reads and answers, it gets each result and then a goodbye" (
+  size: BatchSize,
+  asked: List<u16>,
+  ending: Ending,
+  pause: u8,
+  first_pause: u8,
+) with scenarios {
+  set_time_limit(120s)
+  with_server(() => {
+    socket = net.connect("127.0.0.1", 8090)
+    texts =
+      List.filled_by(size, i => if asked.any(at => at % size == i) { contested } else { easy })
+    socket.add(batch(texts) + ending.input())
+    _ = tasks.sleep(200ms * Int(first_pause))
+    messages = read_slowly(socket, 7ms * Int(pause))
+    expect tickets_of_results(messages) == List.filled_by(size, i => i)
+    expect messages.last() is some(last) and last.starts_with("goodbye")
+  })
+}
+
+test "a tool may leave its results unread for ten minutes, and then answer" with scenarios {
+  size = each(1, 1000)
+  ending = each(Ending.all)
+  with_server(() => {
+    socket = net.connect("127.0.0.1", 8090)
+    socket.add(batch([contested] + List.filled(size - 1, easy)) + ending.input())
+    wait(10m - 1s)
+    messages = read_slowly(socket, 0s)
+    expect tickets_of_results(messages) == List.filled_by(size, i => i)
+    expect messages.last() is some(last) and last.starts_with("goodbye")
+  })
+}
+
 test "the server doesn't start with a bad register" with scenarios {
   bad = "street,town,postcode,first,last,side\nElm Road,Ely,CB7,9,1,odd\n"
   scenarios.run(main, autostart: false, files: [("bad.csv", bad)], () => {
