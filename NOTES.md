@@ -14,7 +14,8 @@
 1. My house number is never changed to make a match.
 2. I'm never matched to, or offered, a street that doesn't have my number in its range and on its
    side. If my number is a double one, that goes for both of its numbers.
-3. Every address that I submit gets exactly one result.
+3. Every address that I submit gets exactly one result. While I keep reading, within README.md's
+   limit, that holds however late I answer.
 4. The server never guesses: if two streets are close, it asks me.
 5. My choice completes the address that I was asked about, with the candidate that I chose.
 6. If I don't answer, the address is marked ambiguous.
@@ -90,8 +91,9 @@
   misspelled. It may be any row's, and may be just the country's name, as Georgia is.
 - Ids needn't be unique. Blank lines are ignored, and an unknown field makes a message bad.
 - A tool that stalls for a minute partway through a line is disconnected, even with questions open.
-- A tool that doesn't read for a minute, or for about 3 seconds of a shutdown, loses its connection
-  and the results that weren't sent.
+- A tool that's past README.md's limit for reading loses its connection, and the results that its
+  system hadn't taken. Until then, or until it closes, it counts toward a `full` server.
+- A shutdown doesn't wait for a tool whose `goodbye` was sent more than 2 seconds before.
 
 ### Readings that the owner has settled
 - Addresses are read as English-speaking countries write them, with the house number before the

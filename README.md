@@ -97,6 +97,11 @@ connection. A question lists up to ten candidates, best first, and `omitted` cou
   `{"type":"goodbye","reason":…}`. The reason is `bad_message` (with a `detail`), `line_too_long`,
   `idle` (after a minute with no input and no open question), `shutdown` or `full`. A line that's bad
   or too long submits nothing, and neither do the lines after it.
+- After its `goodbye`, the server ignores what you send, so a late answer costs you nothing. Close the
+  connection when you've read it.
+- You may read slowly. The server only gives up on you when it has seen no reading for ten minutes,
+  and so no sooner than ten minutes after its `goodbye`. It only sees your system take more of its
+  output, which may be in steps of 360 KB. In a shutdown, you have about 3 seconds.
 - Lines are handled in order, so an answer waits for the batches before it. That time doesn't count
   toward the answer timeout. Keep reading as you send, since the server reads only 4 MiB ahead.
 - A line may have 1 MiB, an id 200 bytes and an address 300. A connection may have 20,000 open

@@ -505,6 +505,47 @@ test "a tool may leave its results unread for ten minutes, and then answer" with
   })
 }
 
+test "a shutdown doesn't wait for a tool that has had its goodbye" with scenarios {
+  ending = each(Ending.all)
+  with_server(() => {
+    socket = net.connect("127.0.0.1", 8090)
+    socket.add(batch([easy]) + ending.input())
+    wait(2m)
+    since = checkpoint()
+    send_sigterm()
+    expect since.exit_codes() == [0]
+    expect checkpoint().at - since.at < 1000
+    expect read_to_end(socket).count(message => message.starts_with("goodbye")) == 1
+  })
+}
+
+test "a tool that's still connected after its goodbye holds up no other" with scenarios {
+  with_server(() => {
+    replies = simulate(only: [], () => tasks.map_index(3, i => {
+      _ = tasks.sleep(5s * i)
+      socket = net.connect("127.0.0.1", 8090)
+      socket.add(batch([contested, contested]) + "oops\n")
+      read_slowly(socket, 5s).last_items(3).join(", ")
+    }))
+
+    expect replies == List.filled(
+      3,
+      "result 0 ambiguous input_ended, result 1 ambiguous input_ended, goodbye bad_message",
+    )
+  })
+}
+
+test "the server doesn't wait forever for a tool to close" with scenarios {
+  with_server(() => {
+    socket = net.connect("127.0.0.1", 8090)
+    socket.add("oops\n")
+    wait(11m)
+    socket.add("\n")
+    wait(1s)
+    expect Net.peek(socket) is :broken
+  })
+}
+
 test "the server doesn't start with a bad register" with scenarios {
   bad = "street,town,postcode,first,last,side\nElm Road,Ely,CB7,9,1,odd\n"
   scenarios.run(main, autostart: false, files: [("bad.csv", bad)], () => {

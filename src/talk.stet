@@ -14,7 +14,12 @@ const max_unsent_size = 8 << 10  // A long batch's replies go out in pieces of a
 const shutdown_check_interval = 250ms
 const never_woken = tasks.Notify.new()
 
+// How long a tool may seem not to be reading. Its system takes our output in large steps, and tells
+// us nothing in between.
+const max_reading_time = 10m
+
 pub const options: listener.Options = listener.Options {
+  write_timeout: max_reading_time,
   shutdown_timeout: 4s,
   files_per_connection: 0,
   memory_per_connection: 16 << 20,
@@ -54,16 +59,52 @@ pub fn handle_connection(
     match e {
       EndReason(reason) => {
         if reason is not :aborted { session.finish(edit connection) }
-        fail reason
+        if reason is not :idle | :too_long | :full { fail reason }
+        return hang_up(edit connection, goodbye_for(reason))
       }
       BadMessage(bad) => {
         session.finish(edit connection)
-        return connection.send(protocol.goodbye_line("bad_message", bad.detail))
+        return hang_up(edit connection, protocol.goodbye_line("bad_message", bad.detail))
       }
     }
   }
 
   session.finish(edit connection)
+  hang_up(edit connection, goodbye: "")
+}
+
+// Sends the last of the output, and keeps the socket until the tool can't lose any of it. Input to
+// a closed socket resets the connection, and the system soon drops output that's left in one.
+fn hang_up(edit connection: listener.Connection, goodbye: Str) {
+  connection.send_while_reading(goodbye, max_unread_size)
+  Net.shutdown(connection.socket)
+  began = Clock.monotonic()
+  var undelivered = Net.unacked_bytes(connection.socket), last_read = began
+  while not listener.is_draining() {
+    quiet = Clock.monotonic() - last_read
+    if quiet >= max_reading_time { return }
+
+    // Most tools are done at once, so the first pauses are short.
+    pause = min(quiet + 1ms, shutdown_check_interval)
+    is_open = ignore_input(edit connection, pause)
+    left = Net.unacked_bytes(connection.socket)
+    if left < undelivered { last_read = Clock.monotonic() }
+    undelivered = left
+    if is_open { continue }
+    if left == 0 or Net.peek(connection.socket) is :broken { return }
+    if tasks.sleep(pause) is not :woke { break }
+  }
+
+  // In a shutdown, only a tool whose output has just ended gets the listener's own short wait.
+  if Clock.monotonic() - began > options.close_wait { Net.close(connection.socket) }
+}
+
+// Returns false if there will be no more input.
+fn ignore_input(edit connection: listener.Connection, timeout: Duration) -> Bool {
+  connection.skip(connection.buffered_size())
+  connection.mark_idle()  // so that a shutdown doesn't wait for it
+  _ = connection.wait_for_input_or(never_woken, timeout, () => false) catch _ { return false }
+  true
 }
 
 // However the input ends, no answer can come after that, so the open questions get their results.
@@ -175,13 +216,15 @@ fn Session.flush(edit self, edit connection: listener.Connection) {
 
 // The listener calls this whenever a connection ends, unless handle_connection returned normally.
 pub fn send_goodbye(socket: net.Conn, reason: EndReason) {
-  word = match reason {
-    :full => "full"
-    :idle => "idle"
-    :draining => "shutdown"
-    :too_long => "line_too_long"
-    :stopped(_) | :closed | :aborted => return
-  }
+  _ = Net.write(socket, goodbye_for(reason))
+}
 
-  _ = Net.write(socket, protocol.goodbye_line(word))
+fn goodbye_for(reason: EndReason) -> Text {
+  match reason {
+    :full => protocol.goodbye_line("full")
+    :idle => protocol.goodbye_line("idle")
+    :draining => protocol.goodbye_line("shutdown")
+    :too_long => protocol.goodbye_line("line_too_long")
+    :stopped(_) | :closed | :aborted => ""
+  }
 }
