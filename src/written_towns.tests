@@ -1,4 +1,5 @@
 // Addresses whose towns could be taken for others.
+import random
 import ./matching { Candidate, Verdict, judge }
 import ./register { Register }
 
@@ -43,4 +44,86 @@ test "a street's kind doesn't join the town across a comma" {
   text = each("13 High St Springfield, IL", "13 High St, Spring field, IL")
   expect judge(register, text) is :clear(it)
     and (it.street.name[..], it.street.postcode[..], it.score) == ("High Street", "62704", 95)
+}
+
+data Row { street: Text, town: Text, region: Text, postcode: Text }
+
+fn pick(edit rng: random.Rng, choices: [Text]) -> Text { choices[rng.below(choices.size)] }
+
+fn random_rows(edit rng: random.Rng, towns: [Text], regions: [Text]) -> List<Row> {
+  var rows = List<Row>()
+  for at in 0..rng.between(2, 6) {
+    rows.push(Row {
+      street: pick(edit rng, ["Main Street", "Oak Street"]),
+      town: pick(edit rng, towns),
+      region: pick(edit rng, regions),
+      postcode: if rng.chance(0.7) { "0610{at}" } else { "" },
+    })
+  }
+
+  rows
+}
+
+fn register_with(rows: [Row]) -> Register {
+  lines = rows.map(row => "{row.street},{row.town},{row.region},{row.postcode}")
+  register_of(lines.map(line => line[..]))
+}
+
+fn Register.expect_no_clear_match_outside(self, town: Str, text: Str) {
+  if judge(self, text) is :clear(it) { expect (text, it.street.town[..]) == (text, town) }
+}
+
+const longer_towns: List<Text> = [
+  "Hartford", "Hartford", "West Hartford", "St Hartford", "Grove Hartford", "New Hartford", "West",
+  "Grove", "New",
+]
+
+test "whatever ends my street, I get no clear match outside the town after its comma" (seed: u64) {
+  var rng = random.new(seed)
+  rows = random_rows(edit rng, longer_towns, ["", "CT"])
+  register = register_with(rows)
+  for row in rows {
+    for street in ["Main", "Main St", "Oak St"] {
+      for ending in ["", "W", "West", "Wset", "St", "Grove", "Grvoe", "New", "Nwe"] {
+        place =
+          "{row.town}, {pick(edit rng, ["", row.region])} {pick(edit rng, ["", row.postcode])}"
+        register.expect_no_clear_match_outside(row.town, "12 {street} {ending}, {place}")
+      }
+    }
+  }
+}
+
+// The towns in which the address is matched to Main Street or offered it, with their scores.
+fn Register.main_streets(self, text: Str) -> List<(Text, Int)> {
+  offered = match judge(self, text) {
+    :clear(only) => [only]
+    :contest(contest) => contest.candidates
+    else => []
+  }
+
+  offered.filter(it => it.street.name == "Main Street").map(it => (it.street.town, it.score))
+}
+
+test "before a comma, a wrong kind or direction costs 25, whatever the town" (seed: u64) {
+  var rng = random.new(seed)
+
+  // A town that's just "West" or "Grove" may itself come before the comma.
+  towns = longer_towns.filter(town => town is not "West" | "Grove")
+  row = Row { ..random_rows(edit rng, towns, ["", "CT"])[0], street: "Main Street" }
+  register = register_with([row])
+  for town in longer_towns + ["Ogdenville", "Hartfrod", "CT"] {
+    place = "{town} {pick(edit rng, ["", row.region])} {pick(edit rng, ["", row.postcode])}"
+    right = register.main_streets("12 Main St, {place}")
+    for (street, cost) in [
+      ("Main St W", 25),
+      ("Main St Northeast", 25),
+      ("Main Grove", 25),
+      ("Main Rd", 25),
+      ("Main Rd W", 50),
+    ] {
+      text = "12 {street}, {place}"
+      expected = right.map(((name, score)) => (name, score - cost)).filter(it => it.1 >= 60)
+      expect (text, register.main_streets(text)) == (text, expected)
+    }
+  }
 }
