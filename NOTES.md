@@ -35,6 +35,8 @@
     street that lacks my number.
 16. My double number comes back whole, as I wrote it, in every match and candidate.
 17. Double numbers make no difference to an address whose house number isn't one.
+18. If the town that I write after my street's comma is in the register, I never get a clear match in
+    a town of another name, except through an alias.
 
 ## Other rules that a user would notice
 - A house number is up to 18 digits and perhaps a letter, or is a double number. It comes back as it
@@ -62,6 +64,10 @@
 - A street ends at its first comma, unless it's copied from the register. A country's name, or a
   region that the register spells differently or leaves out, counts as the wrong town, unless the
   aliases have it.
+- A town that's only a kind or a direction may come before the first comma if the register has it and
+  no town follows, as in "12 Main St West, TX". A misspelled kind or direction doesn't cross a comma
+  either, unless a region of the register follows. No word joins a register's town that follows the
+  street's comma, so "12 Main St New, York" isn't in New York.
 - A town isn't spelled as its row is if one of its words has a space or a comma in it. So "N.Y." is
   NY, but "N. Y." isn't, and "Dublin 2, 4" isn't Dublin 24.
 - A postcode is never corrected as a typo. One with an extra part (62704-1234) counts as right, and

@@ -166,6 +166,9 @@ digits say. So "Kangaroo Flat, 3555", "100 Mile House" and "Cork, T12 XYAF" matc
 accents, punctuation and commas among them don't matter, and a unit may come before or after them.
 One limit is that such a place may stay unmatched if it's misspelled, or no comma ends the street.
 
+A street's kind or direction never joins the town across a comma, so "12 Main St W, Hartford" isn't in
+West Hartford. A whole town may come before the first comma, as in "13 High St Springfield, IL".
+
 A street whose own name has a comma or the form of a unit ("Highway #7") is offered if it's copied
 from the register, with a comma and such a place after it. It isn't a clear match then, and what
 looked like a unit is still in `extra`. A copied row with no postcode may tie with others, and be

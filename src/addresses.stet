@@ -14,6 +14,7 @@ pub data Reading {
   street: List<Text>,
   town: List<Text>,                 // with the region, if that's given
   listed_town: List<Text>? = none,  // the same letters, as the register parts them into words
+  town_fields: List<Int>,           // for each word of `town`, the commas since the street began
   postcode: List<Text>,
   has_number_after_street: Bool,  // The postcode's first word follows the street with no comma.
   is_verbatim: Bool = false,      // The street is as it was written, with any units left in.
@@ -150,7 +151,10 @@ fn verbatim_readings(
   }
 
   streets.map(((size, place)) => {
-    Reading { ..reading_of(number, words_of(tokens), size, size, place), is_verbatim: true }
+    Reading {
+      ..reading_of(number, words_of(tokens), fields_of(tokens), size, size, place),
+      is_verbatim: true,
+    }
   })
 }
 
@@ -476,13 +480,14 @@ fn readings_of(
   }
 
   field = rest_of_field(tokens)
-  before_comma = field.sum(token => words.of(token.text).size)
   all = words_of(tokens)
+  fields = fields_of(tokens)
+  before_comma = fields.count(commas => commas == 0)
   longest = longest_street(field, with_units)
   listed = known.read(pieces_of(tokens[field.size..]))
   ways: List<ListedPlace?> = if listed.is_empty() { [none] } else { listed.map(it => some(it)) }
   ways.flat_map(place => {
-    List.filled_by(longest, last => reading_of(number, all, last + 1, before_comma, place))
+    List.filled_by(longest, last => reading_of(number, all, fields, last + 1, before_comma, place))
   })
 }
 
@@ -492,6 +497,11 @@ fn words_of(tokens: [Token]) -> List<Text> {
   }
 
   tokens.flat_map(token => words.of(token.text))
+}
+
+// For each of the tokens' words, how many commas are between the first token and it.
+fn fields_of(tokens: [Token]) -> List<Int> {
+  tokens.flat_map(token => List.filled(words.of(token.text).size, token.field - tokens[0].field))
 }
 
 // How many words the street may have. In "High St Apt 4 W Ely", the letter can't be one of them.
@@ -508,6 +518,7 @@ fn longest_street(field: [Token], with_units: [Token]) -> Size {
 fn reading_of(
   number: HouseNumber,
   all: [Text],
+  fields: [Int],
   street_size: Size,
   before_comma: Int,
   place: ListedPlace?,
@@ -517,11 +528,17 @@ fn reading_of(
   place_start = if place is none { all.size } else { before_comma }
   postcode_start = place_start + (place?.town_size else 0)
   loose = all[street_size..place_start]
+  var town_fields = List<Int>()
+  for at in street_size..postcode_start {
+    if at >= place_start or not words.has_digit(all[at]) { town_fields.push(fields[at]) }
+  }
+
   Reading {
     number,
     street: all[..street_size],
     town: loose.filter(word => not words.has_digit(word)) + all[place_start..postcode_start],
     listed_town: if loose.is_empty() { place?.town } else { none },
+    town_fields,
     postcode: loose.filter(word => words.has_digit(word)) + all[postcode_start..],
     has_number_after_street: street_size < before_comma and words.has_digit(all[street_size]),
   }

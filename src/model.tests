@@ -87,12 +87,15 @@ fn kind_cost(given: Str, listed: Str) -> Int? {
   10 + try meant.map(kind => part_cost(kind, listed)).min()
 }
 
+// What the register and the aliases have. A place is a town, with or without its region.
+data RealNames { places: Set<Text>, regions: Set<Text> }
+
 type Found = right | typo | missing | wrong
 
-fn town_found(given: Str, listed: Location, real_towns: Set<Text>) -> Found {
+fn town_found(given: Str, listed: Location, real: RealNames) -> Found {
   if given.is_empty() { return :missing }
   if listed.towns().any(town => typos(given, town) == 0) { return :right }
-  is_real = real_towns.has(letters(given))
+  is_real = real.places.has(letters(given))
   if not is_real and listed.towns().any(town => typos(given, town) == 1) { :typo } else { :wrong }
 }
 
@@ -114,8 +117,8 @@ fn place_cost(town: Found, postcode: Found) -> Int? {
   })
 }
 
-fn score_as_written(given: Location, listed: Location, real_towns: Set<Text>) -> Int? {
-  town = town_found("{given.town} {given.region}".trim(), listed, real_towns)
+fn score_as_written(given: Location, listed: Location, real: RealNames) -> Int? {
+  town = town_found("{given.town} {given.region}".trim(), listed, real)
   100
     - (try name_cost(given.street.name, listed.street.name))
     - (try kind_cost(given.street.kind, listed.street.kind))
@@ -124,22 +127,38 @@ fn score_as_written(given: Location, listed: Location, real_towns: Set<Text>) ->
 }
 
 // The street's last words may instead begin the town, and the best reading counts.
-fn score(given: Location, listed: Location, real_towns: Set<Text>) -> Int? {
-  var readings: List<Location> = [given], shorter = copy given
-  if shorter.street.is_direction_last {
-    shorter.town = "{replace(edit shorter.street.direction, "")} {shorter.town}"
-    readings.push(shorter)
+fn score(given: Location, listed: Location, real: RealNames) -> Int? {
+  var readings: List<Location> = [given], shorter = copy given, moved = List<Text>()
+  for part in 0..3 {
+    word = match part {
+      0 if shorter.street.is_direction_last => replace(edit shorter.street.direction, "")
+      1 => replace(edit shorter.street.kind, "")
+      2 if given.street.name.cut(' ') is (first_word, some(second_word)) => {
+        shorter.street.name = first_word
+        copy second_word
+      }
+      else => ""
+    }
+
+    if word.is_empty() { continue }
+    moved.insert(0, word)
+    shorter.town = "{word} {shorter.town}"
+    if may_begin_town(moved, "{given.town} {given.region}", real) { readings.push(shorter) }
   }
 
-  shorter.town = "{replace(edit shorter.street.kind, "")} {shorter.town}"
-  readings.push(shorter)
-  if given.street.name.cut(' ') is (first_word, some(second_word)) {
-    shorter.street.name = first_word
-    shorter.town = "{second_word} {shorter.town}"
-    readings.push(shorter)
-  }
+  readings.filter_map(reading => score_as_written(reading, listed, real)).max()
+}
 
-  readings.filter_map(reading => score_as_written(reading, listed, real_towns)).max()
+// A street's kind or direction never joins the town across a comma. But other words may be a whole
+// town, with its region after the comma.
+fn may_begin_town(moved: [Text], after_comma: Str, real: RealNames) -> Bool {
+  if after_comma.is_blank() { return true }
+  last = moved[moved.size - 1]
+  if real.regions.has(letters(after_comma)) {
+    moved.any(word => not (kinds + directions).has(word))
+  } else {
+    not (kinds + misspelled_kinds + directions).has(last)
+  }
 }
 
 fn Location.written(self) -> Text { "{@street.written()}, {@town} {@region} {@postcode}" }
@@ -197,12 +216,16 @@ fn expected(
   aliases: [Alias],
 ) -> Text {
   every_name = rows.flat_map(row => combinations(row.location, aliases))
-  real_towns = Set.of(every_name.flat_map(it => it.location.towns().map(town => letters(town))))
+  real = RealNames {
+    places: Set.of(every_name.flat_map(it => it.location.towns().map(town => letters(town)))),
+    regions: Set.of(every_name.map(it => letters(it.location.region))),
+  }
+
   var streets = List<Offer>()
   for row in rows {
     var points = 0, alias: Text? = none
     for renamed in combinations(row.location, aliases) {
-      earned = (score(given, renamed.location, real_towns) else continue) - renamed.cost
+      earned = (score(given, renamed.location, real) else continue) - renamed.cost
       if earned > points {
         points = earned
         alias = renamed.alias

@@ -131,6 +131,13 @@ fn spellings_near(word: Str, known: Map<Text, Text>) -> List<Text> {
   near
 }
 
+// Whether the word is a kind or a direction, or else, if `may_be_misspelled`, is a typo from one.
+pub fn is_kind_or_direction(word: Str, may_be_misspelled: Bool) -> Bool {
+  if kinds.has(word) or directions.has(word) { return true }
+  may_be_misspelled
+    and not (spellings_near(word, kinds) + spellings_near(word, directions)).is_empty()
+}
+
 // The work grows with the cube of an address's words, and no real name has this many.
 const max_words_to_correct = 12
 

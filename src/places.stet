@@ -48,6 +48,9 @@ pub type Places {
   rows: List<Map<Int, Rows>> = [],                         // by the town's id, and the region's
   listed: Map<Text, Frozen<Synonyms>> = Map(),             // the register's own names
   key_sizes: List<Int> = [],
+  towns: Set<Text> = Set(),    // by their names' letters
+  regions: Set<Text> = Set(),  // by key
+  region_ids: Set<Int> = Set(),
   streets: Set<Text> = Set(),  // just those that have an `addresses.verbatim_key`
   most_letters: Int = 0,       // in any row's place
 }
@@ -82,6 +85,7 @@ pub fn Places.add_listed(edit self, text: Str) -> Frozen<Synonyms> {
 pub fn Places.add_row(edit self, row: RowNames, postcode: Str) {
   code = words.of(postcode).join("")
   no_region = @add_listed("")
+  @add_roles(row)
   for region in row.regions + [no_region] {
     for town in row.towns {
       @most_letters = max(@most_letters, town.most_letters + region.most_letters + code.size)
@@ -92,6 +96,25 @@ pub fn Places.add_row(edit self, row: RowNames, postcode: Str) {
       }
     }
   }
+}
+
+// Notes which names are towns and which are regions, the first time that a row has them.
+fn Places.add_roles(edit self, row: RowNames) {
+  for town in row.towns {
+    if not @rows[town.id].is_empty() { continue }
+    for spelling in town.spellings { @towns.add(spelling.name.letters) }
+  }
+
+  for region in row.regions {
+    if not @region_ids.add(region.id) { continue }
+    for spelling in region.spellings { @regions.extend([spelling.letters, spelling.name.letters]) }
+  }
+}
+
+pub fn Places.is_town(self, all: [Text]) -> Bool { @towns.has(Name.of(all).letters) }
+
+pub fn Places.is_region(self, all: [Text]) -> Bool {
+  @regions.has(all.join("")) or @regions.has(Name.of(all).letters)
 }
 
 // Each town and region of a row whose keys make up these letters.

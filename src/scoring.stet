@@ -3,6 +3,7 @@
 import ./addresses { LooseLetter, Reading }
 import ./names { Name, StreetName }
 import ./places { Places, RowNames, Spelling }
+import ./towns
 import ./typos
 import ./words
 
@@ -32,14 +33,21 @@ pub data Query {
   loose_letter: LooseLetter?,
   town: Name,
   corrected_towns: List<Name>,
-  town_letter_set: u32,  // of all those
-  is_town_known: Bool,   // The register has this town, so it's no misspelling of another.
+  town_letter_set: u32,     // of all those
+  is_town_known: Bool,      // The register has this town, so it's no misspelling of another.
+  whole_towns: List<Name>,  // If there are any, a row's town has to be within a typo of one.
   postcode: List<Text>,
   has_number_after_street: Bool,
 }
 
 // A word that looks like a misspelled "Street" or "First" may be right, so it's tried both ways.
 pub fn queries(reading: Reading, known: Places) -> List<Query> {
+  whole_towns: List<Name> = match towns.extent(reading, known) {
+    :anything => []
+    :just(all) => [Name.of(all)] + names.with_word_corrected(all).map(it => Name.of(it))
+    :nothing => return []
+  }
+
   town = Name.of(reading.listed_town else reading.town)
   corrected_towns = names.with_word_corrected(reading.town).map(all => Name.of(all))
   var town_letter_set = typos.letter_set(town.letters)
@@ -51,6 +59,7 @@ pub fn queries(reading: Reading, known: Places) -> List<Query> {
     corrected_towns,
     town_letter_set,
     is_town_known: known.has_town(town),
+    whole_towns,
     postcode: reading.postcode,
     has_number_after_street: reading.has_number_after_street,
   }
@@ -98,6 +107,8 @@ fn compare(given: Str, listed: Str) -> Agreement {
 
 fn compare_towns(query: Query, town: Name, town_and_region: Name) -> Agreement {
   if query.town.letters.is_empty() { return :missing }
+  is_whole = query.whole_towns.any(it => it.typos_from(town, 1) is not none)
+  if not is_whole and not query.whole_towns.is_empty() { return :different }
   alone = query.town.typos_from(town, 1)
   with_region = query.town.typos_from(town_and_region, 1)
   if alone == 0 or with_region == 0 { return :same }

@@ -46,6 +46,23 @@ test "a street's kind doesn't join the town across a comma" {
     and (it.street.name[..], it.street.postcode[..], it.score) == ("High Street", "62704", 95)
 }
 
+test "a whole town may come before the first comma, whatever it looks like" {
+  register = register_of([
+    "Broadway,Elk Grove,CA,95624",
+    "Main Street,West,TX,76691",
+    "Main Street,Plano,TX,75023",
+    "Main Street,Albany,New York,12207",
+    "Broadway,New York,New York,10001",
+  ])
+  expect register.answer("12 Broadway Elk Grove, CA") == "Broadway, Elk Grove (95)"
+  expect register.answer("12 Broadway Ekl Grove, CA") == "Broadway, Elk Grove (85)"
+  expect register.answer("12 Main St West, TX") == "Main Street, West (95)"
+  expect register.answer("12 Main St Plane, TX") == "Main Street, Plano (85)"
+  expect register.answer("12 Main St Albany, New York") == "Main Street, Albany (95)"
+  expect register.answer("12 Main St Albny, New York") == "Main Street, Albany (85)"
+  expect register.answer("12 Main St Oak Grove, TX 75023") == "ask: Main Street, Plano (75)"
+}
+
 data Row { street: Text, town: Text, region: Text, postcode: Text }
 
 fn pick(edit rng: random.Rng, choices: [Text]) -> Text { choices[rng.below(choices.size)] }
