@@ -63,6 +63,15 @@ test "a whole town may come before the first comma, whatever it looks like" {
   expect register.answer("12 Main St Oak Grove, TX 75023") == "ask: Main Street, Plano (75)"
 }
 
+test "a town and its region aren't run together into another town, or cut out of one" {
+  register = register_of(["Main Street,Victor,IA,52347", "Oak Street,Victoria,TX,77901"])
+  text = each("12 Oak St, Victor, IA", "12 Oak St, Victor IA", "12 Main St, Victoria")
+  expect register.answer(text) == "no_such_street"
+  expect register.answer("12 Oak St, Victor, IA 77901") == "ask: Oak Street, Victoria (75)"
+  expect register.answer("12 Main St, Victor, IA") == "Main Street, Victor (95)"
+  expect register.answer("12 Oak St, Victoria") == "Oak Street, Victoria (95)"
+}
+
 data Row { street: Text, town: Text, region: Text, postcode: Text }
 
 fn pick(edit rng: random.Rng, choices: [Text]) -> Text { choices[rng.below(choices.size)] }
