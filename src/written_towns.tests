@@ -153,3 +153,54 @@ test "before a comma, a wrong kind or direction costs 25, whatever the town" (se
     }
   }
 }
+
+// Run together, or cut somewhere else, these make each other. So do their abbreviations.
+const joinable_towns: List<Text> = [
+  "Victor", "Victoria", "Vic Toria", "Vic", "Victor Court", "Victor 4", "Victor Flat", "4 Victor",
+]
+
+const joinable_regions: List<Text> = ["", "IA", "Toria", "CT"]
+
+test "I get no clear match outside the register's town that I write, whatever follows it" (
+  seed: u64,
+) {
+  var rng = random.new(seed)
+  rows = random_rows(edit rng, joinable_towns, joinable_regions)
+  register = register_with(rows)
+  for row in rows {
+    for region in joinable_regions {
+      // Commas don't matter in a row's place, so these words may all be the town.
+      if rows.any(it => it.town == "{row.town} {region.replace("CT", "Court")}") { continue }
+      for street in ["Main St", "Oak St"] {
+        for postcode in ["", row.postcode[..], "99999", "06100-1234"] {
+          text = "12 {street}, {row.town}, {region} {postcode}"
+          register.expect_no_clear_match_outside(row.town, text)
+        }
+      }
+    }
+  }
+}
+
+test "a row's place scores in no other town, however it's parted from the street" (seed: u64) {
+  var rng = random.new(seed)
+  rows = random_rows(edit rng, joinable_towns[..5], joinable_regions)
+  register = register_with(rows)
+  for row in rows {
+    for region in ["", row.region[..]] {
+      // Without a comma, the same words may be another row's town.
+      same_words = rows.filter(it => {
+        [it.town, "{it.town} {it.region}"].has("{row.town} {region}".trim())
+      })
+
+      for start in ["12 Main St,", "12 Main St"] {
+        for gap in [", ", " ", "-"] {
+          text = "{start} {row.town}{gap}{region}"
+          found = register.main_streets(text).map(((town, _)) => copy town)
+          expect (text, found.filter(town => not same_words.any(it => it.town == town)))
+            == (text, [])
+          if row.street == "Main Street" { expect (text, found.has(row.town)) == (text, true) }
+        }
+      }
+    }
+  }
+}
