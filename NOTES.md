@@ -1,6 +1,9 @@
 # Notes
 
 ## Open questions about the spec
+- **Are two of the register's towns different if only a space tells them apart?** We take it that they
+  are, even in one region, since a wrong match costs more than a missed one. So if the register has
+  both, "New Castle" is the wrong town for a street in Newcastle. If it has one, the space is free.
 - **Does a street need both numbers of a double number?** The ticket only says that the scores are
   those of the first. We take it that it does, by rule 2: each has to be in one of the street's ranges
   and on that range's side, though not in the same range. The numbers between them aren't checked. So
@@ -68,6 +71,9 @@
   no town follows, as in "12 Main St West, TX". A misspelled kind or direction doesn't cross a comma
   either, unless a region of the register follows. No word joins a register's town that follows the
   street's comma, so "12 Main St New, York" isn't in New York.
+- A region follows a town if a comma does, or if the rest of the words are any region of the register
+  or the aliases. So with only Victor, NY, "Victor, IA" isn't Victoria, but "Victor IA" is. Words that
+  are a row's place count first, so "Milton, Keynes" is Milton Keynes even if there's a Milton.
 - A town isn't spelled as its row is if one of its words has a space or a comma in it. So "N.Y." is
   NY, but "N. Y." isn't, and "Dublin 2, 4" isn't Dublin 24.
 - A postcode is never corrected as a typo. One with an extra part (62704-1234) counts as right, and

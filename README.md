@@ -169,6 +169,9 @@ One limit is that such a place may stay unmatched if it's misspelled, or no comm
 A street's kind or direction never joins the town across a comma, so "12 Main St W, Hartford" isn't in
 West Hartford. A whole town may come before the first comma, as in "13 High St Springfield, IL".
 
+Words that are a row's town, or its town and region, are never cut or joined to make a different town
+and region. So "Victor, IA" isn't Victoria, if the register has Victor. Otherwise spaces cost nothing.
+
 A street whose own name has a comma or the form of a unit ("Highway #7") is offered if it's copied
 from the register, with a comma and such a place after it. It isn't a clear match then, and what
 looked like a unit is still in `extra`. A copied row with no postcode may tie with others, and be
@@ -191,8 +194,11 @@ A street starts with 100 points. Case, accents, punctuation and common abbreviat
 
 The candidates are the streets that score at least 60 and have the house number. The best is a clear
 match if it scores 80, leads the others by 10, isn't beaten by a street that lacks the number, and
-isn't in doubt. It's in doubt if it would drop a word like "4B", or is a street like "Highway #7"
-that was found by its unit. Otherwise the server asks.
+isn't in doubt. Otherwise the server asks. It's in doubt if:
+- It would drop a word like "4B", or is a street like "Highway #7" that was found by its unit.
+- It takes part of a register's town for a unit or a postcode, as "Dublin 4, D04" in Dublin would.
+- The same words are one row's town and another's town and region, as "Port Washington" may be, and
+  neither a comma nor the postcode says which.
 
 With 50,000 different street names, it matches about 10,000 misspelled addresses a second on one
 core. With 500,000, that's about 800, and the register takes about 500 MB, or 560 MB if each street

@@ -3,6 +3,7 @@
 import unicode
 import ./house_numbers { HouseNumber }
 import ./places { ListedPlace, Piece, Places }
+import ./towns
 import ./words
 
 part proofs/addresses
@@ -15,9 +16,11 @@ pub data Reading {
   town: List<Text>,                 // with the region, if that's given
   listed_town: List<Text>? = none,  // the same letters, as the register parts them into words
   town_fields: List<Int>,           // for each word of `town`, the commas since the street began
+  named_towns: List<Text>,          // the register's towns that `town` spells
   postcode: List<Text>,
   has_number_after_street: Bool,  // The postcode's first word follows the street with no comma.
   is_verbatim: Bool = false,      // The street is as it was written, with any units left in.
+  cuts_town: Bool = false,        // Some of a register's town was taken for a unit or a postcode.
 }
 
 // Where a reading puts a letter that could be the house number's or the street's, in lower case.
@@ -29,6 +32,12 @@ pub fn Reading.loose_letter(self) -> LooseLetter? {
 
   // A double number takes no letter, but streets are scored as they are for its first number.
   if with_letter(@number.without_second(), first) is none { none } else { :in_street(first) }
+}
+
+// The town's words before the street's comma, and those after it.
+pub fn Reading.town_around_comma(self) -> ([Text], [Text]) {
+  size = @town_fields.count(commas => commas == 0)
+  (@town[..size], @town[size..])
 }
 
 pub data Parts {
@@ -115,7 +124,7 @@ pub fn split(text: Str, known: Places) -> Parts fails Unreadable {
   }
 
   // These go last, so that they only count where they score more than the others.
-  readings.append(verbatim_readings(number, after_number, verbatim))
+  readings.append(verbatim_readings(number, after_number, verbatim, known))
   Parts { extra, readings }
 }
 
@@ -145,6 +154,7 @@ fn verbatim_readings(
   number: HouseNumber,
   tokens: [Token],
   streets: [(Size, ListedPlace)],
+  known: Places,
 ) -> List<Reading> {
   claim every reading in result {
     reading.number == number and every token in tokens { reading.has_words_of(token) }
@@ -152,7 +162,7 @@ fn verbatim_readings(
 
   streets.map(((size, place)) => {
     Reading {
-      ..reading_of(number, words_of(tokens), fields_of(tokens), size, size, place),
+      ..reading_of(number, words_of(tokens), fields_of(tokens), size, size, place, known),
       is_verbatim: true,
     }
   })
@@ -486,9 +496,23 @@ fn readings_of(
   longest = longest_street(field, with_units)
   listed = known.read(pieces_of(tokens[field.size..]))
   ways: List<ListedPlace?> = if listed.is_empty() { [none] } else { listed.map(it => some(it)) }
+  town = town_after_street(tokens[field.size..], with_units, known)
   ways.flat_map(place => {
-    List.filled_by(longest, last => reading_of(number, all, fields, last + 1, before_comma, place))
+    List.filled_by(longest, last => {
+      reading = reading_of(number, all, fields, last + 1, before_comma, place, known)
+      cuts_town = not reading.town_around_comma().1.starts_with(town)
+      Reading { ..reading, cuts_town }
+    })
   })
+}
+
+// The words of the longest of the register's towns that follows the street's comma, if any does.
+// They may look like a unit, but one with a "#" is a unit.
+fn town_after_street(rest: [Token], with_units: [Token], known: Places) -> List<Text> {
+  first = rest.first() else return []
+  field = with_units.filter(token => token.field == first.field and token.start >= first.start)
+  all = words_of(field[..field.find_where(token => token.text.has('#')) else field.size])
+  all[..known.mentions(all).last_where(it => it.is_exact)?.size else 0]
 }
 
 fn words_of(tokens: [Token]) -> List<Text> {
@@ -522,12 +546,14 @@ fn reading_of(
   street_size: Size,
   before_comma: Int,
   place: ListedPlace?,
+  known: Places,
 ) -> Reading {
   claim result.number == number and every word in all { result.has(word) }
 
   place_start = if place is none { all.size } else { before_comma }
   postcode_start = place_start + (place?.town_size else 0)
   loose = all[street_size..place_start]
+  town = loose.filter(word => not words.has_digit(word)) + all[place_start..postcode_start]
   var town_fields = List<Int>()
   for at in street_size..postcode_start {
     if at >= place_start or not words.has_digit(all[at]) { town_fields.push(fields[at]) }
@@ -536,7 +562,8 @@ fn reading_of(
   Reading {
     number,
     street: all[..street_size],
-    town: loose.filter(word => not words.has_digit(word)) + all[place_start..postcode_start],
+    named_towns: towns.named(town, town_fields, known),
+    town,
     listed_town: if loose.is_empty() { place?.town } else { none },
     town_fields,
     postcode: loose.filter(word => words.has_digit(word)) + all[postcode_start..],

@@ -88,13 +88,22 @@ fn kind_cost(given: Str, listed: Str) -> Int? {
 }
 
 // What the register and the aliases have. A place is a town, with or without its region.
-data RealNames { places: Set<Text>, regions: Set<Text> }
+data RealNames { towns: Set<List<Text>>, places: Set<Text>, regions: Set<Text> }
 
 type Found = right | typo | missing | wrong
 
-fn town_found(given: Str, listed: Location, real: RealNames) -> Found {
+fn town_found(written: Location, listed: Location, real: RealNames) -> Found {
+  given = "{written.town} {written.region}".trim()
   if given.is_empty() { return :missing }
-  if listed.towns().any(town => typos(given, town) == 0) { return :right }
+
+  // A real town, with any real region, is never cut or joined to make another.
+  is_other_town = real.towns.has(plain_words(written.town))
+    and (written.region.is_empty() or real.regions.has(letters(written.region)))
+    and plain_words(written.town) != plain_words(listed.town)
+  if listed.towns().any(town => typos(given, town) == 0) {
+    return if is_other_town { :wrong } else { :right }
+  }
+
   is_real = real.places.has(letters(given))
   if not is_real and listed.towns().any(town => typos(given, town) == 1) { :typo } else { :wrong }
 }
@@ -118,7 +127,7 @@ fn place_cost(town: Found, postcode: Found) -> Int? {
 }
 
 fn score_as_written(given: Location, listed: Location, real: RealNames) -> Int? {
-  town = town_found("{given.town} {given.region}".trim(), listed, real)
+  town = town_found(given, listed, real)
   100
     - (try name_cost(given.street.name, listed.street.name))
     - (try kind_cost(given.street.kind, listed.street.kind))
@@ -217,6 +226,7 @@ fn expected(
 ) -> Text {
   every_name = rows.flat_map(row => combinations(row.location, aliases))
   real = RealNames {
+    towns: Set.of(every_name.map(it => plain_words(it.location.town))),
     places: Set.of(every_name.flat_map(it => it.location.towns().map(town => letters(town)))),
     regions: Set.of(every_name.map(it => letters(it.location.region))),
   }

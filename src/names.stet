@@ -55,7 +55,7 @@ const kinds = by_spelling(kind_spellings)
 const directions = by_spelling(direction_spellings)
 const standard_words = by_spelling(kind_spellings + direction_spellings + other_spellings)
 
-fn standard(word: Str) -> Text {
+pub fn standard(word: Str) -> Text {
   if standard_words.get(word) is some(known) { return known }
   for ending in ["st", "nd", "rd", "th"] {
     if word.strip_suffix(ending) is some(number) and number.parse_digits(10) is not none {

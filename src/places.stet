@@ -16,17 +16,29 @@ pub data ListedPlace { town_size: Size, town: List<Text> }
 // One name of a town or a region.
 pub data Spelling {
   words: List<Text>,
-  letters: Text,  // the words run together
+  letters: Text,   // the words run together
+  standard: Text,  // the words with spaces between, and the same however they're abbreviated
   name: Name,
   letter_set: u32,  // of `name`
   has_sign: Bool,
+  has_comma: Bool,
 }
+
+fn standard_of(all: [Text]) -> Text { all.map(word => names.standard(word)).join(" ") }
 
 fn Spelling.of(text: Str) -> Spelling {
   all = words.of(text)
   name = Name.of(all)
   letter_set = typos.letter_set(name.letters)
-  Spelling { words: all, letters: all.join(""), name, letter_set, has_sign: text.has('#') }
+  Spelling {
+    words: all,
+    letters: all.join(""),
+    standard: standard_of(all),
+    name,
+    letter_set,
+    has_sign: text.has('#'),
+    has_comma: text.has(',') or text.has(';') or text.has('\n'),
+  }
 }
 
 // Names that all stand for the town, or for the region, of the same rows.
@@ -48,8 +60,9 @@ pub type Places {
   rows: List<Map<Int, Rows>> = [],                         // by the town's id, and the region's
   listed: Map<Text, Frozen<Synonyms>> = Map(),             // the register's own names
   key_sizes: List<Int> = [],
-  towns: Set<Text> = Set(),    // by their names' letters
-  regions: Set<Text> = Set(),  // by key
+  towns: Map<Text, List<Text>> = Map(),  // each one's `standard`, by its name's letters
+  longest_town: Int = 0,                 // in those letters
+  regions: Set<Text> = Set(),            // by key
   region_ids: Set<Int> = Set(),
   streets: Set<Text> = Set(),  // just those that have an `addresses.verbatim_key`
   most_letters: Int = 0,       // in any row's place
@@ -102,7 +115,10 @@ pub fn Places.add_row(edit self, row: RowNames, postcode: Str) {
 fn Places.add_roles(edit self, row: RowNames) {
   for town in row.towns {
     if not @rows[town.id].is_empty() { continue }
-    for spelling in town.spellings { @towns.add(spelling.name.letters) }
+    for spelling in town.spellings {
+      @towns.get_or_insert(spelling.name.letters, []).push_unique(spelling.standard)
+      @longest_town = max(@longest_town, spelling.name.letters.size)
+    }
   }
 
   for region in row.regions {
@@ -112,6 +128,37 @@ fn Places.add_roles(edit self, row: RowNames) {
 }
 
 pub fn Places.is_town(self, all: [Text]) -> Bool { @towns.has(Name.of(all).letters) }
+
+// The first `size` of some words have a town's letters. If it's exact, they're that town's words.
+pub data Mention { size: Size, is_exact: Bool, towns: List<Text> }
+
+// The towns that these words begin with, shortest first.
+pub fn Places.mentions(self, all: [Text]) -> List<Mention> {
+  var found = List<Mention>(), letters = ""
+  for at, word in all {
+    letters.add(names.standard(word))
+    if letters.size > @longest_town { break }
+    towns = @towns.get(letters) else continue
+    written = standard_of(all[..=at])
+    is_exact = towns.has(written)
+    found.push(Mention { size: at + 1, is_exact, towns: if is_exact { [written] } else { towns } })
+  }
+
+  found
+}
+
+// How closely these words are a row's town and region, if the mention is the town. It counts most
+// that they are at all, then that no comma parts the town, and then that they're spelled the same.
+pub fn Places.likeness(self, all: [Text], mention: Mention, has_comma: Bool) -> (Bool, Bool, Bool) {
+  pairs = (@pairs(all.join("")) + @pairs(Name.of(all).letters)).filter(
+    it => mention.towns.has(it.town.standard)
+  )
+  (
+    not pairs.is_empty(),
+    not has_comma or pairs.any(it => it.town.has_comma),
+    pairs.any(it => it.town.letters + it.region.letters == all.join("")),
+  )
+}
 
 pub fn Places.is_region(self, all: [Text]) -> Bool {
   @regions.has(all.join("")) or @regions.has(Name.of(all).letters)

@@ -2,14 +2,14 @@
 // costs points. The house number plays no part, since it can only fit or not.
 import ./addresses { LooseLetter, Reading }
 import ./names { Name, StreetName }
-import ./places { Places, RowNames, Spelling }
+import ./places { Places, RowNames, Spelling, Synonyms }
 import ./towns
 import ./typos
 import ./words
 
 // Where a street is, as the register has it.
 pub data Place {
-  town: Name,
+  town: Frozen<Synonyms>,  // just the register's own spelling
   town_and_region: Name,
   postcode: List<Text>,
   called: Frozen<RowNames>?,  // if the town or the region has an alias
@@ -18,7 +18,7 @@ pub data Place {
 pub fn Place.of(town: Str, region: Str, postcode: Str, take called: RowNames) -> Place {
   has_alias = called.towns.size > 1 or called.regions.size > 1
   Place {
-    town: Name.of(words.of(town)),
+    town: called.towns[0],
     town_and_region: Name.of(words.of("{town} {region}")),
     postcode: words.of(postcode),
     called: if has_alias { Frozen.of(called) } else { none },
@@ -36,6 +36,7 @@ pub data Query {
   town_letter_set: u32,     // of all those
   is_town_known: Bool,      // The register has this town, so it's no misspelling of another.
   whole_towns: List<Name>,  // If there are any, a row's town has to be within a typo of one.
+  named_towns: List<Text>,  // If there are any, the words aren't cut or joined to make another.
   postcode: List<Text>,
   has_number_after_street: Bool,
 }
@@ -60,6 +61,7 @@ pub fn queries(reading: Reading, known: Places) -> List<Query> {
     town_letter_set,
     is_town_known: known.has_town(town),
     whole_towns,
+    named_towns: reading.named_towns,
     postcode: reading.postcode,
     has_number_after_street: reading.has_number_after_street,
   }
@@ -105,13 +107,18 @@ fn compare(given: Str, listed: Str) -> Agreement {
   if given.is_empty() { :missing } else if listed.is_empty() { :extra } else { :different }
 }
 
-fn compare_towns(query: Query, town: Name, town_and_region: Name) -> Agreement {
+fn compare_towns(query: Query, spelling: Spelling, town_and_region: Name) -> Agreement {
   if query.town.letters.is_empty() { return :missing }
+  town = spelling.name
   is_whole = query.whole_towns.any(it => it.typos_from(town, 1) is not none)
   if not is_whole and not query.whole_towns.is_empty() { return :different }
   alone = query.town.typos_from(town, 1)
   with_region = query.town.typos_from(town_and_region, 1)
-  if alone == 0 or with_region == 0 { return :same }
+  is_named = query.named_towns.is_empty() or query.named_towns.has(spelling.standard)
+  if alone == 0 or with_region == 0 {
+    return if is_named { :same } else { :different }
+  }
+
   if query.is_town_known { return :different }
   is_corrected = query.corrected_towns.any(
     it => it.typos_from(town, 0) == 0 or it.typos_from(town_and_region, 0) == 0
@@ -119,10 +126,7 @@ fn compare_towns(query: Query, town: Name, town_and_region: Name) -> Agreement {
   if alone == 1 or with_region == 1 or is_corrected { :misspelled } else { :different }
 }
 
-fn compare_postcodes(query: Query, listed: [Text]) -> Agreement {
-  // Only a postcode in the register could show that the 12 of "County Road 12" is one.
-  if listed.is_empty() and query.has_number_after_street { return :extra }
-  given = query.postcode
+fn compare_postcodes(given: [Text], listed: [Text]) -> Agreement {
   if given.is_empty() or listed.is_empty() { return :missing }
 
   // The address may say more than the register, as "62704-1234" does, or less, as "AL1" does.
@@ -134,6 +138,15 @@ fn compare_postcodes(query: Query, listed: [Text]) -> Agreement {
 pub fn is_doubtful(reading: Reading, place: Place) -> Bool {
   // The "#7" of "Highway #7" may be a unit after all.
   if reading.is_verbatim { return true }
+
+  // "Dublin 4, D04" may be in the town of Dublin 4, and not in Dublin.
+  if reading.cuts_town { return true }
+
+  // Only a postcode can tell the town of Port Washington from Port, in the region Washington.
+  if reading.named_towns.size > 1
+      and compare_postcodes(reading.postcode, place.postcode) is not :same {
+    return true
+  }
 
   // A "4B" that was read as part of the postcode would be dropped, and it may be a flat.
   reading.postcode.any(word => addresses.is_flat_number(word) and not place.postcode.has(word))
@@ -188,8 +201,15 @@ const town_alias_cost = 5  // A region's costs nothing.
 
 // The lowest cost of the place, under any name of its town with any name of its region.
 fn lowest_place_cost(query: Query, place: Place) -> Int {
-  postcode = compare_postcodes(query, place.postcode)
-  as_listed = compare_towns(query, place.town, place.town_and_region)
+  // Only a postcode in the register could show that the 12 of "County Road 12" is one.
+  is_extra = place.postcode.is_empty() and query.has_number_after_street
+  postcode: Agreement = if is_extra {
+    :extra
+  } else {
+    compare_postcodes(query.postcode, place.postcode)
+  }
+
+  as_listed = compare_towns(query, place.town.spellings[0], place.town_and_region)
   var lowest = place_cost(as_listed, postcode)
   called = place.called else return lowest
   if as_listed is :same | :missing { return lowest }
@@ -214,7 +234,7 @@ fn lowest_place_cost(query: Query, place: Place) -> Int {
   for (town, alias_cost) in towns {
     for with_region in [town.name]
         + regions.map(region => Name.of(copy town.words + region.words)) {
-      cost = alias_cost + place_cost(compare_towns(query, town.name, with_region), postcode)
+      cost = alias_cost + place_cost(compare_towns(query, town, with_region), postcode)
       lowest = min(lowest, cost)
     }
   }

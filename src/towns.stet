@@ -10,10 +10,9 @@ pub type Extent =
   | nothing           // It begins with the street's own kind or direction.
 
 pub fn extent(reading: Reading, known: Places) -> Extent {
-  size = reading.town_fields.count(field => field == 0)
-  (before, after) = (reading.town[..size], reading.town[size..])
+  (before, after) = reading.town_around_comma()
   if before.is_empty() or after.is_empty() { return :anything }
-  town_follows = begins_with_town(after, known)
+  town_follows = not known.mentions(after).is_empty()
   region_follows = known.is_region(after)
 
   // Ahead of a region, "Louth" is a town, and not a misspelled "South".
@@ -24,17 +23,27 @@ pub fn extent(reading: Reading, known: Places) -> Extent {
   }
 
   lacks_kind = StreetName.of(reading.street).kind.is_empty()
-  if lacks_kind and names.is_kind_or_direction(before[size - 1], may_be_misspelled) {
+  if lacks_kind and names.is_kind_or_direction(before[before.size - 1], may_be_misspelled) {
     return if known.is_town(before) or region_follows { :just(before) } else { :nothing }
   }
 
   if town_follows { :just(before) } else { :anything }
 }
 
-fn begins_with_town(all: [Text], known: Places) -> Bool {
-  for size in 1..=all.size {
-    if known.is_town(all[..size]) { return true }
-  }
+// The register's towns that a reading's town spells, word for word, with nothing after them but a
+// region. There's only more than one if the text can't tell them apart.
+pub fn named(town: [Text], fields: [Int], known: Places) -> List<Text> {
+  mentions = known.mentions(town).filter(it => {
+    it.is_exact
+      and (it.size == town.size
+        or fields[it.size] > fields[it.size - 1]
+        or known.is_region(town[it.size..]))
+  })
 
-  false
+  if mentions.size < 2 { return mentions.flat_map(it => copy it.towns) }
+
+  // "Hampton, CT" could also be Hampton Court, and "Milton, Keynes" could also be Milton.
+  ranked = mentions.map(it => (known.likeness(town, it, fields[it.size - 1] > fields[0]), it.towns))
+  best = ranked.map(it => it.0).max()
+  ranked.filter(it => it.0 == best).flat_map(it => copy it.1)
 }

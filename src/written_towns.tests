@@ -72,6 +72,52 @@ test "a town and its region aren't run together into another town, or cut out of
   expect register.answer("12 Oak St, Victoria") == "Oak Street, Victoria (95)"
 }
 
+test "spaces cost nothing in words that aren't a row's place" {
+  register = register_of([
+    "Main Street,Spring,TX,77373",
+    "High Street,Springfield,IL,62704",
+    "Oak Street,La Salle,IL,61301",
+  ])
+  expect register.answer("12 High St, Spring field{each("", " IL", ", IL")}")
+    == "High Street, Springfield (95)"
+  expect register.answer("12 High St, SpringfieldIL") == "High Street, Springfield (95)"
+  expect register.answer("12 Oak St, LaSalle, IL") == "Oak Street, La Salle (95)"
+}
+
+test "towns that differ by a space are different towns" {
+  register = register_of(["Main Street,New Castle,PA,16101", "Oak Street,Newcastle,WA,98056"])
+  text = each("12 Oak St, New Castle", "12 Main St, Newcastle")
+  expect register.answer(text) == "no_such_street"
+}
+
+test "a comma tells a region from the end of a town, or else a postcode does" {
+  rows = [
+    "Main Street,Port,Washington,98001",
+    "Oak Street,Port Washington,,11050",
+    "Main Street,Milton,,CB24",
+    "Oak Street,Milton Keynes,,MK9",
+  ]
+  register = register_of(rows)
+  expect register.answer("12 Oak St, Port, Washington") == "no_such_street"
+  expect register.answer("12 Main St, Port Washington") == "ask: Main Street, Port (95)"
+  expect register.answer("12 Main St, Port Washington 98001") == "Main Street, Port (100)"
+  expect register.answer("12 Oak St, Milton, Keynes") == "Oak Street, Milton Keynes (95)"
+}
+
+test "a row whose town has a comma is still found" {
+  rows = ["Main Street,Washington,DC,", "Oak Street,\"Washington, DC\",,"]
+  expect register_of(rows).answer("12 Oak St, Washington, DC")
+    == "ask: Oak Street, Washington, DC (95)"
+}
+
+test "a town that would lose a word to a unit or a postcode isn't a clear match in another" {
+  towns = ["Dublin", "Dublin 4", "Kangaroo", "Kangaroo Flat"].map(town => "Oak Lane,{town},,")
+  register = register_of(towns.map(row => row[..]))
+  expect register.answer("3 Oak Lane, Dublin 4, D04") == "ask: Oak Lane, Dublin (95)"
+  expect register.answer("3 Oak Lane, Kangaroo Flat, 3556") == "ask: Oak Lane, Kangaroo (95)"
+  expect register.answer("3 Oak Lane, Kangaroo, Flat 2") == "Oak Lane, Kangaroo (95)"
+}
+
 data Row { street: Text, town: Text, region: Text, postcode: Text }
 
 fn pick(edit rng: random.Rng, choices: [Text]) -> Text { choices[rng.below(choices.size)] }
@@ -173,6 +219,12 @@ test "I get no clear match outside the register's town that I write, whatever fo
       if rows.any(it => it.town == "{row.town} {region.replace("CT", "Court")}") { continue }
       for street in ["Main St", "Oak St"] {
         for postcode in ["", row.postcode[..], "99999", "06100-1234"] {
+          // And with another row's postcode, they may be that row's town and region.
+          is_other_place = rows.any(it => {
+            "{it.town} {it.region}" == row.town and it.postcode == postcode.cut('-').0
+          })
+
+          if is_other_place and region == "" and postcode != "" { continue }
           text = "12 {street}, {row.town}, {region} {postcode}"
           register.expect_no_clear_match_outside(row.town, text)
         }
