@@ -118,6 +118,14 @@ test "a town that would lose a word to a unit or a postcode isn't a clear match 
   expect register.answer("3 Oak Lane, Kangaroo, Flat 2") == "Oak Lane, Kangaroo (95)"
 }
 
+test "a real town isn't corrected to another when a region follows it" {
+  register = register_of(["High Street,Boston,MA,02110", "High Street,Bolton,,01740"])
+  expect register.answer("12 High St, Bolton, MA") == "no_such_street"
+  expect register.answer("12 High St, Bolton, MA 01740") == "ask: High Street, Bolton (75)"
+  expect register.answer("12 High St, Bolton, MA 02110") == "ask: High Street, Boston (75)"
+  expect register.answer("12 High St, Bostn, MA") == "High Street, Boston (85)"
+}
+
 data Row { street: Text, town: Text, region: Text, postcode: Text }
 
 fn pick(edit rng: random.Rng, choices: [Text]) -> Text { choices[rng.below(choices.size)] }
