@@ -264,3 +264,31 @@ test "a row's place scores in no other town, however it's parted from the street
     }
   }
 }
+
+// Each is a typo away from another.
+const similar_towns: List<Text> = [
+  "Boston", "Bolton", "Boulton", "Mount Vernon", "Mont Vernon", "St Ives", "Siant Ives",
+]
+
+test "a town of the register or the aliases is never corrected, whatever follows it" (seed: u64) {
+  var rng = random.new(seed)
+  regions: List<Text> = ["", "MA", "NY", "Mount Ida"]
+  rows = random_rows(edit rng, similar_towns, regions)
+  alias = pick(edit rng, similar_towns)
+  lines = rows.map(row => "{row.street},{row.town},{row.region},{row.postcode}")
+  register = register_of(lines.map(line => line[..]), [
+    "town,{alias},,{rows[0].town},",
+    "region,Mass,,{rows[1].town},",
+  ])
+  for town in rows.map(row => copy row.town) + [alias] {
+    for written in [town, "{town[..town.size - 3]} {town.last_bytes(3)}"] {
+      for region in regions + ["Mass", "N.Y.", "Mt Ida"] {
+        for text in ["12 Main St, {written}, {region}", "12 Main St {written} {region}"] {
+          others = register.main_streets(text)
+            .filter(((found, _)) => found != town and (town, found) != (alias, rows[0].town))
+          expect (text, others) == (text, [])
+        }
+      }
+    }
+  }
+}
