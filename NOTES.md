@@ -65,8 +65,7 @@
 - A unit crosses a comma only straight from its word to its label. So "Garden Flat, No. 13, High St"
   and "Apt #, 13, High St" are house 13.
 - A street ends at its first comma, unless it's copied from the register. A country's name, or a
-  region that the register spells differently or leaves out, counts as the wrong town, unless the
-  aliases have it.
+  region that the register spells differently, counts as the wrong town, unless the aliases have it.
 - A town that's only a kind or a direction may come before the first comma if the register has it and
   no town follows, as in "12 Main St West, TX". A misspelled kind or direction doesn't cross a comma
   either, unless a region of the register follows. No word joins a register's town that follows the
@@ -79,8 +78,8 @@
 - A postcode is never corrected as a typo. One with an extra part (62704-1234) counts as right, and
   just the first part of one (AL1) counts as missing.
 - Numbers, words of one or two letters, "Saint", "Street" and "Doctor" are never corrected as typos.
-  Nor is a town that the register or the aliases have. So "Mt Hope" isn't taken for Mont Hope, or
-  "All Saint" for All Saints, though "Mt Hop" may be Mount Hope.
+  So "Mt Hope" isn't taken for Mont Hope, or "All Saint" for All Saints, though "Mt Hop" may be Mount
+  Hope.
 - One misspelled word that has an abbreviation is corrected however the register writes it, so "Fith"
   may be 5th and "Siant" may be St. It needs four letters, in a name of up to twelve words. If no town
   follows, the last of a street's several words may be the town, and is only corrected to a kind.

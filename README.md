@@ -171,6 +171,8 @@ West Hartford. A whole town may come before the first comma, as in "13 High St S
 
 Words that are a row's town, or its town and region, are never cut or joined to make a different town
 and region. So "Victor, IA" isn't Victoria, if the register has Victor. Otherwise spaces cost nothing.
+Nor is a town that the register or the aliases have ever corrected as a typo, even when a region
+follows it. A region that the row leaves out counts as the wrong town.
 
 A street whose own name has a comma or the form of a unit ("Highway #7") is offered if it's copied
 from the register, with a comma and such a place after it. It isn't a clear match then, and what

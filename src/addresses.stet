@@ -16,7 +16,7 @@ pub data Reading {
   town: List<Text>,                 // with the region, if that's given
   listed_town: List<Text>? = none,  // the same letters, as the register parts them into words
   town_fields: List<Int>,           // for each word of `town`, the commas since the street began
-  named_towns: List<Text>,          // the register's towns that `town` spells
+  named: towns.Named,
   postcode: List<Text>,
   has_number_after_street: Bool,  // The postcode's first word follows the street with no comma.
   is_verbatim: Bool = false,      // The street is as it was written, with any units left in.
@@ -562,7 +562,7 @@ fn reading_of(
   Reading {
     number,
     street: all[..street_size],
-    named_towns: towns.named(town, town_fields, known),
+    named: towns.named(town, town_fields, known),
     town,
     listed_town: if loose.is_empty() { place?.town } else { none },
     town_fields,

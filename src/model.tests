@@ -96,14 +96,12 @@ fn town_found(written: Location, listed: Location, real: RealNames) -> Found {
   given = "{written.town} {written.region}".trim()
   if given.is_empty() { return :missing }
 
-  // A real town, with any real region, is never cut or joined to make another.
+  // A real town, with any real region, is never cut, joined or corrected to make another.
   is_other_town = real.towns.has(plain_words(written.town))
     and (written.region.is_empty() or real.regions.has(letters(written.region)))
     and plain_words(written.town) != plain_words(listed.town)
-  if listed.towns().any(town => typos(given, town) == 0) {
-    return if is_other_town { :wrong } else { :right }
-  }
-
+  if is_other_town { return :wrong }
+  if listed.towns().any(town => typos(given, town) == 0) { return :right }
   is_real = real.places.has(letters(given))
   if not is_real and listed.towns().any(town => typos(given, town) == 1) { :typo } else { :wrong }
 }

@@ -36,7 +36,7 @@ pub data Query {
   town_letter_set: u32,     // of all those
   is_town_known: Bool,      // The register has this town, so it's no misspelling of another.
   whole_towns: List<Name>,  // If there are any, a row's town has to be within a typo of one.
-  named_towns: List<Text>,  // If there are any, the words aren't cut or joined to make another.
+  named: towns.Named,
   postcode: List<Text>,
   has_number_after_street: Bool,
 }
@@ -61,7 +61,7 @@ pub fn queries(reading: Reading, known: Places) -> List<Query> {
     town_letter_set,
     is_town_known: known.has_town(town),
     whole_towns,
-    named_towns: reading.named_towns,
+    named: reading.named,
     postcode: reading.postcode,
     has_number_after_street: reading.has_number_after_street,
   }
@@ -114,12 +114,12 @@ fn compare_towns(query: Query, spelling: Spelling, town_and_region: Name) -> Agr
   if not is_whole and not query.whole_towns.is_empty() { return :different }
   alone = query.town.typos_from(town, 1)
   with_region = query.town.typos_from(town_and_region, 1)
-  is_named = query.named_towns.is_empty() or query.named_towns.has(spelling.standard)
+  is_another = query.named.rules_out(spelling)
   if alone == 0 or with_region == 0 {
-    return if is_named { :same } else { :different }
+    return if is_another and query.named.is_exact { :different } else { :same }
   }
 
-  if query.is_town_known { return :different }
+  if is_another or query.is_town_known { return :different }
   is_corrected = query.corrected_towns.any(
     it => it.typos_from(town, 0) == 0 or it.typos_from(town_and_region, 0) == 0
   )
@@ -143,7 +143,7 @@ pub fn is_doubtful(reading: Reading, place: Place) -> Bool {
   if reading.cuts_town { return true }
 
   // Only a postcode can tell the town of Port Washington from Port, in the region Washington.
-  if reading.named_towns.size > 1
+  if reading.named.is_ambiguous()
       and compare_postcodes(reading.postcode, place.postcode) is not :same {
     return true
   }

@@ -1,7 +1,7 @@
 // Which towns an address's words may stand for, going by its commas and the register's names.
 import ./addresses { Reading }
 import ./names { Name, StreetName }
-import ./places { Places }
+import ./places { Places, Spelling }
 
 // What a reading's town may be, given where the street's first comma falls in it.
 pub type Extent =
@@ -30,20 +30,33 @@ pub fn extent(reading: Reading, known: Places) -> Extent {
   if town_follows { :just(before) } else { :anything }
 }
 
-// The register's towns that a reading's town spells, word for word, with nothing after them but a
-// region. There's only more than one if the text can't tell them apart.
-pub fn named(town: [Text], fields: [Int], known: Places) -> List<Text> {
-  mentions = known.mentions(town).filter(it => {
-    it.is_exact
-      and (it.size == town.size
-        or fields[it.size] > fields[it.size - 1]
-        or known.is_region(town[it.size..]))
+// The register's towns that a reading's town is, with nothing after them but a region. Those are
+// never corrected to another town. If it has their very words, nor are they cut or joined.
+pub data Named { towns: List<Text>, is_exact: Bool }
+
+pub fn Named.rules_out(self, town: Spelling) -> Bool {
+  not @towns.is_empty() and not @towns.has(town.standard)
+}
+
+// Whether the same words are two different towns.
+pub fn Named.is_ambiguous(self) -> Bool { @is_exact and @towns.size > 1 }
+
+pub fn named(town: [Text], fields: [Int], known: Places) -> Named {
+  var mentions = known.mentions(town).filter(it => {
+    it.size == town.size
+      or fields[it.size] > fields[it.size - 1]
+      or known.is_region(town[it.size..])
   })
 
-  if mentions.size < 2 { return mentions.flat_map(it => copy it.towns) }
+  is_exact = mentions.any(it => it.is_exact)
+  mentions.retain(it => it.is_exact == is_exact)
 
   // "Hampton, CT" could also be Hampton Court, and "Milton, Keynes" could also be Milton.
-  ranked = mentions.map(it => (known.likeness(town, it, fields[it.size - 1] > fields[0]), it.towns))
-  best = ranked.map(it => it.0).max()
-  ranked.filter(it => it.0 == best).flat_map(it => copy it.1)
+  if mentions.size > 1 {
+    ranked = mentions.map(it => (known.likeness(town, it, fields[it.size - 1] > fields[0]), it))
+    best = ranked.map(it => it.0).max()
+    mentions = ranked.filter(it => it.0 == best).map(it => it.1)
+  }
+
+  Named { towns: mentions.flat_map(it => copy it.towns), is_exact }
 }
