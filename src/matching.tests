@@ -100,6 +100,21 @@ test "a misspelled kind that could be either of two is asked about" {
     == "ask: 3 Oak Place CB7 (90), 3 Oak Lane CB7 (90)"
 }
 
+test "a name that ends in a word like \"Grove\" is found without its kind" {
+  rows = ["Oak Grove Road,Ely,CB7", "Oak Avenue,Ely,CB7", "Earls Court Road,London,SW5"]
+  register = Register.parse(header + rows.map(row => "{row},1,200,both\n").join(""))
+  expect judge(register, "12 Oak Grove, Ely").brief() == "12 Oak Grove Road CB7 (85)"
+  expect judge(register, "12 Earls Ct, London SW5").brief() == "12 Earls Court Road SW5 (90)"
+  expect judge(register, "12 Erls Court, London").brief() == "no_such_street"
+}
+
+test "a street that has the kind beats one that has it in its name" {
+  register =
+    Register.parse("{header}Elm Grove,Ely,CB7,1,20,both\nElm Grove Road,Ely,CB7,1,200,both\n")
+  expect judge(register, "12 Elm Grove, Ely").brief() == "12 Elm Grove CB7 (95)"
+  expect judge(register, "50 Elm Grove, Ely").brief() == "ask: 50 Elm Grove Road CB7 (85)"
+}
+
 test "a kind may be misspelled when a direction follows it" {
   register = Register.parse("{header}Main Street NW,Ely,CB7,1,9,odd\n")
   expect judge(register, "3 Main Stret NW, Ely CB7").brief() == "3 Main Street NW CB7 (90)"
