@@ -115,6 +115,30 @@ test "a street that has the kind beats one that has it in its name" {
   expect judge(register, "50 Elm Grove, Ely").brief() == "ask: 50 Elm Grove Road CB7 (85)"
 }
 
+const name_words: List<Text> = [
+  "Oak", "Earls", "5th", "Mount", "Park", "Grove", "Gr", "Court", "Ct", "Gardens", "Row", "Way",
+  "Street", "St", "Drive",
+]
+
+test "leaving out a street's kind costs 10, whatever its name is" (seed: u64) {
+  var rng = random.new(seed), all = List<Text>()
+  for _ in 0..rng.between(1, 3) { all.push(name_words[rng.below(name_words.size)]) }
+  name = all.join(" ")
+  for form in ["@", "North @", "@ SW"] {
+    street = form.replace("@", "{name} Road")
+    own = Register.parse("{header}{street},Ely,CB7,1,9,odd\n")
+    renamed = Register.parse(
+      "{header}Elm Lane,Ely,CB7,1,9,odd\n",
+      "type,alias,street,town\nstreet,{street},Elm Lane,\n",
+    )
+    for (place, score) in [(", Ely CB7", 90), (" Ely CB7", 90), (", Elyy CB7", 80), (", CB7", 85)] {
+      text = "3 {form.replace("@", name)}{place}"
+      expect (text, judge(own, text).candidates().map(it => it.score)) == (text, [score])
+      expect (text, judge(renamed, text).candidates().map(it => it.score)) == (text, [score - 5])
+    }
+  }
+}
+
 test "a kind may be misspelled when a direction follows it" {
   register = Register.parse("{header}Main Street NW,Ely,CB7,1,9,odd\n")
   expect judge(register, "3 Main Stret NW, Ely CB7").brief() == "3 Main Street NW CB7 (90)"
