@@ -4,6 +4,9 @@
 - **Are two of the register's towns different if only a space tells them apart?** We take it that they
   are, even in one region, since a wrong match costs more than a missed one. So if the register has
   both, "New Castle" is the wrong town for a street in Newcastle. If it has one, the space is free.
+- **Does "Kings Way" pay 10 for no kind against Kingsway, which has none either?** We take it that it
+  doesn't, since the usual 10 is for leaving out a kind that the row has. So where a town has both
+  Ridge Way and Ridgeway, "12 Ridge Way" is asked about.
 - **Does a street need both numbers of a double number?** The ticket only says that the scores are
   those of the first. We take it that it does, by rule 2: each has to be in one of the street's ranges
   and on that range's side, though not in the same range. The numbers between them aren't checked. So
@@ -88,6 +91,8 @@
 - Spaces inside a name cost nothing, unless a piece is a direction or an abbreviation. So "Ever Green"
   is Evergreen, but "South Gate" isn't Southgate, and "John s" isn't John's. Nor is "and" the same as
   "&", or "21st" the same as "Twenty-First".
+- A kind that's tried as the end of the name may be run together with it, so "Oak Grove" finds Oakgrove
+  Road. "Street" isn't, so "Fore St" doesn't find Forest Road.
 - A kind is corrected only if it's written with four letters or more, so "Raod" is and "Rod" isn't.
   One that's a typo away from two kinds, as "Lace" is from Lane and Place, is tried as both.
 - A letter that isn't from the Latin alphabet may count as more than one, in sizes and in typos.

@@ -194,6 +194,10 @@ A street starts with 100 points. Case, accents, punctuation and common abbreviat
 | A word with a digit straight after a street that has no postcode ("County Road 12" for County Road) | 25, in place of the 5 for no postcode |
 | The wrong town or postcode | 25 if the other one is right, apart from a typo in the town. Otherwise there's no match |
 
+A last word that could be the kind is also tried as the end of the name, so "12 Oak Grove" finds Oak
+Grove Road, less 10 for no kind. One limit is that this reading corrects no typo in the street's name,
+so "12 Erls Court" doesn't find Earls Court Road.
+
 The candidates are the streets that score at least 60 and have the house number. The best is a clear
 match if it scores 80, leads the others by 10, isn't beaten by a street that lacks the number, and
 isn't in doubt. Otherwise the server asks. It's in doubt if:

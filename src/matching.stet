@@ -280,7 +280,7 @@ fn score_reading(edit best: Map<Int, Scored>, register: Register, reading: Readi
     invariant every earlier in queries[..done] { covers_query(best, register, earlier) }
 
     spec before = best
-    found = register.find(query.street.base)
+    found = register.find(query.street.base, query.typo_limit())
     for at, listing in found {
       invariant is_improved(before, best, register, reading)
       invariant every earlier in found[..at] {

@@ -115,6 +115,14 @@ test "a street that has the kind beats one that has it in its name" {
   expect judge(register, "50 Elm Grove, Ely").brief() == "ask: 50 Elm Grove Road CB7 (85)"
 }
 
+test "a kind may be run together with the name, unless it's \"Street\"" {
+  rows = ["Oakgrove Road", "Forest Road", "Kingsway"].map(street => "{street},Ely,CB7,1,9,odd\n")
+  register = Register.parse(header + rows.join(""))
+  expect judge(register, "3 Oak Grove, Ely").brief() == "3 Oakgrove Road CB7 (85)"
+  expect judge(register, "3 Kings Way, Ely").brief() == "3 Kingsway CB7 (95)"
+  expect judge(register, "3 Fore {each("St", "Street")}, Ely").brief() == "no_such_street"
+}
+
 const name_words: List<Text> = [
   "Oak", "Earls", "5th", "Mount", "Park", "Grove", "Gr", "Court", "Ct", "Gardens", "Row", "Way",
   "Street", "St", "Drive",

@@ -124,12 +124,37 @@ fn place_cost(town: Found, postcode: Found) -> Int? {
   })
 }
 
+// If a street has no kind, but its name's last word could be one, it is.
+fn Street.with_kind_found(self) -> Street {
+  (name, word) = @name.cut_last(' ')
+  if @kind.is_empty() and word is some(kind) and kinds.has(kind) {
+    Street { ..self, name, kind }
+  } else {
+    self
+  }
+}
+
+// A word that could be the kind is also tried as the end of the name, but with no typo in that.
+fn street_cost(written: Street, in_register: Street) -> Int? {
+  (given, listed) = (written.with_kind_found(), in_register.with_kind_found())
+  var costs = List<Int>()
+  if name_cost(given.name, listed.name) is some(name)
+      and kind_cost(given.kind, listed.kind) is some(kind) {
+    costs.push(name + kind)
+  }
+
+  // A misspelled kind is an ordinary word there, so "Oak Drove" is a typo of Oak Grove.
+  if name_cost("{given.name} {given.kind}", listed.name) is some(name) {
+    if name == 0 or not kinds.has(given.kind) { costs.push(name + part_cost("", listed.kind)) }
+  }
+
+  part_cost(given.direction, listed.direction) + try costs.min()
+}
+
 fn score_as_written(given: Location, listed: Location, real: RealNames) -> Int? {
   town = town_found(given, listed, real)
   100
-    - (try name_cost(given.street.name, listed.street.name))
-    - (try kind_cost(given.street.kind, listed.street.kind))
-    - part_cost(given.street.direction, listed.street.direction)
+    - (try street_cost(given.street, listed.street))
     - (try place_cost(town, postcode_found(given.postcode, listed.postcode)))
 }
 
@@ -297,6 +322,7 @@ const families: List<List<Text>> = [
   ["St Johns", "Saint Johns", "Saint Joans", "St Jons", "Saint Jons", "Siant Johns"],
   ["Mt Hope", "Mount Hope", "Mont Hope", "Mt Hop", "Mount Hoppe"],
   ["Block A", "Block B", "Blok A", "Block"],
+  ["Oak Grove", "Oak", "Oakgrove", "Oaks Grove", "Oak Place"],
   ["15th", "Fifteenth", "16th", "115th", "Fiftenth"],
 ]
 

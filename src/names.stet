@@ -120,6 +120,11 @@ pub fn Name.typos_from(self, other: Name, limit: Int) -> Int? {
   if @exact_words(other) == other.exact_words(self) { count } else { none }
 }
 
+// "Street" is kept as "st", which is also how "Forest" ends.
+pub fn Name.ends_in_street(self) -> Bool {
+  @short_words.last()?.standard == "st" and @letters.ends_with("st")
+}
+
 // The known spellings that are one typo from this word, unless it's short or is known itself.
 fn spellings_near(word: Str, known: Map<Text, Text>) -> List<Text> {
   if word.size < 4 or standard_words.has(word) { return [] }
@@ -175,10 +180,10 @@ pub fn with_kind_corrected(all: [Text]) -> List<List<Text>> {
 // kind are empty if there are none, but there's always a base, as in "North Street".
 pub data StreetName { direction: Text, base: Name, kind: Text }
 
-pub fn StreetName.of(all: [Text]) -> StreetName {
+pub fn StreetName.of(all: [Text], may_have_kind: Bool = true) -> StreetName {
   var start = 0, end = size_before_directions(all), kind = ""
   trailing = all[end..]
-  if end > 1 and kinds.get(all[end - 1]) is some(known) {
+  if may_have_kind and end > 1 and kinds.get(all[end - 1]) is some(known) {
     kind = known
     end -= 1
   }

@@ -55,16 +55,15 @@ fn BaseIndex.add(edit self, base: Name, position: Int) {
   @by_base.get_or_insert(base.letters, []).push(position)
 }
 
-fn BaseIndex.near(self, base: Name) -> List<Int> {
+fn BaseIndex.near(self, base: Name, limit: Int) -> List<Int> {
   claim every other: Name {
     every at: Int {
-      if @has(other, at) and typos.is_near(base.letters, other.letters, scoring.typo_limit(base)) {
-        result.has(at)
-      }
+      if @has(other, at) and typos.is_near(base.letters, other.letters, limit) { result.has(at) }
     }
   }
 
-  @bases.near(base.letters, scoring.typo_limit(base)).flat_map(near => @by_base[near])
+  if limit == 0 { return @by_base.get(base.letters) else [] }
+  @bases.near(base.letters, limit).flat_map(near => @by_base[near])
 }
 
 pub type Register {
@@ -161,40 +160,40 @@ pub fn Register.name_of(self, listing: Listing) -> read StreetName {
   if listing.alias is some(alias) { alias.name } else { @entries[listing.position].name }
 }
 
-spec fn is_near(base: Name, name: StreetName) -> Bool {
-  typos.is_near(base.letters, name.base.letters, scoring.typo_limit(base))
+spec fn is_near(base: Name, name: StreetName, limit: Int) -> Bool {
+  typos.is_near(base.letters, name.base.letters, limit)
 }
 
-// The listings that are worth scoring against a street with this base.
-pub fn Register.find(self, base: Name) -> List<Listing> {
+// The listings that are worth scoring against a street with this base, and up to `limit` typos.
+pub fn Register.find(self, base: Name, limit: Int) -> List<Listing> {
   claim every listing: Listing {
-    if @lists(listing) and is_near(base, @name_of(listing)) { result.has(listing) }
+    if @lists(listing) and is_near(base, @name_of(listing), limit) { result.has(listing) }
   }
 
   claim every listing in result { @lists(listing) }
 
-  @find_by_name(base) + @find_by_alias(base)
+  @find_by_name(base, limit) + @find_by_alias(base, limit)
 }
 
-fn Register.find_by_name(self, base: Name) -> List<Listing> {
+fn Register.find_by_name(self, base: Name, limit: Int) -> List<Listing> {
   claim every listing in result { @lists(listing) }
   claim every position, entry in @entries {
-    if is_near(base, entry.name) { result.has(Listing { position, alias: none }) }
+    if is_near(base, entry.name, limit) { result.has(Listing { position, alias: none }) }
   }
 
-  @entry_index.near(base).map(position => Listing { position, alias: none })
+  @entry_index.near(base, limit).map(position => Listing { position, alias: none })
 }
 
-fn Register.find_by_alias(self, base: Name) -> List<Listing> {
+fn Register.find_by_alias(self, base: Name, limit: Int) -> List<Listing> {
   claim every listing in result { @lists(listing) }
   claim every alias in @street_aliases {
     every position in alias.positions {
-      if is_near(base, alias.name) { result.has(Listing { position, alias }) }
+      if is_near(base, alias.name, limit) { result.has(Listing { position, alias }) }
     }
   }
 
   var found = List<Listing>()
-  near = @alias_index.near(base)
+  near = @alias_index.near(base, limit)
   for done, at in near {
     invariant every earlier in near[..done] {
       0 <= earlier < @street_aliases.size and every position in @street_aliases[earlier].positions {

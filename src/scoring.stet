@@ -30,6 +30,7 @@ pub data Query {
   street: StreetName,
   words_corrected: Size = 0,  // Each counts as a typo in the street's name.
   is_kind_corrected: Bool = false,
+  is_kind_in_name: Bool = false,  // The "Grove" of "Oak Grove" is read as in Oak Grove Road.
   loose_letter: LooseLetter?,
   town: Name,
   corrected_towns: List<Name>,
@@ -75,7 +76,13 @@ pub fn queries(reading: Reading, known: Places) -> List<Query> {
       )
     })
 
-  with_each_kind(query, reading.street) + corrected
+  with_each_kind(query, reading.street) + with_kind_in_name(query, reading.street) + corrected
+}
+
+// If the street's last word could be its kind, the query that has it as the end of the name.
+fn with_kind_in_name(query: Query, street: [Text]) -> List<Query> {
+  if query.street.kind.is_empty() { return [] }
+  [Query { ..query, street: StreetName.of(street, may_have_kind: false), is_kind_in_name: true }]
 }
 
 // Whether a reading's street may be corrected to these words. "Station Road Louth" may end in its
@@ -95,8 +102,8 @@ fn with_each_kind(query: Query, street: [Text]) -> List<Query> {
 }
 
 // How many typos the base of a street's name may have, as the address spells it.
-pub fn typo_limit(base: Name) -> Int {
-  if base.letters.size >= 7 { 2 } else { 1 }
+pub fn Query.typo_limit(self) -> Int {
+  if @is_kind_in_name { 0 } else if @street.base.letters.size >= 7 { 2 } else { 1 }
 }
 
 // A part is `missing` if the address leaves it out, and `extra` if only the address has it.
@@ -266,12 +273,19 @@ fn is_near_edge(whole: Name, part: Name, edge: Edge) -> Bool {
 pub fn score(query: Query, street: StreetName, is_alias: Bool, place: Place) -> Int? {
   // A street only gets a score if the register's search would find it.
   claim if result is not none {
-    typos.is_near(query.street.base.letters, street.base.letters, typo_limit(query.street.base))
+    typos.is_near(query.street.base.letters, street.base.letters, query.typo_limit())
   }
 
-  limit = typo_limit(query.street.base)
+  limit = query.typo_limit()
   typo_count = query.words_corrected + try query.street.base.typos_from(street.base, limit)
   if typo_count > limit { return none }
+
+  // Fore Street isn't Forest Road without its kind.
+  if query.is_kind_in_name
+      and query.street.base.ends_in_street()
+      and not street.base.ends_in_street() {
+    return none
+  }
 
   // "Fifth" isn't a short name, though it's kept as "5".
   is_short = street.base.letters.size <= 4 and street.base.letters != street.base.numbers

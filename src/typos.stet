@@ -8,6 +8,7 @@ pub fn count(a: [u8], b: [u8], limit: Int) -> Int? {
   decreases a.size + b.size
 
   claim if a == b and limit >= 0 { result == 0 }
+  claim if result == 0 { a == b }
 
   // Each typo changes the size by one at most, loses at most one letter and gains at most one.
   claim if result is some(typos) {
