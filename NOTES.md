@@ -7,14 +7,6 @@
 - **Does "Kings Way" pay 10 for no kind against Kingsway, which has none either?** We take it that it
   doesn't, since the usual 10 is for leaving out a kind that the row has. So where a town has both
   Ridge Way and Ridgeway, "12 Ridge Way" is asked about.
-- **Does a street need both numbers of a double number?** The ticket only says that the scores are
-  those of the first. We take it that it does, by rule 2: each has to be in one of the street's ranges
-  and on that range's side, though not in the same range. The numbers between them aren't checked. So
-  in the sample, "13-14 High St" matches, and "99-101 High St", which spans two postcodes, is
-  `no_such_number`, though "99" alone would match.
-- **Does "12-14 D Arcy Rd" still pay 25 for joining its letter to D'Arcy?** The letter can't be the
-  number's, but we take it that it does, since the scores are those of "12 D Arcy Rd". Otherwise
-  "12-14 B Ridge Rd" would be a clear match for Bridge Road.
 
 ## Rules that must always hold
 1. My house number is never changed to make a match.
@@ -150,3 +142,8 @@
 - A copied row doesn't go ahead of others with its score. There are ten candidates at most, with ties
   in the register's order. So rule 13 has a gap: a row with no postcode is only counted in `omitted`
   if ten earlier streets of that name and town also have the number.
+- A street needs both numbers of a double number, by rule 2: each has to be in one of its ranges and
+  on that range's side, though not in the same range. The numbers between them aren't checked.
+- "12-14 D Arcy Rd" pays 25 for joining its letter to D'Arcy, as "12 D Arcy Rd" does. Otherwise
+  "12-14 B Ridge Rd" would be a clear match for Bridge Road.
+- "3 Floor 13 High St" is house 3 with "Floor 13", since the text can't settle it.

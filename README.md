@@ -149,7 +149,8 @@ only if the label stands alone, with a comma or the end of the address next, as 
 13, with "Garden Flat" in `extra`. One limit is that "Garden Flat, 13, High St" could mean flat 13 or
 house 13, so it's `no_house_number`. Another is that "2 Garden Flat, 13 Broadway" has the form of
 "13 High Apt, 4 St Albans". So it's read as house 2 with "Flat 13", and is a clear match if the town
-of Broadway has a 2 Garden Road.
+of Broadway has a 2 Garden Road. A third is that "3 Floor 13 High St" could mean the third floor of
+house 13. The text can't settle that, so it's house 3 with "Floor 13".
 
 A unit plays no part in matching. It comes back in `extra` as written, with each run of spaces as one.
 

@@ -433,6 +433,11 @@ test "a floor's number doesn't take the house number's place" {
   expect verdict("2 Floor, 13 High St, Springfield") == "no_such_street"
 }
 
+test "with no comma, a floor takes the number after it" {
+  expect verdict_and_extras("3 Floor 13 High St, Springfield")
+    == "3 High Street 62704 (95)|Floor 13"
+}
+
 test "a label may follow a comma if it stands alone, or comes after the street" {
   expect verdict_and_extras("Flat, 4, 13 High St, Springfield")
     == "13 High Street 62704 (95)|Flat 4"
