@@ -499,9 +499,7 @@ fn readings_of(
   town = town_after_street(tokens[field.size..], with_units, known)
   ways.flat_map(place => {
     List.filled_by(longest, last => {
-      reading = reading_of(number, all, fields, last + 1, before_comma, place, known)
-      cuts_town = not reading.town_around_comma().1.starts_with(town)
-      Reading { ..reading, cuts_town }
+      reading_of(number, all, fields, last + 1, before_comma, place, known).checked_for(town)
     })
   })
 }
@@ -513,6 +511,14 @@ fn town_after_street(rest: [Token], with_units: [Token], known: Places) -> List<
   field = with_units.filter(token => token.field == first.field and token.start >= first.start)
   all = words_of(field[..field.find_where(token => token.text.has('#')) else field.size])
   all[..known.mentions(all).last_where(it => it.is_exact)?.size else 0]
+}
+
+// Notes whether the reading has all of the town that follows the street's comma.
+fn Reading.checked_for(take self, town: [Text]) -> Reading {
+  claim result.number == @number and every word: Text { result.has(word) == @has(word) }
+
+  cuts_town = not @town_around_comma().1.starts_with(town)
+  Reading { ..self, cuts_town }
 }
 
 fn words_of(tokens: [Token]) -> List<Text> {

@@ -129,7 +129,8 @@ fn Places.add_roles(edit self, row: RowNames) {
 
 pub fn Places.is_town(self, all: [Text]) -> Bool { @towns.has(Name.of(all).letters) }
 
-// The first `size` of some words have a town's letters. If it's exact, they're that town's words.
+// The first `size` of some words have the letters of these towns, each given as its `standard`. If
+// they're one's very words, it's exact, and has just that town.
 pub data Mention { size: Size, is_exact: Bool, towns: List<Text> }
 
 // The towns that these words begin with, shortest first.
@@ -147,8 +148,8 @@ pub fn Places.mentions(self, all: [Text]) -> List<Mention> {
   found
 }
 
-// How closely these words are a row's town and region, if the mention is the town. It counts most
-// that they are at all, then that no comma parts the town, and then that they're spelled the same.
+// Ranks a mention as the town of these words. What counts most is that they're a row's town and
+// region, then that the town has no comma but its own, and then that no abbreviation differs.
 pub fn Places.likeness(self, all: [Text], mention: Mention, has_comma: Bool) -> (Bool, Bool, Bool) {
   pairs = (@pairs(all.join("")) + @pairs(Name.of(all).letters)).filter(
     it => mention.towns.has(it.town.standard)
