@@ -258,6 +258,8 @@ So the choice among the scores is proved, but not that the right street gets the
 choice rests on is only tested:
 - Which words are the street's name, its kind, the town and the postcode. That includes reading a
   row's place as the register spells it, and matching or offering a copied row.
+- That a street's end stays out of the town, and that a register's town is never cut, joined or
+  corrected to another. So it's only tested that a clear match is in the town that was written.
 - That case and accents are ignored, that typos are counted rightly, that scores follow the table, and
   that a double number gets its first number's scores.
 - That a street which has the number is never taken to lack it. Only the reverse is proved.
@@ -266,8 +268,9 @@ choice rests on is only tested:
   or region alias stands for no other row.
 
 src/model.tests compares the answers with a plain scoring of every row of random registers, under
-every combination of its names. src/copies.tests copies rows whose names look like units. REVIEWS.md
-has addresses that those tests miss, and that get the wrong street or none.
+every combination of its names. src/copies.tests copies rows whose names look like units, and
+src/written_towns.tests draws towns that could be taken for each other. Bugs 7 to 10 of REVIEWS.md,
+and the "Ridgeway" of bug 4, are addresses that those tests miss, and that get the wrong street or none.
 
 **Results and questions.** Each connection has a desk (src/desk.stet), which keeps track of its
 addresses and open questions. It's proved that:
@@ -286,6 +289,8 @@ These are only tested:
 - That each address in a batch reaches the desk, and each answer with the right ticket and choice.
 - A result's `reason`, the JSON, and that each message is written once, however the input is cut up
   or ends.
+- That a tool which reads slowly or answers late gets all of its messages. test/slow_tool.py tries
+  that on the built server, and slow/slow_tools.py does for the whole ten minutes.
 - That the server keeps time for its questions, and wakes when one is due.
 - That an open question or a long batch holds up no other address or connection, and the size limits.
   test/load.py tries those on the built server.
