@@ -1,4 +1,4 @@
-const header = "type,alias,street,town,region\n"
+import ./helpers { alias_header }
 
 fn streets() -> List<Frozen<Street>> {
   rows: List<(Text, Text, Text)> = [
@@ -17,7 +17,7 @@ fn streets() -> List<Frozen<Street>> {
   }))
 }
 
-fn covered_by(row: Str) -> List<Int> { parse("{header}{row}\n", streets())[0].positions }
+fn covered_by(row: Str) -> List<Int> { parse("{alias_header}{row}\n", streets())[0].positions }
 
 test covered_by {
   "street,X,High Street,,"            => [0, 1, 2]
@@ -34,7 +34,7 @@ test covered_by {
 }
 
 fn problem_with(row: Str) -> Problem? {
-  _ = parse("{header}country,USA,,,\n{row}\n", streets()) catch BadAlias(bad) {
+  _ = parse("{alias_header}country,USA,,,\n{row}\n", streets()) catch BadAlias(bad) {
     expect bad.line == 3
     return bad.problem
   }
@@ -62,15 +62,15 @@ test problem_with {
 }
 
 test "a repeated row counts from its first line" {
-  groups = parse("{header}town,A,,Ely,\ntown,B,,Ely,\n\ntown,A,,Ely,\n", streets())
+  groups = parse("{alias_header}town,A,,Ely,\ntown,B,,Ely,\n\ntown,A,,Ely,\n", streets())
   expect groups.map(group => group.lines) == [Map<Text, Int>.of_pairs([("A", 2), ("B", 3)])]
 }
 
 test "a cell that names another alias covers nothing" {
-  expect parse("{header}town,Isle,,Ely,\nstreet,X,High Street,Isle,\n", streets()) fails BadAlias {
-    line: 3,
-    problem: :covers_none,
-  }
+  expect parse(
+    "{alias_header}town,Isle,,Ely,\nstreet,X,High Street,Isle,\n",
+    streets(),
+  ) fails BadAlias { line: 3, problem: :covers_none }
 }
 
 test "the columns are read as the register's are" {
@@ -80,7 +80,7 @@ test "the columns are read as the register's are" {
 }
 
 test "a file needs its header, even with no rows" {
-  expect parse(header, streets()).is_empty()
+  expect parse(alias_header, streets()).is_empty()
   expect parse(
     each("", "Export failed\n", "country,USA,,,\n", "type,alias,street\n"),
     streets(),

@@ -1,9 +1,7 @@
 // Addresses that are copied from a register whose names look like units, labels and postcodes.
 import random
-import ./matching { Candidate, Verdict, judge }
-import ./register { Register }
-
-data Row { street: Text, town: Text, region: Text, postcode: Text }
+import ./helpers { Row, lines_of, offers, pick, random_name, register_of, row_of }
+import ./matching { judge }
 
 const plain_streets: List<Text> = ["Camp Street", "Route 9W", "Long Flat", "B", "Avenue A"]
 
@@ -12,52 +10,22 @@ const place_words: List<Text> = [
   "T12", "XYAF", "Côte-d'Or", "#4",
 ]
 
-fn pick(edit rng: random.Rng, choices: [Text]) -> Text { choices[rng.below(choices.size)] }
-
-fn random_name(edit rng: random.Rng, fewest: Int, most: Int) -> Text {
-  var words = List<Text>()
-  for _ in 0..rng.between(fewest, most) { words.push(pick(edit rng, place_words)) }
-  words.join(" ")
-}
-
 fn random_row(edit rng: random.Rng, street: Str) -> Row {
   Row {
     street,
-    town: random_name(edit rng, 1, 3),
-    region: random_name(edit rng, 0, 1),
-    postcode: random_name(edit rng, 0, 2),
+    town: random_name(edit rng, place_words, 1, 3),
+    region: random_name(edit rng, place_words, 0, 1),
+    postcode: random_name(edit rng, place_words, 0, 2),
   }
 }
 
-fn register_of(rows: [Row], aliases: Str? = none) -> Register {
-  lines = rows.map(row => "\"{row.street}\",{row.town},{row.region},{row.postcode},1,99,both\n")
-  Register.parse("street,town,region,postcode,first,last,side\n" + lines.join(""), aliases)
-}
-
-fn Row.is_that_of(self, it: Candidate) -> Bool {
-  self == Row {
-    street: it.street.name,
-    town: it.street.town,
-    region: it.street.region,
-    postcode: it.street.postcode,
-  }
-}
-
-fn offered(verdict: Verdict) -> List<Candidate> {
-  match verdict {
-    :clear(only) => [only]
-    :contest(contest) => contest.candidates
-    else => []
-  }
-}
-
-fn expect_copies_are_found(rows: [Row], aliases: Str? = none) {
-  register = register_of(rows, aliases)
+fn expect_copies_are_found(rows: [Row], aliases: [Text] = []) {
+  register = register_of(lines_of(rows), aliases)
   for row in rows {
     parts = [row.street, row.town, row.region, row.postcode].filter(part => not part.is_empty())
     for number in ["3", "3-5"] {
       text = "{number} {parts.join(", ")}"
-      expect (text, offered(judge(register, text)).any(it => row.is_that_of(it))) == (text, true)
+      expect (text, offers(register, text).any(it => row_of(it.street) == row)) == (text, true)
     }
   }
 }
@@ -74,9 +42,9 @@ test "a row that's copied is matched or offered, whatever its place is called" (
 test "a row that's copied is matched or offered, whatever its street is called" (seed: u64) {
   var rng = random.new(seed), rows = List<Row>()
   for _ in 0..50 {
-    street = random_name(edit rng, 1, 2)
+    street = random_name(edit rng, place_words, 1, 2)
       + pick(edit rng, ["", " ", ", ", " & ", " # ", "#"])
-      + random_name(edit rng, 0, 2)
+      + random_name(edit rng, place_words, 0, 2)
     rows.push(random_row(edit rng, street.trim()))
   }
 
@@ -84,17 +52,20 @@ test "a row that's copied is matched or offered, whatever its street is called" 
 }
 
 test "a row that's copied is matched or offered, whatever the aliases are" (seed: u64) {
-  var rng = random.new(seed), rows = List<Row>(), aliases = "type,alias,street,town,region\n"
+  var rng = random.new(seed), rows = List<Row>(), aliases = List<Text>()
   for street in plain_streets + ["Highway #7", "Oak, Upper"] {
     for _ in 0..5 {
       row = random_row(edit rng, street)
       kind = pick(edit rng, ["street", "town", "region"])
-      aliases.add("{kind},{random_name(edit rng, 1, 2)},\"{street}\",{row.town},\n")
+      aliases.push("{kind},{random_name(edit rng, place_words, 1, 2)},\"{street}\",{row.town},")
       rows.push(row)
     }
   }
 
-  for _ in 0..8 { aliases.add("country,{random_name(edit rng, 1, 2)},,,\n") }
+  for _ in 0..8 {
+    aliases.push("country,{random_name(edit rng, place_words, 1, 2)},,,")
+  }
+
   expect_copies_are_found(rows, aliases)
 }
 
@@ -122,13 +93,13 @@ test "a row's place is read as just that, in any style and with any unit before 
   var rng = random.new(seed)
   for street in plain_streets {
     row = random_row(edit rng, street)
-    register = register_of([row])
+    register = register_of(lines_of([row]))
     for region in ["", row.region[..]] {
       for postcode in ["", row.postcode[..]] {
         place = restyled(edit rng, "{row.town} {region} {postcode}")
         unit = pick(edit rng, ["", "", "Room 7", "Room 7 C", "Unit 7 & 8", "3rd Floor", "Room #7"])
         text = "3 {street}, {unit}, {place}"
-        found = offered(judge(register, text)).map(it => (it.score, copy it.extra[..]))
+        found = offers(register, text).map(it => (it.score, copy it.extra[..]))
 
         // A region may be spelled as the postcode is, apart from its punctuation.
         has_postcode = not row.postcode.is_empty()
@@ -143,11 +114,11 @@ test "a row's place is read as just that, in any style and with any unit before 
 test "a unit after a row's place doesn't change how the place is read" (seed: u64) {
   var rng = random.new(seed), rows = List<Row>()
   for _ in 0..10 { rows.push(random_row(edit rng, "Camp Street")) }
-  register = register_of(rows)
+  register = register_of(lines_of(rows))
   for row in rows {
     text = "3 Camp St, {row.town}, {row.region} {row.postcode}"
-    with_unit = offered(judge(register, "{text}, Room 7"))
+    with_unit = offers(register, "{text}, Room 7")
     expect (text, with_unit.map(it => (it.street, it.score, it.extra[..])))
-      == (text, offered(judge(register, text)).map(it => (it.street, it.score, "Room 7")))
+      == (text, offers(register, text).map(it => (it.street, it.score, "Room 7")))
   }
 }

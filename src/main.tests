@@ -3,12 +3,11 @@ import json
 import net
 import tasks
 import server/scenarios { checkpoint, run_command, send_sigterm, wait, write_bytes }
-
-const sample_register: [u8] = embed "../sample/register.csv"
+import ./helpers { alias_header, sample_alias_file, sample_file }
 
 fn with_server(
   flags: [Str] = [],
-  register: [u8] = sample_register,
+  register: [u8] = sample_file,
   aliases: [u8] = [],
   scenario: fn(),
 ) {
@@ -569,8 +568,6 @@ test "the server doesn't start with a file that has no streets" with scenarios {
   })
 }
 
-const alias_header = "type,alias,street,town,region\n"
-
 test "the server doesn't start with a bad alias" with scenarios {
   row = each(
     "county,Herts,,St Albans,",
@@ -582,7 +579,7 @@ test "the server doesn't start with a bad alias" with scenarios {
     "country,\"USA,,,",
   )
   bad = "{alias_header}{row}\n"
-  files = [("register.csv", sample_register), ("bad.csv", bad.bytes)]
+  files = [("register.csv", sample_file), ("bad.csv", bad.bytes)]
   scenarios.run(main, autostart: false, files: files, () => {
     ended = run_command("--listen 127.0.0.1:8090 --register register.csv --aliases bad.csv")
     expect ended.exit_code == 1
@@ -596,10 +593,8 @@ test "the server starts with just the header of its aliases" with scenarios {
   })
 }
 
-const sample_aliases: [u8] = embed "../sample/aliases.csv"
-
 test "a match has the register's street, and the alias that found it" with scenarios {
-  with_server(["--aliases", "aliases.csv"], aliases: sample_aliases, () => {
+  with_server(["--aliases", "aliases.csv"], aliases: sample_alias_file, () => {
     expect send("a", batch(["13 MARKET ST, Springfield"])).contains(
       `"address":{"number":"13","street":"High Street","town":"Springfield","region":"IL","postcode":"62704","alias":"Market Street","score":90}`
     )
@@ -611,7 +606,7 @@ test "a chosen or ambiguous result keeps the alias that its question showed" wit
   address = `{"extra":"Apt 2","number":"12","street":"Maple Avenue","town":"Springfield",`
     + `"region":"IL","postcode":"62704","alias":"Grand Avenue","score":75}`
   listed = "\"candidates\":[{address}],\"omitted\":0}\n"
-  with_server(["--aliases", "aliases.csv"], aliases: sample_aliases, () => {
+  with_server(["--aliases", "aliases.csv"], aliases: sample_alias_file, () => {
     expect send("a", named("ann", text)) == `{"type":"question","ticket":0,"id":"ann",` + listed
     expect send("a", choose(0, 0))
       == `{"type":"result","ticket":0,"id":"ann","status":"matched","reason":"chosen","address":`
@@ -637,7 +632,7 @@ test "a double number comes back whole in a question, and in its result" with sc
   }) else panic("there are two")
 
   listed = "\"candidates\":[{avenue},{court}],\"omitted\":0}\n"
-  with_server(["--aliases", "aliases.csv"], aliases: sample_aliases, () => {
+  with_server(["--aliases", "aliases.csv"], aliases: sample_alias_file, () => {
     expect send("a", named("ann", "12-14 Maple, Springfield"))
       == `{"type":"question","ticket":0,"id":"ann",` + listed
     expect send("a", choose(0, 1))

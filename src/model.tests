@@ -1,8 +1,7 @@
 // Compares `judge` with a plain scoring of every row of the register, by the table in README.md.
 // The model is given each street and address in parts, and uses none of the program's code.
 import random
-import ./matching { Candidate, Verdict }
-import ./register { Register }
+import ./helpers { answer, pick, register_of }
 import ./textbook { plain_count }
 
 data Street { direction: Text, is_direction_last: Bool, name: Text, kind: Text }
@@ -233,7 +232,7 @@ fn combinations(listed: Location, aliases: [Alias]) -> List<Renamed> {
   all
 }
 
-data Offer { address: Text, score: Int, has_number: Bool }
+data Offer { written: Text, score: Int, has_number: Bool }
 
 // A house number, or the two numbers of a double one.
 data Number { houses: List<Int>, dash: Text }
@@ -243,6 +242,7 @@ fn Number.written(self) -> Text { @houses.map(house => "{house}").join(@dash) }
 fn expected(
   number: Number,
   given: Location,
+  extra: Str,
   drops_flat: Bool,
   rows: [Row],
   aliases: [Alias],
@@ -273,10 +273,12 @@ fn expected(
           and other.side != if house % 2 == 0 { "odd" } else { "even" }
       )
     )
-    address = "{number.written()} {row.location.written()} [{alias else ""}]"
-    if points >= 60 {
-      streets.push_unique(Offer { address, score: points, has_number })
-    }
+    Location { street, town, region, postcode } = row.location
+    address = [street.written(), town, region, postcode].filter(part => part != "").join(", ")
+    written = "{number.written()} {address} ({points})"
+      + (if extra == "" { "" } else { " [{extra}]" })
+      + (alias.map(name => " as {name}") else "")
+    streets.push_unique(Offer { written, score: points, has_number })
   }
 
   var candidates = List<Offer>()
@@ -286,31 +288,14 @@ fn expected(
 
   if streets.is_empty() { return "no_such_street" }
   best = candidates.first() else return "no_such_number"
-  listed = candidates.first_items(10).map(it => "{it.address} ({it.score})")
+  listed = candidates.first_items(10).map(it => copy it.written)
   is_clear = best.score >= 80
     and not drops_flat
     and best.score - (candidates.get(1)?.score else 0) >= 10
     and not streets.any(it => not it.has_number and it.score > best.score)
-  if is_clear {
-    listed[0]
-  } else {
-    "ask: {listed.join("; ")}; {candidates.size - listed.size} more"
-  }
-}
-
-fn Candidate.written(self) -> Text {
-  "{@number.written} {@street.name}, {@street.town} {@street.region} {@street.postcode}"
-    + " [{@alias?.spelling else ""}] ({@score})"
-}
-
-fn Verdict.written(self) -> Text {
-  match self {
-    :clear(only) => only.written()
-    :contest(it) => "ask: {it.candidates.map(each => each.written()).join("; ")}; {it.omitted} more"
-    :unreadable(why) => why.name
-    :no_such_street => "no_such_street"
-    :no_such_number => "no_such_number"
-  }
+  if is_clear { return listed[0] }
+  omitted = candidates.size - listed.size
+  "ask: {listed.join("; ")}" + if omitted > 0 { "; {omitted} more" } else { "" }
 }
 
 // A register has the names of one of these families, so that its streets are easy to confuse.
@@ -341,8 +326,6 @@ const other_postcodes: List<Text> = ["", "02186-1234", "AL1", "al14jn"]
 const units: List<Text> = [
   "", "", "", " Apt 4 N", " Apt PH", " Unit 4 & 5", " 2nd Floor", ", 2nd Floor", ", 4B",
 ]
-
-fn pick(edit rng: random.Rng, choices: [Text]) -> Text { choices[rng.below(choices.size)] }
 
 fn random_street(edit rng: random.Rng, names: [Text]) -> Street {
   Street {
@@ -399,7 +382,7 @@ fn Alias.line(self) -> Text {
     :region(name) => "region,{name}"
   }
 
-  "{start},{@street},{@town},{@region}\n"
+  "{start},{@street},{@town},{@region}"
 }
 
 // Changes a few parts of a listed address.
@@ -420,13 +403,12 @@ fn garbled(edit rng: random.Rng, names: [Text], take location: Location) -> Loca
 }
 
 fn compare_on_one_register(seed: u64, row_count: Int, name_count: Size, alias_count: Int = 0) {
-  var rng = random.new(seed), rows = List<Row>()
-  var file = "street,town,region,postcode,first,last,side\n"
+  var rng = random.new(seed), rows = List<Row>(), lines = List<Text>()
   names = families[rng.below(families.size)]
   for _ in 0..row_count {
     row = random_row(edit rng, names.first_items(name_count), rows)
     Location { street, town, region, postcode } = row.location
-    file.add("{street.written()},{town},{region},{postcode},{row.first},{row.last},{row.side}\n")
+    lines.push("{street.written()},{town},{region},{postcode},{row.first},{row.last},{row.side}")
     rows.push(row)
   }
 
@@ -435,8 +417,7 @@ fn compare_on_one_register(seed: u64, row_count: Int, name_count: Size, alias_co
     aliases.push(random_alias(edit rng, names, rows[rng.below(rows.size)].location))
   }
 
-  alias_file = "type,alias,street,town,region\n" + aliases.map(alias => alias.line()).join("")
-  register = Register.parse(file, if aliases.is_empty() { none } else { alias_file[..] })
+  register = register_of(lines, aliases.map(alias => alias.line()))
   for _ in 0..5 {
     known_as = combinations(rows[rng.below(rows.size)].location, aliases)
     var given = garbled(edit rng, names, known_as[rng.below(known_as.size)].location)
@@ -448,14 +429,24 @@ fn compare_on_one_register(seed: u64, row_count: Int, name_count: Size, alias_co
     unit = pick(edit rng, units)
     start = "{number.written()} {given.street.written()}"
     text = "{start}{unit}, {given.town} {given.region} {given.postcode}"
-    expect (text, matching.judge(register, text).written())
-      == (text, expected(number, given, drops_flat: false, rows, aliases))
+    expect (text, answer(register, text))
+      == (
+        text,
+        expected(
+          number,
+          given,
+          extra: unit.trim_chars(ascii_set(", ")),
+          drops_flat: false,
+          rows,
+          aliases,
+        ),
+      )
 
     // This "4B" isn't a unit, since no comma is next. It's taken for part of the postcode.
     given.postcode = "02186-4B"
     stray = "{start}, 02186 4B - {given.town} {given.region}"
-    expect (stray, matching.judge(register, stray).written())
-      == (stray, expected(number, given, drops_flat: true, rows, aliases))
+    expect (stray, answer(register, stray))
+      == (stray, expected(number, given, extra: "", drops_flat: true, rows, aliases))
   }
 }
 

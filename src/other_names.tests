@@ -1,146 +1,116 @@
 // Addresses that use aliases.
-import ./matching { Candidate, Verdict, judge }
+import ./helpers { answer, register_of, sample_rows }
 import ./register { Register }
 
-const sample: [u8] = embed "../sample/register.csv"
-const header = "street,town,region,postcode,first,last,side\n"
-const alias_header = "type,alias,street,town,region\n"
+const more_rows: List<Text> = [
+  "Camp Street,Kangaroo Flat,VIC,3555,1,99,both",
+  "Canyon Road,Santa Fe,NM,87501,1,99,both",
+]
 
-const more_rows = """
-  Camp Street,Kangaroo Flat,VIC,3555,1,99,both
-  Canyon Road,Santa Fe,NM,87501,1,99,both
-  """
+const usual_aliases: List<Text> = [
+  "region,Illinois,,,IL",
+  "region,Victoria,,,VIC",
+  "region,New Mexico,,,NM",
+  "region,Herts,,St Albans,",
+  "town,Lincoln Park,,Springfield,IL",
+  "street,Market Street,High Street,Springfield,",
+  "street,Grand Avenue,Maple Avenue,,",
+  "street,Grand Drive,Maple Avenue,,",
+  "street,Evergreen Drive,Evergreen Terrace,,",
+  "street,Fifth Avenue,North Main Street,,",
+  "country,USA,,,",
+  "country,United States,,,",
+  "country,Mexico,,,",
+  "country,Australia,,,",
+]
 
-const usual_aliases = """
-  region,Illinois,,,IL
-  region,Victoria,,,VIC
-  region,New Mexico,,,NM
-  region,Herts,,St Albans,
-  town,Lincoln Park,,Springfield,IL
-  street,Market Street,High Street,Springfield,
-  street,Grand Avenue,Maple Avenue,,
-  street,Grand Drive,Maple Avenue,,
-  street,Evergreen Drive,Evergreen Terrace,,
-  street,Fifth Avenue,North Main Street,,
-  country,USA,,,
-  country,United States,,,
-  country,Mexico,,,
-  country,Australia,,,
-  """
-
-// As in "13 High Street, Springfield, IL, 62704 (90) [Apt 2] as Market Street".
-fn Candidate.written(self) -> Text {
-  parts = [@street.name, @street.town, @street.region, @street.postcode]
-  "{@number.written} {parts.filter(part => not part.is_empty()).join(", ")} ({@score})"
-    + (if @extra.is_empty() { "" } else { " [{@extra[..]}]" })
-    + (@alias.map(alias => " as {alias.spelling}") else "")
-}
-
-fn Verdict.written(self) -> Text {
-  match self {
-    :clear(only) => only.written()
-    :contest(contest) => "ask: " + contest.candidates.map(each => each.written()).join("; ")
-    :unreadable(why) => why.name
-    :no_such_street => "no_such_street"
-    :no_such_number => "no_such_number"
-  }
-}
-
-fn register_of(rows: [Str], aliases: [Str]) -> Register {
-  Register.parse(header + rows.join("\n"), alias_header + aliases.join("\n"))
-}
-
-fn Register.answer(self, text: Str) -> Text { judge(self, text).written() }
-
-fn answer(text: Str) -> Text {
-  Register.parse(sample.utf8_lossy() + more_rows, alias_header + usual_aliases).answer(text)
-}
+fn usual() -> Register { register_of(sample_rows + more_rows, usual_aliases) }
 
 const high_street = "13 High Street, Springfield, IL, 62704"
 
 test "a street alias costs 5, and only stands for the rows that it covers" {
-  expect answer("13 Market St, Springfield") == "{high_street} (90) as Market Street"
-  expect answer("101 Market St, Springfield")
+  expect answer(usual(), "13 Market St, Springfield") == "{high_street} (90) as Market Street"
+  expect answer(usual(), "101 Market St, Springfield")
     == "101 High Street, Springfield, IL, 62705 (90) as Market Street"
-  expect answer("13 Market St, Shelbyville") == "no_such_street"
-  expect answer("201 Grand Ave, Springfield") == "no_such_number"
+  expect answer(usual(), "13 Market St, Shelbyville") == "no_such_street"
+  expect answer(usual(), "201 Grand Ave, Springfield") == "no_such_number"
 }
 
 test "a street counts once, under the name that scores best" {
   evergreen = "742 Evergreen Terrace, Springfield, IL, 62704"
-  expect answer("742 Evergreen, Springfield") == "{evergreen} (85)"
-  expect answer("742 Evergreen Dr, Springfield") == "{evergreen} (90) as Evergreen Drive"
-  expect answer("12 Grand, Springfield")
+  expect answer(usual(), "742 Evergreen, Springfield") == "{evergreen} (85)"
+  expect answer(usual(), "742 Evergreen Dr, Springfield") == "{evergreen} (90) as Evergreen Drive"
+  expect answer(usual(), "12 Grand, Springfield")
     == "12 Maple Avenue, Springfield, IL, 62704 (80) as Grand Avenue"
 }
 
 test "an alias that's another street's name competes with that street" {
   place = "Springfield, IL, 62701"
-  expect answer("120 Fifth Ave, Springfield 62701")
+  expect answer(usual(), "120 Fifth Ave, Springfield 62701")
     == "ask: 120 Fifth Avenue, {place} (100); 120 North Main Street, {place} (95) as Fifth Avenue"
-  expect answer("12 Fifth Ave, Springfield 62701") == "12 Fifth Avenue, {place} (100)"
-  expect answer("600 Fifth Ave, Springfield 62701")
+  expect answer(usual(), "12 Fifth Ave, Springfield 62701") == "12 Fifth Avenue, {place} (100)"
+  expect answer(usual(), "600 Fifth Ave, Springfield 62701")
     == "ask: 600 North Main Street, {place} (95) as Fifth Avenue"
 }
 
 test "on equal scores, a street's own name wins" {
   // A typo costs 15 in the short name, and 10 in the alias.
   register = register_of(["Lime Road,Ely,,CB7,1,9,odd"], ["street,Limes Road,Lime Road,,"])
-  expect register.answer("3 Limez Rd, Ely CB7") == "3 Lime Road, Ely, CB7 (85)"
+  expect answer(register, "3 Limez Rd, Ely CB7") == "3 Lime Road, Ely, CB7 (85)"
 }
 
 test "among equal aliases the file's earliest wins, whatever its cells or its length" {
   aliases = ["street,Marsdens Road,Oak Lane,,", "street,Marsde Road,Oak Lane,Ely,"]
-  rows = ["Oak Lane,Ely,,CB7,1,9,odd"]
+  rows: List<Text> = ["Oak Lane,Ely,,CB7,1,9,odd"]
   for (first, second) in [(0, 1), (1, 0)] {
     register = register_of(rows, [aliases[first], aliases[second], aliases[first]])
-    expect register.answer("3 Marsden Rd, Ely CB7")
+    expect answer(register, "3 Marsden Rd, Ely CB7")
       == "3 Oak Lane, Ely, CB7 (85) as {aliases[first].split(',').list()[1]}"
   }
 }
 
 test "an alias's cost counts toward the lowest score that's considered" {
   register = register_of(["Oak Lane,Ely,,CB7,1,9,odd"], ["street,Marsden Road,Oak Lane,,"])
-  expect register.answer("3 Marsden Ave") == "ask: 3 Oak Lane, Ely, CB7 (60) as Marsden Road"
-  expect register.answer("3 Marsdan Ave, Ely") == "no_such_street"
+  expect answer(register, "3 Marsden Ave") == "ask: 3 Oak Lane, Ely, CB7 (60) as Marsden Road"
+  expect answer(register, "3 Marsdan Ave, Ely") == "no_such_street"
 }
 
 test "an alias that looks as if it had a unit is offered, with that unit kept" {
   register = register_of(["Oak Lane,Ely,,CB7,1,9,odd"], ["street,Highway #7,Oak Lane,,"])
-  expect register.answer("3 Highway #7, Ely, CB7")
+  expect answer(register, "3 Highway #7, Ely, CB7")
     == "ask: 3 Oak Lane, Ely, CB7 (95) [#7] as Highway #7"
 }
 
 test "a region alias costs nothing, and may stand for an empty region" {
-  expect answer("13 High St, Springfield, Illinois 62704") == "{high_street} (100)"
-  expect answer("13 High St, Springfield, Illinois") == "{high_street} (95)"
-  expect answer("13 High St Springfield Ilinois 62704") == "{high_street} (90)"
-  expect answer("3 St Johns Rd, St Albans, Herts, AL1 4JN")
+  expect answer(usual(), "13 High St, Springfield, Illinois 62704") == "{high_street} (100)"
+  expect answer(usual(), "13 High St, Springfield, Illinois") == "{high_street} (95)"
+  expect answer(usual(), "13 High St Springfield Ilinois 62704") == "{high_street} (90)"
+  expect answer(usual(), "3 St Johns Rd, St Albans, Herts, AL1 4JN")
     == "3 St John's Road, St Albans, AL1 4JN (100)"
-  expect answer("13 High St, Springfield, Herts") == "no_such_street"
+  expect answer(usual(), "13 High St, Springfield, Herts") == "no_such_street"
 }
 
 test "a town alias costs 5, and goes with the other aliases" {
-  expect answer("13 High St, Lincoln Park 62704") == "{high_street} (95)"
-  expect answer("13 High St, Lincoln Pk, IL 62704") == "{high_street} (95)"
-  expect answer("Apt 2, 12 Grnd Ave, Lincoln Park, Illinois")
+  expect answer(usual(), "13 High St, Lincoln Park 62704") == "{high_street} (95)"
+  expect answer(usual(), "13 High St, Lincoln Pk, IL 62704") == "{high_street} (95)"
+  expect answer(usual(), "Apt 2, 12 Grnd Ave, Lincoln Park, Illinois")
     == "ask: 12 Maple Avenue, Springfield, IL, 62704 (75) [Apt 2] as Grand Avenue"
 }
 
-const two_streets: List<Str> = ["Oak Lane,Ely,CB,CB7,1,9,odd", "Mill Road,Ely,CB,CB7,1,9,odd"]
+const two_streets: List<Text> = ["Oak Lane,Ely,CB,CB7,1,9,odd", "Mill Road,Ely,CB,CB7,1,9,odd"]
 
 test "a town or region alias may cover just one street" {
   register = register_of(two_streets, ["town,Stuntney,Oak Lane,Ely,", "region,Cambs,Mill Road,,CB"])
-  expect register.answer("3 Oak Lane, Stuntney") == "3 Oak Lane, Ely, CB, CB7 (90)"
-  expect register.answer("3 Mill Road, Ely, Cambs") == "3 Mill Road, Ely, CB, CB7 (95)"
+  expect answer(register, "3 Oak Lane, Stuntney") == "3 Oak Lane, Ely, CB, CB7 (90)"
+  expect answer(register, "3 Mill Road, Ely, Cambs") == "3 Mill Road, Ely, CB, CB7 (95)"
   text = each("3 Mill Road, Stuntney", "3 Oak Lane, Ely, Cambs", "3 Oak Lane, Stuntney, Cambs")
-  expect register.answer(text) == "no_such_street"
+  expect answer(register, text) == "no_such_street"
 }
 
 test "a town that the aliases have isn't taken for a misspelling of another" {
   register = register_of(two_streets, ["town,Elly,Oak Lane,Ely,"])
-  expect register.answer("3 Mill Road, Elly{each("", ", CB")}") == "no_such_street"
-  expect register.answer("3 Mill Road, Elyy") == "3 Mill Road, Ely, CB, CB7 (85)"
+  expect answer(register, "3 Mill Road, Elly{each("", ", CB")}") == "no_such_street"
+  expect answer(register, "3 Mill Road, Elyy") == "3 Mill Road, Ely, CB, CB7 (85)"
 }
 
 test "a place is read as its aliases spell it, whatever it looks like" {
@@ -149,7 +119,7 @@ test "a place is read as its aliases spell it, whatever it looks like" {
     ["town,Long Flat,,Ely,", "town,100 Mile House,,Ely,", "region,Zone 4B,,Ely,"],
   )
   place = each("Long Flat, 3555", "100 Mile House 3555", "Long Flat, Zone 4B, 3555")
-  expect register.answer("3 Oak Lane, {place}") == "3 Oak Lane, Ely, 3555 (95)"
+  expect answer(register, "3 Oak Lane, {place}") == "3 Oak Lane, Ely, 3555 (95)"
 }
 
 test "a street's own name wins a tie, even if it needs a town alias" {
@@ -158,39 +128,40 @@ test "a street's own name wins a tie, even if it needs a town alias" {
     ["Oak Hill,Hill Top,,CB7,1,9,odd"],
     ["street,Oak,Oak Hill,,", "town,Top,,Hill Top,"],
   )
-  expect register.answer("3 Oak Hill Top CB7") == "3 Oak Hill, Hill Top, CB7 (95)"
+  expect answer(register, "3 Oak Hill Top CB7") == "3 Oak Hill, Hill Top, CB7 (95)"
 }
 
 test "a misspelled word is corrected in an alias, however the file writes that word" {
   register = register_of(two_streets, ["town,1st Ward,,Ely,", "region,St Ives,,Ely,"])
-  expect register.answer("3 Oak Lane, Frist Ward CB7") == "3 Oak Lane, Ely, CB, CB7 (85)"
-  expect register.answer("3 Oak Lane, Ely, Siant Ives CB7") == "3 Oak Lane, Ely, CB, CB7 (90)"
+  expect answer(register, "3 Oak Lane, Frist Ward CB7") == "3 Oak Lane, Ely, CB, CB7 (85)"
+  expect answer(register, "3 Oak Lane, Ely, Siant Ives CB7") == "3 Oak Lane, Ely, CB, CB7 (90)"
 }
 
 test "a \"#\" is part of an alias that has one, and is a unit elsewhere" {
-  aliases = ["town,Ward #4,,Ely,", "region,Zone #2,,Ely,"]
+  aliases: List<Text> = ["town,Ward #4,,Ely,", "region,Zone #2,,Ely,"]
   register = register_of(two_streets, aliases)
-  expect register.answer("3 Oak Lane, Ward #4, CB") == "3 Oak Lane, Ely, CB, CB7 (90)"
-  expect register.answer("3 Oak Lane, Ely, Zone #2") == "3 Oak Lane, Ely, CB, CB7 (95)"
-  expect register.answer("3 Oak Lane, Ely #4") == "3 Oak Lane, Ely, CB, CB7 (95) [#4]"
+  expect answer(register, "3 Oak Lane, Ward #4, CB") == "3 Oak Lane, Ely, CB, CB7 (90)"
+  expect answer(register, "3 Oak Lane, Ely, Zone #2") == "3 Oak Lane, Ely, CB, CB7 (95)"
+  expect answer(register, "3 Oak Lane, Ely #4") == "3 Oak Lane, Ely, CB, CB7 (95) [#4]"
 }
 
 test "a country at the end costs nothing, and isn't in `extra`" {
-  expect answer("13 High St, Springfield, IL 62704, U.S.A.") == "{high_street} (100)"
-  expect answer("13 High St Springfield Illinois 62704 United States") == "{high_street} (100)"
-  expect answer("13 High St, 62704, USA") == "{high_street} (95)"
-  expect answer("13 High St, Springfield, Apt 4 B USA") == "{high_street} (95) [Apt 4 B]"
-  expect answer("13 High St, Springfield IL 62704, Canada")
+  expect answer(usual(), "13 High St, Springfield, IL 62704, U.S.A.") == "{high_street} (100)"
+  expect answer(usual(), "13 High St Springfield Illinois 62704 United States")
+    == "{high_street} (100)"
+  expect answer(usual(), "13 High St, 62704, USA") == "{high_street} (95)"
+  expect answer(usual(), "13 High St, Springfield, Apt 4 B USA") == "{high_street} (95) [Apt 4 B]"
+  expect answer(usual(), "13 High St, Springfield IL 62704, Canada")
     == "ask: {high_street} (75); 13 Hugh Street, Springfield, IL, 62704 (60)"
 }
 
 test "a place is read as it's listed when a country follows it" {
-  expect answer("3 Camp St, Kangaroo Flat, {each("", "Victoria, ")}3555, Australia")
+  expect answer(usual(), "3 Camp St, Kangaroo Flat, {each("", "Victoria, ")}3555, Australia")
     == "3 Camp Street, Kangaroo Flat, VIC, 3555 (100)"
 }
 
 test "a region keeps the country that it includes" {
-  expect answer("3 Canyon Rd, Santa Fe, New Mexico{each("", ", USA")}")
+  expect answer(usual(), "3 Canyon Rd, Santa Fe, New Mexico{each("", ", USA")}")
     == "3 Canyon Road, Santa Fe, NM, 87501 (95)"
 }
 
@@ -202,7 +173,7 @@ fn with_countries() -> Register {
   register_of(
     ["Gulf of Mexico,Mount Lebanon,West Samoa,CB7,1,9,odd", "Oak Lane,Guinea,,,1,9,odd"],
     ["street,Rue Peru,Oak Lane,,", "town,Old USA,,Guinea,"]
-      + countries.map(name => "country,{name},,,").map(line => line[..]),
+      + countries.map(name => "country,{name},,,"),
   )
 }
 
@@ -244,8 +215,8 @@ test "a country isn't dropped from a street, a town or a region, or an alias of 
 }
 
 test "a country counts toward an address's 300 bytes" {
-  expect answer("13 High St, Springfield".pad_end(297) + "USA") == "{high_street} (95)"
-  expect answer("13 High St, Springfield".pad_end(298) + "USA") == "too_long"
+  expect answer(usual(), "13 High St, Springfield".pad_end(297) + "USA") == "{high_street} (95)"
+  expect answer(usual(), "13 High St, Springfield".pad_end(298) + "USA") == "too_long"
 }
 
 const address_words: List<Text> = [
@@ -255,7 +226,7 @@ const address_words: List<Text> = [
 ]
 
 test "adding a country to any address changes nothing" (picks: List<(u8, Bool)>, country: u8) {
-  register = Register.parse(sample.utf8_lossy() + more_rows, alias_header + usual_aliases)
+  register = usual()
   countries = [", USA", " usa", " U.S.A.", "; United-States", ", Austrália,", " - (Mexico)"]
   for start in ["", "13", "13 High St", "13 Camp St, Kangaroo Flat", "13 Market St, Springfield"] {
     text = start
@@ -265,16 +236,16 @@ test "adding a country to any address changes nothing" (picks: List<(u8, Bool)>,
         })
         .join("")
     with_country = text + countries[country % countries.size]
-    expect (with_country, register.answer(with_country)) == (with_country, register.answer(text))
+    expect (with_country, answer(register, with_country)) == (with_country, answer(register, text))
   }
 }
 
 test "a country is dropped from a postcode, unless that would lose the row" {
   rows = List.filled_by(10, i => "Damrak,Amsterdam,,1012 A{i},1,3,odd")
     + ["Damrak,Amsterdam,,1012 NL,1,9,odd", "Camp Street,Kangaroo Flat,,3555 NL,1,9,odd"]
-  register = register_of(rows.map(row => row[..]), ["country,NL,,,"])
-  expect register.answer("9 Damrak, Amsterdam, 1012 NL") == "9 Damrak, Amsterdam, 1012 NL (95)"
-  expect register.answer("3 Damrak, Amsterdam, 1012 NL") == "3 Damrak, Amsterdam, 1012 NL (100)"
-  expect register.answer("3 Camp Street, Kangaroo Flat, 3555 NL")
+  register = register_of(rows, ["country,NL,,,"])
+  expect answer(register, "9 Damrak, Amsterdam, 1012 NL") == "9 Damrak, Amsterdam, 1012 NL (95)"
+  expect answer(register, "3 Damrak, Amsterdam, 1012 NL") == "3 Damrak, Amsterdam, 1012 NL (100)"
+  expect answer(register, "3 Camp Street, Kangaroo Flat, 3555 NL")
     == "3 Camp Street, Kangaroo Flat, 3555 NL (100)"
 }

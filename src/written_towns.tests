@@ -1,46 +1,29 @@
 // Addresses whose towns could be taken for others.
 import random
-import ./matching { Candidate, Verdict, judge }
+import ./helpers { Row, answer, lines_of, offers, pick, register_of, sample }
+import ./matching { judge }
 import ./register { Register }
 
-const sample: [u8] = embed "../sample/register.csv"
-
-// Each row is a street, a town, a region and a postcode.
-fn register_of(rows: [Str], aliases: [Str] = []) -> Register {
-  Register.parse(
-    "street,town,region,postcode,first,last,side\n"
-      + rows.map(row => "{row},1,200,both\n").join(""),
-    "type,alias,street,town,region\n" + aliases.join("\n"),
-  )
-}
-
-fn Candidate.written(self) -> Text { "{@street.name}, {@street.town} ({@score})" }
-
-fn Register.answer(self, text: Str) -> Text {
-  match judge(self, text) {
-    :clear(only) => only.written()
-    :contest(contest) => "ask: " + contest.candidates.map(each => each.written()).join("; ")
-    :unreadable(why) => why.name
-    :no_such_street => "no_such_street"
-    :no_such_number => "no_such_number"
-  }
-}
-
-const hartfords: List<Str> = ["Main Street,Hartford,CT,06103", "Main Street,West Hartford,CT,06107"]
+const hartfords: List<Text> = [
+  "Main Street,Hartford,CT,06103",
+  "Main Street,West Hartford,CT,06107",
+]
 
 test "a street's direction doesn't join the town across a comma" {
   register = register_of(hartfords)
-  expect register.answer("12 Main St W, Hartford, CT") == "ask: Main Street, Hartford (70)"
-  expect register.answer("12 Main St W, Hartford, CT 06103") == "ask: Main Street, Hartford (75)"
-  expect register.answer(each("12 Main St, W Hartford, CT", "12 Main St West Hartford, CT"))
-    == "Main Street, West Hartford (95)"
+  expect answer(register, "12 Main St W, Hartford, CT")
+    == "ask: 12 Main Street, Hartford, CT, 06103 (70)"
+  expect answer(register, "12 Main St W, Hartford, CT 06103")
+    == "ask: 12 Main Street, Hartford, CT, 06103 (75)"
+  expect answer(register, each("12 Main St, W Hartford, CT", "12 Main St West Hartford, CT"))
+    == "12 Main Street, West Hartford, CT, 06107 (95)"
 }
 
 test "a street's kind doesn't join the town across a comma" {
-  register = Register.parse(sample.utf8_lossy())
-  expect register.answer("742 Evergreen Road, Ogdenville 62704") == "no_such_street"
-  expect register.answer("742 Evergreen, Ogdenville 62704")
-    == "ask: Evergreen Terrace, Springfield (65)"
+  register = sample()
+  expect answer(register, "742 Evergreen Road, Ogdenville 62704") == "no_such_street"
+  expect answer(register, "742 Evergreen, Ogdenville 62704")
+    == "ask: 742 Evergreen Terrace, Springfield, IL, 62704 (65)"
   text = each("13 High St Springfield, IL", "13 High St, Spring field, IL")
   expect judge(register, text) is :clear(it)
     and (it.street.name[..], it.street.postcode[..], it.score) == ("High Street", "62704", 95)
@@ -54,22 +37,26 @@ test "a whole town may come before the first comma, whatever it looks like" {
     "Main Street,Albany,New York,12207",
     "Broadway,New York,New York,10001",
   ])
-  expect register.answer("12 Broadway Elk Grove, CA") == "Broadway, Elk Grove (95)"
-  expect register.answer("12 Broadway Ekl Grove, CA") == "Broadway, Elk Grove (85)"
-  expect register.answer("12 Main St West, TX") == "Main Street, West (95)"
-  expect register.answer("12 Main St Plane, TX") == "Main Street, Plano (85)"
-  expect register.answer("12 Main St Albany, New York") == "Main Street, Albany (95)"
-  expect register.answer("12 Main St Albny, New York") == "Main Street, Albany (85)"
-  expect register.answer("12 Main St Oak Grove, TX 75023") == "ask: Main Street, Plano (75)"
+  expect answer(register, "12 Broadway Elk Grove, CA") == "12 Broadway, Elk Grove, CA, 95624 (95)"
+  expect answer(register, "12 Broadway Ekl Grove, CA") == "12 Broadway, Elk Grove, CA, 95624 (85)"
+  expect answer(register, "12 Main St West, TX") == "12 Main Street, West, TX, 76691 (95)"
+  expect answer(register, "12 Main St Plane, TX") == "12 Main Street, Plano, TX, 75023 (85)"
+  expect answer(register, "12 Main St Albany, New York")
+    == "12 Main Street, Albany, New York, 12207 (95)"
+  expect answer(register, "12 Main St Albny, New York")
+    == "12 Main Street, Albany, New York, 12207 (85)"
+  expect answer(register, "12 Main St Oak Grove, TX 75023")
+    == "ask: 12 Main Street, Plano, TX, 75023 (75)"
 }
 
 test "a town and its region aren't run together into another town, or cut out of one" {
   register = register_of(["Main Street,Victor,IA,52347", "Oak Street,Victoria,TX,77901"])
   text = each("12 Oak St, Victor, IA", "12 Oak St, Victor IA", "12 Main St, Victoria")
-  expect register.answer(text) == "no_such_street"
-  expect register.answer("12 Oak St, Victor, IA 77901") == "ask: Oak Street, Victoria (75)"
-  expect register.answer("12 Main St, Victor, IA") == "Main Street, Victor (95)"
-  expect register.answer("12 Oak St, Victoria") == "Oak Street, Victoria (95)"
+  expect answer(register, text) == "no_such_street"
+  expect answer(register, "12 Oak St, Victor, IA 77901")
+    == "ask: 12 Oak Street, Victoria, TX, 77901 (75)"
+  expect answer(register, "12 Main St, Victor, IA") == "12 Main Street, Victor, IA, 52347 (95)"
+  expect answer(register, "12 Oak St, Victoria") == "12 Oak Street, Victoria, TX, 77901 (95)"
 }
 
 test "spaces cost nothing in words that aren't a row's place" {
@@ -78,57 +65,59 @@ test "spaces cost nothing in words that aren't a row's place" {
     "High Street,Springfield,IL,62704",
     "Oak Street,La Salle,IL,61301",
   ])
-  expect register.answer("12 High St, Spring field{each("", " IL", ", IL")}")
-    == "High Street, Springfield (95)"
-  expect register.answer("12 High St, SpringfieldIL") == "High Street, Springfield (95)"
-  expect register.answer("12 Oak St, LaSalle, IL") == "Oak Street, La Salle (95)"
+  expect answer(register, "12 High St, Spring field{each("", " IL", ", IL")}")
+    == "12 High Street, Springfield, IL, 62704 (95)"
+  expect answer(register, "12 High St, SpringfieldIL")
+    == "12 High Street, Springfield, IL, 62704 (95)"
+  expect answer(register, "12 Oak St, LaSalle, IL") == "12 Oak Street, La Salle, IL, 61301 (95)"
 }
 
 test "towns that differ by a space are different towns" {
   register = register_of(["Main Street,New Castle,PA,16101", "Oak Street,Newcastle,WA,98056"])
   text = each("12 Oak St, New Castle", "12 Main St, Newcastle")
-  expect register.answer(text) == "no_such_street"
+  expect answer(register, text) == "no_such_street"
 }
 
 test "a comma tells a region from the end of a town, or else a postcode does" {
-  rows = [
+  rows: List<Text> = [
     "Main Street,Port,Washington,98001",
     "Oak Street,Port Washington,,11050",
     "Main Street,Milton,,CB24",
     "Oak Street,Milton Keynes,,MK9",
   ]
   register = register_of(rows)
-  expect register.answer("12 Oak St, Port, Washington") == "no_such_street"
-  expect register.answer("12 Main St, Port Washington") == "ask: Main Street, Port (95)"
-  expect register.answer("12 Main St, Port Washington 98001") == "Main Street, Port (100)"
-  expect register.answer("12 Oak St, Milton, Keynes") == "Oak Street, Milton Keynes (95)"
+  expect answer(register, "12 Oak St, Port, Washington") == "no_such_street"
+  expect answer(register, "12 Main St, Port Washington")
+    == "ask: 12 Main Street, Port, Washington, 98001 (95)"
+  expect answer(register, "12 Main St, Port Washington 98001")
+    == "12 Main Street, Port, Washington, 98001 (100)"
+  expect answer(register, "12 Oak St, Milton, Keynes") == "12 Oak Street, Milton Keynes, MK9 (95)"
 }
 
 test "a row whose town has a comma is still found" {
-  rows = ["Main Street,Washington,DC,", "Oak Street,\"Washington, DC\",,"]
-  expect register_of(rows).answer("12 Oak St, Washington, DC")
-    == "ask: Oak Street, Washington, DC (95)"
+  rows: List<Text> = ["Main Street,Washington,DC,", "Oak Street,\"Washington, DC\",,"]
+  expect answer(register_of(rows), "12 Oak St, Washington, DC")
+    == "ask: 12 Oak Street, Washington, DC (95)"
 }
 
 test "a town that would lose a word to a unit or a postcode isn't a clear match in another" {
   towns = ["Dublin", "Dublin 4", "Kangaroo", "Kangaroo Flat"].map(town => "Oak Lane,{town},,")
-  register = register_of(towns.map(row => row[..]))
-  expect register.answer("3 Oak Lane, Dublin 4, D04") == "ask: Oak Lane, Dublin (95)"
-  expect register.answer("3 Oak Lane, Kangaroo Flat, 3556") == "ask: Oak Lane, Kangaroo (95)"
-  expect register.answer("3 Oak Lane, Kangaroo, Flat 2") == "Oak Lane, Kangaroo (95)"
+  register = register_of(towns)
+  expect answer(register, "3 Oak Lane, Dublin 4, D04") == "ask: 3 Oak Lane, Dublin (95)"
+  expect answer(register, "3 Oak Lane, Kangaroo Flat, 3556")
+    == "ask: 3 Oak Lane, Kangaroo (95) [Flat 3556]"
+  expect answer(register, "3 Oak Lane, Kangaroo, Flat 2") == "3 Oak Lane, Kangaroo (95) [Flat 2]"
 }
 
 test "a real town isn't corrected to another when a region follows it" {
   register = register_of(["High Street,Boston,MA,02110", "High Street,Bolton,,01740"])
-  expect register.answer("12 High St, Bolton, MA") == "no_such_street"
-  expect register.answer("12 High St, Bolton, MA 01740") == "ask: High Street, Bolton (75)"
-  expect register.answer("12 High St, Bolton, MA 02110") == "ask: High Street, Boston (75)"
-  expect register.answer("12 High St, Bostn, MA") == "High Street, Boston (85)"
+  expect answer(register, "12 High St, Bolton, MA") == "no_such_street"
+  expect answer(register, "12 High St, Bolton, MA 01740")
+    == "ask: 12 High Street, Bolton, 01740 (75)"
+  expect answer(register, "12 High St, Bolton, MA 02110")
+    == "ask: 12 High Street, Boston, MA, 02110 (75)"
+  expect answer(register, "12 High St, Bostn, MA") == "12 High Street, Boston, MA, 02110 (85)"
 }
-
-data Row { street: Text, town: Text, region: Text, postcode: Text }
-
-fn pick(edit rng: random.Rng, choices: [Text]) -> Text { choices[rng.below(choices.size)] }
 
 fn random_rows(edit rng: random.Rng, towns: [Text], regions: [Text]) -> List<Row> {
   var rows = List<Row>()
@@ -144,11 +133,6 @@ fn random_rows(edit rng: random.Rng, towns: [Text], regions: [Text]) -> List<Row
   rows
 }
 
-fn register_with(rows: [Row]) -> Register {
-  lines = rows.map(row => "{row.street},{row.town},{row.region},{row.postcode}")
-  register_of(lines.map(line => line[..]))
-}
-
 fn Register.expect_no_clear_match_outside(self, town: Str, text: Str) {
   if judge(self, text) is :clear(it) { expect (text, it.street.town[..]) == (text, town) }
 }
@@ -161,7 +145,7 @@ const longer_towns: List<Text> = [
 test "whatever ends my street, I get no clear match outside the town after its comma" (seed: u64) {
   var rng = random.new(seed)
   rows = random_rows(edit rng, longer_towns, ["", "CT"])
-  register = register_with(rows)
+  register = register_of(lines_of(rows))
   for row in rows {
     for street in ["Main", "Main St", "Oak St"] {
       for ending in ["", "W", "West", "Wset", "St", "Grove", "Grvoe", "New", "Nwe"] {
@@ -175,13 +159,9 @@ test "whatever ends my street, I get no clear match outside the town after its c
 
 // The towns in which the address is matched to Main Street or offered it, with their scores.
 fn Register.main_streets(self, text: Str) -> List<(Text, Int)> {
-  offered = match judge(self, text) {
-    :clear(only) => [only]
-    :contest(contest) => contest.candidates
-    else => []
-  }
-
-  offered.filter(it => it.street.name == "Main Street").map(it => (it.street.town, it.score))
+  offers(self, text)
+    .filter(it => it.street.name == "Main Street")
+    .map(it => (it.street.town, it.score))
 }
 
 test "before a comma, a wrong kind or direction costs 25, whatever the town" (seed: u64) {
@@ -190,7 +170,7 @@ test "before a comma, a wrong kind or direction costs 25, whatever the town" (se
   // A town that's just "West" or "Grove" may itself come before the comma.
   towns = longer_towns.filter(town => town is not "West" | "Grove")
   row = Row { ..random_rows(edit rng, towns, ["", "CT"])[0], street: "Main Street" }
-  register = register_with([row])
+  register = register_of(lines_of([row]))
   for town in longer_towns + ["Ogdenville", "Hartfrod", "CT"] {
     place = "{town} {pick(edit rng, ["", row.region])} {pick(edit rng, ["", row.postcode])}"
     right = register.main_streets("12 Main St, {place}")
@@ -220,7 +200,7 @@ test "I get no clear match outside the register's town that I write, whatever fo
 ) {
   var rng = random.new(seed)
   rows = random_rows(edit rng, joinable_towns, joinable_regions)
-  register = register_with(rows)
+  register = register_of(lines_of(rows))
   for row in rows {
     for region in joinable_regions {
       // Commas don't matter in a row's place, so these words may all be the town.
@@ -244,7 +224,7 @@ test "I get no clear match outside the register's town that I write, whatever fo
 test "a row's place scores in no other town, however it's parted from the street" (seed: u64) {
   var rng = random.new(seed)
   rows = random_rows(edit rng, joinable_towns[..5], joinable_regions)
-  register = register_with(rows)
+  register = register_of(lines_of(rows))
   for row in rows {
     for region in ["", row.region[..]] {
       // Without a comma, the same words may be another row's town.
@@ -275,11 +255,8 @@ test "a town of the register or the aliases is never corrected, whatever follows
   regions: List<Text> = ["", "MA", "NY", "Mount Ida"]
   rows = random_rows(edit rng, similar_towns, regions)
   alias = pick(edit rng, similar_towns)
-  lines = rows.map(row => "{row.street},{row.town},{row.region},{row.postcode}")
-  register = register_of(lines.map(line => line[..]), [
-    "town,{alias},,{rows[0].town},",
-    "region,Mass,,{rows[1].town},",
-  ])
+  register =
+    register_of(lines_of(rows), ["town,{alias},,{rows[0].town},", "region,Mass,,{rows[1].town},"])
   for town in rows.map(row => copy row.town) + [alias] {
     for written in [town, "{town[..town.size - 3]} {town.last_bytes(3)}"] {
       for region in regions + ["Mass", "N.Y.", "Mt Ida"] {
