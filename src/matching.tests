@@ -1,126 +1,122 @@
 import random
 import sim
+import ./helpers {
+  Row, answer, lines_of, offers, pick, random_name, register_of, row_of, sample, sample_file,
+  sample_rows,
+}
 import ./textbook
 
-const sample: [u8] = embed "../sample/register.csv"
-const header = "street,town,postcode,first,last,side\n"
-
-fn sample_register() -> Register { Register.parse(sample.utf8_lossy()) }
-
-fn Candidate.brief(self) -> Text {
-  "{@number.written} {@street.name} {@street.postcode} ({@score})"
-}
-
-fn Verdict.brief(self) -> Text {
-  match self {
-    :clear(only) => only.brief()
-    :contest(contest) => "ask: " + contest.candidates.map(each => each.brief()).join(", ")
-    :unreadable(why) => why.name
-    :no_such_street => "no_such_street"
-    :no_such_number => "no_such_number"
-  }
-}
-
-fn verdict(text: Str) -> Text { judge(sample_register(), text).brief() }
-
 test "abbreviations and missing parts still match" {
-  expect verdict("12 High Street, Springfield, IL 62704") == "12 High Street 62704 (100)"
-  expect verdict("12 high st springfield") == "12 High Street 62704 (95)"
-  expect verdict("12 High St 62704-1234") == "12 High Street 62704 (95)"
-  expect verdict("742 Ever Green Ter.") == "742 Evergreen Terrace 62704 (90)"
-  expect verdict("742 Evergreen") == "742 Evergreen Terrace 62704 (80)"
-  expect verdict("9 5th Ave") == "9 Fifth Avenue 62701 (90)"
-  expect verdict("1200 Rte 66 62707") == "1200 Route 66 62707 (95)"
-  expect verdict("7 B Saint Johns Rd St Albans al14jn") == "7 B St John's Road AL1 4JN (100)"
-  expect verdict("7 St Johns Rd, AL1") == "7 St John's Road AL1 4JN (90)"
+  expect answer(sample(), "12 High Street, Springfield, IL 62704")
+    == "12 High Street, Springfield, IL, 62704 (100)"
+  expect answer(sample(), "12 high st springfield") == "12 High Street, Springfield, IL, 62704 (95)"
+  expect answer(sample(), "12 High St 62704-1234") == "12 High Street, Springfield, IL, 62704 (95)"
+  expect answer(sample(), "742 Ever Green Ter.")
+    == "742 Evergreen Terrace, Springfield, IL, 62704 (90)"
+  expect answer(sample(), "742 Evergreen") == "742 Evergreen Terrace, Springfield, IL, 62704 (80)"
+  expect answer(sample(), "9 5th Ave") == "9 Fifth Avenue, Springfield, IL, 62701 (90)"
+  expect answer(sample(), "1200 Rte 66 62707") == "1200 Route 66, Springfield, IL, 62707 (95)"
+  expect answer(sample(), "7 B Saint Johns Rd St Albans al14jn")
+    == "7 B St John's Road, St Albans, AL1 4JN (100)"
+  expect answer(sample(), "7 St Johns Rd, AL1") == "7 St John's Road, St Albans, AL1 4JN (90)"
 }
 
 test "an accent that's typed for an apostrophe costs nothing" {
-  expect verdict("7 St John´s Rd, St Albans") == "7 St John's Road AL1 4JN (95)"
+  expect answer(sample(), "7 St John´s Rd, St Albans")
+    == "7 St John's Road, St Albans, AL1 4JN (95)"
 }
 
 test "the house number picks among the parts of a street, and among towns" {
-  expect verdict("101 High St, Springfield") == "101 High Street 62705 (95)"
-  expect verdict("41 High St") == "41 High Street 62704 (90)"
-  expect verdict("700 Main St, Springfield") == "700 North Main Street 62701 (85)"
+  expect answer(sample(), "101 High St, Springfield")
+    == "101 High Street, Springfield, IL, 62705 (95)"
+  expect answer(sample(), "41 High St") == "41 High Street, Springfield, IL, 62704 (90)"
+  expect answer(sample(), "700 Main St, Springfield")
+    == "700 North Main Street, Springfield, IL, 62701 (85)"
 }
 
 test "a number that's out of range or on the wrong side doesn't match" {
-  expect verdict("{each(698, 743, 800)} Evergreen Terrace") == "no_such_number"
+  expect answer(sample(), "{each(698, 743, 800)} Evergreen Terrace") == "no_such_number"
 }
 
 test "close contests are asked about" {
-  expect verdict("12 High St")
-    == "ask: 12 High Street 62704 (90), 12 High Street 62565 (90), 12 Hugh Street 62704 (75)"
-  expect verdict("12 Hegh St 62704") == "ask: 12 High Street 62704 (80), 12 Hugh Street 62704 (80)"
-  expect verdict("12 Maple, Springfield")
-    == "ask: 12 Maple Avenue 62704 (85), 12 Maple Court 62704 (85)"
-  expect verdict("200 Main St 62701")
-    == "ask: 200 North Main Street 62701 (85), 200 South Main Street 62701 (85)"
+  expect answer(sample(), "12 High St")
+    == "ask: 12 High Street, Springfield, IL, 62704 (90); 12 High Street, Shelbyville, IL, 62565 (90); 12 Hugh Street, Springfield, IL, 62704 (75)"
+  expect answer(sample(), "12 Hegh St 62704")
+    == "ask: 12 High Street, Springfield, IL, 62704 (80); 12 Hugh Street, Springfield, IL, 62704 (80)"
+  expect answer(sample(), "12 Maple, Springfield")
+    == "ask: 12 Maple Avenue, Springfield, IL, 62704 (85); 12 Maple Court, Springfield, IL, 62704 (85)"
+  expect answer(sample(), "200 Main St 62701")
+    == "ask: 200 North Main Street, Springfield, IL, 62701 (85); 200 South Main Street, Springfield, IL, 62701 (85)"
 }
 
 test "an address that contradicts the register is never a clear match" {
-  expect verdict("742 Evergreen Road, Springfield 62704") == "ask: 742 Evergreen Terrace 62704 (75)"
-  expect verdict("742 Evergreen Ter, Springfield 62705") == "ask: 742 Evergreen Terrace 62704 (75)"
-  expect verdict("742 Evergreen Ter, Ogdenville 62704") == "ask: 742 Evergreen Terrace 62704 (75)"
-  expect verdict("700 S Main St, Springfield 62701") == "ask: 700 North Main Street 62701 (75)"
-  expect verdict("742 Evergreen Ter, Ogdenville") == "no_such_street"
-  expect verdict("742 Evergreen Ter, Springfield MA") == "no_such_street"
+  expect answer(sample(), "742 Evergreen Road, Springfield 62704")
+    == "ask: 742 Evergreen Terrace, Springfield, IL, 62704 (75)"
+  expect answer(sample(), "742 Evergreen Ter, Springfield 62705")
+    == "ask: 742 Evergreen Terrace, Springfield, IL, 62704 (75)"
+  expect answer(sample(), "742 Evergreen Ter, Ogdenville 62704")
+    == "ask: 742 Evergreen Terrace, Springfield, IL, 62704 (75)"
+  expect answer(sample(), "700 S Main St, Springfield 62701")
+    == "ask: 700 North Main Street, Springfield, IL, 62701 (75)"
+  expect answer(sample(), "742 Evergreen Ter, Ogdenville") == "no_such_street"
+  expect answer(sample(), "742 Evergreen Ter, Springfield MA") == "no_such_street"
 }
 
 test "a street doesn't win just because a better one lacks the number" {
-  register = Register.parse("{header}Oak Lane,Ely,CB7,1,9,odd\nNorth Oak Lane,Ely,CB7,1,9,both\n")
-  expect judge(register, "3 Oak Lane, Ely CB7").brief() == "3 Oak Lane CB7 (100)"
-  expect judge(register, "4 Oak Lane, Ely CB7").brief() == "ask: 4 North Oak Lane CB7 (90)"
+  register = register_of(["Oak Lane,Ely,,CB7,1,9,odd", "North Oak Lane,Ely,,CB7,1,9,both"])
+  expect answer(register, "3 Oak Lane, Ely CB7") == "3 Oak Lane, Ely, CB7 (100)"
+  expect answer(register, "4 Oak Lane, Ely CB7") == "ask: 4 North Oak Lane, Ely, CB7 (90)"
 }
 
 test "a contest lists the first ten candidates, and counts the rest" {
-  rows = List.filled_by(13, i => "Oak Lane,Ely,CB{i},1,9,odd\n").join("")
-  :contest(contest) = judge(Register.parse(header + rows), "3 Oak Lane") else panic("no contest")
+  rows = List.filled_by(13, i => "Oak Lane,Ely,,CB{i},1,9,odd")
+  :contest(contest) = judge(register_of(rows), "3 Oak Lane") else panic("no contest")
   expect contest.candidates.map(each => each.street.postcode) == List.filled_by(10, i => "CB{i}")
   expect contest.omitted == 3
 }
 
 test "a kind of street isn't taken for a region" {
-  register =
-    Register.parse("street,town,region,postcode,first,last,side\nOak Lane,Avon,CT,06001,1,9,odd\n")
-  expect judge(register, "3 Oak Ct").brief() == "ask: 3 Oak Lane 06001 (65)"
+  register = register_of(["Oak Lane,Avon,CT,06001,1,9,odd"])
+  expect answer(register, "3 Oak Ct") == "ask: 3 Oak Lane, Avon, CT, 06001 (65)"
 }
 
 test "a typo in the street, its kind or the town still matches" {
-  expect verdict("742 Evergren Terrace") == "742 Evergreen Terrace 62704 (80)"
-  expect verdict("742 Evergreen Terace, Springfield") == "742 Evergreen Terrace 62704 (85)"
-  expect verdict("30 Maple Ave, Sprngfield") == "30 Maple Avenue 62704 (85)"
-  expect verdict("30 Mapel Ave Sprngfield IL 62704") == "30 Maple Avenue 62704 (80)"
+  expect answer(sample(), "742 Evergren Terrace")
+    == "742 Evergreen Terrace, Springfield, IL, 62704 (80)"
+  expect answer(sample(), "742 Evergreen Terace, Springfield")
+    == "742 Evergreen Terrace, Springfield, IL, 62704 (85)"
+  expect answer(sample(), "30 Maple Ave, Sprngfield")
+    == "30 Maple Avenue, Springfield, IL, 62704 (85)"
+  expect answer(sample(), "30 Mapel Ave Sprngfield IL 62704")
+    == "30 Maple Avenue, Springfield, IL, 62704 (80)"
 }
 
 test "a misspelled kind that could be either of two is asked about" {
-  register = Register.parse("{header}Oak Place,Ely,CB7,1,9,odd\nOak Lane,Ely,CB7,1,9,odd\n")
-  expect judge(register, "3 Oak {each("Lace", "Plane")}, Ely CB7").brief()
-    == "ask: 3 Oak Place CB7 (90), 3 Oak Lane CB7 (90)"
+  register = register_of(["Oak Place,Ely,,CB7,1,9,odd", "Oak Lane,Ely,,CB7,1,9,odd"])
+  expect answer(register, "3 Oak {each("Lace", "Plane")}, Ely CB7")
+    == "ask: 3 Oak Place, Ely, CB7 (90); 3 Oak Lane, Ely, CB7 (90)"
 }
 
 test "a name that ends in a word like \"Grove\" is found without its kind" {
-  rows = ["Oak Grove Road,Ely,CB7", "Oak Avenue,Ely,CB7", "Earls Court Road,London,SW5"]
-  register = Register.parse(header + rows.map(row => "{row},1,200,both\n").join(""))
-  expect judge(register, "12 Oak Grove, Ely").brief() == "12 Oak Grove Road CB7 (85)"
-  expect judge(register, "12 Earls Ct, London SW5").brief() == "12 Earls Court Road SW5 (90)"
-  expect judge(register, "12 Erls Court, London").brief() == "no_such_street"
+  register =
+    register_of(["Oak Grove Road,Ely,,CB7", "Oak Avenue,Ely,,CB7", "Earls Court Road,London,,SW5"])
+  expect answer(register, "12 Oak Grove, Ely") == "12 Oak Grove Road, Ely, CB7 (85)"
+  expect answer(register, "12 Earls Ct, London SW5") == "12 Earls Court Road, London, SW5 (90)"
+  expect answer(register, "12 Erls Court, London") == "no_such_street"
 }
 
 test "a street that has the kind beats one that has it in its name" {
-  register =
-    Register.parse("{header}Elm Grove,Ely,CB7,1,20,both\nElm Grove Road,Ely,CB7,1,200,both\n")
-  expect judge(register, "12 Elm Grove, Ely").brief() == "12 Elm Grove CB7 (95)"
-  expect judge(register, "50 Elm Grove, Ely").brief() == "ask: 50 Elm Grove Road CB7 (85)"
+  register = register_of(["Elm Grove,Ely,,CB7,1,20,both", "Elm Grove Road,Ely,,CB7,1,200,both"])
+  expect answer(register, "12 Elm Grove, Ely") == "12 Elm Grove, Ely, CB7 (95)"
+  expect answer(register, "50 Elm Grove, Ely") == "ask: 50 Elm Grove Road, Ely, CB7 (85)"
 }
 
 test "a kind may be run together with the name, unless it's \"Street\"" {
-  rows = ["Oakgrove Road", "Forest Road", "Kingsway"].map(street => "{street},Ely,CB7,1,9,odd\n")
-  register = Register.parse(header + rows.join(""))
-  expect judge(register, "3 Oak Grove, Ely").brief() == "3 Oakgrove Road CB7 (85)"
-  expect judge(register, "3 Kings Way, Ely").brief() == "3 Kingsway CB7 (95)"
-  expect judge(register, "3 Fore {each("St", "Street")}, Ely").brief() == "no_such_street"
+  rows = ["Oakgrove Road", "Forest Road", "Kingsway"].map(street => "{street},Ely,,CB7,1,9,odd")
+  register = register_of(rows)
+  expect answer(register, "3 Oak Grove, Ely") == "3 Oakgrove Road, Ely, CB7 (85)"
+  expect answer(register, "3 Kings Way, Ely") == "3 Kingsway, Ely, CB7 (95)"
+  expect answer(register, "3 Fore {each("St", "Street")}, Ely") == "no_such_street"
 }
 
 const name_words: List<Text> = [
@@ -129,84 +125,86 @@ const name_words: List<Text> = [
 ]
 
 test "leaving out a street's kind costs 10, whatever its name is" (seed: u64) {
-  var rng = random.new(seed), all = List<Text>()
-  for _ in 0..rng.between(1, 3) { all.push(name_words[rng.below(name_words.size)]) }
-  name = all.join(" ")
+  var rng = random.new(seed)
+  name = random_name(edit rng, name_words, 1, 3)
   for form in ["@", "North @", "@ SW"] {
     street = form.replace("@", "{name} Road")
-    own = Register.parse("{header}{street},Ely,CB7,1,9,odd\n")
-    renamed = Register.parse(
-      "{header}Elm Lane,Ely,CB7,1,9,odd\n",
-      "type,alias,street,town\nstreet,{street},Elm Lane,\n",
-    )
+    own = register_of(["{street},Ely,,CB7,1,9,odd"])
+    renamed = register_of(["Elm Lane,Ely,,CB7,1,9,odd"], ["street,{street},Elm Lane,,"])
     for (place, score) in [(", Ely CB7", 90), (" Ely CB7", 90), (", Elyy CB7", 80), (", CB7", 85)] {
       text = "3 {form.replace("@", name)}{place}"
-      expect (text, judge(own, text).candidates().map(it => it.score)) == (text, [score])
-      expect (text, judge(renamed, text).candidates().map(it => it.score)) == (text, [score - 5])
+      expect (text, offers(own, text).map(it => it.score)) == (text, [score])
+      expect (text, offers(renamed, text).map(it => it.score)) == (text, [score - 5])
     }
   }
 }
 
 test "a kind may be misspelled when a direction follows it" {
-  register = Register.parse("{header}Main Street NW,Ely,CB7,1,9,odd\n")
-  expect judge(register, "3 Main Stret NW, Ely CB7").brief() == "3 Main Street NW CB7 (90)"
+  register = register_of(["Main Street NW,Ely,,CB7,1,9,odd"])
+  expect answer(register, "3 Main Stret NW, Ely CB7") == "3 Main Street NW, Ely, CB7 (90)"
 }
 
 test "an abbreviation costs nothing in a name that also has a typo" {
-  expect verdict("7 Saint Jons Rd, AL1 4JN") == "7 St John's Road AL1 4JN (85)"
-  expect verdict("7 St Johns Rd, Saint Albns") == "7 St John's Road AL1 4JN (85)"
+  expect answer(sample(), "7 Saint Jons Rd, AL1 4JN") == "7 St John's Road, St Albans, AL1 4JN (85)"
+  expect answer(sample(), "7 St Johns Rd, Saint Albns")
+    == "7 St John's Road, St Albans, AL1 4JN (85)"
 }
 
 test "how a word is abbreviated doesn't settle a contest" {
-  register =
-    Register.parse("{header}St Johns Road,Ely,CB7,1,9,odd\nSaint Joans Road,Ely,CB7,1,9,odd\n")
-  expect judge(register, "3 {each("St", "Saint")} Jons Rd, Ely CB7").brief()
-    == "ask: 3 St Johns Road CB7 (90), 3 Saint Joans Road CB7 (90)"
+  register = register_of(["St Johns Road,Ely,,CB7,1,9,odd", "Saint Joans Road,Ely,,CB7,1,9,odd"])
+  expect answer(register, "3 {each("St", "Saint")} Jons Rd, Ely CB7")
+    == "ask: 3 St Johns Road, Ely, CB7 (90); 3 Saint Joans Road, Ely, CB7 (90)"
 }
 
 test "a typo in a word that has an abbreviation doesn't hide its street" {
-  register = Register.parse("{header}First Street,Ely,CB7,1,9,odd\nFrost Street,Ely,CB7,1,9,odd\n")
-  expect judge(register, "3 Frist St, Ely CB7").brief()
-    == "ask: 3 First Street CB7 (90), 3 Frost Street CB7 (90)"
-  expect verdict("9 Fith Avenue, Springfield") == "9 Fifth Avenue 62701 (85)"
-  expect verdict("200 Nroth Main St, Springfield") == "200 North Main Street 62701 (80)"
-  expect verdict("7 St Johns Rd, Siant Albans") == "7 St John's Road AL1 4JN (85)"
+  register = register_of(["First Street,Ely,,CB7,1,9,odd", "Frost Street,Ely,,CB7,1,9,odd"])
+  expect answer(register, "3 Frist St, Ely CB7")
+    == "ask: 3 First Street, Ely, CB7 (90); 3 Frost Street, Ely, CB7 (90)"
+  expect answer(sample(), "9 Fith Avenue, Springfield")
+    == "9 Fifth Avenue, Springfield, IL, 62701 (85)"
+  expect answer(sample(), "200 Nroth Main St, Springfield")
+    == "200 North Main Street, Springfield, IL, 62701 (80)"
+  expect answer(sample(), "7 St Johns Rd, Siant Albans")
+    == "7 St John's Road, St Albans, AL1 4JN (85)"
 }
 
 test "a corrected word counts with the name's other typos" {
-  expect verdict("7 Siant Johms Rd, St Albans") == "ask: 7 St John's Road AL1 4JN (70)"
-  expect verdict("7 Siant Jahms Rd, St Albans") == "no_such_street"
-  expect verdict("9 Fith Avenu, Springfield 62701") == "9 Fifth Avenue 62701 (80)"
+  expect answer(sample(), "7 Siant Johms Rd, St Albans")
+    == "ask: 7 St John's Road, St Albans, AL1 4JN (70)"
+  expect answer(sample(), "7 Siant Jahms Rd, St Albans") == "no_such_street"
+  expect answer(sample(), "9 Fith Avenu, Springfield 62701")
+    == "9 Fifth Avenue, Springfield, IL, 62701 (80)"
 }
 
 test "a town isn't taken for a misspelled direction" {
-  register = Register.parse("{header}Station Road South,Ely,CB7,1,9,odd\n")
-  expect judge(register, "3 Station Road Louth").brief() == "no_such_street"
-  expect judge(register, "3 Station Road Suoth Ely").brief() == "3 Station Road South CB7 (85)"
+  register = register_of(["Station Road South,Ely,,CB7,1,9,odd"])
+  expect answer(register, "3 Station Road Louth") == "no_such_street"
+  expect answer(register, "3 Station Road Suoth Ely") == "3 Station Road South, Ely, CB7 (85)"
 }
 
 test "\"Saint\" isn't taken for the first two letters of another name" {
-  register = Register.parse("{header}Stiles Road,Ely,CB7,1,9,odd\n")
-  expect judge(register, "3 {each("St", "Saint")} Ives Road, Ely CB7").brief() == "no_such_street"
+  register = register_of(["Stiles Road,Ely,,CB7,1,9,odd"])
+  expect answer(register, "3 {each("St", "Saint")} Ives Road, Ely CB7") == "no_such_street"
 }
 
 test "two typos in a name are asked about, and three don't match" {
-  expect verdict("742 Evrgren Ter 62704") == "ask: 742 Evergreen Terrace 62704 (70)"
-  expect verdict("742 Evrgrn Ter 62704") == "no_such_street"
+  expect answer(sample(), "742 Evrgren Ter 62704")
+    == "ask: 742 Evergreen Terrace, Springfield, IL, 62704 (70)"
+  expect answer(sample(), "742 Evrgrn Ter 62704") == "no_such_street"
 }
 
 test "a number on the wrong side doesn't quietly move to a street with a similar name" {
-  expect verdict("62 High Street, Springfield 62704") == "ask: 62 Hugh Street 62704 (85)"
+  expect answer(sample(), "62 High Street, Springfield 62704")
+    == "ask: 62 Hugh Street, Springfield, IL, 62704 (85)"
 }
 
 test "numbers, short words, regions and real towns aren't taken for typos" {
-  register = Register.parse("""
-    street,town,region,postcode,first,last,side
-    115th Street,Milton,MA,02186,1,9,odd
-    Avenue A,Milton,MA,02186,1,9,odd
-    Wellington Road,Milton,MA,02186,1,9,odd
-    Oak Lane,Hilton,MA,02187,1,9,odd
-    """)
+  register = register_of([
+    "115th Street,Milton,MA,02186,1,9,odd",
+    "Avenue A,Milton,MA,02186,1,9,odd",
+    "Wellington Road,Milton,MA,02186,1,9,odd",
+    "Oak Lane,Hilton,MA,02187,1,9,odd",
+  ])
   text = each(
     "3 116th St",
     "3 Avenue B",
@@ -214,7 +212,7 @@ test "numbers, short words, regions and real towns aren't taken for typos" {
     "3 Avenue A, Hilton",
     "3 O Wellington Rd",
   )
-  expect judge(register, text).brief() == "no_such_street"
+  expect answer(register, text) == "no_such_street"
 }
 
 test "no part of a house number is dropped as a typo" {
@@ -229,28 +227,28 @@ test "no part of a house number is dropped as a typo" {
     "700 AB",
     "700 bis",
   )
-  expect verdict("{number} Evergreen Terrace, Springfield 62704") == "no_such_street"
+  expect answer(sample(), "{number} Evergreen Terrace, Springfield 62704") == "no_such_street"
 }
 
 test "a letter that follows a unit isn't added to the house number" {
-  expect verdict("13 Apt 4 B High St, Springfield") == "no_such_street"
-  expect verdict_and_extras("13, Flat 4 B, High St, Springfield")
-    == "13 High Street 62704 (95)|Flat 4 B"
+  expect answer(sample(), "13 Apt 4 B High St, Springfield") == "no_such_street"
+  expect answer(sample(), "13, Flat 4 B, High St, Springfield")
+    == "13 High Street, Springfield, IL, 62704 (95) [Flat 4 B]"
 }
 
 test "the house number doesn't quietly lose its letter to the street's name" {
-  register = Register.parse("{header}Ridge Road,Ely,CB7,1,9,odd\nBridge Road,Ely,CB7,1,20,both\n")
-  expect judge(register, "12 B Ridge Road, Ely CB7").brief() == "ask: 12 Bridge Road CB7 (75)"
+  register = register_of(["Ridge Road,Ely,,CB7,1,9,odd", "Bridge Road,Ely,,CB7,1,20,both"])
+  expect answer(register, "12 B Ridge Road, Ely CB7") == "ask: 12 Bridge Road, Ely, CB7 (75)"
 }
 
 test "a name that's split after its first letter is asked about" {
-  register = Register.parse("{header}JFK Road,Ely,CB7,1,9,odd\n")
-  expect judge(register, "3 J. F. K. Road, Ely CB7").brief() == "ask: 3 JFK Road CB7 (75)"
+  register = register_of(["JFK Road,Ely,,CB7,1,9,odd"])
+  expect answer(register, "3 J. F. K. Road, Ely CB7") == "ask: 3 JFK Road, Ely, CB7 (75)"
 }
 
 test "a street's first letter isn't given to the house number as well" {
   name = each("Darcy", "Maple", "High", "Fifth", "Mount Hope")
-  register = Register.parse("{header}{name} Road,Ely,CB7,1,9,odd\n")
+  register = register_of(["{name} Road,Ely,,CB7,1,9,odd"])
   found = judge(register, "3 {name[..1]} {name[1..]} {each("Road", "Raod")}, Ely CB7")
   if name == "Fifth" {
     expect found is :no_such_street
@@ -260,19 +258,19 @@ test "a street's first letter isn't given to the house number as well" {
 }
 
 test "a street's own number isn't dropped as a postcode that the register can't check" {
-  register = Register.parse("{header}County Road,Ely,,1,99,both\nCounty Road 12,Ely,,1,9,odd\n")
-  expect judge(register, "30 County Road 12, Ely").brief() == "ask: 30 County Road  (75)"
-  expect judge(register, "3 County Road 15").brief() == "ask: 3 County Road  (70)"
-  expect judge(register, "3 County Road 12, Ely").brief() == "3 County Road 12  (95)"
+  register = register_of(["County Road,Ely,,,1,99,both", "County Road 12,Ely,,,1,9,odd"])
+  expect answer(register, "30 County Road 12, Ely") == "ask: 30 County Road, Ely (75)"
+  expect answer(register, "3 County Road 15") == "ask: 3 County Road, Ely (70)"
+  expect answer(register, "3 County Road 12, Ely") == "3 County Road 12, Ely (95)"
 }
 
 test "each address in the register, written in full, is a clear match for itself" {
-  register = sample_register()
+  register = sample()
   for entry in register.entries {
     Street { name, town, region, postcode, ranges } = entry.street
     for number in ranges.flat_map(range => [range.first, range.last]) {
-      expect judge(register, "{number} {name}, {town}, {region} {postcode}").brief()
-        == "{number} {name} {postcode} (100)"
+      expect answer(register, "{number} {name}, {town}, {region} {postcode}")
+        == "{number} {[name, town, region, postcode].filter(part => part != "").join(", ")} (100)"
     }
   }
 }
@@ -292,7 +290,7 @@ fn Slip.apply(self, edit chars: List<Char>) {
 
 // This reads the rows of the file itself, and not the Register that was made from them.
 fn is_listed(number: Int, street: Street) -> Bool {
-  sample.utf8_lossy().lines().any(line => {
+  sample_file.utf8_lossy().lines().any(line => {
     [name, town, _, postcode, first, last, side] = line.split(',').list() else panic("a bad row")
     (name, town, postcode) == (street.name[..], street.town[..], street.postcode[..])
       and first.to_int() is some(low)
@@ -304,29 +302,16 @@ fn is_listed(number: Int, street: Street) -> Bool {
 
 test "however a street is mangled, what's offered has the customer's number and is in the file" (
   number: SmallNumber,
-  pick: u8,
+  position: u8,
   slips: List<Slip>,
 ) {
-  register = sample_register()
-  street = register.entries[pick % register.entries.size].street
+  register = sample()
+  street = register.entries[position % register.entries.size].street
   var chars = "{street.name} {street.town} {street.postcode}".char_list()
   for slip in slips.first_items(3) { slip.apply(edit chars) }
-  offered = match judge(register, "{number}c " + chars.map(c => "{c}").join("")) {
-    :clear(only) => [only]
-    :contest(contest) => contest.candidates
-    else => []
-  }
-
+  offered = offers(register, "{number}c " + chars.map(c => "{c}").join(""))
   expect offered.all(each => each.number.written == "{number}c" and is_listed(number, each.street))
   if slips.is_empty() and is_listed(number, street) { expect not offered.is_empty() }
-}
-
-fn Verdict.extras(self) -> List<Text> {
-  match self {
-    :clear(only) => [only.extra]
-    :contest(contest) => contest.candidates.map(each => copy each.extra[..])
-    else => []
-  }
 }
 
 // Every way to write a unit with this word and label: perhaps a full stop, and perhaps "#", "No" or
@@ -362,13 +347,14 @@ const places_for_units: List<Text> = [
   "12 Nowhere Road @",
 ]
 
+// The answer, with this `extra` after the score of its match or of each candidate.
+fn with_extra(plain: Str, extra: Str) -> Text { plain.replace(")", ") [{extra}]") }
+
 fn expect_only_extra_changes(register: Register, written: Str, extra: Str) {
   for place in places_for_units {
     text = place.replace("@", written)
-    found = judge(register, text)
-    without_unit = judge(register, place.replace("@", ""))
-    expect (text, found.brief(), found.extras())
-      == (text, without_unit.brief(), without_unit.extras().map(_ => copy extra))
+    without_unit = answer(register, place.replace("@", ""))
+    expect (text, answer(register, text)) == (text, with_extra(without_unit, extra))
   }
 }
 
@@ -402,7 +388,7 @@ test "however and wherever a unit is written, it's kept whole and changes nothin
   is_upper: Bool,
   is_spread_out: Bool,
 ) {
-  register = sample_register()
+  register = sample()
   for spelling in spellings(word?.name else "#", label.written(letter)) {
     unit = if is_upper { spelling.upper_ascii() } else { spelling }
     written = unit.replace(" ", if is_spread_out { " \t\u{a0} " } else { " " })
@@ -410,40 +396,36 @@ test "however and wherever a unit is written, it's kept whole and changes nothin
   }
 }
 
-fn verdict_and_extras(text: Str) -> Text {
-  found = judge(sample_register(), text)
-  "{found.brief()}|{found.extras().join("|")}"
-}
-
 test "a flat's name doesn't take the house number that follows it" {
   name = each("Garden Flat", "Top Flat", "Ground Floor", "Flat")
-  expect verdict_and_extras("{name}, 13 High St, Springfield") == "13 High Street 62704 (95)|{name}"
-  expect verdict_and_extras("{name}, 13 High St, Springfield IL 62704")
-    == "13 High Street 62704 (100)|{name}"
+  expect answer(sample(), "{name}, 13 High St, Springfield")
+    == "13 High Street, Springfield, IL, 62704 (95) [{name}]"
+  expect answer(sample(), "{name}, 13 High St, Springfield IL 62704")
+    == "13 High Street, Springfield, IL, 62704 (100) [{name}]"
 }
 
 test "a flat's name is kept beside a unit, and in every candidate" {
-  expect verdict_and_extras("Room 2, First Floor, 742 Evergreen Ter, Springfield")
-    == "742 Evergreen Terrace 62704 (95)|Room 2, First Floor"
-  expect verdict_and_extras("Basement Flat, 12 Maple, Springfield")
-    == "ask: 12 Maple Avenue 62704 (85), 12 Maple Court 62704 (85)|Basement Flat|Basement Flat"
+  expect answer(sample(), "Room 2, First Floor, 742 Evergreen Ter, Springfield")
+    == "742 Evergreen Terrace, Springfield, IL, 62704 (95) [Room 2, First Floor]"
+  expect answer(sample(), "Basement Flat, 12 Maple, Springfield")
+    == "ask: 12 Maple Avenue, Springfield, IL, 62704 (85) [Basement Flat]; 12 Maple Court, Springfield, IL, 62704 (85) [Basement Flat]"
 }
 
 test "a floor's number doesn't take the house number's place" {
-  expect verdict("2 Floor, 13 High St, Springfield") == "no_such_street"
+  expect answer(sample(), "2 Floor, 13 High St, Springfield") == "no_such_street"
 }
 
 test "with no comma, a floor takes the number after it" {
-  expect verdict_and_extras("3 Floor 13 High St, Springfield")
-    == "3 High Street 62704 (95)|Floor 13"
+  expect answer(sample(), "3 Floor 13 High St, Springfield")
+    == "3 High Street, Springfield, IL, 62704 (95) [Floor 13]"
 }
 
 test "a label may follow a comma if it stands alone, or comes after the street" {
-  expect verdict_and_extras("Flat, 4, 13 High St, Springfield")
-    == "13 High Street 62704 (95)|Flat 4"
-  expect verdict("Garden Flat, 13, High St") == "no_house_number"
-  expect verdict_and_extras("13 High St Apt, 4 Springfield IL 62704")
-    == "13 High Street 62704 (100)|Apt 4"
+  expect answer(sample(), "Flat, 4, 13 High St, Springfield")
+    == "13 High Street, Springfield, IL, 62704 (95) [Flat 4]"
+  expect answer(sample(), "Garden Flat, 13, High St") == "no_house_number"
+  expect answer(sample(), "13 High St Apt, 4 Springfield IL 62704")
+    == "13 High Street, Springfield, IL, 62704 (100) [Apt 4]"
 }
 
 // What may come before a unit word while the street is still to come.
@@ -471,7 +453,7 @@ test "ahead of the street, a unit word before the house number's comma is like a
   has_full_stop: Bool,
   number: u8,
 ) {
-  register = sample_register()
+  register = sample()
   name = if is_upper { word.name.upper_ascii() } else { "{word.name}" }
   written = if has_full_stop { "{name}." } else { name }
   comma = sim.one_of([", ", ",", " ; ", "\n", ", , "])
@@ -480,14 +462,8 @@ test "ahead of the street, a unit word before the house number's comma is like a
     for after in after_the_number {
       with_cottage = "{before} Cottage{comma}{number}{after}"
       text = with_cottage.replace("Cottage", written)
-      found = judge(register, text)
-      expected = judge(register, with_cottage)
-      expect (text, found.brief(), found.extras())
-        == (
-          text,
-          expected.brief(),
-          expected.extras().map(extra => extra.replace("Cottage", written)),
-        )
+      expected = answer(register, with_cottage).replace("Cottage", written)
+      expect (text, answer(register, text)) == (text, expected)
     }
   }
 }
@@ -506,39 +482,37 @@ test "a label that stands alone, or follows the street, belongs to its word desp
     "7 B St Johns Rd, Room 2 @ AL1 4JN",
     "1200 Route 66 @",
   ] {
-    expect verdict_and_extras(place.replace("@", "{name}, {label}"))
-      == verdict_and_extras(place.replace("@", "{name} {label}"))
+    expect answer(sample(), place.replace("@", "{name}, {label}"))
+      == answer(sample(), place.replace("@", "{name} {label}"))
   }
 }
 
 test "a \"#\" that touches the street begins a unit" {
-  expect verdict_and_extras("13 High {each("St.#4", "St#4")}, Springfield IL 62704")
-    == "13 High Street 62704 (100)|#4"
+  expect answer(sample(), "13 High {each("St.#4", "St#4")}, Springfield IL 62704")
+    == "13 High Street, Springfield, IL, 62704 (100) [#4]"
 }
 
 test "whatever word a \"#\" touches, its unit is kept whole and changes nothing else" (
   label: Label,
   letter: Letter,
 ) {
-  register = sample_register()
+  register = sample()
   unit = sim.one_of(spellings("#", label.written(letter)))
   for place in places_for_units {
     address = place.replace("@", "")
-    without_unit = judge(register, address)
+    without_unit = answer(register, address)
     for end in 1..=address.size {
       ends_word = address[end - 1] is not ' ' | ',' and address.get(end) is none | some(' ' | ',')
       if not ends_word { continue }
       text = "{address[..end]}{unit}{address[end..]}"
-      found = judge(register, text)
 
       // In "7#4 B", the letter may be the unit's, so it can't be given to the house.
       if address[end..].starts_with(" B ") {
-        expect (text, found.brief()) == (text, "no_such_street")
+        expect (text, answer(register, text)) == (text, "no_such_street")
         continue
       }
 
-      expect (text, found.brief(), found.extras())
-        == (text, without_unit.brief(), without_unit.extras().map(_ => copy unit))
+      expect (text, answer(register, text)) == (text, with_extra(without_unit, unit))
     }
   }
 }
@@ -550,14 +524,14 @@ test "a clear match keeps a lone letter, in its number or as a word of its stree
 ) {
   lone = "{Char(letter)}"
   word = name.map(it => "{Char(it)}").join("")
-  var file = "{header}Some Other Road,Ely,CB7,1,20,both\n"
+  var rows: List<Text> = ["Some Other Road,Ely,,CB7,1,20,both"]
   for at, street in [word, "{lone} {word}", "{lone}{word}"] {
-    if listed[at] { file.add("{street} Road,Ely,CB7,1,20,both\n") }
+    if listed[at] { rows.push("{street} Road,Ely,,CB7,1,20,both") }
   }
 
   // These letters are never a house number's.
   if "NSEWILO".has(letter) { return }
-  register = Register.parse(file)
+  register = register_of(rows)
   for start in ["12 {lone}", "12 {lone}.", "12, {lone}", "12 Apt 4 {lone}"] {
     if judge(register, "{start} {word} Road, Ely") is :clear(it) {
       expect it.number.written == "12 {lone}" or it.street.name == "{lone} {word} Road"
@@ -578,8 +552,7 @@ test "a clear match has the whole street that was written, with or without postc
     numbered = "{plain} {label.written(letter)}"
     for postcode in ["", "CB7 4AA"] {
       streets: List<Text> = if is_listed_too { [plain, numbered] } else { [plain] }
-      rows = streets.map(street => "{street},Ely,{postcode},1,9,odd\n")
-      register = Register.parse(header + rows.join(""))
+      register = register_of(streets.map(street => "{street},Ely,,{postcode},1,9,odd"))
       for place in ["", " Ely", ", Ely", " Ely CB7 4AA", ", CB7 4AA"] {
         if judge(register, "3 {numbered}{place}") is :clear(it) {
           expect it.street.name == numbered
@@ -621,11 +594,11 @@ const abbreviated: List<(Text, Text)> = [
 test "a typo in any word costs 10 points, however the register writes that word" {
   for (word, short) in abbreviated {
     for listed in [word, short] {
-      register = Register.parse("{header}{listed} Maple Road,{listed} Albans,CB7,1,9,odd\n")
+      register = register_of(["{listed} Maple Road,{listed} Albans,,CB7,1,9,odd"])
       for typo in misspellings(word) {
         for text in ["{typo} Maple Rd, {word} Albans", "{word} Maple Rd, {typo} Albans"] {
-          expect (text, judge(register, "3 {text} CB7").brief())
-            == (text, "3 {listed} Maple Road CB7 (90)")
+          expect (text, answer(register, "3 {text} CB7"))
+            == (text, "3 {listed} Maple Road, {listed} Albans, CB7 (90)")
         }
       }
     }
@@ -636,7 +609,7 @@ test "a word in full matches no name that's far from both it and its abbreviatio
   for (word, short) in abbreviated {
     for start in ["st", "drive", word, short] {
       for listed in misspellings("{start}maple") {
-        register = Register.parse("{header}{listed} Road,Ely,CB7,1,9,odd\n")
+        register = register_of(["{listed} Road,Ely,,CB7,1,9,odd"])
         if judge(register, "3 {word} Maple Road, Ely CB7") is :no_such_street { continue }
         expect textbook.plain_count("{word}maple", listed) <= 2
           or judge(register, "3 {short} Maple Road, Ely CB7") is not :no_such_street
@@ -645,58 +618,46 @@ test "a word in full matches no name that's far from both it and its abbreviatio
   }
 }
 
-fn wider_register() -> Register {
-  Register.parse(
-    sample.utf8_lossy() + """
-      High Street,Glossop,,SK13 8AZ,1,99,both
-      High Street West,Glossop,,SK13 8AZ,1,99,both
-      High Street,Ely,,,1,99,both
-      Route 9W,Nyack,NY,10960,1,99,both
-      Camp Street,Kangaroo Flat,VIC,3555,1,99,both
-      Birch Avenue,100 Mile House,BC,V0K 2E0,1,99,both
-      Patrick Street,Cork,,T12 XYAF,1,99,both
-      """
+fn wider() -> Register {
+  register_of(
+    sample_rows + [
+      "High Street,Glossop,,SK13 8AZ,1,99,both",
+      "High Street West,Glossop,,SK13 8AZ,1,99,both",
+      "High Street,Ely,,,1,99,both",
+      "Route 9W,Nyack,NY,10960,1,99,both",
+      "Camp Street,Kangaroo Flat,VIC,3555,1,99,both",
+      "Birch Avenue,100 Mile House,BC,V0K 2E0,1,99,both",
+      "Patrick Street,Cork,,T12 XYAF,1,99,both",
+    ]
   )
 }
 
-fn Candidate.in_full(self) -> Text {
-  "{@number.written} {@street.name}, {@street.town} ({@score}) [{@extra[..]}]"
-}
-
-fn Verdict.in_full(self) -> Text {
-  match self {
-    :clear(only) => only.in_full()
-    :contest(contest) => "ask: " + contest.candidates.map(each => each.in_full()).join("; ")
-    else => @brief()
-  }
-}
-
-fn answer(text: Str) -> Text { judge(wider_register(), text).in_full() }
-
 test "a unit's letter doesn't pick the street" {
-  expect answer("13 High St Apt 4 W, Glossop") == "13 High Street, Glossop (95) [Apt 4 W]"
-  expect answer("13 High St Apt 4 W Glossop") == "no_such_street"
-  expect answer("13 High St W Apt 4, Glossop") == "13 High Street West, Glossop (95) [Apt 4]"
-  expect answer("113 Apt 4 N Main St, Springfield")
-    == "113 North Main Street, Springfield (95) [Apt 4]"
+  expect answer(wider(), "13 High St Apt 4 W, Glossop")
+    == "13 High Street, Glossop, SK13 8AZ (95) [Apt 4 W]"
+  expect answer(wider(), "13 High St Apt 4 W Glossop") == "no_such_street"
+  expect answer(wider(), "13 High St W Apt 4, Glossop")
+    == "13 High Street West, Glossop, SK13 8AZ (95) [Apt 4]"
+  expect answer(wider(), "113 Apt 4 N Main St, Springfield")
+    == "113 North Main Street, Springfield, IL, 62701 (95) [Apt 4]"
 }
 
 test "the end of a unit isn't lost" {
   unit = each("Apt 4 B", "Apt PH", "Unit 4 & 5")
-  expect answer("13 High St {unit}, Springfield IL 62704")
-    == "13 High Street, Springfield (100) [{unit}]"
-  expect answer("{unit}, 13 High St, Springfield IL 62704")
-    == "13 High Street, Springfield (100) [{unit}]"
-  expect answer("12 Maple {unit}, Springfield")
-    == "ask: 12 Maple Avenue, Springfield (85) [{unit}]; 12 Maple Court, Springfield (85) [{unit}]"
+  expect answer(wider(), "13 High St {unit}, Springfield IL 62704")
+    == "13 High Street, Springfield, IL, 62704 (100) [{unit}]"
+  expect answer(wider(), "{unit}, 13 High St, Springfield IL 62704")
+    == "13 High Street, Springfield, IL, 62704 (100) [{unit}]"
+  expect answer(wider(), "12 Maple {unit}, Springfield")
+    == "ask: 12 Maple Avenue, Springfield, IL, 62704 (85) [{unit}]; 12 Maple Court, Springfield, IL, 62704 (85) [{unit}]"
 }
 
 test "a floor may follow its ordinal, and then takes no label" {
-  expect answer("2nd Floor, 13 High St, Springfield")
-    == "13 High Street, Springfield (95) [2nd Floor]"
-  expect answer("13 High St, 2nd Floor, 62704")
-    == "ask: 13 High Street, Springfield (95) [2nd Floor]; 13 High Street, Ely (90) [2nd Floor]; "
-      + "13 Hugh Street, Springfield (80) [2nd Floor]"
+  expect answer(wider(), "2nd Floor, 13 High St, Springfield")
+    == "13 High Street, Springfield, IL, 62704 (95) [2nd Floor]"
+  expect answer(wider(), "13 High St, 2nd Floor, 62704")
+    == "ask: 13 High Street, Springfield, IL, 62704 (95) [2nd Floor]; 13 High Street, Ely (90) [2nd Floor]; "
+      + "13 Hugh Street, Springfield, IL, 62704 (80) [2nd Floor]"
 }
 
 type Ending = letter | letter_and_stop | second_label(Label)
@@ -712,8 +673,8 @@ fn Ending.written(self, letter: Letter) -> Text {
 // High Street has a rival for each letter that could be taken for part of its name.
 fn register_with_rivals(letter: Letter) -> Register {
   rivals = ["North", "South", "East", "West", "{Char(letter)}"]
-  rows = rivals.map(rival => "High Street {rival},Springfield,IL,62704,1,99,both\n")
-  Register.parse(sample.utf8_lossy() + rows.join(""))
+  rows = rivals.map(rival => "High Street {rival},Springfield,IL,62704,1,99,both")
+  register_of(sample_rows + rows)
 }
 
 // The unit goes at the "@", where a comma or the end of the address is next.
@@ -735,9 +696,8 @@ const places_before_commas: List<Text> = [
 fn expect_kept_before_commas(register: Register, unit: Str) {
   for place in places_before_commas {
     text = place.replace("@", unit)
-    found = judge(register, text)
-    expected = judge(register, place.replace("@", "Room 1"))
-    expect (text, found.in_full()) == (text, expected.in_full().replace("Room 1", unit))
+    expected = answer(register, place.replace("@", "Room 1")).replace("Room 1", unit)
+    expect (text, answer(register, text)) == (text, expected)
   }
 }
 
@@ -757,45 +717,47 @@ test "a unit with a letter or a second label is kept whole, and changes nothing 
 test "any floor that follows its ordinal is kept whole, and changes nothing else" (number: u8) {
   ordinal = "{number}{sim.one_of(["st", "nd", "rd", "th", "TH"])}"
   floor = sim.one_of(["Floor", "floor", "FLOOR", "Floor."])
-  expect_kept_before_commas(sample_register(), "{ordinal} {floor}")
+  expect_kept_before_commas(sample(), "{ordinal} {floor}")
 }
 
 test "once the street has begun, no letter after a unit joins it" (word: UnitWord?, label: Label) {
   for letter in "NSEWB".bytes {
     lone = "{Char(letter)}"
     unit = sim.one_of(spellings(word?.name else "#", label.written(letter)))
-    register = Register.parse("""
-      street,town,postcode,first,last,side
-      High Street {lone},Ely,CB7,1,99,both
-      High {lone} Street,Ely,CB7,1,99,both
-      High Street,{lone} Soham,CB8,1,99,both
-      """)
+    register = register_of([
+      "High Street {lone},Ely,,CB7,1,99,both",
+      "High {lone} Street,Ely,,CB7,1,99,both",
+      "High Street,{lone} Soham,,CB8,1,99,both",
+    ])
     for start in ["13 High St {unit} {lone}", "13 B High St {unit} {lone}."] {
-      expect judge(register, "{start} Ely").brief() == "no_such_street"
+      expect answer(register, "{start} Ely") == "no_such_street"
       expect judge(register, "{start} Soham") is :clear(it)
         and (it.street.name, it.extra[..]) == ("High Street", unit)
     }
 
-    expect judge(register, "13 High {unit} {lone} St, Ely").brief() == "no_such_street"
+    expect answer(register, "13 High {unit} {lone} St, Ely") == "no_such_street"
   }
 }
 
 test "a flat's number needs no unit word after the street's comma" {
-  expect answer("13 High St, 4B, Ely") == "13 High Street, Ely (95) [4B]"
-  expect answer("13 High St, Springfield IL 62704 4B") == "13 High Street, Springfield (100) [4B]"
+  expect answer(wider(), "13 High St, 4B, Ely") == "13 High Street, Ely (95) [4B]"
+  expect answer(wider(), "13 High St, Springfield IL 62704 4B")
+    == "13 High Street, Springfield, IL, 62704 (100) [4B]"
 }
 
 test "a match that would drop a flat's number is asked about" {
-  expect answer("13 High St Springfield IL 62704 4B")
-    == "ask: 13 High Street, Springfield (100) []; 13 Hugh Street, Springfield (85) []"
+  expect answer(wider(), "13 High St Springfield IL 62704 4B")
+    == "ask: 13 High Street, Springfield, IL, 62704 (100); 13 Hugh Street, Springfield, IL, 62704 (85)"
 }
 
 test "a street's number, a house number and the end of a postcode aren't flats" {
-  expect answer("13 Route 9W, Nyack") == "13 Route 9W, Nyack (95) []"
-  expect answer("13 B, Route 9W, Nyack") == "13 B Route 9W, Nyack (95) []"
-  expect answer("Flat 2, 13B, High St, Ely") == "13B High Street, Ely (95) [Flat 2]"
-  expect answer("13 High St, Springfield IL 62704-1234") == "13 High Street, Springfield (100) []"
-  expect answer("13 High St, Ely, {each("1234B", "4BC", "B4")}") == "13 High Street, Ely (95) []"
+  expect answer(wider(), "13 Route 9W, Nyack") == "13 Route 9W, Nyack, NY, 10960 (95)"
+  expect answer(wider(), "13 B, Route 9W, Nyack") == "13 B Route 9W, Nyack, NY, 10960 (95)"
+  expect answer(wider(), "Flat 2, 13B, High St, Ely") == "13B High Street, Ely (95) [Flat 2]"
+  expect answer(wider(), "13 High St, Springfield IL 62704-1234")
+    == "13 High Street, Springfield, IL, 62704 (100)"
+  expect answer(wider(), "13 High St, Ely, {each("1234B", "4BC", "B4")}")
+    == "13 High Street, Ely (95)"
 }
 
 type FlatDigits = Int where 0 <= it <= 999
@@ -805,7 +767,7 @@ test "wherever a flat's number is written, a clear match keeps it" (
   letter: Letter,
   is_lower: Bool,
 ) {
-  register = wider_register()
+  register = wider()
   upper = "{digits}{Char(letter)}"
   flat = if is_lower { upper.lower_ascii() } else { upper }
   for address in [
@@ -833,7 +795,7 @@ test "past the street's comma, any flat's number is a unit that changes nothing 
   letter: Letter,
   has_full_stop: Bool,
 ) {
-  register = wider_register()
+  register = wider()
   flat = "{digits}{Char(letter)}" + if has_full_stop { "." } else { "" }
   for place in [
     "13 High St, @",
@@ -846,65 +808,72 @@ test "past the street's comma, any flat's number is a unit that changes nothing 
     "743 Evergreen Terrace, @",
   ] {
     text = place.replace("@", flat)
-    expected = judge(register, place.replace("@", "")).in_full().replace("[]", "[{flat}]")
-    expect (text, judge(register, text).in_full()) == (text, expected)
+    expected = with_extra(answer(register, place.replace("@", "")), flat)
+    expect (text, answer(register, text)) == (text, expected)
   }
 }
 
 test "a town that ends in a unit word doesn't take its postcode for a label" {
-  expect answer(each("3 Camp Street, Kangaroo Flat, 3555", "3 Camp St, Kangaroo Flat 3555"))
-    == "3 Camp Street, Kangaroo Flat (100) []"
-  expect answer("3 Camp St, Flat 2, Kangaroo Flat, 3555")
-    == "3 Camp Street, Kangaroo Flat (100) [Flat 2]"
-  expect answer("13 High St, Springfield Flat, 4") == "13 High Street, Springfield (95) [Flat 4]"
+  expect answer(
+    wider(),
+    each("3 Camp Street, Kangaroo Flat, 3555", "3 Camp St, Kangaroo Flat 3555"),
+  ) == "3 Camp Street, Kangaroo Flat, VIC, 3555 (100)"
+  expect answer(wider(), "3 Camp St, Flat 2, Kangaroo Flat, 3555")
+    == "3 Camp Street, Kangaroo Flat, VIC, 3555 (100) [Flat 2]"
+  expect answer(wider(), "13 High St, Springfield Flat, 4")
+    == "13 High Street, Springfield, IL, 62704 (95) [Flat 4]"
 }
 
 test "a town may have digits, and a postcode may have a word without any" {
-  expect answer("3 Birch Avenue, 100 Mile House, BC V0K 2E0")
-    == "3 Birch Avenue, 100 Mile House (100) []"
-  expect answer("3 Birch Ave, 100 mile house") == "3 Birch Avenue, 100 Mile House (95) []"
-  expect answer("3 Patrick Street, Cork, T12 XYAF") == "3 Patrick Street, Cork (100) []"
+  expect answer(wider(), "3 Birch Avenue, 100 Mile House, BC V0K 2E0")
+    == "3 Birch Avenue, 100 Mile House, BC, V0K 2E0 (100)"
+  expect answer(wider(), "3 Birch Ave, 100 mile house")
+    == "3 Birch Avenue, 100 Mile House, BC, V0K 2E0 (95)"
+  expect answer(wider(), "3 Patrick Street, Cork, T12 XYAF")
+    == "3 Patrick Street, Cork, T12 XYAF (100)"
 }
 
 test "punctuation in a region costs nothing" {
-  expect answer("13 Route 9W, Nyack, N.Y. 10960") == "13 Route 9W, Nyack (100) []"
+  expect answer(wider(), "13 Route 9W, Nyack, N.Y. 10960") == "13 Route 9W, Nyack, NY, 10960 (100)"
 }
 
 test "a unit may cross the street's comma, or be inside a row's place" {
   text = each("3 Birch Ave Apt, 4, 100 Mile House, BC", "3 Birch Ave, 100 Mile House, Apt 4, BC")
-  expect answer(text) == "3 Birch Avenue, 100 Mile House (95) [Apt 4]"
+  expect answer(wider(), text) == "3 Birch Avenue, 100 Mile House, BC, V0K 2E0 (95) [Apt 4]"
 }
 
 test "a row's place doesn't take a unit, or join numbers, that the row doesn't have" {
   towns = ["Dublin", "Dublin 4", "Dublin 24", "W Dublin"]
-  register = Register.parse(header + towns.map(town => "Oak Lane,{town},,1,9,odd\n").join(""))
-  expect judge(register, "3 Oak Lane, Dublin, 4").in_full() == "3 Oak Lane, Dublin 4 (95) []"
-  expect judge(register, "3 Oak Lane, Dublin #4").in_full() == "3 Oak Lane, Dublin (95) [#4]"
-  expect judge(register, "3 Oak Lane, Dublin 2, 4").in_full() == "3 Oak Lane, Dublin (95) []"
-  expect judge(register, "3 Oak Lane, Apt 4 W, Dublin").in_full()
-    == "3 Oak Lane, Dublin (95) [Apt 4 W]"
+  register = register_of(towns.map(town => "Oak Lane,{town},,,1,9,odd"))
+  expect answer(register, "3 Oak Lane, Dublin, 4") == "3 Oak Lane, Dublin 4 (95)"
+  expect answer(register, "3 Oak Lane, Dublin #4") == "3 Oak Lane, Dublin (95) [#4]"
+  expect answer(register, "3 Oak Lane, Dublin 2, 4") == "3 Oak Lane, Dublin (95)"
+  expect answer(register, "3 Oak Lane, Apt 4 W, Dublin") == "3 Oak Lane, Dublin (95) [Apt 4 W]"
 }
 
 test "a place that no row has is read by the usual rules" {
-  expect answer("3 Camp St, Kangaroo Flat, 3556") == "no_such_street"
-  expect answer("13 High St, Springfield Flat 3555")
-    == "13 High Street, Springfield (95) [Flat 3555]"
+  expect answer(wider(), "3 Camp St, Kangaroo Flat, 3556") == "no_such_street"
+  expect answer(wider(), "13 High St, Springfield Flat 3555")
+    == "13 High Street, Springfield, IL, 62704 (95) [Flat 3555]"
 }
 
 test "a street whose name looks as if it had a unit is offered, with that unit kept" {
-  rows = "Highway #7,Ely,CB7,1,9,odd\nHighway,Ely,CB7,1,5,odd\nHighway 8,Ely,CB7,1,9,odd\n"
-  register = Register.parse(header + rows)
-  expect judge(register, "7 Highway #7, Ely, CB7").in_full() == "ask: 7 Highway #7, Ely (100) [#7]"
-  expect judge(register, "3 highway #7, Ely").in_full()
-    == "ask: 3 Highway #7, Ely (95) [#7]; 3 Highway, Ely (95) [#7]"
-  expect judge(register, "3 Highway #8, Ely").in_full() == "3 Highway, Ely (95) [#8]"
-  expect judge(register, "7 Highway 7, Ely").in_full() == "7 Highway #7, Ely (95) []"
+  register = register_of([
+    "Highway #7,Ely,,CB7,1,9,odd",
+    "Highway,Ely,,CB7,1,5,odd",
+    "Highway 8,Ely,,CB7,1,9,odd",
+  ])
+  expect answer(register, "7 Highway #7, Ely, CB7") == "ask: 7 Highway #7, Ely, CB7 (100) [#7]"
+  expect answer(register, "3 highway #7, Ely")
+    == "ask: 3 Highway #7, Ely, CB7 (95) [#7]; 3 Highway, Ely, CB7 (95) [#7]"
+  expect answer(register, "3 Highway #8, Ely") == "3 Highway, Ely, CB7 (95) [#8]"
+  expect answer(register, "7 Highway 7, Ely") == "7 Highway #7, Ely, CB7 (95)"
 }
 
 test "a street that only has a unit word is still a clear match" {
   name = each("Flat Rock Road", "Long Flat", "Stevens Road")
-  register = Register.parse("{header}{name},Ely,CB7,1,9,odd\n")
-  expect judge(register, "3 {name}, Ely, CB7").in_full() == "3 {name}, Ely (100) []"
+  register = register_of(["{name},Ely,,CB7,1,9,odd"])
+  expect answer(register, "3 {name}, Ely, CB7") == "3 {name}, Ely, CB7 (100)"
 }
 
 // These look like units, postcodes, abbreviations, and typos of each other.
@@ -913,28 +882,34 @@ const odd_words: List<Text> = [
   "St", "Ca", "Mp", "Campn", "Road",
 ]
 
-fn odd_name(edit rng: random.Rng, fewest: Int = 1) -> Text {
-  var all = List<Text>()
-  for _ in 0..rng.between(fewest, 2) { all.push(odd_words[rng.below(odd_words.size)]) }
-  all.join(" ")
+// The units that were found, and each street's score. If `number` is given, only the readings that
+// have just that house number count.
+fn scores(register: Register, text: Str, number: Str? = none) -> (Text, Map<Row, Int>) {
+  var parts = addresses.split(text, register.places) catch why { return ("{why}", Map()) }
+  if number is some(written) {
+    parts.readings.retain(reading => reading.number.written == written)
+  }
+
+  (parts.extra, Map.of(score_streets(register, parts), it => (row_of(it.street), it.score)))
 }
 
-// A street, a town, a region and a postcode.
+fn odd_name(edit rng: random.Rng, fewest: Int = 1) -> Text {
+  random_name(edit rng, odd_words, fewest, 2)
+}
+
+// A row's street, town, region and postcode, for the steps that treat each column alike.
 type Cells = [Text; 4]
+
+fn row_with(cells: Cells) -> Row {
+  Row { street: cells[0], town: cells[1], region: cells[2], postcode: cells[3] }
+}
 
 // One combination of a row's names, and what its aliases cost.
 data Renamed { row: Cells, cells: Cells, cost: Int }
 
-fn Street.cells(self) -> Cells { [@name, @town, @region, @postcode] }
-
-fn file_of(rows: [Cells]) -> Text {
-  "street,town,region,postcode,first,last,side\n"
-    + rows.map(cells => "{cells.join(",")},1,9,odd\n").join("")
-}
-
-// Returns a file of aliases for the rows, and each row under each combination of its names.
-fn random_aliases(edit rng: random.Rng, rows: [Cells]) -> (Text, List<Renamed>) {
-  var file = "type,alias,street,town,region\n"
+// Returns aliases for the rows, and each row under each combination of its names.
+fn random_aliases(edit rng: random.Rng, rows: [Cells]) -> (List<Text>, List<Renamed>) {
+  var lines = List<Text>()
   var all = rows.map(row => Renamed { row, cells: row, cost: 0 })
   for column, kind in ["street", "town", "region"] {
     before = copy all
@@ -945,7 +920,7 @@ fn random_aliases(edit rng: random.Rng, rows: [Cells]) -> (Text, List<Renamed>) 
         if at != min(column, 1) and rng.chance(0.6) { scope[at] = "" }
       }
 
-      file.add("{kind},{name},{scope[..3].join(",")}\n")
+      lines.push("{kind},{name},{scope[..3].join(",")}")
       for it in before {
         if not [0, 1, 2].all(at => scope[at] == "" or scope[at] == it.row[at]) { continue }
         var cells = copy it.cells
@@ -959,13 +934,7 @@ fn random_aliases(edit rng: random.Rng, rows: [Cells]) -> (Text, List<Renamed>) 
     }
   }
 
-  (file, all)
-}
-
-// The units that were found, and each street's score.
-fn scores(register: Register, text: Str) -> (Text, Map<Cells, Int>) {
-  parts = addresses.split(text, register.places) catch why { return ("{why}", Map()) }
-  (parts.extra, Map.of(score_streets(register, parts), it => (it.street.cells(), it.score)))
+  (lines, all)
 }
 
 test "a street is scored as if the register had a row for each combination of its names" (
@@ -981,9 +950,9 @@ test "a street is scored as if the register had a row for each combination of it
     rows.push(row)
   }
 
-  (alias_file, all) = random_aliases(edit rng, rows)
-  with_aliases = Register.parse(file_of(rows), alias_file)
-  written_out = Register.parse(file_of(all.map(it => it.cells)))
+  (alias_lines, all) = random_aliases(edit rng, rows)
+  with_aliases = register_of(lines_of(rows.map(row_with)), alias_lines)
+  written_out = register_of(lines_of(all.map(it => row_with(it.cells))))
   for _ in 0..50 {
     var text = "3", copied = all[rng.below(all.size)].cells
     for at, cell in copied {
@@ -998,24 +967,15 @@ test "a street is scored as if the register had a row for each combination of it
     }
 
     (extra, plain) = scores(written_out, text)
-    var best = Map<Cells, Int>()
+    var best = Map<Row, Int>()
     for it in all {
-      points = (plain.get(it.cells) else continue) - it.cost
-      if points >= max(60, best.get(it.row) else 0) { best[it.row] = points }
+      points = (plain.get(row_with(it.cells)) else continue) - it.cost
+      row = row_with(it.row)
+      if points >= max(60, best.get(row) else 0) { best[row] = points }
     }
 
     expect (text, scores(with_aliases, text)) == (text, (extra, best))
   }
-}
-
-// Like `scores`, but a lone letter is never the number's. The number has to come back as written.
-fn scores_for(register: Register, place: Str, number: Str) -> (Text, Map<Cells, Int>) {
-  var parts = addresses.split(place.replace("@", number), register.places) catch why {
-    return ("{why}", Map())
-  }
-
-  parts.readings.retain(reading => reading.number.written == number)
-  (parts.extra, Map.of(score_streets(register, parts), it => (it.street.cells(), it.score)))
 }
 
 // The number goes at the "@".
@@ -1031,22 +991,22 @@ test "streets get the same scores for a double number as for its first number" (
   with_units: List<Text> = ["Camp", "Flat", "Apt", "4", "6W", "#4", "N", "5-7", "St", "Road"]
   with_letters: List<Text> = ["B", "B.", "D", "O", "N", "Ridge", "Bridge", "Arcy", "Darcy", "Road"]
   for pool in [with_units, with_letters] {
-    var names = List<Text>(), rows = List<Cells>()
-    for _ in 0..8 {
-      var all = List<Text>()
-      for _ in 0..rng.between(1, 3) { all.push(pool[rng.below(pool.size)]) }
-      names.push(all.join(" "))
+    var names = List<Text>(), rows = List<Row>()
+    for _ in 0..8 { names.push(random_name(edit rng, pool, 1, 3)) }
+    for street in names {
+      rows.push(Row { street, town: pick(edit rng, names), region: "", postcode: "CB7" })
     }
 
-    for name in names { rows.push([name, names[rng.below(names.size)], "", "CB7"]) }
-    register = Register.parse(file_of(rows))
+    register = register_of(lines_of(rows))
     for start in places_for_numbers {
       row = rows[rng.below(rows.size)]
-      stray = if rng.chance(0.4) { pool[rng.below(pool.size)] } else { "" }
-      place = "{start} {stray} {row[0]}{if rng.chance(0.7) { "," } else { "" }} {row[1]}"
-      (extra, expected) = scores_for(register, place, "13")
+      stray = if rng.chance(0.4) { pick(edit rng, pool) } else { "" }
+      place = "{start} {stray} {row.street}{if rng.chance(0.7) { "," } else { "" }} {row.town}"
+
+      // A lone letter is never a double number's, so the readings that give it to 13 are left out.
+      (extra, expected) = scores(register, place.replace("@", "13"), number: "13")
       for double in ["13-15", "13–015"] {
-        expect (place, scores_for(register, place, double))
+        expect (place, scores(register, place.replace("@", double), number: double))
           == (place, (extra.replace("13", double), expected))
       }
     }
@@ -1059,14 +1019,14 @@ test "what's offered for a double number has it whole, and has both numbers in t
   has_en_dash: Bool,
   has_zeros: Bool,
 ) {
-  register = sample_register()
+  register = sample()
   second = first + 1 + step
   number = [first, second]
     .map(it => it.zero_pad(if has_zeros { 18 } else { 1 }))
     .join(if has_en_dash { "–" } else { "-" })
   for entry in register.entries {
     street = entry.street
-    offered = judge(register, "{number} {street.name}, {street.town}").candidates()
+    offered = offers(register, "{number} {street.name}, {street.town}")
     expect offered.all(
       it => it.number.written == number
         and is_listed(first, it.street)
