@@ -28,6 +28,21 @@ pub fn register_of(rows: [Text], aliases: [Text] = []) -> Register {
 
 pub fn sample() -> Register { register_of(sample_rows) }
 
+// The sample, with streets and places that look like units, and a High Street with no postcode.
+pub fn wider() -> Register {
+  register_of(
+    sample_rows + [
+      "High Street,Glossop,,SK13 8AZ,1,99,both",
+      "High Street West,Glossop,,SK13 8AZ,1,99,both",
+      "High Street,Ely,,,1,99,both",
+      "Route 9W,Nyack,NY,10960,1,99,both",
+      "Camp Street,Kangaroo Flat,VIC,3555,1,99,both",
+      "Birch Avenue,100 Mile House,BC,V0K 2E0,1,99,both",
+      "Patrick Street,Cork,,T12 XYAF,1,99,both",
+    ]
+  )
+}
+
 // A row's names, for the tests that draw them.
 pub data Row { street: Text, town: Text, region: Text, postcode: Text }
 
@@ -68,6 +83,8 @@ pub fn offers(register: Register, text: Str) -> List<Candidate> {
     else => []
   }
 }
+
+pub type Letter = u8 where 'A' <= it <= 'Z'
 
 pub fn pick(edit rng: random.Rng, choices: [Text]) -> Text { choices[rng.below(choices.size)] }
 
