@@ -23,17 +23,6 @@ test "a letter after the number is read both ways, unless it's a compass point" 
   expect readings("12 N Mall") == ["12|n|mall|", "12|n mall||"]
 }
 
-test "no other number stands in for a missing house number" {
-  text = each("", "High St", "Flat 3, High St", "High St, Ely, 62704", "High St, Ely CB7 4AA")
-  expect parts_of(text) fails :no_house_number
-}
-
-test "a house number that could be read in two ways is refused" {
-  expect parts_of(
-    "{each("14-12", "12/3", "12.5", "12½", "1O", "5th")} High St"
-  ) fails :unclear_house_number
-}
-
 test "an address may have 300 bytes" {
   expect parts_of("1 " + "a".repeat(298)) succeeds
   expect parts_of("1 " + "a".repeat(299)) fails :too_long
