@@ -1,16 +1,16 @@
-// Addresses that are copied from a register whose names look like units, labels and postcodes.
+// Addresses that are copied from the register, even where its names look like units and postcodes.
 import random
-import ./helpers { Row, lines_of, offers, pick, random_name, register_of, row_of }
-import ./matching { judge }
+import ./helpers { Row, answer, lines_of, offers, pick, random_name, register_of, row_of, sample }
+import ./register { Street }
 
-const plain_streets: List<Text> = ["Camp Street", "Route 9W", "Long Flat", "B", "Avenue A"]
+pub const plain_streets: List<Text> = ["Camp Street", "Route 9W", "Long Flat", "B", "Avenue A"]
 
 const place_words: List<Text> = [
   "Kangaroo", "Flat", "Apt", "Ste.", "Floor", "No", "100", "4", "6W", "2nd", "Y", "PH", "NY",
   "T12", "XYAF", "Côte-d'Or", "#4",
 ]
 
-fn random_row(edit rng: random.Rng, street: Str) -> Row {
+pub fn random_row(edit rng: random.Rng, street: Str) -> Row {
   Row {
     street,
     town: random_name(edit rng, place_words, 1, 3),
@@ -28,6 +28,30 @@ fn expect_copies_are_found(rows: [Row], aliases: [Text] = []) {
       expect (text, offers(register, text).any(it => row_of(it.street) == row)) == (text, true)
     }
   }
+}
+
+test "each address in the register, written in full, is a clear match for itself" {
+  register = sample()
+  for entry in register.entries {
+    Street { name, town, region, postcode, ranges } = entry.street
+    for number in ranges.flat_map(range => [range.first, range.last]) {
+      expect answer(register, "{number} {name}, {town}, {region} {postcode}")
+        == "{number} {[name, town, region, postcode].filter(part => part != "").join(", ")} (100)"
+    }
+  }
+}
+
+test "a street whose name looks as if it had a unit is offered, with that unit kept" {
+  register = register_of([
+    "Highway #7,Ely,,CB7,1,9,odd",
+    "Highway,Ely,,CB7,1,5,odd",
+    "Highway 8,Ely,,CB7,1,9,odd",
+  ])
+  expect answer(register, "7 Highway #7, Ely, CB7") == "ask: 7 Highway #7, Ely, CB7 (100) [#7]"
+  expect answer(register, "3 highway #7, Ely")
+    == "ask: 3 Highway #7, Ely, CB7 (95) [#7]; 3 Highway, Ely, CB7 (95) [#7]"
+  expect answer(register, "3 Highway #8, Ely") == "3 Highway, Ely, CB7 (95) [#8]"
+  expect answer(register, "7 Highway 7, Ely") == "7 Highway #7, Ely, CB7 (95)"
 }
 
 test "a row that's copied is matched or offered, whatever its place is called" (seed: u64) {
@@ -67,58 +91,4 @@ test "a row that's copied is matched or offered, whatever the aliases are" (seed
   }
 
   expect_copies_are_found(rows, aliases)
-}
-
-// The same place, with other case, accents, punctuation and commas.
-fn restyled(edit rng: random.Rng, place: Str) -> Text {
-  var text = ""
-  for at, word in place.words().list() {
-    if at > 0 {
-      text.add(pick(edit rng, [" ", ", ", ",", "; ", " - ", "\n"]))
-    }
-
-    text.add(pick(edit rng, [
-      word,
-      word.lower_ascii(),
-      word.replace("ô", "o").upper_ascii(),
-      word.replace("-", " ").replace(".", ""),
-      word.replace("NY", "N.Y."),
-    ]))
-  }
-
-  text
-}
-
-test "a row's place is read as just that, in any style and with any unit before it" (seed: u64) {
-  var rng = random.new(seed)
-  for street in plain_streets {
-    row = random_row(edit rng, street)
-    register = register_of(lines_of([row]))
-    for region in ["", row.region[..]] {
-      for postcode in ["", row.postcode[..]] {
-        place = restyled(edit rng, "{row.town} {region} {postcode}")
-        unit = pick(edit rng, ["", "", "Room 7", "Room 7 C", "Unit 7 & 8", "3rd Floor", "Room #7"])
-        text = "3 {street}, {unit}, {place}"
-        found = offers(register, text).map(it => (it.score, copy it.extra[..]))
-
-        // A region may be spelled as the postcode is, apart from its punctuation.
-        has_postcode = not row.postcode.is_empty()
-          and [region, postcode].any(part => part.trim_prefix("#") == row.postcode.trim_prefix("#"))
-        expect (text, found) == (text, [(if has_postcode { 100 } else { 95 }, unit)])
-        expect judge(register, text) is :clear(_)
-      }
-    }
-  }
-}
-
-test "a unit after a row's place doesn't change how the place is read" (seed: u64) {
-  var rng = random.new(seed), rows = List<Row>()
-  for _ in 0..10 { rows.push(random_row(edit rng, "Camp Street")) }
-  register = register_of(lines_of(rows))
-  for row in rows {
-    text = "3 Camp St, {row.town}, {row.region} {row.postcode}"
-    with_unit = offers(register, "{text}, Room 7")
-    expect (text, with_unit.map(it => (it.street, it.score, it.extra[..])))
-      == (text, offers(register, text).map(it => (it.street, it.score, "Room 7")))
-  }
 }

@@ -1,6 +1,6 @@
 import random
 import ./helpers {
-  Row, answer, lines_of, offers, pick, random_name, register_of, row_of, sample, sample_file, wider,
+  Row, answer, lines_of, offers, pick, random_name, register_of, row_of, sample, sample_file,
 }
 
 test "close contests are asked about" {
@@ -27,25 +27,9 @@ test "a contest lists the first ten candidates, and counts the rest" {
   expect contest.omitted == 3
 }
 
-test "a kind of street isn't taken for a region" {
-  register = register_of(["Oak Lane,Avon,CT,06001,1,9,odd"])
-  expect answer(register, "3 Oak Ct") == "ask: 3 Oak Lane, Avon, CT, 06001 (65)"
-}
-
 test "a number on the wrong side doesn't quietly move to a street with a similar name" {
   expect answer(sample(), "62 High Street, Springfield 62704")
     == "ask: 62 Hugh Street, Springfield, IL, 62704 (85)"
-}
-
-test "each address in the register, written in full, is a clear match for itself" {
-  register = sample()
-  for entry in register.entries {
-    Street { name, town, region, postcode, ranges } = entry.street
-    for number in ranges.flat_map(range => [range.first, range.last]) {
-      expect answer(register, "{number} {name}, {town}, {region} {postcode}")
-        == "{number} {[name, town, region, postcode].filter(part => part != "").join(", ")} (100)"
-    }
-  }
 }
 
 type SmallNumber = Int where 0 <= it <= 1000
@@ -85,63 +69,6 @@ test "however a street is mangled, what's offered has the customer's number and 
   offered = offers(register, "{number}c " + chars.map(c => "{c}").join(""))
   expect offered.all(each => each.number.written == "{number}c" and is_listed(number, each.street))
   if slips.is_empty() and is_listed(number, street) { expect not offered.is_empty() }
-}
-
-test "a town that ends in a unit word doesn't take its postcode for a label" {
-  expect answer(
-    wider(),
-    each("3 Camp Street, Kangaroo Flat, 3555", "3 Camp St, Kangaroo Flat 3555"),
-  ) == "3 Camp Street, Kangaroo Flat, VIC, 3555 (100)"
-  expect answer(wider(), "3 Camp St, Flat 2, Kangaroo Flat, 3555")
-    == "3 Camp Street, Kangaroo Flat, VIC, 3555 (100) [Flat 2]"
-  expect answer(wider(), "13 High St, Springfield Flat, 4")
-    == "13 High Street, Springfield, IL, 62704 (95) [Flat 4]"
-}
-
-test "a town may have digits, and a postcode may have a word without any" {
-  expect answer(wider(), "3 Birch Avenue, 100 Mile House, BC V0K 2E0")
-    == "3 Birch Avenue, 100 Mile House, BC, V0K 2E0 (100)"
-  expect answer(wider(), "3 Birch Ave, 100 mile house")
-    == "3 Birch Avenue, 100 Mile House, BC, V0K 2E0 (95)"
-  expect answer(wider(), "3 Patrick Street, Cork, T12 XYAF")
-    == "3 Patrick Street, Cork, T12 XYAF (100)"
-}
-
-test "punctuation in a region costs nothing" {
-  expect answer(wider(), "13 Route 9W, Nyack, N.Y. 10960") == "13 Route 9W, Nyack, NY, 10960 (100)"
-}
-
-test "a unit may cross the street's comma, or be inside a row's place" {
-  text = each("3 Birch Ave Apt, 4, 100 Mile House, BC", "3 Birch Ave, 100 Mile House, Apt 4, BC")
-  expect answer(wider(), text) == "3 Birch Avenue, 100 Mile House, BC, V0K 2E0 (95) [Apt 4]"
-}
-
-test "a row's place doesn't take a unit, or join numbers, that the row doesn't have" {
-  towns = ["Dublin", "Dublin 4", "Dublin 24", "W Dublin"]
-  register = register_of(towns.map(town => "Oak Lane,{town},,,1,9,odd"))
-  expect answer(register, "3 Oak Lane, Dublin, 4") == "3 Oak Lane, Dublin 4 (95)"
-  expect answer(register, "3 Oak Lane, Dublin #4") == "3 Oak Lane, Dublin (95) [#4]"
-  expect answer(register, "3 Oak Lane, Dublin 2, 4") == "3 Oak Lane, Dublin (95)"
-  expect answer(register, "3 Oak Lane, Apt 4 W, Dublin") == "3 Oak Lane, Dublin (95) [Apt 4 W]"
-}
-
-test "a place that no row has is read by the usual rules" {
-  expect answer(wider(), "3 Camp St, Kangaroo Flat, 3556") == "no_such_street"
-  expect answer(wider(), "13 High St, Springfield Flat 3555")
-    == "13 High Street, Springfield, IL, 62704 (95) [Flat 3555]"
-}
-
-test "a street whose name looks as if it had a unit is offered, with that unit kept" {
-  register = register_of([
-    "Highway #7,Ely,,CB7,1,9,odd",
-    "Highway,Ely,,CB7,1,5,odd",
-    "Highway 8,Ely,,CB7,1,9,odd",
-  ])
-  expect answer(register, "7 Highway #7, Ely, CB7") == "ask: 7 Highway #7, Ely, CB7 (100) [#7]"
-  expect answer(register, "3 highway #7, Ely")
-    == "ask: 3 Highway #7, Ely, CB7 (95) [#7]; 3 Highway, Ely, CB7 (95) [#7]"
-  expect answer(register, "3 Highway #8, Ely") == "3 Highway, Ely, CB7 (95) [#8]"
-  expect answer(register, "7 Highway 7, Ely") == "7 Highway #7, Ely, CB7 (95)"
 }
 
 // These look like units, postcodes, abbreviations, and typos of each other.

@@ -29,6 +29,11 @@ test "a street's kind doesn't join the town across a comma" {
     and (it.street.name[..], it.street.postcode[..], it.score) == ("High Street", "62704", 95)
 }
 
+test "a kind of street isn't taken for a region" {
+  register = register_of(["Oak Lane,Avon,CT,06001,1,9,odd"])
+  expect answer(register, "3 Oak Ct") == "ask: 3 Oak Lane, Avon, CT, 06001 (65)"
+}
+
 test "a whole town may come before the first comma, whatever it looks like" {
   register = register_of([
     "Broadway,Elk Grove,CA,95624",
