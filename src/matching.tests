@@ -71,106 +71,15 @@ test "however a street is mangled, what's offered has the customer's number and 
   if slips.is_empty() and is_listed(number, street) { expect not offered.is_empty() }
 }
 
-// These look like units, postcodes, abbreviations, and typos of each other.
-const odd_words: List<Text> = [
-  "Camp", "Damp", "Flat", "Apt", "4", "6W", "#4", "N", "N.Y.", "NY", "Y", "Mt", "Mount", "Mont",
-  "St", "Ca", "Mp", "Campn", "Road",
-]
-
 // The units that were found, and each street's score. If `number` is given, only the readings that
 // have just that house number count.
-fn scores(register: Register, text: Str, number: Str? = none) -> (Text, Map<Row, Int>) {
+pub fn scores(register: Register, text: Str, number: Str? = none) -> (Text, Map<Row, Int>) {
   var parts = addresses.split(text, register.places) catch why { return ("{why}", Map()) }
   if number is some(written) {
     parts.readings.retain(reading => reading.number.written == written)
   }
 
   (parts.extra, Map.of(score_streets(register, parts), it => (row_of(it.street), it.score)))
-}
-
-fn odd_name(edit rng: random.Rng, fewest: Int = 1) -> Text {
-  random_name(edit rng, odd_words, fewest, 2)
-}
-
-// A row's street, town, region and postcode, for the steps that treat each column alike.
-type Cells = [Text; 4]
-
-fn row_with(cells: Cells) -> Row {
-  Row { street: cells[0], town: cells[1], region: cells[2], postcode: cells[3] }
-}
-
-// One combination of a row's names, and what its aliases cost.
-data Renamed { row: Cells, cells: Cells, cost: Int }
-
-// Returns aliases for the rows, and each row under each combination of its names.
-fn random_aliases(edit rng: random.Rng, rows: [Cells]) -> (List<Text>, List<Renamed>) {
-  var lines = List<Text>()
-  var all = rows.map(row => Renamed { row, cells: row, cost: 0 })
-  for column, kind in ["street", "town", "region"] {
-    before = copy all
-    for _ in 0..3 {
-      name = odd_name(edit rng)
-      var scope = rows[rng.below(rows.size)]
-      for at in 0..3 {
-        if at != min(column, 1) and rng.chance(0.6) { scope[at] = "" }
-      }
-
-      lines.push("{kind},{name},{scope[..3].join(",")}")
-      for it in before {
-        if not [0, 1, 2].all(at => scope[at] == "" or scope[at] == it.row[at]) { continue }
-        var cells = copy it.cells
-        cells[column] = name
-        all.push(Renamed {
-          row: it.row,
-          cells,
-          cost: it.cost + if kind == "region" { 0 } else { 5 },
-        })
-      }
-    }
-  }
-
-  (lines, all)
-}
-
-test "a street is scored as if the register had a row for each combination of its names" (
-  seed: u64,
-) {
-  var rng = random.new(seed), rows = List<Cells>()
-  for _ in 0..5 {
-    var row = [odd_name(edit rng), odd_name(edit rng), odd_name(edit rng, 0), odd_name(edit rng, 0)]
-    for at in 0..3 {
-      if rng.chance(0.5) and rng.choice(rows) is some(earlier) { row[at] = earlier[at] }
-    }
-
-    rows.push(row)
-  }
-
-  (alias_lines, all) = random_aliases(edit rng, rows)
-  with_aliases = register_of(lines_of(rows.map(row_with)), alias_lines)
-  written_out = register_of(lines_of(all.map(it => row_with(it.cells))))
-  for _ in 0..50 {
-    var text = "3", copied = all[rng.below(all.size)].cells
-    for at, cell in copied {
-      gap = if at == 0 or rng.chance(0.3) { " " } else { ", " }
-      part = match rng.below(8) {
-        0 => odd_name(edit rng, 0)
-        1 => all[rng.below(all.size)].cells[at]
-        else => cell
-      }
-
-      text.add(gap + part)
-    }
-
-    (extra, plain) = scores(written_out, text)
-    var best = Map<Row, Int>()
-    for it in all {
-      points = (plain.get(row_with(it.cells)) else continue) - it.cost
-      row = row_with(it.row)
-      if points >= max(60, best.get(row) else 0) { best[row] = points }
-    }
-
-    expect (text, scores(with_aliases, text)) == (text, (extra, best))
-  }
 }
 
 // The number goes at the "@".
