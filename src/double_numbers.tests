@@ -1,6 +1,48 @@
 // Addresses with a double house number, such as "13-15 High St".
-import ./helpers { answer, register_of, sample_aliases, sample_rows }
+import random
+import ./helpers {
+  Row, answer, lines_of, offers, pick, random_name, register_of, sample, sample_aliases,
+  sample_rows,
+}
+import ./house_numbers { HouseNumber }
+import ./matching { SmallNumber, is_listed, scores }
 import ./register { Register }
+
+// Reading one
+
+fn both_numbers(word: Str) -> (Int, Int?)? {
+  HouseNumber.read(word).map(number => (number.first, number.second))
+}
+
+test both_numbers {
+  "12"    => (12, none)
+  "12 B"  => (12, none)
+  "12-14" => (12, 14)
+  "12–14" => (12, 14)
+  "9-11"  => (9, 11)
+  "0-1"   => (0, 1)
+  "02-08" => (2, 8)
+  "008-9" => (8, 9)
+}
+
+test "a double number's second number has the greater value" {
+  expect both_numbers(each("15-13", "13-13", "13-013", "123-5", "9-08", "0-0")) is none
+}
+
+test "a double number has one hyphen or en dash, and nothing else but digits" {
+  expect both_numbers(each("13A-15", "13-15B", "13-15 B", "13-B", "13-+15", "13-1_5")) is none
+  expect both_numbers(each("13-", "13–", "–15", "13-15-", "13-15-17", "13-15/17")) is none
+  dash = each("/", "--", "-–", "–-", " -", "- ", " - ", "\u{2010}", "\u{2014}", "\u{2212}")
+  expect both_numbers("13{dash}15") is none
+}
+
+test "each number of a double number may have 18 digits" {
+  (one, nines) = ("1".pad_start(18, '0'), "9".repeat(18))
+  expect both_numbers("{one}–{nines}") == (1, 999_999_999_999_999_999)
+  expect both_numbers(each("0{one}-{nines}", "{one}-0{nines}", "{one}-9{nines}")) is none
+}
+
+// Matching with one
 
 // The sample's register and aliases, with any more rows.
 fn usual(more_rows: [Text] = []) -> Register {
@@ -109,4 +151,63 @@ test "joining that letter to a name costs what it does after the first number al
     == "ask: {number} D'Arcy Road, Ely, CB7 (75)"
   expect answer(usual(rows), "{number} O Neil Rd, Ely CB7")
     == "{number} O'Neil Road, Ely, CB7 (100)"
+}
+
+// The number goes at the "@".
+const places_for_numbers: List<Text> = [
+  "@", "@.", "@,", "No. @", "Rose Court, @", "Garden Flat, @", "Apt 2-4 @", "Flat, 4, @", "@#4",
+  "@ Apt 4", "Apt @", "Flat, @,",
+]
+
+test "streets get the same scores for a double number as for its first number" (seed: u64) {
+  var rng = random.new(seed)
+
+  // These are kept apart, since a letter that can't be the number's may change what's a unit.
+  with_units: List<Text> = ["Camp", "Flat", "Apt", "4", "6W", "#4", "N", "5-7", "St", "Road"]
+  with_letters: List<Text> = ["B", "B.", "D", "O", "N", "Ridge", "Bridge", "Arcy", "Darcy", "Road"]
+  for pool in [with_units, with_letters] {
+    var names = List<Text>(), rows = List<Row>()
+    for _ in 0..8 { names.push(random_name(edit rng, pool, 1, 3)) }
+    for street in names {
+      rows.push(Row { street, town: pick(edit rng, names), region: "", postcode: "CB7" })
+    }
+
+    register = register_of(lines_of(rows))
+    for start in places_for_numbers {
+      row = rows[rng.below(rows.size)]
+      stray = if rng.chance(0.4) { pick(edit rng, pool) } else { "" }
+      place = "{start} {stray} {row.street}{if rng.chance(0.7) { "," } else { "" }} {row.town}"
+
+      // A lone letter is never a double number's, so the readings that give it to 13 are left out.
+      (extra, expected) = scores(register, place.replace("@", "13"), number: "13")
+      for double in ["13-15", "13–015"] {
+        expect (place, scores(register, place.replace("@", double), number: double))
+          == (place, (extra.replace("13", double), expected))
+      }
+    }
+  }
+}
+
+test "what's offered for a double number has it whole, and has both numbers in the file" (
+  first: SmallNumber,
+  step: u8,
+  has_en_dash: Bool,
+  has_zeros: Bool,
+) {
+  register = sample()
+  second = first + 1 + step
+  number = [first, second]
+    .map(it => it.zero_pad(if has_zeros { 18 } else { 1 }))
+    .join(if has_en_dash { "–" } else { "-" })
+  for entry in register.entries {
+    street = entry.street
+    offered = offers(register, "{number} {street.name}, {street.town}")
+    expect offered.all(
+      it => it.number.written == number
+        and is_listed(first, it.street)
+        and is_listed(second, it.street)
+    )
+    expect offered.any(it => it.street == street)
+      == (is_listed(first, street) and is_listed(second, street))
+  }
 }

@@ -1,7 +1,5 @@
-import random
-import ./helpers {
-  Row, answer, lines_of, offers, pick, random_name, register_of, row_of, sample, sample_file,
-}
+// The choice between a clear match, a question and no match, once the streets have their scores.
+import ./helpers { Row, answer, offers, register_of, row_of, sample, sample_file }
 
 test "close contests are asked about" {
   expect answer(sample(), "12 High St")
@@ -32,7 +30,7 @@ test "a number on the wrong side doesn't quietly move to a street with a similar
     == "ask: 62 Hugh Street, Springfield, IL, 62704 (85)"
 }
 
-type SmallNumber = Int where 0 <= it <= 1000
+pub type SmallNumber = Int where 0 <= it <= 1000
 type Slip = drop(u8) | repeat(u8) | swap(u8) | insert(u8, Char)
 
 fn Slip.apply(self, edit chars: List<Char>) {
@@ -46,7 +44,7 @@ fn Slip.apply(self, edit chars: List<Char>) {
 }
 
 // This reads the rows of the file itself, and not the Register that was made from them.
-fn is_listed(number: Int, street: Street) -> Bool {
+pub fn is_listed(number: Int, street: Street) -> Bool {
   sample_file.utf8_lossy().lines().any(line => {
     [name, town, _, postcode, first, last, side] = line.split(',').list() else panic("a bad row")
     (name, town, postcode) == (street.name[..], street.town[..], street.postcode[..])
@@ -80,63 +78,4 @@ pub fn scores(register: Register, text: Str, number: Str? = none) -> (Text, Map<
   }
 
   (parts.extra, Map.of(score_streets(register, parts), it => (row_of(it.street), it.score)))
-}
-
-// The number goes at the "@".
-const places_for_numbers: List<Text> = [
-  "@", "@.", "@,", "No. @", "Rose Court, @", "Garden Flat, @", "Apt 2-4 @", "Flat, 4, @", "@#4",
-  "@ Apt 4", "Apt @", "Flat, @,",
-]
-
-test "streets get the same scores for a double number as for its first number" (seed: u64) {
-  var rng = random.new(seed)
-
-  // These are kept apart, since a letter that can't be the number's may change what's a unit.
-  with_units: List<Text> = ["Camp", "Flat", "Apt", "4", "6W", "#4", "N", "5-7", "St", "Road"]
-  with_letters: List<Text> = ["B", "B.", "D", "O", "N", "Ridge", "Bridge", "Arcy", "Darcy", "Road"]
-  for pool in [with_units, with_letters] {
-    var names = List<Text>(), rows = List<Row>()
-    for _ in 0..8 { names.push(random_name(edit rng, pool, 1, 3)) }
-    for street in names {
-      rows.push(Row { street, town: pick(edit rng, names), region: "", postcode: "CB7" })
-    }
-
-    register = register_of(lines_of(rows))
-    for start in places_for_numbers {
-      row = rows[rng.below(rows.size)]
-      stray = if rng.chance(0.4) { pick(edit rng, pool) } else { "" }
-      place = "{start} {stray} {row.street}{if rng.chance(0.7) { "," } else { "" }} {row.town}"
-
-      // A lone letter is never a double number's, so the readings that give it to 13 are left out.
-      (extra, expected) = scores(register, place.replace("@", "13"), number: "13")
-      for double in ["13-15", "13–015"] {
-        expect (place, scores(register, place.replace("@", double), number: double))
-          == (place, (extra.replace("13", double), expected))
-      }
-    }
-  }
-}
-
-test "what's offered for a double number has it whole, and has both numbers in the file" (
-  first: SmallNumber,
-  step: u8,
-  has_en_dash: Bool,
-  has_zeros: Bool,
-) {
-  register = sample()
-  second = first + 1 + step
-  number = [first, second]
-    .map(it => it.zero_pad(if has_zeros { 18 } else { 1 }))
-    .join(if has_en_dash { "–" } else { "-" })
-  for entry in register.entries {
-    street = entry.street
-    offered = offers(register, "{number} {street.name}, {street.town}")
-    expect offered.all(
-      it => it.number.written == number
-        and is_listed(first, it.street)
-        and is_listed(second, it.street)
-    )
-    expect offered.any(it => it.street == street)
-      == (is_listed(first, street) and is_listed(second, street))
-  }
 }
