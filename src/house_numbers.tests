@@ -109,6 +109,10 @@ test "no other number stands in for a missing house number" {
   expect parts_of(text) fails :no_house_number
 }
 
+test "\"No.\" needs a space before the house number" {
+  expect answer(sample(), "No.13 High St, Springfield") == "no_house_number"
+}
+
 test "a house number that could be read in two ways is refused" {
   expect parts_of(
     "{each("14-12", "12/3", "12.5", "12½", "1O", "5th")} High St"

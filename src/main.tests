@@ -545,6 +545,14 @@ test "the server doesn't wait forever for a tool to close" with scenarios {
   })
 }
 
+test "the server doesn't start with no time to answer" with scenarios {
+  scenarios.run(main, autostart: false, files: [("register.csv", sample_file)], () => {
+    ended = run_command("--listen 127.0.0.1:8090 --register register.csv --answer-timeout 0s")
+    expect ended.exit_code == 2
+    expect ended.stderr.contains("--answer-timeout")
+  })
+}
+
 test "the server doesn't start with a bad register" with scenarios {
   bad = "street,town,postcode,first,last,side\nElm Road,Ely,CB7,9,1,odd\n"
   scenarios.run(main, autostart: false, files: [("bad.csv", bad)], () => {

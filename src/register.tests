@@ -1,3 +1,5 @@
+import ./helpers { answer, register_of }
+
 const header = "street,town,postcode,first,last,side\n"
 
 test "rows for the same street and postcode are joined, and a gap between them stays a gap" {
@@ -5,6 +7,19 @@ test "rows for the same street and postcode are joined, and a gap between them s
   expect register.entries.size == 1
   expect List.filled_by(20, i => i).filter(n => register.entries[0].street.has_house(n))
     == [1, 3, 5, 11, 12]
+}
+
+test "rows that spell a street differently are different streets" {
+  register = register_of(["Mill Lane,Ely,,CB7", "MILL LN,Ely,,CB7"])
+  expect answer(register, "12 Mill Lane, Ely CB7")
+    == "ask: 12 Mill Lane, Ely, CB7 (100); 12 MILL LN, Ely, CB7 (100)"
+}
+
+test "an unknown column is ignored, even if it has the region" {
+  register =
+    Register.parse("street,town,state,postcode,first,last,side\nOak Lane,Ely,NV,89301,1,9,odd\n")
+  expect answer(register, "3 Oak Lane, Ely") == "3 Oak Lane, Ely, 89301 (95)"
+  expect answer(register, "3 Oak Lane, Ely, NV") == "no_such_street"
 }
 
 fn problem_with(row: Str) -> Problem? {

@@ -59,6 +59,17 @@ test "a kind may be run together with the name, unless it's \"Street\"" {
   expect answer(register, "3 Fore {each("St", "Street")}, Ely") == "no_such_street"
 }
 
+test "a direction isn't run together with the name" {
+  register = register_of(["Station Road,Ely,,CB7", "Southgate Road,Ely,,CB7"])
+  expect answer(register, "12 South Gate Road, Ely") == "no_such_street"
+}
+
+test "a kind that's run together with the name costs nothing if the row has no kind" {
+  register = register_of(["Ridge Way,Ely,,CB7", "Ridgeway,Ely,,CB7"])
+  expect answer(register, "12 Ridge Way, Ely")
+    == "ask: 12 Ridge Way, Ely, CB7 (95); 12 Ridgeway, Ely, CB7 (95)"
+}
+
 const name_words: List<Text> = [
   "Oak", "Earls", "5th", "Mount", "Park", "Grove", "Gr", "Court", "Ct", "Gardens", "Row", "Way",
   "Street", "St", "Drive",

@@ -34,6 +34,12 @@ test "a kind of street isn't taken for a region" {
   expect answer(register, "3 Oak Ct") == "ask: 3 Oak Lane, Avon, CT, 06001 (65)"
 }
 
+test "no word joins a register's town that follows the street's comma" {
+  register = register_of(["Main Street,York,PA,17401", "Main Street,New York,NY,10001"])
+  expect answer(register, "12 Main St New, York") == "no_such_street"
+  expect answer(register, "12 Main St New York") == "12 Main Street, New York, NY, 10001 (95)"
+}
+
 test "a whole town may come before the first comma, whatever it looks like" {
   register = register_of([
     "Broadway,Elk Grove,CA,95624",
@@ -62,6 +68,12 @@ test "a town and its region aren't run together into another town, or cut out of
     == "ask: 12 Oak Street, Victoria, TX, 77901 (75)"
   expect answer(register, "12 Main St, Victor, IA") == "12 Main Street, Victor, IA, 52347 (95)"
   expect answer(register, "12 Oak St, Victoria") == "12 Oak Street, Victoria, TX, 77901 (95)"
+}
+
+test "a region that the register lacks is only taken for one after a comma" {
+  register = register_of(["Main Street,Victor,NY,14564", "Oak Street,Victoria,TX,77901"])
+  expect answer(register, "12 Oak St, Victor, IA") == "no_such_street"
+  expect answer(register, "12 Oak St, Victor IA") == "12 Oak Street, Victoria, TX, 77901 (95)"
 }
 
 test "spaces cost nothing in words that aren't a row's place" {

@@ -81,6 +81,12 @@ test "numbers, short words, regions and real towns aren't taken for typos" {
   expect answer(register, text) == "no_such_street"
 }
 
+test "a kind is only corrected if it's written with four letters or more" {
+  register = register_of(["Station Road,Ely,,CB7", "Southgate Road,Ely,,CB7"])
+  expect answer(register, "12 Station Raod, Ely") == "12 Station Road, Ely, CB7 (85)"
+  expect answer(register, "12 Station Rod, Ely") == "no_such_street"
+}
+
 test "a misspelled kind that could be either of two is asked about" {
   register = register_of(["Oak Place,Ely,,CB7,1,9,odd", "Oak Lane,Ely,,CB7,1,9,odd"])
   expect answer(register, "3 Oak {each("Lace", "Plane")}, Ely CB7")

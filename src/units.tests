@@ -70,6 +70,11 @@ test "a \"#\" is a unit by itself, and a \"No.\" isn't" {
   expect extra_and_number("No. 12 High St") == "|12"
 }
 
+test "any word that begins with \"#\" is a unit, even with no label" {
+  expect answer(sample(), "13 High St #LG, Springfield")
+    == "13 High Street, Springfield, IL, 62704 (95) [#LG]"
+}
+
 test "a name that only begins like a unit isn't one" {
   street =
     each("Unity Road", "Flats Road", "Step St", "Ste.Anne Road", "Flat Nob Hill", "Flat No Road")
