@@ -61,7 +61,8 @@ test "a double number costs nothing, and comes back as it was written" {
   expect answer(usual(), "120-124 N Main St, Springfield")
     == "120-124 North Main Street, Springfield, IL, 62701 (95)"
   expect answer(usual(), "12-14 Maple, Springfield")
-    == "ask: 12-14 Maple Avenue, Springfield, IL, 62704 (85); 12-14 Maple Court, Springfield, IL, 62704 (85)"
+    == "ask: 12-14 Maple Avenue, Springfield, IL, 62704 (85); "
+      + "12-14 Maple Court, Springfield, IL, 62704 (85)"
 }
 
 test "a double number goes with units, buildings' names, aliases and countries" {

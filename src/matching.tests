@@ -3,13 +3,18 @@ import ./helpers { Row, answer, offers, register_of, row_of, sample, sample_file
 
 test "close contests are asked about" {
   expect answer(sample(), "12 High St")
-    == "ask: 12 High Street, Springfield, IL, 62704 (90); 12 High Street, Shelbyville, IL, 62565 (90); 12 Hugh Street, Springfield, IL, 62704 (75)"
+    == "ask: 12 High Street, Springfield, IL, 62704 (90); "
+      + "12 High Street, Shelbyville, IL, 62565 (90); "
+      + "12 Hugh Street, Springfield, IL, 62704 (75)"
   expect answer(sample(), "12 Hegh St 62704")
-    == "ask: 12 High Street, Springfield, IL, 62704 (80); 12 Hugh Street, Springfield, IL, 62704 (80)"
+    == "ask: 12 High Street, Springfield, IL, 62704 (80); "
+      + "12 Hugh Street, Springfield, IL, 62704 (80)"
   expect answer(sample(), "12 Maple, Springfield")
-    == "ask: 12 Maple Avenue, Springfield, IL, 62704 (85); 12 Maple Court, Springfield, IL, 62704 (85)"
+    == "ask: 12 Maple Avenue, Springfield, IL, 62704 (85); "
+      + "12 Maple Court, Springfield, IL, 62704 (85)"
   expect answer(sample(), "200 Main St 62701")
-    == "ask: 200 North Main Street, Springfield, IL, 62701 (85); 200 South Main Street, Springfield, IL, 62701 (85)"
+    == "ask: 200 North Main Street, Springfield, IL, 62701 (85); "
+      + "200 South Main Street, Springfield, IL, 62701 (85)"
 }
 
 test "a street doesn't win just because a better one lacks the number" {

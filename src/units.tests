@@ -158,7 +158,8 @@ test "a flat's name is kept beside a unit, and in every candidate" {
   expect answer(sample(), "Room 2, First Floor, 742 Evergreen Ter, Springfield")
     == "742 Evergreen Terrace, Springfield, IL, 62704 (95) [Room 2, First Floor]"
   expect answer(sample(), "Basement Flat, 12 Maple, Springfield")
-    == "ask: 12 Maple Avenue, Springfield, IL, 62704 (85) [Basement Flat]; 12 Maple Court, Springfield, IL, 62704 (85) [Basement Flat]"
+    == "ask: 12 Maple Avenue, Springfield, IL, 62704 (85) [Basement Flat]; "
+      + "12 Maple Court, Springfield, IL, 62704 (85) [Basement Flat]"
 }
 
 test "a floor's number doesn't take the house number's place" {
@@ -310,7 +311,8 @@ test "the end of a unit isn't lost" {
   expect answer(wider(), "{unit}, 13 High St, Springfield IL 62704")
     == "13 High Street, Springfield, IL, 62704 (100) [{unit}]"
   expect answer(wider(), "12 Maple {unit}, Springfield")
-    == "ask: 12 Maple Avenue, Springfield, IL, 62704 (85) [{unit}]; 12 Maple Court, Springfield, IL, 62704 (85) [{unit}]"
+    == "ask: 12 Maple Avenue, Springfield, IL, 62704 (85) [{unit}]; "
+      + "12 Maple Court, Springfield, IL, 62704 (85) [{unit}]"
 }
 
 test "a unit's letter doesn't pick the street" {
@@ -414,7 +416,9 @@ test "a floor may follow its ordinal, and then takes no label" {
   expect answer(wider(), "2nd Floor, 13 High St, Springfield")
     == "13 High Street, Springfield, IL, 62704 (95) [2nd Floor]"
   expect answer(wider(), "13 High St, 2nd Floor, 62704")
-    == "ask: 13 High Street, Springfield, IL, 62704 (95) [2nd Floor]; 13 High Street, Ely (90) [2nd Floor]; "
+    == "ask: 13 High Street, Springfield, IL, 62704 (95) [2nd Floor]; "
+      + "13 High Street, Ely (90) [2nd Floor]; "
+      + ""
       + "13 Hugh Street, Springfield, IL, 62704 (80) [2nd Floor]"
 }
 
@@ -434,7 +438,8 @@ test "a flat's number needs no unit word after the street's comma" {
 
 test "a match that would drop a flat's number is asked about" {
   expect answer(wider(), "13 High St Springfield IL 62704 4B")
-    == "ask: 13 High Street, Springfield, IL, 62704 (100); 13 Hugh Street, Springfield, IL, 62704 (85)"
+    == "ask: 13 High Street, Springfield, IL, 62704 (100); "
+      + "13 Hugh Street, Springfield, IL, 62704 (85)"
 }
 
 test "a street's number, a house number and the end of a postcode aren't flats" {
