@@ -269,7 +269,7 @@ choice rests on is only tested:
 
 src/model.tests compares the answers with a plain scoring of every row of random registers, under
 every combination of its names. src/copies.tests copies rows whose names look like units, and
-src/written_towns.tests draws towns that could be taken for each other. Bugs 7 to 10 of REVIEWS.md,
+src/towns.tests draws towns that could be taken for each other. Bugs 7 to 10 of REVIEWS.md,
 and the "Ridgeway" of bug 4, are addresses that those tests miss, and that get the wrong street or none.
 
 **Results and questions.** Each connection has a desk (src/desk.stet), which keeps track of its
@@ -289,8 +289,8 @@ These are only tested:
 - That each address in a batch reaches the desk, and each answer with the right ticket and choice.
 - A result's `reason`, the JSON, and that each message is written once, however the input is cut up
   or ends.
-- That a tool which reads slowly or answers late gets all of its messages. test/slow_tool.py tries
-  that on the built server, and slow/slow_tools.py does for the whole ten minutes.
+- That a tool which reads slowly or answers late gets all of its messages. test/late_answer.py tries
+  that on the built server, and slow/ten_minutes_of_reading.py does for the whole ten minutes.
 - That the server keeps time for its questions, and wakes when one is due.
 - That an open question or a long batch holds up no other address or connection, and the size limits.
   test/load.py tries those on the built server.

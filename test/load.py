@@ -1,11 +1,11 @@
 #!/usr/bin/env python3
 """Runs the built server on real sockets, with a large register, many aliases and the largest lines."""
-import collections, concurrent.futures, contextlib, json, os, random, socket, subprocess, time
+import collections, concurrent.futures, contextlib, json, os, random, socket, time
+from harness import connect, serving
 
 MAX_LINE = 1 << 20
 MAX_OPEN_QUESTIONS = 20_000
 STREETS = int(os.environ.get("STREETS", 50_000))
-PORT = int(os.environ["PORT"])
 rng = random.Random(1)
 
 
@@ -51,7 +51,7 @@ def batches(texts, id_size):
 def run(title, texts, choose=False, read_while_sending=True, id_size=1):
     """Returns each address's result, after checking that it has exactly one."""
     began = time.time()
-    with socket.create_connection(("127.0.0.1", PORT), timeout=60) as connection:
+    with connect(timeout=60) as connection:
         with concurrent.futures.ThreadPoolExecutor(1) as writer:
             for line in batches(texts, id_size):
                 sent = writer.submit(connection.sendall, line.encode())
@@ -138,7 +138,7 @@ def the_slowest_addresses_hold_nobody_up(title, text):
     with concurrent.futures.ThreadPoolExecutor(1) as other:
         slow = other.submit(run, title, [text] * 3_000)
         while not slow.done():
-            with socket.create_connection(("127.0.0.1", PORT), timeout=5) as connection:
+            with connect(timeout=5) as connection:
                 connection.sendall(b'{"type":"batch","addresses":[{"id":"a","text":"1 High St 10000"}]}\n')
                 assert json.loads(connection.makefile().readline())["status"] == "matched"
             time.sleep(0.1)
@@ -146,22 +146,17 @@ def the_slowest_addresses_hold_nobody_up(title, text):
 
 
 @contextlib.contextmanager
-def serving(*flags):
-    command = [os.environ["PROGRAM"], "--listen", f"127.0.0.1:{PORT}", "--register", "register.csv", "--answer-timeout", "5m"]
+def timed_server(*flags):
     began = time.time()
-    server = subprocess.Popen(command + list(flags), stdout=subprocess.PIPE)
-    try:
-        assert server.stdout.readline().startswith(b"listening on")
+    with serving("register.csv", "--answer-timeout", "5m", *flags) as server:
         print(f"started in {time.time() - began:.2f} s")
         assert time.time() - began < 30
         yield
         server.terminate()
         assert server.wait(10) == 0
-    finally:
-        server.kill()
 
 
-with serving():
+with timed_server():
     misspelled_addresses()
     the_most_questions()
     the_largest_questions()
@@ -171,5 +166,5 @@ with serving():
     the_slowest_addresses_hold_nobody_up("most words", "1 b" + " a" * 148)
     the_slowest_addresses_hold_nobody_up("most units", "1 a," + "#1" * 148)
 
-with serving("--aliases", "aliases.csv"):
+with timed_server("--aliases", "aliases.csv"):
     addresses_with_aliases()
