@@ -2,7 +2,11 @@
 // and the town begins, so this gives every reading, and leaves the choice to the scores.
 import unicode
 import ./house_numbers { HouseNumber }
-import ./places { ListedPlace, Piece, Places }
+import ./places { ListedPlace, Places }
+import ./tokens {
+  Token, are_apart, are_in_order, are_moved, lettered_number, pieces_of, rest_of_field, text_of,
+  tokens_of, words_of,
+}
 import ./towns
 import ./words
 
@@ -31,7 +35,11 @@ pub fn Reading.loose_letter(self) -> LooseLetter? {
   first = try @street.first()
 
   // A double number takes no letter, but streets are scored as they are for its first number.
-  if with_letter(@number.without_second(), first) is none { none } else { :in_street(first) }
+  if house_numbers.with_letter(@number.without_second(), first) is none {
+    none
+  } else {
+    :in_street(first)
+  }
 }
 
 // The town's words before the street's comma, and those after it.
@@ -51,14 +59,6 @@ pub spec fn Parts.is_one_house(self) -> Bool {
 }
 
 pub type Unreadable = too_long | no_house_number | unclear_house_number
-
-// What's between spaces or commas, as it was written, except that "St#4" is "St" and "#4".
-data Token {
-  text: Str,
-  start: Size,                // where it is in the address
-  field: Int,                 // how many commas come before it
-  is_attached: Bool = false,  // It touches the token before it.
-}
 
 // The number is a whole word of the text, and each word ahead of it is "No" or is in `extra`.
 pub spec fn is_read_from(text: Str, number: HouseNumber, extra: Str) -> Bool {
@@ -168,11 +168,6 @@ fn verbatim_readings(
   })
 }
 
-// Whether something came between these two of the address's tokens.
-fn are_apart(left: Token, right: Token, all: [Token]) -> Bool {
-  all.any(token => left.start < token.start < right.start)
-}
-
 // Removes the units and any building's name, and returns them as they go in the result.
 fn remove_extra(edit tokens: List<Token>, known: Places) -> Text {
   proved require are_in_order(tokens)
@@ -181,91 +176,6 @@ fn remove_extra(edit tokens: List<Token>, known: Places) -> Text {
   units = remove_units(edit tokens, known)
   building = remove_building(edit tokens)
   (units + building).join(", ")
-}
-
-// Reads the first two tokens as one house number, if they can be. A letter by itself may belong to
-// the number ("12 B High St") or the street ("12 B Street").
-fn lettered_number(tokens: [Token]) -> HouseNumber? {
-  claim if result is some(it) {
-    tokens.size >= 2 and it.written == tokens[0].text.trim_suffix(".") + " " + tokens[1].text
-  }
-
-  [number, letter, ..] = tokens else return none
-  with_letter(number.text.trim_suffix("."), letter.text)
-}
-
-fn with_letter(digits: Str, letter: Str) -> HouseNumber? {
-  claim if result is some(it) { it.written == digits + " " + letter }
-
-  if letter.lower_ascii() is "n" | "s" | "e" | "w" { return none }
-  HouseNumber.read("{digits} {letter}")
-}
-
-fn tokens_of(text: Str) -> List<Token> {
-  claim are_words_of(result, text, text.size)
-
-  var tokens = between_gaps(text)
-  for at in reverse 0..tokens.size { split_off_units(edit tokens, at, proof_only(text)) }
-  tokens
-}
-
-// This doesn't use `unicode.words`, which tells a proof nothing about where its words come from.
-fn between_gaps(text: Str) -> List<Token> {
-  claim are_words_of(result, text, text.size)
-
-  var tokens = List<Token>(), field = 0, start = 0, at = 0
-  while at < text.size {
-    invariant 0 <= start <= at <= text.size and is_edge(text, start)
-    invariant are_words_of(tokens, text, start)
-
-    (c, size) = text.bytes.decode_char(at) else panic("a Str is valid UTF-8")
-    is_comma = c is ',' | ';' | '\n'
-    if is_comma or c.is_space() {
-      prove is_gap(text, at, size)
-      if start < at { tokens.push(Token { text: text[start..at], start, field }) }
-      if is_comma { field += 1 }
-      start = at + size
-    }
-
-    at += size
-  }
-
-  if start < at { tokens.push(Token { text: text[start..], start, field }) }
-  tokens
-}
-
-// Cuts a token before each "#" that touches a word, and has its label before the next comma.
-fn split_off_units(edit tokens: List<Token>, at: Int, text: ProofOnly<Text>) {
-  proved require are_words_of(tokens, text, text.size)
-  claim are_words_of(tokens, text, text.size)
-
-  Token { text: word, start, field, .. } = tokens[at]
-  for sign in reverse 1..word.size {
-    invariant are_words_of(tokens, text, text.size)
-    invariant 0 <= at < tokens.size and tokens[at].start == start and sign <= tokens[at].text.size
-
-    if word[sign] != '#' or word[sign - 1] == '#' { continue }
-    tail = Token { text: tokens[at].text[sign..], start: start + sign, field, is_attached: true }
-    rest = [tail]
-      + tokens[at + 1..].first_items(max_unit_tokens - 1).filter(token => token.field == field)
-    if is_unit(spaced_text_of(rest[..plain_unit_size(rest, earlier: [])])) {
-      tokens[at].text = word[..sign]
-      tokens.insert(at + 1, tail)
-    }
-  }
-}
-
-// The tokens as they were written, with one space for each gap.
-fn text_of(tokens: [Token]) -> Text {
-  claim every token in tokens { result.contains(token.text) }
-
-  var text = ""
-  for at, token in tokens {
-    if at > 0 and not token.is_attached { text.push(' ') }
-    text.add(token.text)
-  }
-
-  text
 }
 
 // The tokens as they're read, so that "Flat Rd#4" is no more a unit than "Flat Rd #4" is.
@@ -349,8 +259,6 @@ fn find_place(tokens: [Token], units: [Span], others: [Token], known: Places) ->
   none
 }
 
-fn pieces_of(tokens: [Token]) -> List<Piece> { tokens.map(token => Piece.of(token.text)) }
-
 const unit_words: List<Text> = [
   "#", "apartment", "apt", "flat", "floor", "room", "ste", "suite", "unit",
 ]
@@ -376,11 +284,6 @@ fn unit_size(tokens: [Token], earlier: [Token]) -> Size {
       size + 2
     else => size
   }
-}
-
-// The first token, and those that follow it before the next comma.
-fn rest_of_field(tokens: [Token]) -> [Token] {
-  tokens[..tokens.find_where(token => token.field != tokens[0].field) else tokens.size]
 }
 
 fn is_ordinal_floor(tokens: [Token]) -> Bool {
@@ -425,6 +328,12 @@ fn plain_unit_size(tokens: [Token], earlier: [Token]) -> Size {
   }
 
   if first.size > 1 and first.starts_with("#") { 1 } else { 0 }
+}
+
+// Whether a "#" that touches the word before it has its label before the next comma.
+pub fn begins_attached_unit(sign: Token, later: [Token]) -> Bool {
+  rest = [sign] + later.first_items(max_unit_tokens - 1).filter(token => token.field == sign.field)
+  is_unit(spaced_text_of(rest[..plain_unit_size(rest, earlier: [])]))
 }
 
 fn may_begin_unit(token: Token) -> Bool {
@@ -519,14 +428,6 @@ fn Reading.checked_for(take self, town: [Text]) -> Reading {
 
   cuts_town = not @town_around_comma().1.starts_with(town)
   Reading { ..self, cuts_town }
-}
-
-fn words_of(tokens: [Token]) -> List<Text> {
-  claim every token in tokens {
-    words.of(token.text) returns _ and every word in words.of(token.text) { result.has(word) }
-  }
-
-  tokens.flat_map(token => words.of(token.text))
 }
 
 // For each of the tokens' words, how many commas are between the first token and it.

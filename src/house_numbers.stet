@@ -50,6 +50,15 @@ pub fn HouseNumber.read(word: Str) -> HouseNumber? {
   if second > first { HouseNumber { written: word, first, second } } else { none }
 }
 
+// Reads a number and the lone letter after it. N, S, E and W are directions, and never the
+// number's.
+pub fn with_letter(number: Str, letter: Str) -> HouseNumber? {
+  claim if result is some(it) { it.written == number + " " + letter }
+
+  if letter.lower_ascii() is "n" | "s" | "e" | "w" { return none }
+  HouseNumber.read("{number} {letter}")
+}
+
 fn read_digits(text: [u8]) -> Int? {
   if text.size > max_digits { none } else { text.parse_digits(10) }
 }
