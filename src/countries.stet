@@ -2,6 +2,7 @@
 import ./addresses
 import ./names { Name }
 import ./places { Places }
+import ./units
 import ./words
 
 // Names are kept by their words run together, so that "U.S.A." finds "USA".
@@ -28,7 +29,7 @@ pub fn Countries.drop_from(self, text: Str, known: Places) -> Str {
   claim if text.size > 300 { result == text }
 
   if @names.is_empty() or text.size > addresses.max_address_size { return text }
-  after_units = addresses.end_of_units(text, known)
+  after_units = units.end_of_units(text, known)
   all = words.of(text[after_units..])
   for first in 0..all.size {
     country = all[first..]
@@ -36,7 +37,7 @@ pub fn Countries.drop_from(self, text: Str, known: Places) -> Str {
     if not @names.has(country.join("")) { continue }
 
     // A word like "4B" may be a flat, even where it isn't a unit.
-    if country.any(word => addresses.is_flat_number(word)) { continue }
+    if country.any(word => units.is_flat_number(word)) { continue }
     if start_of(country, text, after_units) is some(start) { return text[..start] }
   }
 

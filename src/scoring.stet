@@ -5,6 +5,7 @@ import ./names { Name, StreetName }
 import ./places { Places, RowNames, Spelling, Synonyms }
 import ./towns
 import ./typos
+import ./units
 import ./words
 
 // Where a street is, as the register has it.
@@ -156,7 +157,7 @@ pub fn is_doubtful(reading: Reading, place: Place) -> Bool {
   }
 
   // A "4B" that was read as part of the postcode would be dropped, and it may be a flat.
-  reading.postcode.any(word => addresses.is_flat_number(word) and not place.postcode.has(word))
+  reading.postcode.any(word => units.is_flat_number(word) and not place.postcode.has(word))
     and reading.postcode.join("") != place.postcode.join("")
 }
 

@@ -1,7 +1,7 @@
 // Cuts an address's text into tokens, each of which knows where it came from.
-import ./addresses
 import ./house_numbers { HouseNumber }
 import ./places { Piece }
+import ./units
 import ./words
 
 part proofs/tokens
@@ -59,7 +59,7 @@ fn split_off_units(edit tokens: List<Token>, at: Int, text: ProofOnly<Text>) {
 
     if word[sign] != '#' or word[sign - 1] == '#' { continue }
     tail = Token { text: tokens[at].text[sign..], start: start + sign, field, is_attached: true }
-    if addresses.begins_attached_unit(tail, tokens[at + 1..]) {
+    if units.begins_attached_unit(tail, tokens[at + 1..]) {
       tokens[at].text = word[..sign]
       tokens.insert(at + 1, tail)
     }
