@@ -1,10 +1,25 @@
-// Finds an address's units, such as "Apt 4".
+// Finds an address's units. A unit has one of three forms, which `unit_size` tries in this order:
+//
+//     an ordinal floor   "2nd Floor"
+//     a flat's number    "4B", once the street's comma has passed
+//     a labeled unit     a unit word, perhaps a number sign, a label, and perhaps an ending, as in
+//                        "Apt 4", "Flat No. 4", "#4", "Apt 4 B" and "Unit 4 & 5"
+//
+// The first two forms, and an ending, need a comma or the end of the address next. A labeled unit's
+// parts may touch, so it's one token in "Apt#4" and three in "Apt # 4".
 import unicode
 import ./places { Places }
 import ./tokens {
   Token, are_in_order, are_moved, lettered_number, pieces_of, rest_of_field, text_of, tokens_of,
 }
 import ./words
+
+const unit_words: List<Text> = [
+  "#", "apartment", "apt", "flat", "floor", "room", "ste", "suite", "unit",
+]
+
+const number_signs: List<Text> = ["#", "no"]
+const max_tokens_to_label = 3  // a word, a number sign and a label
 
 // Removes and returns each "Apt 4" or "#4", so that its number isn't taken for the house's.
 pub fn remove_units(edit tokens: List<Token>, known: Places) -> List<Text> {
@@ -72,37 +87,34 @@ fn find_place(tokens: [Token], units: [Span], others: [Token], known: Places) ->
   none
 }
 
-const unit_words: List<Text> = [
-  "#", "apartment", "apt", "flat", "floor", "room", "ste", "suite", "unit",
-]
+// The field where the street begins, if these tokens go past the house number and any letter of its
+// own.
+fn street_field(tokens: [Token]) -> Int? {
+  start = try tokens.find_where(token => words.has_digit(token.text))
+  number_size = if lettered_number(tokens[start..]) is none { 1 } else { 2 }
+  tokens[start + number_size..].first_where(token => not words.of(token.text).is_empty())?.field
+}
 
-const number_signs: List<Text> = ["#", "no"]
-const max_unit_tokens = 3  // a word, a number sign and a label
-
-// How many of the first tokens name a unit. `earlier` is what comes before them, without its units.
+// How many of the first tokens are a unit, or 0 if none begins there. `earlier` is what comes
+// before them, without its units.
 fn unit_size(tokens: [Token], earlier: [Token]) -> Size {
   field = rest_of_field(tokens)
   if is_ordinal_floor(field) { return 2 }
-  if field is [last] and is_flat_number(last.text.trim_suffix(".")) {
-    return if street_field(earlier) is some(street) and street < last.field { 1 } else { 0 }
-  }
-
-  size = plain_unit_size(tokens, earlier)
-
-  // In "Top Flat, 2nd Floor", "2nd" is the floor's, and not the flat's label.
-  if size == 0 or is_ordinal_floor(rest_of_field(tokens[size - 1..])) { return 0 }
-  match rest_of_field(tokens[size - 1..]) {
-    [_, letter] if is_lone_letter(letter) => size + 1
-    [_, sign, label] if sign.text == "&" and is_label(label.text) and not label.is_attached =>
-      size + 2
-    else => size
-  }
+  if is_flat_past_street(field, earlier) { return 1 }
+  labeled_unit_size(tokens, earlier)
 }
 
 fn is_ordinal_floor(tokens: [Token]) -> Bool {
   [ordinal, floor] = tokens else return false
   floor.text.trim_suffix(".").lower_ascii() == "floor"
     and after_digits(ordinal.text.lower_ascii()) is some("st" | "nd" | "rd" | "th")
+}
+
+fn is_flat_past_street(tokens: [Token], earlier: [Token]) -> Bool {
+  [flat] = tokens else return false
+  is_flat_number(flat.text.trim_suffix("."))
+    and street_field(earlier) is some(street)
+    and street < flat.field
 }
 
 // One to three digits and then a letter, as in "4B".
@@ -116,54 +128,74 @@ fn after_digits(text: Str) -> Str? {
   if count == 0 { none } else { text[count..] }
 }
 
-// The size of a unit that begins with its word, as far as its first label.
-fn plain_unit_size(tokens: [Token], earlier: [Token]) -> Size {
+fn labeled_unit_size(tokens: [Token], earlier: [Token]) -> Size {
+  size = size_through_label(tokens, earlier)
+  if size == 0 { return 0 }
+  from_label = rest_of_field(tokens[size - 1..])
+
+  // In "Top Flat, 2nd Floor", "2nd" is the floor's, and not the flat's label.
+  if is_ordinal_floor(from_label) { 0 } else { size + ending_size(from_label[1..]) }
+}
+
+// How many tokens the "B" of "Apt 4 B" or the "& 5" of "Unit 4 & 5" adds, given all that's between
+// the label and the next comma.
+fn ending_size(after_label: [Token]) -> Size {
+  match after_label {
+    [letter] if is_lone_letter(letter) => 1
+    [sign, label] if sign.text == "&" and is_label(label.text) and not label.is_attached => 2
+    else => 0
+  }
+}
+
+// The size of a labeled unit without its ending, or 0 if the tokens don't begin with one.
+fn size_through_label(tokens: [Token], earlier: [Token]) -> Size {
   if not may_begin_unit(tokens[0]) { return 0 }
   first = tokens[0].text.trim_suffix(".").lower_ascii()
-  before_comma = tokens.first_items(max_unit_tokens).count(token => token.field == tokens[0].field)
+  field = rest_of_field(tokens.first_items(max_tokens_to_label))
 
+  // A unit word that stands by itself may have its label on either side of a comma.
   if unit_words.has(first) and tokens.get(1)?.text is some(next) {
     // In "Garden Flat Apt4", "Apt4" is the unit, and not the flat's label.
-    if is_unit(next) and not next.starts_with("#") { return 0 }
+    if is_word_and_label(next) and not next.starts_with("#") { return 0 }
     if is_label(next) {
-      // In "Garden Flat, 13 High St", 13 is the house number, and "Flat" is an ordinary word.
-      begins_longer_field = before_comma == 1 and tokens.get(2)?.field == tokens[1].field
-      return if begins_longer_field and street_field(earlier) is none { 0 } else { 2 }
+      return if is_house_number_next(tokens, earlier) { 0 } else { 2 }
     }
 
     // In "Apt #, 13 High St", the label was left blank.
-    if next == "#" and before_comma == 2 { return 2 }
+    if next == "#" and field.size == 2 { return 2 }
   }
 
   // No other unit crosses a comma, or "Garden Flat, No. 12 High St" would lose its house number.
-  for size in 1..=before_comma {
-    if is_unit(spaced_text_of(tokens[..size])) { return size }
+  for size in 1..=field.size {
+    if is_word_and_label(spaced_text_of(tokens[..size])) { return size }
   }
 
+  // A word that begins with "#" is a unit even if the rest is no label, as in "#LG".
   if first.size > 1 and first.starts_with("#") { 1 } else { 0 }
+}
+
+// In "Garden Flat, 13 High St", 13 is the house number and not a label. It follows a comma, more
+// words follow it, and the street hasn't begun.
+fn is_house_number_next(tokens: [Token], earlier: [Token]) -> Bool {
+  [word, label, next, ..] = tokens else return false
+  word.field != label.field and next.field == label.field and street_field(earlier) is none
 }
 
 // Whether a "#" that touches the word before it has its label before the next comma.
 pub fn begins_attached_unit(sign: Token, later: [Token]) -> Bool {
-  rest = [sign] + later.first_items(max_unit_tokens - 1).filter(token => token.field == sign.field)
-  is_unit(spaced_text_of(rest[..plain_unit_size(rest, earlier: [])]))
+  rest =
+    [sign] + later.first_items(max_tokens_to_label - 1).filter(token => token.field == sign.field)
+  is_word_and_label(spaced_text_of(rest[..size_through_label(rest, earlier: [])]))
 }
 
+// A quick test that rules out most tokens.
 pub fn may_begin_unit(token: Token) -> Bool {
   lower = token.text.lower_ascii()
   unit_words.any(word => lower.starts_with(word))
 }
 
-// The field where the street begins, if these tokens go past the house number and any letter of its
-// own.
-fn street_field(tokens: [Token]) -> Int? {
-  start = try tokens.find_where(token => words.has_digit(token.text))
-  number_size = if lettered_number(tokens[start..]) is none { 1 } else { 2 }
-  tokens[start + number_size..].first_where(token => not words.of(token.text).is_empty())?.field
-}
-
 // Whether the whole text is a unit word, perhaps a number sign, and a label.
-fn is_unit(text: Str) -> Bool {
+fn is_word_and_label(text: Str) -> Bool {
   lower = text.lower_ascii()
   rest = after_word(lower, unit_words) else return false
   is_label(rest) or (after_word(rest, number_signs) is some(label) and is_label(label))
