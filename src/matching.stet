@@ -1,7 +1,8 @@
 // Decides what an address matches in the register.
-import ./addresses { Parts, Reading, Unreadable }
+import ./addresses { Parts, Unreadable }
 import ./aliases { Scope }
 import ./house_numbers { HouseNumber }
+import ./readings { Reading }
 import ./register { Entry, Listing, Register, Street, StreetAlias }
 import ./scoring { Query }
 

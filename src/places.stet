@@ -9,9 +9,9 @@ pub data Piece { words: List<Text>, has_sign: Bool }
 
 pub fn Piece.of(text: Str) -> Piece { Piece { words: words.of(text), has_sign: text.has('#') } }
 
-// A way to read some words as a row's place. The first `town_size` are its town and any region,
+// A way to read `size` words as a row's place. The first `town_size` are its town and any region,
 // which the register spells as `town`. The rest are its postcode.
-pub data ListedPlace { town_size: Size, town: List<Text> }
+pub data ListedPlace { size: Size, town_size: Size, town: List<Text> }
 
 // One name of a town or a region.
 pub data Spelling {
@@ -64,7 +64,7 @@ pub type Places {
   longest_town: Int = 0,                 // in those letters
   regions: Set<Text> = Set(),            // by key
   region_ids: Set<Int> = Set(),
-  streets: Set<Text> = Set(),  // just those that have an `addresses.verbatim_key`
+  streets: Set<Text> = Set(),  // just those that have an `readings.verbatim_key`
   most_letters: Int = 0,       // in any row's place
 }
 
@@ -217,7 +217,9 @@ pub fn Places.read(self, pieces: [Piece]) -> List<ListedPlace> {
     if pieces.any(piece => piece.has_sign) and not has_sign { continue }
     for pair in pairs {
       town = pair.town.words + pair.region.words
-      if not splits_a_word(pieces, town) { found.push_unique(ListedPlace { town_size, town }) }
+      if not splits_a_word(pieces, town) {
+        found.push_unique(ListedPlace { size: all.size, town_size, town })
+      }
     }
   }
 

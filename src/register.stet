@@ -1,11 +1,11 @@
 // The street register, which is read from CSV once and never changes.
 import csv
-import ./addresses
 import ./aliases { Group, Scope }
 import ./countries { Countries }
 import ./house_numbers { HouseNumber, Range, Side }
 import ./names { Name, StreetName }
 import ./places { Places, RowNames }
+import ./readings
 import ./scoring { Place }
 import ./typos
 import ./words
@@ -92,7 +92,7 @@ fn Register.add(edit self, street: Frozen<Street>, take called: RowNames) {
   name = StreetName.of(words.of(street.name))
   @places.add_row(called, street.postcode)
   place = Place.of(street.town, street.region, street.postcode, called)
-  if addresses.verbatim_key(street.name) is some(key) { @places.add_street(key) }
+  if readings.verbatim_key(street.name) is some(key) { @places.add_street(key) }
   @entry_index.add(name.base, @entries.size)
   @entries.push(Entry { street, name, place })
 }
@@ -126,7 +126,7 @@ fn Register.add_street_aliases(edit self, group: Group) {
 
   for spelling, line in group.lines {
     name = StreetName.of(words.of(spelling))
-    if addresses.verbatim_key(spelling) is some(key) { @places.add_street(key) }
+    if readings.verbatim_key(spelling) is some(key) { @places.add_street(key) }
     @alias_index.add(name.base, @street_aliases.size)
     alias = StreetAlias { spelling, line, name, scope: group.scope, positions: group.positions }
     @street_aliases.push(Frozen.of(alias))

@@ -1,8 +1,8 @@
 // Scores a reading of an address against a street. A perfect score is 100, and each difference
 // costs points. The house number plays no part, since it can only fit or not.
-import ./addresses { LooseLetter, Reading }
 import ./names { Name, StreetName }
 import ./places { Places, RowNames, Spelling, Synonyms }
+import ./readings { LooseLetter, Reading }
 import ./towns
 import ./typos
 import ./units

@@ -72,8 +72,8 @@ pub fn rest_of_field(tokens: [Token]) -> [Token] {
 }
 
 // Whether something came between these two of the address's tokens.
-pub fn are_apart(left: Token, right: Token, every_token: [Token]) -> Bool {
-  every_token.any(token => left.start < token.start < right.start)
+pub fn are_apart(left: Token, right: Token, all_tokens: [Token]) -> Bool {
+  all_tokens.any(token => left.start < token.start < right.start)
 }
 
 // The tokens as they were written, with one space for each gap.

@@ -1,7 +1,7 @@
 // Which towns an address's words may stand for, going by its commas and the register's names.
-import ./addresses { Reading }
 import ./names { Name, StreetName }
 import ./places { Places, Spelling }
+import ./readings { Reading }
 
 // What a reading's town may be, given where the street's first comma falls in it.
 pub type Extent =
