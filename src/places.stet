@@ -53,32 +53,25 @@ data Rows { postcodes: Set<Text> = Set(), has_sign: Bool = false }
 // A town and a region, which may be empty, that some rows have together.
 data Pair { town: read Spelling, region: read Spelling, rows: read Rows }
 
-// Names and postcodes are kept by their words run together, so that "N.Y." finds "NY". A town and
-// its region are kept apart, since each may have many names, and are paired as they're looked up.
-pub type Places {
-  spellings: Map<Text, Map<Int, List<Spelling>>> = Map(),  // by key, and then by their synonyms' id
-  rows: List<Map<Int, Rows>> = [],                         // by the town's id, and the region's
-  listed: Map<Text, Frozen<Synonyms>> = Map(),             // the register's own names
+// A spelling, and the ids of all the synonyms that have it.
+data Listing { spelling: Spelling, ids: Set<Int> }
+
+// The names of all the towns, or of all the regions. A name's keys are its words run together, as
+// they're written and as they're made standard, so that "N.Y." finds NY and "Mt Ida" Mount Ida.
+type Index {
+  by_key: Map<Text, List<Listing>> = Map(),
   key_sizes: List<Int> = [],
-  towns: Map<Text, List<Text>> = Map(),  // each one's `standard`, by its name's letters
-  longest_town: Int = 0,                 // in those letters
-  regions: Set<Text> = Set(),            // by key
-  region_ids: Set<Int> = Set(),
-  streets: Set<Text> = Set(),  // just those that have an `readings.verbatim_key`
-  most_letters: Int = 0,       // in any row's place
+  longest_key: Int = 0,
+  next_id: Int = 0,
+  own_names: Map<Text, Frozen<Synonyms>> = Map(),  // those that the register has, by their text
 }
 
-pub fn Places.new() -> Places { Places {} }
-
-pub fn Places.add_synonyms(edit self, texts: [Text]) -> Frozen<Synonyms> {
-  id = @rows.size
-  @rows.push(Map())
+fn Index.add_synonyms(edit self, texts: [Text]) -> Frozen<Synonyms> {
+  id = @next_id
+  @next_id += 1
   spellings = texts.map(text => Spelling.of(text))
   for spelling in spellings {
-    for key in [spelling.letters, spelling.name.letters] {
-      @spellings.get_or_insert(key, Map()).get_or_insert(id, []).push_unique(spelling)
-      @key_sizes.push_unique(key.size)
-    }
+    for key in [spelling.letters, spelling.name.letters] { @add_key(key, spelling, id) }
   }
 
   Frozen.of(Synonyms {
@@ -89,16 +82,50 @@ pub fn Places.add_synonyms(edit self, texts: [Text]) -> Frozen<Synonyms> {
   })
 }
 
-// A town or a region as the register spells it. Each is only added once.
-pub fn Places.add_listed(edit self, text: Str) -> Frozen<Synonyms> {
-  if not @listed.has(text) { @listed[text] = @add_synonyms([text]) }
-  @listed[text]
+fn Index.add_key(edit self, key: Str, spelling: Spelling, id: Int) {
+  @key_sizes.push_unique(key.size)
+  @longest_key = max(@longest_key, key.size)
+  edit listings = @by_key.get_or_insert(key, [])
+  match listings.find_where(it => it.spelling == spelling) {
+    some(at) => _ = listings[at].ids.add(id)
+    none => listings.push(Listing { spelling, ids: Set.of([id]) })
+  }
+}
+
+// A name as the register spells it. Each is only added once.
+fn Index.add_own_name(edit self, text: Str) -> Frozen<Synonyms> {
+  if not @own_names.has(text) { @own_names[text] = @add_synonyms([text]) }
+  @own_names[text]
+}
+
+// A town and its region are kept apart, since each may have many names, and are paired as they're
+// looked up.
+pub type Places {
+  towns: Index = Index {},
+  regions: Index = Index {},
+  rows: List<Map<Int, Rows>> = [],  // by the town's id, and then the region's
+  streets: Set<Text> = Set(),       // just those that have a `readings.verbatim_key`
+  most_letters: Int = 0,            // in any row's place
+}
+
+pub fn Places.new() -> Places { Places {} }
+
+pub fn Places.add_own_names(edit self, town: Str, region: Str) -> RowNames {
+  RowNames { towns: [@towns.add_own_name(town)], regions: [@regions.add_own_name(region)] }
+}
+
+pub fn Places.add_town_aliases(edit self, texts: [Text]) -> Frozen<Synonyms> {
+  @towns.add_synonyms(texts)
+}
+
+pub fn Places.add_region_aliases(edit self, texts: [Text]) -> Frozen<Synonyms> {
+  @regions.add_synonyms(texts)
 }
 
 pub fn Places.add_row(edit self, row: RowNames, postcode: Str) {
   code = words.of(postcode).join("")
-  no_region = @add_listed("")
-  @add_roles(row)
+  no_region = @regions.add_own_name("")
+  @rows.grow_to(@towns.next_id, Map())
   for region in row.regions + [no_region] {
     for town in row.towns {
       @most_letters = max(@most_letters, town.most_letters + region.most_letters + code.size)
@@ -111,23 +138,7 @@ pub fn Places.add_row(edit self, row: RowNames, postcode: Str) {
   }
 }
 
-// Notes which names are towns and which are regions, the first time that a row has them.
-fn Places.add_roles(edit self, row: RowNames) {
-  for town in row.towns {
-    if not @rows[town.id].is_empty() { continue }
-    for spelling in town.spellings {
-      @towns.get_or_insert(spelling.name.letters, []).push_unique(spelling.standard)
-      @longest_town = max(@longest_town, spelling.name.letters.size)
-    }
-  }
-
-  for region in row.regions {
-    if not @region_ids.add(region.id) { continue }
-    for spelling in region.spellings { @regions.extend([spelling.letters, spelling.name.letters]) }
-  }
-}
-
-pub fn Places.is_town(self, all: [Text]) -> Bool { @towns.has(Name.of(all).letters) }
+pub fn Places.is_town(self, all: [Text]) -> Bool { @mentions(all).last()?.size == all.size }
 
 // The first `size` of some words have the letters of these towns, each given as its `standard`. If
 // they're one's very words, it's exact, and has just that town.
@@ -138,8 +149,15 @@ pub fn Places.mentions(self, all: [Text]) -> List<Mention> {
   var found = List<Mention>(), letters = ""
   for at, word in all {
     letters.add(names.standard(word))
-    if letters.size > @longest_town { break }
-    towns = @towns.get(letters) else continue
+    if letters.size > @towns.longest_key { break }
+    listings = @towns.by_key.get(letters) else continue
+    towns = listings.filter_map(it => if it.spelling.name.letters == letters {
+      copy it.spelling.standard
+    } else {
+      none
+    })
+
+    if towns.is_empty() { continue }
     written = standard_of(all[..=at])
     is_exact = towns.has(written)
     found.push(Mention { size: at + 1, is_exact, towns: if is_exact { [written] } else { towns } })
@@ -162,25 +180,33 @@ pub fn Places.likeness(self, all: [Text], mention: Mention, has_comma: Bool) -> 
 }
 
 pub fn Places.is_region(self, all: [Text]) -> Bool {
-  @regions.has(all.join("")) or @regions.has(Name.of(all).letters)
+  @regions.by_key.has(all.join("")) or @regions.by_key.has(Name.of(all).letters)
 }
 
 // Each town and region of a row whose keys make up these letters.
 fn Places.pairs(self, letters: Str) -> List<Pair> {
   var found = List<Pair>()
-  for end in @key_sizes {
-    if not (0 < end <= letters.size) or not @key_sizes.has(letters.size - end) { continue }
-    towns = @spellings.get(letters.slice(0, end) else continue) else continue
-    regions = @spellings.get(letters[end..]) else continue
-    for town_id, town_spellings in towns {
-      by_region = @rows[town_id]
+  for end in @towns.key_sizes {
+    if not (0 < end <= letters.size) or not @regions.key_sizes.has(letters.size - end) { continue }
+    towns = @towns.by_key.get(letters.slice(0, end) else continue) else continue
+    regions = @regions.by_key.get(letters[end..]) else continue
+    for town in towns {
+      for region in regions { found.append(@pairs_of(town, region)) }
+    }
+  }
 
-      // An id has to be in both, so it's enough to go through the one that has fewer.
-      for id in if by_region.size < regions.size { by_region.keys() } else { regions.keys() } {
-        rows = by_region.get(id) else continue
-        for region in regions.get(id) else continue {
-          for town in town_spellings { found.push(Pair { town, region, rows }) }
-        }
+  found
+}
+
+fn Places.pairs_of(self, town: Listing, region: Listing) -> List<Pair> {
+  var found = List<Pair>()
+  for town_id in town.ids {
+    by_region = @rows[town_id]
+
+    // An id has to be in both, so it's enough to go through the one that has fewer.
+    for id in if by_region.size < region.ids.size { by_region.keys() } else { region.ids.keys() } {
+      if region.ids.has(id) and by_region.get(id) is some(rows) {
+        found.push(Pair { town: town.spelling, region: region.spelling, rows })
       }
     }
   }

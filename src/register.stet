@@ -103,17 +103,18 @@ fn Register.add_place_names(
   streets: [Frozen<Street>],
   groups: [Group],
 ) -> List<RowNames> {
-  var called = streets.map(street => RowNames {
-    towns: [@places.add_listed(street.town)],
-    regions: [@places.add_listed(street.region)],
-  })
-
+  var called = streets.map(street => @places.add_own_names(street.town, street.region))
   for group in groups {
-    if group.kind is not :town | :region { continue }
-    synonyms = @places.add_synonyms(group.lines.keys())
-    for position in group.positions {
-      edit row = called[position]
-      if group.kind is :town { row.towns.push(synonyms) } else { row.regions.push(synonyms) }
+    match group.kind {
+      :town => {
+        synonyms = @places.add_town_aliases(group.lines.keys())
+        for position in group.positions { called[position].towns.push(synonyms) }
+      }
+      :region => {
+        synonyms = @places.add_region_aliases(group.lines.keys())
+        for position in group.positions { called[position].regions.push(synonyms) }
+      }
+      :street | :country => {}
     }
   }
 
