@@ -2,7 +2,7 @@ pub fn parts_of(text: Str) -> Parts { split(text, Places.new()) }
 
 fn readings(text: Str) -> List<Text> {
   parts_of(text).readings.map(reading => {
-    parts = [reading.street, reading.town, reading.postcode].map(part => part.join(" "))
+    parts = [reading.street, reading.town.words, reading.postcode].map(part => part.join(" "))
     "{reading.number.written}|{parts.join("|")}"
   })
 }

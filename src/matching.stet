@@ -153,10 +153,8 @@ spec fn query_earns(register: Register, query: Query, listing: Listing, points: 
 // The register has this listing, and scoring it against this reading gives these points, which are
 // enough to be considered. The register's search plays no part.
 spec fn earns(register: Register, reading: Reading, listing: Listing, points: Int) -> Bool {
-  scoring.queries(reading, register.places) returns _
-    and any query in scoring.queries(reading, register.places) {
-      query_earns(register, query, listing, points)
-    }
+  scoring.queries(reading) returns _
+    and any query in scoring.queries(reading) { query_earns(register, query, listing, points) }
 }
 
 spec fn is_in_doubt(reading: Reading, entry: Entry) -> Bool {
@@ -276,7 +274,7 @@ fn score_streets(register: Register, parts: Parts) -> List<Scored> {
 fn score_reading(edit best: Map<Int, Scored>, register: Register, reading: Reading) {
   claim is_improved(old best, best, register, reading) and covers(best, register, reading)
 
-  queries = scoring.queries(reading, register.places)
+  queries = scoring.queries(reading)
   for done, query in queries {
     invariant every earlier in queries[..done] { covers_query(best, register, earlier) }
 

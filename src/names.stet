@@ -101,6 +101,10 @@ pub fn Name.of(all: [Text]) -> Name {
   }
 }
 
+// How a part of an address compares with a row's. It's `missing` if the address leaves it out, and
+// `extra` if only the address has it.
+pub type Agreement = same | misspelled | missing | extra | different
+
 // The words of this name that are exact in it or in the other.
 fn Name.exact_words(self, other: Name) -> List<Str> {
   both = [@short_words[..], other.short_words[..]]
@@ -108,6 +112,10 @@ fn Name.exact_words(self, other: Name) -> List<Str> {
     is_exact = both.any(list => list.any(it => it.is_exact and it.standard == word.standard))
     if is_exact { word.standard[..] } else { none }
   })
+}
+
+pub fn Name.is_same_as(self, other: Name) -> Bool {
+  @letters == other.letters and @numbers == other.numbers
 }
 
 // Returns how many typos apart two names are, or none if they're different names. A number or a

@@ -51,7 +51,17 @@ pub data RowNames { towns: List<Frozen<Synonyms>>, regions: List<Frozen<Synonyms
 data Rows { postcodes: Set<Text> = Set(), has_sign: Bool = false }
 
 // A town and a region, which may be empty, that some rows have together.
-data Pair { town: read Spelling, region: read Spelling, rows: read Rows }
+pub type Pair { pub town: read Spelling, region: read Spelling, rows: read Rows }
+
+// Whether the town and then the region, as the register spells them, make up these letters.
+pub fn Pair.has_letters(self, letters: Str) -> Bool {
+  letters.strip_prefix(@town.letters) == @region.letters
+}
+
+// The same, once their abbreviations are made standard.
+pub fn Pair.has_standard_letters(self, letters: Str) -> Bool {
+  letters.strip_prefix(@town.name.letters) == @region.name.letters
+}
 
 // A spelling, and the ids of all the synonyms that have it.
 data Listing { spelling: Spelling, ids: Set<Int> }
@@ -138,8 +148,6 @@ pub fn Places.add_row(edit self, row: RowNames, postcode: Str) {
   }
 }
 
-pub fn Places.is_town(self, all: [Text]) -> Bool { @mentions(all).last()?.size == all.size }
-
 // The first `size` of some words have the letters of these towns, each given as its `standard`. If
 // they're one's very words, it's exact, and has just that town.
 pub data Mention { size: Size, is_exact: Bool, towns: List<Text> }
@@ -166,25 +174,12 @@ pub fn Places.mentions(self, all: [Text]) -> List<Mention> {
   found
 }
 
-// Ranks a mention as the town of these words. What counts most is that they're a row's town and
-// region, then that the town has no comma but its own, and then that no abbreviation differs.
-pub fn Places.likeness(self, all: [Text], mention: Mention, has_comma: Bool) -> (Bool, Bool, Bool) {
-  pairs = (@pairs(all.join("")) + @pairs(Name.of(all).letters)).filter(
-    it => mention.towns.has(it.town.standard)
-  )
-  (
-    not pairs.is_empty(),
-    not has_comma or pairs.any(it => it.town.has_comma),
-    pairs.any(it => it.town.letters + it.region.letters == all.join("")),
-  )
-}
-
 pub fn Places.is_region(self, all: [Text]) -> Bool {
   @regions.by_key.has(all.join("")) or @regions.by_key.has(Name.of(all).letters)
 }
 
 // Each town and region of a row whose keys make up these letters.
-fn Places.pairs(self, letters: Str) -> List<Pair> {
+pub fn Places.pairs(self, letters: Str) -> List<Pair> {
   var found = List<Pair>()
   for end in @towns.key_sizes {
     if not (0 < end <= letters.size) or not @regions.key_sizes.has(letters.size - end) { continue }
@@ -214,12 +209,6 @@ fn Places.pairs_of(self, town: Listing, region: Listing) -> List<Pair> {
   found
 }
 
-// Whether a row has this town, with or without its region.
-pub fn Places.has_town(self, name: Name) -> Bool {
-  @pairs(name.letters)
-    .any(it => name.letters.strip_prefix(it.town.name.letters) == it.region.name.letters)
-}
-
 pub fn Places.add_street(edit self, key: Str) { @streets.add(key) }
 
 pub fn Places.has_street(self, key: Str) -> Bool { @streets.has(key) }
@@ -235,7 +224,7 @@ pub fn Places.read(self, pieces: [Piece]) -> List<ListedPlace> {
     var pairs = @pairs(letters)
     if pairs.is_empty() { continue }
     code = all[town_size..].join("")
-    pairs.retain(it => letters.strip_prefix(it.town.letters) == it.region.letters)
+    pairs.retain(it => it.has_letters(letters))
     if not code.is_empty() and not pairs.any(it => it.rows.postcodes.has(code)) { continue }
 
     // A "#" is more than punctuation, or "Dublin #4" would lose its unit to the town of Dublin 4.

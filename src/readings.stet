@@ -4,21 +4,17 @@
 import ./house_numbers { HouseNumber }
 import ./places { ListedPlace, Places }
 import ./tokens { Token, are_apart, pieces_of, rest_of_field, tokens_of, words_of }
-import ./towns
+import ./towns { Town }
 import ./units
 import ./words
 
 pub data Reading {
   number: HouseNumber,
   street: List<Text>,
-  town: List<Text>,                 // with the region, if that's given
-  listed_town: List<Text>? = none,  // the same letters, as the register parts them into words
-  town_fields: List<Int>,           // for each word of `town`, the commas since the street began
-  named: towns.Named,
+  town: Frozen<Town>,  // shared with each of its queries
   postcode: List<Text>,
   has_number_after_street: Bool,  // The postcode's first word follows the street with no comma.
   is_verbatim: Bool = false,      // The street is as it was written, with any units left in.
-  cuts_town: Bool = false,        // Some of a register's town was taken for a unit or a postcode.
 }
 
 // Where a reading puts a letter that could be the house number's or the street's, in lower case.
@@ -36,14 +32,8 @@ pub fn Reading.loose_letter(self) -> LooseLetter? {
   }
 }
 
-// The town's words before the street's comma, and those after it.
-pub fn Reading.town_around_comma(self) -> ([Text], [Text]) {
-  size = @town_fields.count(commas => commas == 0)
-  (@town[..size], @town[size..])
-}
-
 spec fn Reading.has(self, word: Text) -> Bool {
-  @street.has(word) or @town.has(word) or @postcode.has(word)
+  @street.has(word) or @town.words.has(word) or @postcode.has(word)
 }
 
 pub spec fn Reading.has_words_of(self, token: Token) -> Bool {
@@ -64,17 +54,18 @@ pub fn readings_of(
 
   street_field = rest_of_field(tokens)
   later_fields = tokens[street_field.size..]
-  line = Line.of(number, tokens)
+  line = Line.of(number, tokens, town_after_street(later_fields, with_units, known))
   longest = longest_street(street_field, with_units)
   listed = known.read(pieces_of(later_fields))
   ways: List<ListedPlace?> = if listed.is_empty() { [none] } else { listed.map(it => some(it)) }
-  town = town_after_street(later_fields, with_units, known)
-  ways.flat_map(place => {
-    List.filled_by(
-      longest,
-      last => line.read(street_size: last + 1, place, known).checked_for(town),
-    )
-  })
+  var readings = List<Reading>()
+  for place in ways {
+    for street_size in 1..=longest {
+      if line.read(street_size, place, known) is some(reading) { readings.push(reading) }
+    }
+  }
+
+  readings
 }
 
 // How many words the street may have. In "High St Apt 4 W Ely", the letter can't be one of them.
@@ -98,14 +89,6 @@ fn town_after_street(later_fields: [Token], with_units: [Token], known: Places) 
   field = with_units.filter(token => token.field == first.field and token.start >= first.start)
   written = words_of(field[..field.find_where(token => token.text.has('#')) else field.size])
   written[..known.mentions(written).last_where(it => it.is_exact)?.size else 0]
-}
-
-// Notes whether the reading has all of the town that follows the street's comma.
-fn Reading.checked_for(take self, town: [Text]) -> Reading {
-  claim result.number == @number and every word: Text { result.has(word) == @has(word) }
-
-  cuts_town = not @town_around_comma().1.starts_with(town)
-  Reading { ..self, cuts_town }
 }
 
 // If a street's name might lose a word to a unit, or has a comma, returns the key that finds it.
@@ -143,10 +126,10 @@ pub fn verbatim_readings(
     reading.number == number and every token in tokens { reading.has_words_of(token) }
   }
 
-  listed.map(place => {
+  listed.filter_map(place => {
     line = Line.of(number, tokens)
     Reading {
-      ..line.read(street_size: line.words.size - place.size, place, known),
+      ..try line.read(street_size: line.words.size - place.size, place, known),
       is_verbatim: true,
     }
   })
@@ -157,35 +140,43 @@ data Line {
   number: HouseNumber,
   words: List<Text>,
   commas: List<Int>,  // for each word, how many there have been since the street began
+  town_after_street: List<Text>,
 }
 
-fn Line.of(number: HouseNumber, tokens: [Token]) -> Line {
+fn Line.of(number: HouseNumber, tokens: [Token], take town_after_street: List<Text> = []) -> Line {
   commas =
     tokens.flat_map(token => List.filled(words.of(token.text).size, token.field - tokens[0].field))
-  Line { number, words: words_of(tokens), commas }
+  Line { number, words: words_of(tokens), commas, town_after_street }
 }
 
 // The street is the first words, and the row's place, if there is one, is the last. Of any words
-// between them, those with digits are the postcode and the others are the town.
-fn Line.read(self, street_size: Size, place: ListedPlace?, known: Places) -> Reading {
-  claim result.number == @number and every word in @words { result.has(word) }
+// between them, those with digits are the postcode and the others are the town. Returns none if
+// the rules for towns don't let the street end there.
+fn Line.read(self, street_size: Size, place: ListedPlace?, known: Places) -> Reading? {
+  claim if result is some(reading) {
+    reading.number == @number and every word in @words { reading.has(word) }
+  }
 
   place_start = @words.size - (place?.size else 0)
   postcode_start = place_start + (place?.town_size else 0)
+  street = @words[..street_size]
   between = @words[street_size..place_start]
-  town = between.filter(word => not words.has_digit(word)) + @words[place_start..postcode_start]
-  var town_fields = List<Int>()
+  var town_commas = List<Int>()
   for at in street_size..postcode_start {
-    if at >= place_start or not words.has_digit(@words[at]) { town_fields.push(@commas[at]) }
+    if at >= place_start or not words.has_digit(@words[at]) { town_commas.push(@commas[at]) }
   }
 
+  written = towns.Written {
+    words: between.filter(word => not words.has_digit(word)) + @words[place_start..postcode_start],
+    commas: town_commas,
+    as_listed: if between.is_empty() { place?.town } else { none },
+  }
+
+  town = try Town.read(written, street, @town_after_street, known)
   Reading {
     number: @number,
-    street: @words[..street_size],
-    named: towns.named(town, town_fields, known),
-    town,
-    listed_town: if between.is_empty() { place?.town } else { none },
-    town_fields,
+    street,
+    town: Frozen.of(town),
     postcode: between.filter(word => words.has_digit(word)) + @words[postcode_start..],
     has_number_after_street: @commas.get(street_size) == 0 and words.has_digit(@words[street_size]),
   }

@@ -1,9 +1,9 @@
 // Scores a reading of an address against a street. A perfect score is 100, and each difference
 // costs points. The house number plays no part, since it can only fit or not.
-import ./names { Name, StreetName }
-import ./places { Places, RowNames, Spelling, Synonyms }
+import ./names { Agreement, Name, StreetName }
+import ./places { RowNames, Spelling, Synonyms }
 import ./readings { LooseLetter, Reading }
-import ./towns
+import ./towns { Town }
 import ./typos
 import ./units
 import ./words
@@ -33,37 +33,17 @@ pub data Query {
   is_kind_corrected: Bool = false,
   is_kind_in_name: Bool = false,  // The "Grove" of "Oak Grove" is read as in Oak Grove Road.
   loose_letter: LooseLetter?,
-  town: Name,
-  corrected_towns: List<Name>,
-  town_letter_set: u32,     // of all those
-  is_town_known: Bool,      // The register has this town, so it's no misspelling of another.
-  whole_towns: List<Name>,  // If there are any, a row's town has to be within a typo of one.
-  named: towns.Named,
+  town: Frozen<Town>,
   postcode: List<Text>,
   has_number_after_street: Bool,
 }
 
 // A word that looks like a misspelled "Street" or "First" may be right, so it's tried both ways.
-pub fn queries(reading: Reading, known: Places) -> List<Query> {
-  whole_towns: List<Name> = match towns.extent(reading, known) {
-    :anything => []
-    :just(all) => [Name.of(all)] + names.with_word_corrected(all).map(it => Name.of(it))
-    :nothing => return []
-  }
-
-  town = Name.of(reading.listed_town else reading.town)
-  corrected_towns = names.with_word_corrected(reading.town).map(all => Name.of(all))
-  var town_letter_set = typos.letter_set(town.letters)
-  for it in corrected_towns { town_letter_set |= typos.letter_set(it.letters) }
+pub fn queries(reading: Reading) -> List<Query> {
   query = Query {
     street: StreetName.of(reading.street),
     loose_letter: reading.loose_letter(),
-    town,
-    corrected_towns,
-    town_letter_set,
-    is_town_known: known.has_town(town),
-    whole_towns,
-    named: reading.named,
+    town: reading.town,
     postcode: reading.postcode,
     has_number_after_street: reading.has_number_after_street,
   }
@@ -90,7 +70,7 @@ fn with_kind_in_name(query: Query, street: [Text]) -> List<Query> {
 // town, so it isn't Station Road South. And "3 M Ount Rd" isn't house "3 M" on Mount Road.
 fn may_correct(reading: Reading, street: [Text]) -> Bool {
   may_be_town =
-    reading.town.is_empty() and street.size > 1 and street.last() != reading.street.last()
+    reading.town.words.is_empty() and street.size > 1 and street.last() != reading.street.last()
   repeats_letter =
     reading.loose_letter() is some(:in_number(letter)) and street[0] == letter + reading.street[0]
   not may_be_town and not repeats_letter
@@ -107,31 +87,9 @@ pub fn Query.typo_limit(self) -> Int {
   if @is_kind_in_name { 0 } else if @street.base.letters.size >= 7 { 2 } else { 1 }
 }
 
-// A part is `missing` if the address leaves it out, and `extra` if only the address has it.
-type Agreement = same | misspelled | missing | extra | different
-
 fn compare(given: Str, listed: Str) -> Agreement {
   if given == listed { return :same }
   if given.is_empty() { :missing } else if listed.is_empty() { :extra } else { :different }
-}
-
-fn compare_towns(query: Query, spelling: Spelling, town_and_region: Name) -> Agreement {
-  if query.town.letters.is_empty() { return :missing }
-  town = spelling.name
-  is_whole = query.whole_towns.any(it => it.typos_from(town, 1) is not none)
-  if not is_whole and not query.whole_towns.is_empty() { return :different }
-  alone = query.town.typos_from(town, 1)
-  with_region = query.town.typos_from(town_and_region, 1)
-  is_another = query.named.rules_out(spelling)
-  if alone == 0 or with_region == 0 {
-    return if is_another and query.named.is_exact { :different } else { :same }
-  }
-
-  if is_another or query.is_town_known { return :different }
-  is_corrected = query.corrected_towns.any(
-    it => it.typos_from(town, 0) == 0 or it.typos_from(town_and_region, 0) == 0
-  )
-  if alone == 1 or with_region == 1 or is_corrected { :misspelled } else { :different }
 }
 
 fn compare_postcodes(given: [Text], listed: [Text]) -> Agreement {
@@ -147,11 +105,10 @@ pub fn is_doubtful(reading: Reading, place: Place) -> Bool {
   // The "#7" of "Highway #7" may be a unit after all.
   if reading.is_verbatim { return true }
 
-  // "Dublin 4, D04" may be in the town of Dublin 4, and not in Dublin.
-  if reading.cuts_town { return true }
+  if reading.town.is_incomplete() { return true }
 
-  // Only a postcode can tell the town of Port Washington from Port, in the region Washington.
-  if reading.named.is_ambiguous()
+  // Only a postcode can tell which town was meant.
+  if reading.town.is_ambiguous()
       and compare_postcodes(reading.postcode, place.postcode) is not :same {
     return true
   }
@@ -217,7 +174,7 @@ fn lowest_place_cost(query: Query, place: Place) -> Int {
     compare_postcodes(query.postcode, place.postcode)
   }
 
-  as_listed = compare_towns(query, place.town.spellings[0], place.town_and_region)
+  as_listed = query.town.compare(place.town.spellings[0], place.town_and_region)
   var lowest = place_cost(as_listed, postcode)
   called = place.called else return lowest
   if as_listed is :same | :missing { return lowest }
@@ -226,7 +183,7 @@ fn lowest_place_cost(query: Query, place: Place) -> Int {
   var towns = List<(read Spelling, Int)>(), regions = List<read Spelling>()
   for at, synonyms in called.towns {
     for town in synonyms.spellings {
-      if query.may_have(town, :start) {
+      if query.town.may_begin_with(town) {
         towns.push((town, if at == 0 { 0 } else { town_alias_cost }))
       }
     }
@@ -235,39 +192,19 @@ fn lowest_place_cost(query: Query, place: Place) -> Int {
   if towns.is_empty() { return lowest }
   for synonyms in called.regions {
     for region in synonyms.spellings {
-      if query.may_have(region, :end) { regions.push(region) }
+      if query.town.may_end_with(region) { regions.push(region) }
     }
   }
 
   for (town, alias_cost) in towns {
     for with_region in [town.name]
         + regions.map(region => Name.of(copy town.words + region.words)) {
-      cost = alias_cost + place_cost(compare_towns(query, town, with_region), postcode)
+      cost = alias_cost + place_cost(query.town.compare(town, with_region), postcode)
       lowest = min(lowest, cost)
     }
   }
 
   lowest
-}
-
-type Edge = start | end
-
-// Whether the query's town may begin or end with this name, given that it may have a typo.
-fn Query.may_have(self, part: Spelling, edge: Edge) -> Bool {
-  // A typo loses one letter at most, and this rules out most names without reading them.
-  if (part.letter_set & ~@town_letter_set).count_ones() > 1 { return false }
-  is_near_edge(@town, part.name, edge)
-    or @corrected_towns.any(town => is_near_edge(town, part.name, edge))
-}
-
-fn is_near_edge(whole: Name, part: Name, edge: Edge) -> Bool {
-  letters = whole.letters.bytes
-  for size in max(part.letters.size - 1, 0)..=min(part.letters.size + 1, letters.size) {
-    piece = if edge is :start { letters.first_items(size) } else { letters.last_items(size) }
-    if typos.count(piece, part.letters, 1) is not none { return true }
-  }
-
-  false
 }
 
 // Returns none if the address names some other street.
