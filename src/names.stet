@@ -86,19 +86,17 @@ pub data Name {
 
 pub fn Name.of(all: [Text]) -> Name {
   spelled = all.map(word => standard(word))
+  letters = spelled.join("")
+  numbers = spelled.filter(word => words.has_digit(word)).join(" ")
   var short_words = List<ShortWord>()
-  for at, word in spelled {
+  for at, word in take spelled {
     is_exact = all[at].size <= 2 or word.size < all[at].size
     if (is_exact or shortenable.has(word)) and not words.has_digit(word) {
       short_words.push(ShortWord { standard: word, is_exact })
     }
   }
 
-  Name {
-    letters: spelled.join(""),
-    numbers: spelled.filter(word => words.has_digit(word)).join(" "),
-    short_words,
-  }
+  Name { letters, numbers, short_words }
 }
 
 // How a part of an address compares with a row's. It's `missing` if the address leaves it out, and

@@ -57,7 +57,8 @@ pub fn queries(reading: Reading) -> List<Query> {
       )
     })
 
-  with_each_kind(query, reading.street) + with_kind_in_name(query, reading.street) + corrected
+  kind_in_name = with_kind_in_name(query, reading.street)
+  with_each_kind(query, reading.street) + kind_in_name + corrected
 }
 
 // If the street's last word could be its kind, the query that has it as the end of the name.
@@ -77,9 +78,10 @@ fn may_correct(reading: Reading, street: [Text]) -> Bool {
 }
 
 // The query for a street with these words, and one more for each way to correct its kind.
-fn with_each_kind(query: Query, street: [Text]) -> List<Query> {
-  [query] + names.with_kind_corrected(street)
+fn with_each_kind(take query: Query, street: [Text]) -> List<Query> {
+  others = names.with_kind_corrected(street)
     .map(corrected => Query { ..query, street: StreetName.of(corrected), is_kind_corrected: true })
+  [query] + others
 }
 
 // How many typos the base of a street's name may have, as the address spells it.

@@ -200,17 +200,24 @@ pub fn Town.is_ambiguous(self) -> Bool { @recognized is :by_words(towns) and tow
 
 // Quick tests, which spare a search through a row's aliases from pairing most of them
 
-pub fn Town.may_begin_with(self, town: Spelling) -> Bool { @may_have(town, :start) }
+pub fn Town.may_begin_with(self, town: Spelling) -> Bool {
+  @has_most_letters_of(town) and @has_at_edge(town.name, :start)
+}
 
-pub fn Town.may_end_with(self, region: Spelling) -> Bool { @may_have(region, :end) }
+pub fn Town.may_end_with(self, region: Spelling) -> Bool {
+  @has_most_letters_of(region) and @has_at_edge(region.name, :end)
+}
+
+// A typo loses one letter at most, and this rules out most names without reading them.
+fn Town.has_most_letters_of(self, part: Spelling) -> Bool {
+  (part.letter_set & ~@letter_set).count_ones() <= 1
+}
 
 type Edge = start | end
 
-// Whether the town may begin or end with this name, given that it may have a typo.
-fn Town.may_have(self, part: Spelling, edge: Edge) -> Bool {
-  // A typo loses one letter at most, and this rules out most names without reading them.
-  if (part.letter_set & ~@letter_set).count_ones() > 1 { return false }
-  is_near_edge(@name, part.name, edge) or @corrections.any(it => is_near_edge(it, part.name, edge))
+// Whether the town begins or ends with this name, given that it may have a typo.
+fn Town.has_at_edge(self, part: Name, edge: Edge) -> Bool {
+  is_near_edge(@name, part, edge) or @corrections.any(it => is_near_edge(it, part, edge))
 }
 
 fn is_near_edge(whole: Name, part: Name, edge: Edge) -> Bool {
