@@ -41,7 +41,7 @@ data ResultBody {
 
 data QuestionBody { ticket: Ticket, id: Text, candidates: List<Address>, omitted: Int }
 data RefusedBody { ticket: Ticket, reason: Refusal }
-data GoodbyeBody { reason: Text, detail: Text? }
+data GoodbyeBody { reason: Text, detail: Text? = none }
 
 type Message =
   | result(ResultBody)
@@ -155,6 +155,17 @@ pub fn refused_line(ticket: Ticket, reason: Refusal) -> Text {
   Message.refused(RefusedBody { ticket, reason }).line()
 }
 
-pub fn goodbye_line(reason: Str, take detail: Text? = none) -> Text {
-  Message.goodbye(GoodbyeBody { reason, detail }).line()
+// Why the server is ending a connection. A bad message has a detail.
+pub type Goodbye = bad_message(Text) | line_too_long | idle | shutdown | full
+
+pub fn goodbye_line(goodbye: Goodbye) -> Text {
+  body = match goodbye {
+    :bad_message(detail) => GoodbyeBody { reason: "bad_message", detail }
+    :line_too_long => GoodbyeBody { reason: "line_too_long" }
+    :idle => GoodbyeBody { reason: "idle" }
+    :shutdown => GoodbyeBody { reason: "shutdown" }
+    :full => GoodbyeBody { reason: "full" }
+  }
+
+  Message.goodbye(body).line()
 }

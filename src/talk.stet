@@ -5,8 +5,10 @@ import tasks
 import server/listener { EndReason }
 import ./desk { Answer, Desk, Ticket, Undecided }
 import ./matching
-import ./protocol { Request }
+import ./protocol { Goodbye, Request }
 import ./register { Register }
+
+part endings
 
 const max_open_questions = 20_000
 const max_unread_size = 4 << 20  // How much a tool may send ahead while it isn't reading.
@@ -54,57 +56,26 @@ pub fn handle_connection(
   claim before Session.converse(_, _) { not Session.finish called }
 
   var session = Session { register, answer_timeout }
-
-  session.converse(edit connection) catch e {
+  ending: Ending = {
+    session.converse(edit connection)
+    :input_closed
+  } catch e {
     match e {
-      EndReason(reason) => {
-        if reason is not :aborted { session.finish(edit connection) }
-        if reason is not :idle | :too_long | :full { fail reason }
-        return hang_up(edit connection, goodbye_for(reason))
-      }
-      BadMessage(bad) => {
-        session.finish(edit connection)
-        return hang_up(edit connection, protocol.goodbye_line("bad_message", bad.detail))
-      }
+      EndReason(reason) => ending_for(reason)
+      BadMessage(bad) => :dismissed(:bad_message(bad.detail))
     }
   }
 
-  session.finish(edit connection)
-  hang_up(edit connection, goodbye: "")
-}
-
-// Sends the last of the output, and keeps the socket until the tool can't lose any of it. Input to
-// a closed socket resets the connection, and the system soon drops output that's left in one.
-fn hang_up(edit connection: listener.Connection, goodbye: Str) {
-  connection.send_while_reading(goodbye, max_unread_size)
-  Net.shutdown(connection.socket)
-  began = Clock.monotonic()
-  var undelivered = Net.unacked_bytes(connection.socket), last_read = began
-  while not listener.is_draining() {
-    quiet = Clock.monotonic() - last_read
-    if quiet >= max_reading_time { return }
-
-    // Most tools are done at once, so the first pauses are short.
-    pause = min(quiet + 1ms, shutdown_check_interval)
-    is_open = ignore_input(edit connection, pause)
-    left = Net.unacked_bytes(connection.socket)
-    if left < undelivered { last_read = Clock.monotonic() }
-    undelivered = left
-    if is_open { continue }
-    if left == 0 or Net.peek(connection.socket) is :broken { return }
-    if tasks.sleep(pause) is not :woke { break }
+  if ending is not :broken { session.finish(edit connection) }
+  match ending {
+    :input_closed => hang_up(edit connection)
+    :dismissed(goodbye) => {
+      connection.send_while_reading(protocol.goodbye_line(goodbye), max_unread_size)
+      hang_up(edit connection)
+    }
+    :left_to_listener(reason) => fail reason
+    :broken => fail EndReason.aborted
   }
-
-  // In a shutdown, only a tool whose output has just ended gets the listener's own short wait.
-  if Clock.monotonic() - began > options.close_wait { Net.close(connection.socket) }
-}
-
-// Returns false if there will be no more input.
-fn ignore_input(edit connection: listener.Connection, timeout: Duration) -> Bool {
-  connection.skip(connection.buffered_size())
-  connection.mark_idle()  // so that a shutdown doesn't wait for it
-  _ = connection.wait_for_input_or(never_woken, timeout, () => false) catch _ { return false }
-  true
 }
 
 // However the input ends, no answer can come after that, so the open questions get their results.
@@ -212,19 +183,4 @@ fn Session.say(edit self, edit connection: listener.Connection, line: Str) {
 fn Session.flush(edit self, edit connection: listener.Connection) {
   if not @unsent.is_empty() { connection.send_while_reading(@unsent, max_unread_size) }
   @unsent.clear()
-}
-
-// The listener calls this whenever a connection ends, unless handle_connection returned normally.
-pub fn send_goodbye(socket: net.Conn, reason: EndReason) {
-  _ = Net.write(socket, goodbye_for(reason))
-}
-
-fn goodbye_for(reason: EndReason) -> Text {
-  match reason {
-    :full => protocol.goodbye_line("full")
-    :idle => protocol.goodbye_line("idle")
-    :draining => protocol.goodbye_line("shutdown")
-    :too_long => protocol.goodbye_line("line_too_long")
-    :stopped(_) | :closed | :aborted => ""
-  }
 }
