@@ -14,14 +14,19 @@ const max_open_questions = 20_000
 const max_unread_size = 4 << 20  // How much a tool may send ahead while it isn't reading.
 const max_unsent_size = 8 << 10  // A long batch's replies go out in pieces of about this size.
 const shutdown_check_interval = 250ms
+
+// The listener's waits that take a timeout also watch for an event, by a Notify and a test. A
+// session has no event to watch for, so it passes these.
 const never_woken = tasks.Notify.new()
+
+fn no_event() -> Bool { false }
 
 // How long a tool may seem not to be reading. Its system takes our output in large steps, and tells
 // us nothing in between.
-const max_reading_time = 10m
+const max_time_without_reading = 10m
 
 pub const options: listener.Options = listener.Options {
-  write_timeout: max_reading_time,
+  write_timeout: max_time_without_reading,
   shutdown_timeout: 4s,
   files_per_connection: 0,
   memory_per_connection: 16 << 20,
@@ -120,7 +125,7 @@ fn Session.wait(edit self, edit connection: listener.Connection) -> Bool {
   timeout =
     deadline.map(it => min(it - @time_waited, shutdown_check_interval)) else connection.idle_timeout
   began = Clock.monotonic()
-  event = connection.wait_for_more_input_or(never_woken, timeout, () => false) catch :closed {
+  event = connection.wait_for_more_input_or(never_woken, timeout, no_event) catch :closed {
     return false
   }
 
