@@ -64,12 +64,12 @@ pub fn Pair.has_standard_letters(self, letters: Str) -> Bool {
 }
 
 // A spelling, and the ids of all the synonyms that have it.
-data Listing { spelling: Spelling, ids: Set<Int> }
+data SharedSpelling { spelling: Spelling, ids: Set<Int> }
 
 // The names of all the towns, or of all the regions. A name's keys are its words run together, as
 // they're written and as they're made standard, so that "N.Y." finds NY and "Mt Ida" Mount Ida.
 type Index {
-  by_key: Map<Text, List<Listing>> = Map(),
+  by_key: Map<Text, List<SharedSpelling>> = Map(),
   key_sizes: List<Int> = [],
   longest_key: Int = 0,
   next_id: Int = 0,
@@ -95,10 +95,10 @@ fn Index.add_synonyms(edit self, texts: [Text]) -> Frozen<Synonyms> {
 fn Index.add_key(edit self, key: Str, spelling: Spelling, id: Int) {
   @key_sizes.push_unique(key.size)
   @longest_key = max(@longest_key, key.size)
-  edit listings = @by_key.get_or_insert(key, [])
-  match listings.find_where(it => it.spelling == spelling) {
-    some(at) => _ = listings[at].ids.add(id)
-    none => listings.push(Listing { spelling, ids: Set.of([id]) })
+  edit spellings = @by_key.get_or_insert(key, [])
+  match spellings.find_where(it => it.spelling == spelling) {
+    some(at) => _ = spellings[at].ids.add(id)
+    none => spellings.push(SharedSpelling { spelling, ids: Set.of([id]) })
   }
 }
 
@@ -158,8 +158,8 @@ pub fn Places.mentions(self, all: [Text]) -> List<Mention> {
   for at, word in all {
     letters.add(names.standard(word))
     if letters.size > @towns.longest_key { break }
-    listings = @towns.by_key.get(letters) else continue
-    towns = listings.filter_map(it => if it.spelling.name.letters == letters {
+    spellings = @towns.by_key.get(letters) else continue
+    towns = spellings.filter_map(it => if it.spelling.name.letters == letters {
       copy it.spelling.standard
     } else {
       none
@@ -193,7 +193,7 @@ pub fn Places.pairs(self, letters: Str) -> List<Pair> {
   found
 }
 
-fn Places.pairs_of(self, town: Listing, region: Listing) -> List<Pair> {
+fn Places.pairs_of(self, town: SharedSpelling, region: SharedSpelling) -> List<Pair> {
   var found = List<Pair>()
   for town_id in town.ids {
     by_region = @rows[town_id]
