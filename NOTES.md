@@ -20,8 +20,8 @@ There are no open questions about the spec.
    follows it with no comma between. The exception is an earlier number that has a word after it, as
    in README.md's "2 Garden Flat, 13 Broadway".
 10. If I copy a row's street, town, region and postcode, with commas between and a number in its
-    range, I'm matched to that row or offered it. The exception is README.md's limit on a row that has
-    no postcode.
+    range, I'm matched to that row or offered it. The exception is README.md's limit on a copied row
+    with no postcode.
 11. An alias only ever stands for the rows that it covers. However many a street has, I'm offered it
     once at most, in the register's spelling, and it never competes with itself.
 12. If the town that I write after my street's comma is in the register, I never get a clear match in

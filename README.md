@@ -1,15 +1,52 @@
 # Address Matching Desk
-A TCP server that matches messy postal addresses against a street register. It finishes the easy
-ones at once, and asks the caller about the rest.
+This is a server for cleaning up customers' postal addresses, which often have abbreviations,
+misspellings or no postcode. You give it a register of streets and their house numbers, and your tool
+sends it batches of addresses over TCP. It returns each clear match at once, in the register's
+spelling. When it isn't sure, it asks your tool to choose among the candidates, and carries on with
+the other addresses meanwhile.
+
+It's proved that a match's house number is copied unchanged from the address, that the street has that
+number, and that the server asks when two streets' scores are close. That the right street gets the
+best score is only tested. The last two sections list the [limits](#limits), and say in full
+[what's proved and what's tested](#whats-proved-and-whats-tested).
+
+## Try it
+From the top of the project, build the server and start it on the sample register. It prints
+`listening on 127.0.0.1:9000` when it's ready.
 
     stet build
-    tmp/main --listen 127.0.0.1:9000 --register sample/register.csv --answer-timeout 30s
+    tmp/main --listen 127.0.0.1:9000 --register sample/register.csv --answer-timeout 5m
 
-There's no sign-in or TLS, so listen only where you trust the callers. Nothing is saved.
+In a second terminal, use bash to connect, send a batch of three addresses, and read three replies:
+
+    exec 3<>/dev/tcp/127.0.0.1/9000
+    echo '{"type":"batch","addresses":[{"id":"ann","text":"12 Maple, Springfield"},{"id":"bo","text":"Apt 2, 742b evergren ter springfield"},{"id":"cy","text":"743 Evergreen Terrace"}]}' >&3
+    head -n 3 <&3
+
+Ann's address could be on two streets, so the server asks. Bo's is a clear match, and Cy's number
+isn't on the street.
+
+    {"type":"question","ticket":0,"id":"ann","candidates":[{"number":"12","street":"Maple Avenue","town":"Springfield","region":"IL","postcode":"62704","score":85},{"number":"12","street":"Maple Court","town":"Springfield","region":"IL","postcode":"62704","score":85}],"omitted":0}
+    {"type":"result","ticket":1,"id":"bo","status":"matched","reason":"clear","address":{"extra":"Apt 2","number":"742b","street":"Evergreen Terrace","town":"Springfield","region":"IL","postcode":"62704","score":85}}
+    {"type":"result","ticket":2,"id":"cy","status":"unmatched","reason":"no_such_number"}
+
+Within the five minutes, answer the question by choosing candidate 1, which is the second. Then read
+the result and close the connection:
+
+    echo '{"type":"choose","ticket":0,"candidate":1}' >&3
+    head -n 1 <&3
+    exec 3>&-
+
+Ann's address is now matched to Maple Court:
+
+    {"type":"result","ticket":0,"id":"ann","status":"matched","reason":"chosen","address":{"number":"12","street":"Maple Court","town":"Springfield","region":"IL","postcode":"62704","score":85}}
+
+Press Ctrl-C in the first terminal to stop the server. Without `--answer-timeout`, a question stays
+open for 30 seconds.
 
 ## The register
-It's a CSV file, which is read at the start. A bad row stops the server, with its line number.
-So does a file with no streets.
+The register is a CSV file, which the server reads as it starts. If a row is bad, the server stops and
+gives its line number. It also stops if the file has no streets.
 
     street,town,region,postcode,first,last,side
     High Street,Springfield,IL,62704,1,99,odd
@@ -60,18 +97,9 @@ It's kept if:
   "New Mexico" keeps its "Mexico".
 - It ends a row's postcode, as in "Amsterdam, 1012 NL", and dropping it would lose that row.
 
-One limit is that a country isn't checked against the row, so "13 High St, Springfield, UK" is a clear
-match in Illinois. Another is that it isn't dropped if a postcode or a unit follows it.
-
 ## The protocol
-Each message is a JSON object on one line. Below, `>` marks what the tool sends, and `<` the server.
-
-    > {"type":"batch","addresses":[{"id":"ann","text":"12 Maple, Springfield"},{"id":"bo","text":"Apt 2, 742b evergren ter springfield"},{"id":"cy","text":"743 Evergreen Terrace"}]}
-    < {"type":"question","ticket":0,"id":"ann","candidates":[{"number":"12","street":"Maple Avenue","town":"Springfield","region":"IL","postcode":"62704","score":85},{"number":"12","street":"Maple Court","town":"Springfield","region":"IL","postcode":"62704","score":85}],"omitted":0}
-    < {"type":"result","ticket":1,"id":"bo","status":"matched","reason":"clear","address":{"extra":"Apt 2","number":"742b","street":"Evergreen Terrace","town":"Springfield","region":"IL","postcode":"62704","score":85}}
-    < {"type":"result","ticket":2,"id":"cy","status":"unmatched","reason":"no_such_number"}
-    > {"type":"choose","ticket":0,"candidate":1}
-    < {"type":"result","ticket":0,"id":"ann","status":"matched","reason":"chosen","address":{"number":"12","street":"Maple Court","town":"Springfield","region":"IL","postcode":"62704","score":85}}
+Each message is a JSON object on one line, as in the example above. You send a `batch` of addresses,
+and the server sends a `result` for each, or first a `question`.
 
 The server repeats your `id`, and also gives each address a `ticket`, counting from 0 on each
 connection. A question lists up to ten candidates, best first, and `omitted` counts the others.
@@ -99,13 +127,9 @@ connection. A question lists up to ten candidates, best first, and `omitted` cou
   or too long submits nothing, and neither do the lines after it.
 - After its `goodbye`, the server ignores what you send, so a late answer costs you nothing. Close the
   connection when you've read it.
-- You may read slowly. The server only gives up on you when it has seen no reading for ten minutes,
-  and so no sooner than ten minutes after its `goodbye`. It only sees your system take more of its
-  output, which may be in steps of 360 KB. In a shutdown, you have about 3 seconds.
+- You may read slowly, within the limit for reading that's given under "Limits".
 - Lines are handled in order, so an answer waits for the batches before it. That time doesn't count
   toward the answer timeout. Keep reading as you send, since the server reads only 4 MiB ahead.
-- A line may have 1 MiB, an id 200 bytes and an address 300. A connection may have 20,000 open
-  questions.
 
 ## Double numbers
 A double number, as in "13-15 High St", is two numbers joined by one hyphen or en dash ("–"), with no
@@ -121,9 +145,6 @@ ranges and on that range's side. The numbers between them aren't checked. So in 
 "15-13", "13-13", "123-5", "13A-15", "13-15B", "13-", "13-15-17" and "13/15" are
 `unclear_house_number`. "13 - 15" and "13 & 15" aren't double numbers, and nor is a unit's label
 ("Apt 2-4") or a postcode after the street ("62704-1234").
-
-One limit is that some customers write "4-13 High St" for flat 4 at house 13. The text can't settle
-that, so it's read as a double number, and may be a clear match with `number` "4-13".
 
 ## Units
 A unit is a unit word, perhaps with a full stop, then perhaps "#", "No" or "No.", and then a label,
@@ -146,18 +167,12 @@ as in "113 Apt 4 N Main St", it begins the street.
 After the street, a comma may come between a unit word and its label. Ahead of the street, it may
 only if the label stands alone, with a comma or the end of the address next, as in
 "Flat, 4, 13 High St". Otherwise the word is an ordinary one, so "Garden Flat, 13 High St" is house
-13, with "Garden Flat" in `extra`. One limit is that "Garden Flat, 13, High St" could mean flat 13 or
-house 13, so it's `no_house_number`. Another is that "2 Garden Flat, 13 Broadway" has the form of
-"13 High Apt, 4 St Albans". So it's read as house 2 with "Flat 13", and is a clear match if the town
-of Broadway has a 2 Garden Road. A third is that "3 Floor 13 High St" could mean the third floor of
-house 13. The text can't settle that, so it's house 3 with "Floor 13".
+13, with "Garden Flat" in `extra`.
 
 A unit plays no part in matching. It comes back in `extra` as written, with each run of spaces as one.
 
 Where a word like "4B" isn't a unit, it may be part of a street's name ("Route 9W"), and a match that
-would drop it is never clear. But postcodes have no set form. So one limit is that any other stray
-word with a digit ("13 High St, 12, Ely") may be taken for a postcode, or part of one, and not come
-back.
+would drop it is never clear.
 
 ## Towns and postcodes
 After the street, words with digits are the postcode, and the others are the town and region. But
@@ -165,7 +180,6 @@ where what follows the street's comma is a row's town, then perhaps its region, 
 postcode, as the register spells them, it's read as just that, whatever the rules for units and
 digits say. So "Kangaroo Flat, 3555", "100 Mile House" and "Cork, T12 XYAF" match their rows. Case,
 accents, punctuation and commas among them don't matter, and a unit may come before or after them.
-One limit is that such a place may stay unmatched if it's misspelled, or no comma ends the street.
 
 A street's kind or direction never joins the town across a comma, so "12 Main St W, Hartford" isn't in
 West Hartford. A whole town may come before the first comma, as in "13 High St Springfield, IL".
@@ -177,8 +191,7 @@ follows it. A region that the row leaves out counts as the wrong town.
 
 A street whose own name has a comma or the form of a unit ("Highway #7") is offered if it's copied
 from the register, with a comma and such a place after it. It isn't a clear match then, and what
-looked like a unit is still in `extra`. A copied row with no postcode may tie with others, and be
-left out of the ten candidates.
+looked like a unit is still in `extra`.
 
 ## Scores
 A street starts with 100 points. Case, accents, punctuation and common abbreviations cost nothing.
@@ -196,8 +209,7 @@ A street starts with 100 points. Case, accents, punctuation and common abbreviat
 | The wrong town or postcode | 25 if the other one is right, apart from a typo in the town. Otherwise there's no match |
 
 A last word that could be the kind is also tried as the end of the name, so "12 Oak Grove" finds Oak
-Grove Road, less 10 for no kind. One limit is that this reading corrects no typo in the street's name,
-so "12 Erls Court" doesn't find Earls Court Road.
+Grove Road, less 10 for no kind.
 
 The candidates are the streets that score at least 60 and have the house number. The best is a clear
 match if it scores 80, leads the others by 10, isn't beaten by a street that lacks the number, and
@@ -207,15 +219,66 @@ isn't in doubt. Otherwise the server asks. It's in doubt if:
 - The same words are one row's town and another's town and region, as "Port Washington" may be, and
   neither a comma nor the postcode says which.
 
-With 50,000 different street names, it matches about 10,000 misspelled addresses a second on one
-core. With 500,000, that's about 800, and the register takes about 500 MB, or 560 MB if each street
-has its own postcode. 50,000 aliases add under a second to the start with 50,000 streets, and
-street aliases slow matching as that many more streets would. An address takes 2 ms if its street is
-in 500 towns that have 100 aliases each, and 30 ms if its town and region are aliases that are each
-listed for 20,000 single streets.
+## Speed
+With 50,000 drawn street names, one connection matched about 8,000 misspelled addresses a second. With
+500,000, it matched about 700. Those figures are from one core of a Xeon server. Yours will depend on
+your machine, and on how alike your streets' names are, so measure before you rely on them.
+
+To measure, run `stet build`, and then this from the top of the project. Its line for "misspelled" has
+the time for 20,000 addresses, from connecting to reading the last result.
+
+    (cd tmp && STREETS=50000 PROGRAM=./main PORT=9000 ../test/load.py)
+
+## Limits
+- **Connections**
+  - There's no sign-in or TLS, so listen only where you trust the callers. Nothing is saved.
+  - A line may have 1 MiB, an id 200 bytes and an address 300. A connection may have 20,000 open
+    questions.
+  - The server gives up on a tool when it has seen no reading for ten minutes, and so no sooner than
+    ten minutes after its `goodbye`. It only sees your system take more of its output, which may be in
+    steps of 360 KB. In a shutdown, you have about 3 seconds.
+  - A street name that thousands of towns have is much slower to match than the figures above, even
+    with its town and postcode.
+- **House numbers and units**
+  - "4-13 High St" may mean flat 4 at house 13, but it's read as a double number, and may be a clear
+    match with `number` "4-13".
+  - "Garden Flat, 13, High St" could mean flat 13 or house 13, so it's `no_house_number`.
+  - "2 Garden Flat, 13 Broadway" has the form of "13 High Apt, 4 St Albans". So it's read as house 2
+    with "Flat 13", and is a clear match if the town of Broadway has a 2 Garden Road.
+  - "3 Floor 13 High St" may mean the third floor of house 13, but it's house 3 with "Floor 13".
+  - A stray word with a digit, unless it's like "4B", may be taken for a postcode or part of one, and
+    not come back. The "12" of "13 High St, 12, Ely" is one.
+- **Streets**
+  - Only the words in `kind_spellings`, at the top of src/names.stet, count as kinds. "Mews" doesn't,
+    so "12 Oak" is clear for Oak Road even if the town has an Oak Mews.
+  - A name that ends in a word like "Court" isn't found if it has both a typo and no kind. So
+    "12 Erls Court" doesn't find Earls Court Road.
+  - "Ridgeway" misses Ridge Way, and may be a clear match for Ridgeway Road instead.
+  - A space or a hyphen beside a digit matters, so "FM1960" misses FM 1960, and "Highway 7-A" misses
+    Highway 7A.
+  - Roman numerals and some numbers in words are corrected as typos. So "Henry VII Rd" may be clear for
+    Henry VIII Road, and "Sixty St" for Sixth Street. "40th St" doesn't find Fortieth Street.
+  - A copied row with no postcode is only counted in `omitted` if ten earlier streets of its name and
+    town also have the number.
+- **Towns, regions and postcodes**
+  - A place that looks like a unit or has digits, such as "Kangaroo Flat, 3555", may stay unmatched if
+    it's misspelled, or if no comma ends the street.
+  - With no comma after the street, "3 Oak Lane Dublin 4" may be clear in Dublin, though the register
+    has Dublin 4.
+  - A region may be corrected to another, even if the register has both. So "Newton, Mass" may be
+    clear in Newton, Miss.
+  - "N.Y." may count as the wrong region for NY, as it does before "12207-1234", after a misspelled
+    town, or with no comma after the street.
+  - A row with no postcode may be clear for an address that has only another town's postcode.
+  - A ZIP+4 with no hyphen, such as "893011234", is the wrong postcode for 89301.
+- **Countries**
+  - A country isn't checked against the row, so "13 High St, Springfield, UK" is clear in Illinois.
+  - A country isn't dropped if a postcode or a unit follows it.
+  - If the register has Azusa, "AZ, USA" may be taken for that town, and keeps its country.
 
 ## What's proved, and what's tested
-The proofs are about calls that return, so they don't rule out a panic.
+`stet prove` checks the proofs, and `stet test --scripts` runs the tests. The proofs are about calls
+that return, so they don't rule out a panic.
 
 **Countries.** It's proved that nothing is dropped from an address but one of the countries that were
 loaded, from its end, and nothing from one that's too long. The proofs below are about the address
@@ -269,8 +332,8 @@ choice rests on is only tested:
 
 src/model.tests compares the answers with a plain scoring of every row of random registers, under
 every combination of its names. src/copies.tests copies rows whose names look like units, and
-src/towns.tests draws towns that could be taken for each other. Bugs 7 to 10 of REVIEWS.md,
-and the "Ridgeway" of bug 4, are addresses that those tests miss, and that get the wrong street or none.
+src/towns.tests draws towns that could be taken for each other. They don't rule out the wrong
+and missed streets that are listed under "Limits".
 
 **Results and questions.** Each connection has a desk (src/desk.stet), which keeps track of its
 addresses and open questions. It's proved that:
