@@ -267,6 +267,18 @@ fn score_streets(register: Register, parts: Parts) -> List<Scored> {
 
   streets = best.keys().sorted().map(position => best[position])
   prove every _, scored in best { streets.has(scored) }
+
+  // With this step, the second claim needs no long search.
+  prove every listing: Listing {
+    every points: Int {
+      if has_at_least(best, listing, points) {
+        any scored in streets {
+          scored.position == listing.position and scored.is_as_good_as(listing, points)
+        }
+      }
+    }
+  }
+
   streets
 }
 
