@@ -52,9 +52,12 @@ const misspelled_words: List<(Text, Text)> = [
 
 fn typos(given: Str, listed: Str) -> Int? {
   var counts: List<Int?> = [typos_as_written(given, listed)]
+  written = given.words().map(word => copy word)
   for (typo, word) in misspelled_words {
-    if given.contains(typo) {
-      counts.push(typos_as_written(given.replace(typo, word), listed).map(count => count + 1))
+    for at in 0..written.size {
+      if written[at] != typo { continue }
+      corrected = (written[..at] + [word] + written[at + 1..]).join(" ")
+      counts.push(typos_as_written(corrected, listed).map(count => count + 1))
     }
   }
 

@@ -130,6 +130,13 @@ test "a typo in a word that has an abbreviation doesn't hide its street" {
     == "7 St John's Road, St Albans, AL1 4JN (85)"
 }
 
+test "the same misspelling in a town and in its region is two typos" {
+  register = register_of(["Oak Lane,Mount Vernon,Mount Ida,"])
+  expect answer(register, "3 Oak Lane, Mont Vernon Mount Ida")
+    == "3 Oak Lane, Mount Vernon, Mount Ida (85)"
+  expect answer(register, "3 Oak Lane, Mont Vernon Mont Ida") == "no_such_street"
+}
+
 test "a corrected word counts with the name's other typos" {
   expect answer(sample(), "7 Siant Johms Rd, St Albans")
     == "ask: 7 St John's Road, St Albans, AL1 4JN (70)"
